@@ -1,0 +1,20 @@
+// What the service knows about a language.
+import json { Json }
+
+// A tag such as "fr", "pt-BR" or "sr-Latn".
+pub type Tag = Text where is_tag(it), "must be a language tag, such as fr or pt-BR"
+
+pub fn is_tag(text: Str) -> Bool {
+  text.size <= 35 and text.split('-').all(part => {
+    2 <= part.size <= 8 and part.bytes.all(byte => byte.is_letter() or byte.is_digit())
+  })
+}
+
+expect ["fr", "pt-BR", "sr-Latn-RS", "es-419"].all(is_tag)
+expect not ["", "f", "fr-", "-fr", "fr_CA", "fr CA", "français"].any(is_tag)
+
+// Unicode's plural categories.
+pub type PluralForm = zero | one | two | few | many | other
+pub PluralForm is Json
+
+pub data Language { plural_forms: List<PluralForm> }

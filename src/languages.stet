@@ -1,0 +1,46 @@
+// The routes that configure languages.
+import error
+import json { Json }
+import server/http { Request, Response, SignedIn, Staff }
+import server/verbs { Verbs }
+import ./language { Language, PluralForm, Tag }
+import ./state { database }
+
+pub fn add_routes(edit router: http.Router<Text>) {
+  router.read("GET /languages", list)
+  router.write("PUT /languages/:language", configure)
+}
+
+data LanguageView is Json { language: Text, plural_forms: List<PluralForm> }
+data LanguageList is Json { languages: List<LanguageView> }
+
+fn list(_: SignedIn<Text>, request: Request) -> LanguageList {
+  database.read(request, state => LanguageList {
+    languages: state.languages.all().map(row => {
+      LanguageView { language: row.key(), plural_forms: row.value().plural_forms }
+    }),
+  })
+}
+
+type PluralForms = List<PluralForm> where it.has(:other), "must include other"
+data LanguageSettings is Json { plural_forms: PluralForms }
+
+fn configure(
+  admin: Staff<Text>,
+  request: Request,
+  language: Tag,
+  wanted: LanguageSettings,
+) -> Response {
+  plural_forms = PluralForm.all.filter(form => wanted.plural_forms.has(form))
+  database.write(request, admin, (state, _) => {
+    // Otherwise pt-br and pt-BR would be two languages, each with its own queue.
+    if state.languages.all()
+        .keys()
+        .any(tag => tag != language and tag.equals_no_case_ascii(language)) {
+      fail error.conflict("that language exists with other capitals", code: "other_spelling")
+    }
+
+    state.languages.put(language, Language { plural_forms })
+    http.json_of(200, LanguageView { language, plural_forms })
+  })
+}

@@ -1,0 +1,40 @@
+// Helpers that run the real server on a simulated network, disk and clock, and the tests that cover
+// all of its routes.
+import server/access_test { Customer }
+import server/request_search
+import server/scenarios { TestClient, anonymous, as_user }
+
+// Runs a scene on a server that has an admin, French and Polish.
+pub fn with_server(scene: fn()) {
+  scenarios.run(main, settings: ["ADMIN_NAME=admin", "ADMIN_PASSWORD=admin password"], () => {
+    admin = log_in("admin")
+    expect admin.put("/languages/fr", `{"plural_forms":["one","other"]}`).status() == 200
+    expect admin.put("/languages/pl", `{"plural_forms":["one","few","many","other"]}`).status()
+      == 200
+    scene()
+  })
+}
+
+pub fn sign_up(name: Str) -> TestClient {
+  as_user(name).with_login(anonymous().post("/join", "name={name}&password={name}+password", :form))
+}
+
+pub fn log_in(name: Str) -> TestClient {
+  as_user(name)
+    .with_login(anonymous().post("/login", "name={name}&password={name}+password", :form))
+}
+
+fn set_up_customer(name: Str) -> Customer {
+  Customer { people: [sign_up(name)], staff: [log_in("admin")], staff_only: ["PUT /languages/*"] }
+}
+
+test "each route keeps teams apart" with scenarios {
+  set_time_limit(5m)
+  access_test.run(with_server, set_up_customer)
+}
+
+// This sends thousands of generated requests, and fails if one breaks a rule in state.stet, causes
+// a panic or gets a 500.
+test "no sequence of requests breaks a rule" (seed: request_search.Seed) with scenarios {
+  request_search.run(with_server, seed, set_up_customer)
+}

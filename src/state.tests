@@ -1,0 +1,24 @@
+// These tests break each rule in `State.rules` on purpose. The routes never do, so nothing else
+// would notice if a rule were weakened or removed.
+
+fn sample_state() -> State {
+  var state = State {}
+  state.languages.put("fr", Language { plural_forms: [:one, :other] })
+  state
+}
+
+// Returns whether the rules let `user_id` make this edit to the sample state.
+fn is_allowed(user_id: Str, make_edit: fn(edit State)) -> Bool {
+  before = sample_state()
+  role = if user_id == "admin" { admin_role } else { 0 }
+  var after = copy before, tx = saved_state.fake_tx(user_id, Moment.epoch(), role)
+  make_edit(edit after)
+  saved_state.run_rules(before, after, edit tx)
+  tx.broken_rule is none
+}
+
+test "only an admin configures a language" {
+  user = each("admin", "ann")
+  japanese = Language { plural_forms: [:other] }
+  expect is_allowed(user, state => state.languages.put("ja", japanese)) == (user == "admin")
+}
