@@ -10,11 +10,13 @@ import server/members
 import server/saved_state
 import ./accounts
 import ./languages
+import ./people
 import ./state { admin_role, database }
 
 fn add_routes(edit router: http.Router<Text>) {
   accounts.add_routes(edit router)
   languages.add_routes(edit router)
+  people.add_routes(edit router)
   router.health("/healthz", () => true)
 }
 
@@ -29,7 +31,7 @@ fn main() {
   http_config = http.Config {
     max_body: 65_536,
     staff_role: admin_role,
-    logged_params: ["language"],
+    logged_params: ["language", "name"],
   }
 
   // Check the settings first, since opening the data may upgrade it, and that can't be undone.

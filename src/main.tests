@@ -1,5 +1,6 @@
 // Helpers that run the real server on a simulated network, disk and clock, and the tests that cover
 // all of its routes.
+import json
 import server/access_test { Customer }
 import server/request_search
 import server/scenarios { TestClient, anonymous, as_user }
@@ -24,8 +25,20 @@ pub fn log_in(name: Str) -> TestClient {
     .with_login(anonymous().post("/login", "name={name}&password={name}+password", :form))
 }
 
+// Replaces a person's rights.
+pub fn grant(name: Str, teams: List<Text> = [], languages: List<Text> = []) {
+  body = json.object().put("teams", teams).put("languages", languages).finish()
+  expect log_in("admin").put("/people/{name}/rights", body).status() == 200
+}
+
 fn set_up_customer(name: Str) -> Customer {
-  Customer { people: [sign_up(name)], staff: [log_in("admin")], staff_only: ["PUT /languages/*"] }
+  member = sign_up(name)
+  grant(name, teams: [name])
+  Customer {
+    people: [member],
+    staff: [log_in("admin")],
+    staff_only: ["PUT /languages/*", "/people/*"],
+  }
 }
 
 test "each route keeps teams apart" with scenarios {

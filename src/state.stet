@@ -1,27 +1,52 @@
 // The stored data, and the rules that every change to it follows.
+import error
 import server/saved_state { Tx }
 import server/store
-import ./language { Language }
+import ./language { Language, Tag }
 
 pub const admin_role = 1
 
+// The name of a team or a catalog. It has no capitals, so that it has just one spelling.
+pub type Name = Text
+  where is_name(it), "must be 1 to 64 lower-case letters, digits, hyphens or underscores"
+
+pub fn is_name(text: Str) -> Bool {
+  1 <= text.size <= 64 and text.bytes.all(byte => byte is 'a'..='z' | '0'..='9' | '-' | '_')
+}
+
+// The teams that a person is in, and the languages that they translate into.
+pub data Rights { teams: List<Text> = [], languages: List<Text> = [] }
+
 pub type State {
   pub languages: store.Table<Text, Language> = store.Table(),  // by tag
+  pub rights: store.Table<Text, Rights> = store.Table(),       // by member id
 }
 
 pub State is store.Tables
 
 pub const database = saved_state.Database<State>.new()
 
+pub fn State.rights_of(self, member_id: Str) -> Rights { @rights.get(member_id) else Rights {} }
+
+// Returns the tags in order, or fails if one of them isn't configured.
+pub fn State.known_languages(self, tags: Set<Tag>) -> List<Text> {
+  if not tags.all(tag => @languages.has(tag)) {
+    fail error.new(422, "one of those languages isn't configured", code: "unknown_language")
+  }
+
+  tags.keys().sorted()
+}
+
 pub State is saved_state.Stored {
   keeps_members = true
 
   // This runs after every change, whichever route made it. If a rule is broken, nothing is saved.
   fn rules(before: State, after: State, edit tx: Tx) {
-    State { languages } = after  // A new table won't compile until it's listed here.
+    State { languages, rights } = after  // A new table won't compile until it's listed here.
 
     is_admin = tx.role >= admin_role
     set_by_admin = languages.all_changes(before.languages, (_, _, _) => is_admin)
+      and rights.all_changes(before.rights, (_, _, _) => is_admin)
     tx.guard_rule("only an admin configures the service", set_by_admin)
   }
 }

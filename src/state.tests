@@ -22,3 +22,9 @@ test "only an admin configures a language" {
   japanese = Language { plural_forms: [:other] }
   expect is_allowed(user, state => state.languages.put("ja", japanese)) == (user == "admin")
 }
+
+test "only an admin gives rights" {
+  user = each("admin", "ann")
+  rights = Rights { teams: ["housing"] }
+  expect is_allowed(user, state => state.rights.put("ann", rights)) == (user == "admin")
+}
