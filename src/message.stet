@@ -22,6 +22,8 @@ pub fn Placeholder.spelling(self) -> Text {
 // A plural or a select, with the label of each of its branches.
 pub data Choice { name: Text, is_plural: Bool, labels: List<Text> = [] }
 
+pub fn Choice.lacks(self, form: PluralForm) -> Bool { @is_plural and not @labels.has(form.name) }
+
 // One branch of `Message.choices[choice]`.
 pub data Branch { choice: Size, label: Text }
 
