@@ -1,6 +1,6 @@
 // Decides whether an answer fits its source and its language.
 import ./language { PluralForm }
-import ./message { Message, Placeholder }
+import ./message { Branch, Choice, Message, Placeholder }
 
 // Each `name` is that of a plural or a select.
 pub type Problem =
@@ -9,6 +9,7 @@ pub type Problem =
   | missing_plural_form(name: Text, form: PluralForm)
   | missing_case(name: Text, label: Text)
   | extra_case(name: Text, label: Text)
+  | missing_in_branch(name: Text, label: Text, placeholder: Placeholder)
 
 pub fn Problem.code(self) -> Str {
   match self {
@@ -17,6 +18,7 @@ pub fn Problem.code(self) -> Str {
     :missing_plural_form(_, _) => "missing_plural_form"
     :missing_case(_, _) => "missing_case"
     :extra_case(_, _) => "extra_case"
+    :missing_in_branch(_, _, _) => "missing_in_branch"
   }
 }
 
@@ -27,6 +29,8 @@ pub fn Problem.explanation(self) -> Text {
     :missing_plural_form(name, form) => "the plural of \{{name}} needs the branch {form.name}"
     :missing_case(name, label) => "the select of \{{name}} needs the branch {label}"
     :extra_case(name, label) => "the source's select of \{{name}} has no branch {label}"
+    :missing_in_branch(name, label, placeholder) =>
+      "{placeholder.spelling()} is missing from the branch {label} of \{{name}}"
   }
 }
 
@@ -43,14 +47,17 @@ pub spec fn has_every_form(answer: Message, forms: [PluralForm]) -> Bool {
   }
 }
 
-// Returns all that's wrong with an answer, in a language that has these plural forms.
+// Returns what's wrong with an answer, in a language that has these plural forms.
 pub fn problems(source: Message, answer: Message, forms: [PluralForm]) -> List<Problem> {
   claim if result.is_empty() { has_same_placeholders(source, answer) }
   claim if result.is_empty() { has_every_form(answer, forms) }
 
-  placeholder_problems(source, answer)
+  found = placeholder_problems(source, answer)
     + plural_problems(answer, forms)
     + case_problems(source, answer)
+
+  // A placeholder that's missing altogether would be reported again for each branch.
+  if found.is_empty() { branch_problems(source, answer) } else { found }
 }
 
 fn placeholder_problems(source: Message, answer: Message) -> List<Problem> {
@@ -107,4 +114,53 @@ fn select_cases(parsed: Message) -> Set<(Text, Text)> {
   }
 
   cases
+}
+
+// A reader sees just one branch of each choice, so a placeholder that's only in the others is lost
+// to them. This reports the first one that each branch has lost.
+fn branch_problems(source: Message, answer: Message) -> List<Problem> {
+  var found = List<Problem>()
+  for index, choice in answer.choices {
+    for label in choice.labels {
+      path = (copy choice.within) + [Branch { choice: index, label }]
+      values =
+        path.map(branch => Value { name: answer.choices[branch.choice].name, label: branch.label })
+      lost = shown_for(source, values).difference(shown_for(answer, values))
+      for placeholder in lost {
+        if values.any(value => value.may_be_spelled_out(placeholder)) { continue }
+        found.push_unique(:missing_in_branch(choice.name, label, placeholder))
+        break
+      }
+    }
+  }
+
+  found
+}
+
+// What's known of an argument's value inside a branch with this label.
+data Value { name: Str, label: Str }
+
+// A branch for a small or exact count may give it in words, as in "un permis".
+fn Value.may_be_spelled_out(self, placeholder: Placeholder) -> Bool {
+  placeholder.name == @name and (@label is "zero" | "one" | "two" or @label.starts_with("="))
+}
+
+// Returns the placeholders that a reader may see when the arguments have these values.
+fn shown_for(parsed: Message, values: [Value]) -> Set<Placeholder> {
+  taken = parsed.choices.map(choice => label_taken(choice, values))
+  var shown = Set<Placeholder>()
+  for occurrence in parsed.occurrences {
+    is_hidden =
+      occurrence.within.any(branch => taken[branch.choice] is some(label) and label != branch.label)
+    if not is_hidden { shown.add(occurrence.placeholder) }
+  }
+
+  shown
+}
+
+// Returns none if the values don't decide this choice.
+fn label_taken(choice: Choice, values: [Value]) -> Text? {
+  value = try values.first_where(it => it.name == choice.name)
+  if choice.labels.has(value.label) { return value.label }
+  if value.label == "=1" and choice.labels.has("one") { "one" } else { "other" }
 }

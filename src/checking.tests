@@ -48,3 +48,72 @@ test "a select keeps its source's cases" {
   expect explain(`{s, select, paid {a} other {b}}`, `{s, select, paye {a} other {b}}`)
     == [`the select of {s} needs the branch paid`, `the source's select of {s} has no branch paye`]
 }
+
+test "a placeholder that one branch loses is missing for that branch's readers" {
+  source = `{name} has {n, plural, one {# permit} other {# permits}}`
+  answer = `{n, plural, one {{name} #} few {{name} #} many {{name} #} other {{name} #}}`
+  expect explain(source, answer, polish) == []
+  expect explain(source, answer.replace(`few {{name} #}`, `few {#}`), polish)
+    == [`{name} is missing from the branch few of {n}`]
+  expect explain(source, answer.replace(`many {{name} #}`, `many {}`), polish)
+    == [`{name} is missing from the branch many of {n}`]
+}
+
+test "only a small or exact count may be spelled out" {
+  expect explain(permits, `{n, plural, =0 {aucun} one {un} two {deux} other {#}}`) == []
+  expect explain(permits, `{n, plural, few {kilka} other {#}}`)
+    == [`the # of {n} is missing from the branch few of {n}`]
+}
+
+test "a branch needs only what the source shows for the same count" {
+  source = `{n, plural, =0 {None} one {Just {name}} other {# in {city}}}`
+  expect explain(source, `{n, plural, =0 {なし} =1 {{name}} other {{city} #}}`) == []
+}
+
+test "choices may swap their nesting, and each pair of branches is checked" {
+  inner = `{n, plural, one {{name}} other {{name} #}}`
+  source = "\{s, select, a \{{inner}} other \{{inner}}}"
+  answer = `{n, plural, one {{s, select, a {{name}} other {{name}}}} other {# {s, select, a {X} other {{name}}}}}`
+  expect explain(source, answer.replace("X", `{name}`)) == []
+  expect explain(source, answer) == [`{name} is missing from the branch a of {s}`]
+}
+
+type Argument = a | b | c
+
+// A message as a tree, which is written out and not parsed.
+type Part =
+  | word
+  | value(Argument)
+  | plural(Argument, one: List<Part>, other: List<Part>)
+  | select(Argument, yes: List<Part>, other: List<Part>)
+
+// Writes the parts, and gives each plural these further forms as copies of its `other`.
+fn write(parts: [Part], forms: [Str], depth: Int = 0) -> Text {
+  var text = ""
+  for part in parts.first_items(2) {
+    text.add(match part {
+      :value(name) => "\{{name.name}}"
+      :plural(name, one, other) if depth < 2 => {
+        rest = write(other, forms, depth + 1)
+        copies = forms.map(form => "{form} \{# {rest}}").join(" ")
+        "\{{name.name}, plural, one \{{write(one, forms, depth + 1)}} {copies} other \{# {rest}}}"
+      }
+      :select(name, yes, other) if depth < 2 => {
+        (first, rest) = (write(yes, forms, depth + 1), write(other, forms, depth + 1))
+        "\{{name.name}, select, yes \{{first}} other \{{rest}}}"
+      }
+      else => "it''s "
+    })
+  }
+
+  text
+}
+
+test "every source has an answer that fits, and it's refused without one form or name" (
+  parts: List<Part>,
+) {
+  (source, answer) = (write(parts, []), write(parts, ["few", "many"]))
+  expect explain(source, answer, polish) == []
+  expect explain(source, write(parts, ["few"]), polish).is_empty() == not source.contains("plural")
+  expect explain(source, answer.replace(`{a}`, ""), polish).is_empty() == not source.contains(`{a}`)
+}

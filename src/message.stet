@@ -19,8 +19,8 @@ pub fn Placeholder.spelling(self) -> Text {
   }
 }
 
-// A plural or a select, with the label of each of its branches.
-pub data Choice { name: Text, is_plural: Bool, labels: List<Text> = [] }
+// A plural or a select, with the branches around it, and the label of each of its own.
+pub data Choice { name: Text, is_plural: Bool, within: List<Branch>, labels: List<Text> = [] }
 
 pub fn Choice.lacks(self, form: PluralForm) -> Bool { @is_plural and not @labels.has(form.name) }
 
@@ -42,10 +42,18 @@ const braces = ascii_set("\{}")
 const value_types: List<Text> = ["number", "date", "time", "spellout", "ordinal", "duration"]
 const max_nesting = 8
 
+// The most placeholders in a message, and the most branches. Checking an answer takes time in
+// proportion to the two multiplied.
+const max_parts = 500
+
 pub fn parse(text: Str) -> Message fails scan.ParseError {
   var input = scan.new(text), message = Message {}
   message.read_parts(edit input, [])
   if not input.is_at_end() { fail input.error("this } has no \{ before it") }
+  if max(message.occurrences.size, message.choices.sum(choice => choice.labels.size)) > max_parts {
+    fail input.error("a message may have {max_parts} placeholders and {max_parts} branches at most")
+  }
+
   message
 }
 
@@ -126,17 +134,17 @@ fn Message.read_argument(edit self, edit input: Scanner, within: [Branch]) {
 
   @occurrences.push(Occurrence { placeholder: Placeholder { name, format }, within })
   if is_choice {
-    @read_branches(edit input, Choice { name, is_plural: kind == "plural" }, within)
+    @read_branches(edit input, name, is_plural: kind == "plural", within)
   }
 
   input.expect_token("}")
 }
 
-fn Message.read_branches(edit self, edit input: Scanner, take empty: Choice, within: [Branch]) {
+fn Message.read_branches(edit self, edit input: Scanner, name: Str, is_plural: Bool, within: [Branch]) {
   choice = @choices.size
-  @choices.push(empty)
+  @choices.push(Choice { name, is_plural, within })
   while input.skip_to_token() is some(next) and next != '}' {
-    label = read_label(edit input, @choices[choice].is_plural)
+    label = read_label(edit input, is_plural)
     if @choices[choice].labels.has(label) { fail input.error("the branch {label} is repeated") }
     @choices[choice].labels.push(label)
     input.expect_token("\{")

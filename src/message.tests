@@ -11,7 +11,7 @@ test "placeholders are found with their types and styles, however they're spaced
 test "a plural has its labels, its offset and its #" {
   text = `{n, plural, offset:1 =00 {Nobody} one {{name}} other {{name} and # more}}`
   expect parse(text).choices
-    == [Choice { name: "n", is_plural: true, labels: ["=0", "one", "other"] }]
+    == [Choice { name: "n", is_plural: true, within: [], labels: ["=0", "one", "other"] }]
   expect placeholders(text) == [`{n, plural, offset:1}`, `{name}`, `{name}`, `the # of {n}`]
 }
 
@@ -70,6 +70,14 @@ test "choices nest eight deep, and no deeper" {
   (open, close) = (`{a, select, other {`, `}}`)
   expect parse(open.repeat(8) + close.repeat(8)).choices.size == 8
   expect parse(open.repeat(9) + close.repeat(9)) fails scan.ParseError { .. }
+}
+
+test "a message has at most 500 placeholders and 500 branches" {
+  expect parse(`{a}`.repeat(500)).occurrences.size == 500
+  expect parse(`{a}`.repeat(501)) fails scan.ParseError { .. }
+  two_branches = `{a, select, b {} other {}}`
+  expect parse(two_branches.repeat(250)).choices.size == 250
+  expect parse(two_branches.repeat(251)) fails scan.ParseError { .. }
 }
 
 const fragments: List<Text> = [
