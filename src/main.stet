@@ -9,6 +9,7 @@ import server/http
 import server/members
 import server/saved_state
 import ./accounts
+import ./catalogs
 import ./languages
 import ./people
 import ./state { admin_role, database }
@@ -17,6 +18,7 @@ fn add_routes(edit router: http.Router<Text>) {
   accounts.add_routes(edit router)
   languages.add_routes(edit router)
   people.add_routes(edit router)
+  catalogs.add_routes(edit router)
   router.health("/healthz", () => true)
 }
 
@@ -31,7 +33,7 @@ fn main() {
   http_config = http.Config {
     max_body: 65_536,
     staff_role: admin_role,
-    logged_params: ["language", "name"],
+    logged_params: ["language", "name", "team"],
   }
 
   // Check the settings first, since opening the data may upgrade it, and that can't be undone.

@@ -3,7 +3,7 @@
 import json
 import server/access_test { Customer }
 import server/request_search
-import server/scenarios { TestClient, anonymous, as_user }
+import server/scenarios { Reply, TestClient, anonymous, as_user }
 
 // Runs a scene on a server that has an admin, French and Polish.
 pub fn with_server(scene: fn()) {
@@ -31,12 +31,40 @@ pub fn grant(name: Str, teams: List<Text> = [], languages: List<Text> = []) {
   expect log_in("admin").put("/people/{name}/rights", body).status() == 200
 }
 
-fn set_up_customer(name: Str) -> Customer {
+pub fn join_team(name: Str, team: Str) -> TestClient {
   member = sign_up(name)
-  grant(name, teams: [name])
+  grant(name, teams: [team])
+  member
+}
+
+// Submits a catalog of keys and texts, none of which has a context.
+pub fn submit_texts(
+  member: TestClient,
+  texts: [(Text, Text)],
+  languages: List<Text> = ["fr"],
+  path: Str = "/teams/tax/catalogs/form",
+) -> Reply {
+  var messages = json.object()
+  for (key, text) in texts {
+    messages = messages.object(key, json.object().put("text", text))
+  }
+
+  member.put(path, json.object().put("languages", languages).object("messages", messages).finish())
+}
+
+fn set_up_customer(name: Str) -> Customer {
+  (member, spare) = (join_team(name, name), join_team("{name}-spare", name))
+  texts: List<(Text, Text)> = [
+    ("{name}.title", "Form of {name}"),
+    ("{name}.help", "Help for {name}"),
+  ]
+  expect submit_texts(member, texts, ["fr", "pl"], "/teams/{name}/catalogs/{name}-form").status()
+    == 201
+  (admin, no_rights) = (log_in("admin"), `{"teams":[],"languages":[]}`)
   Customer {
     people: [member],
-    staff: [log_in("admin")],
+    staff: [admin],
+    leavers: [(spare, admin.new_request("PUT", "/people/{name}-spare/rights", no_rights))],
     staff_only: ["PUT /languages/*", "/people/*"],
   }
 }

@@ -140,7 +140,13 @@ fn Message.read_argument(edit self, edit input: Scanner, within: [Branch]) {
   input.expect_token("}")
 }
 
-fn Message.read_branches(edit self, edit input: Scanner, name: Str, is_plural: Bool, within: [Branch]) {
+fn Message.read_branches(
+  edit self,
+  edit input: Scanner,
+  name: Str,
+  is_plural: Bool,
+  within: [Branch],
+) {
   choice = @choices.size
   @choices.push(Choice { name, is_plural, within })
   while input.skip_to_token() is some(next) and next != '}' {

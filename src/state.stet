@@ -2,6 +2,7 @@
 import error
 import server/saved_state { Tx }
 import server/store
+import ./catalog { Catalog }
 import ./language { Language, Tag }
 
 pub const admin_role = 1
@@ -18,8 +19,9 @@ pub fn is_name(text: Str) -> Bool {
 pub data Rights { teams: List<Text> = [], languages: List<Text> = [] }
 
 pub type State {
-  pub languages: store.Table<Text, Language> = store.Table(),  // by tag
-  pub rights: store.Table<Text, Rights> = store.Table(),       // by member id
+  pub languages: store.Table<Text, Language> = store.Table(),        // by tag
+  pub rights: store.Table<Text, Rights> = store.Table(),             // by member id
+  pub catalogs: store.Table<(Text, Text), Catalog> = store.Table(),  // by team and name
 }
 
 pub State is store.Tables
@@ -42,11 +44,23 @@ pub State is saved_state.Stored {
 
   // This runs after every change, whichever route made it. If a rule is broken, nothing is saved.
   fn rules(before: State, after: State, edit tx: Tx) {
-    State { languages, rights } = after  // A new table won't compile until it's listed here.
+    // A new table won't compile until it's listed here.
+    State { languages, rights, catalogs } = after
 
     is_admin = tx.role >= admin_role
     set_by_admin = languages.all_changes(before.languages, (_, _, _) => is_admin)
       and rights.all_changes(before.rights, (_, _, _) => is_admin)
     tx.guard_rule("only an admin configures the service", set_by_admin)
+
+    own_rights = before.rights_of(tx.user_id)
+    own_catalogs =
+      catalogs.all_changes(before.catalogs, ((team, _), _, _) => own_rights.teams.has(team))
+    tx.guard_rule("only a team's members change its catalogs", own_catalogs)
+
+    within_quota = catalogs.all_changes(before.catalogs, ((team, _), _, _) => {
+      catalogs.count_under(team) <= 1_000
+    })
+
+    tx.guard_rule("a team's quota", within_quota, message: "A team may have 1,000 catalogs.")
   }
 }

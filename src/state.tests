@@ -4,6 +4,8 @@
 fn sample_state() -> State {
   var state = State {}
   state.languages.put("fr", Language { plural_forms: [:one, :other] })
+  state.rights.put("ann", Rights { teams: ["tax"] })
+  state.catalogs.put(("tax", "form"), Catalog {})
   state
 }
 
@@ -27,4 +29,19 @@ test "only an admin gives rights" {
   user = each("admin", "ann")
   rights = Rights { teams: ["housing"] }
   expect is_allowed(user, state => state.rights.put("ann", rights)) == (user == "admin")
+}
+
+test "only a team's members change its catalogs" {
+  user = each("admin", "ann", "bo")
+  expect is_allowed(user, state => state.catalogs.put(("tax", "new"), Catalog {}))
+    == (user == "ann")
+  expect is_allowed(user, state => state.catalogs.remove(("tax", "form"))) == (user == "ann")
+}
+
+test "a team has at most 1,000 catalogs" {
+  more = each(999, 1_000)
+  expect is_allowed(
+    "ann",
+    state => for i in 0..more { state.catalogs.put(("tax", "{i}"), Catalog {}) },
+  ) == (more == 999)
 }

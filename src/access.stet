@@ -1,0 +1,22 @@
+// Who may do what. Each `check` here can only be made by the function that tests for it.
+import error
+import ./catalog { Catalog }
+import ./state { State }
+
+// A caller who is in this team.
+pub check TeamMember { pub readonly team: Text }
+
+// An outsider gets 404, as if the team didn't exist. So does an admin who isn't in it.
+pub fn team_member(state: State, member_id: Str, team: Str) -> TeamMember {
+  claim succeeds == state.rights_of(member_id).teams.has(team)
+  claim if succeeds { result.team == team }
+
+  if not state.rights_of(member_id).teams.has(team) { fail error.not_found() }
+  TeamMember { team }
+}
+
+pub fn TeamMember.key(self, catalog_name: Str) -> (Text, Text) { (@team, catalog_name) }
+
+pub fn TeamMember.catalog(self, state: State, name: Str) -> Catalog {
+  error.found(state.catalogs.get(@key(name)))
+}

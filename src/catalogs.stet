@@ -1,0 +1,100 @@
+// The routes by which a team submits its catalogs.
+import json { Json }
+import server/http { Request, Response, SignedIn }
+import server/verbs { Verbs }
+import ./access
+import ./catalog { Catalog, Changes, Key, Source }
+import ./language { Tag }
+import ./message
+import ./paging { Paging }
+import ./refusal { Mistake }
+import ./state { database, Name }
+
+pub fn add_routes(edit router: http.Router<Text>) {
+  router.read("GET /teams/:team/catalogs", list)
+  router.write("DELETE /teams/:team/catalogs/:name", delete)
+  router.with(http.Options { max_body: 1 << 20, cpu: 2s }, group => {
+    group.write("PUT /teams/:team/catalogs/:name", submit)
+  })
+}
+
+data Summary is Json { name: Text, revision: Int, languages: List<Text>, message_count: Int }
+
+data SummaryPage { catalogs: List<Summary>, next: Text? }
+SummaryPage is Json { writes_null = true }
+
+fn list(caller: SignedIn<Text>, request: Request, team: Name, paging: Paging) -> SummaryPage {
+  database.read(request, state => {
+    member = access.team_member(state, caller.id, team)
+    rows = state.catalogs.all().under(member.team)
+    page = rows.page(paging.from, paging.limit, ((_, name), found) => Summary {
+      name,
+      revision: found.revision,
+      languages: found.languages,
+      message_count: found.messages.size,
+    })
+
+    SummaryPage { catalogs: page.items, next: page.next }
+  })
+}
+
+// These keep the jobs of one submission within what a single change can save.
+type Languages = Set<Tag> where 1 <= it.size <= 24, "must have 1 to 24 languages"
+type Messages = Map<Key, Source> where it.size <= 2_000, "must have at most 2,000 messages"
+
+data Submission is Json { languages: Languages, messages: Messages }
+data Receipt is Json { revision: Int, changes: Changes }
+
+// Replaces the whole catalog, or changes nothing if any message in it can't be parsed.
+fn submit(
+  caller: SignedIn<Text>,
+  request: Request,
+  team: Name,
+  name: Name,
+  sent: Submission,
+) -> Response {
+  mistakes = syntax_mistakes(sent.messages)
+  database.write(request, caller, (state, tx) => {
+    member = access.team_member(state, tx.user_id, team)
+    if not mistakes.is_empty() {
+      return refusal.respond("invalid_messages", "some messages can't be parsed", mistakes)
+    }
+
+    before = state.catalogs.get(member.key(name)) else Catalog {}
+    var after = Catalog {
+      revision: before.revision,
+      languages: state.known_languages(sent.languages),
+      messages: sent.messages,
+    }
+
+    if after != before {
+      after.revision += 1
+      state.catalogs.put(member.key(name), after)
+    }
+
+    status: u16 = if before.revision == 0 { 201 } else { 200 }
+    http.json_of(status, Receipt {
+      revision: after.revision,
+      changes: catalog.changes(before, after),
+    })
+  })
+}
+
+fn syntax_mistakes(messages: Map<Key, Source>) -> List<Mistake> {
+  messages.filter_map((key, source) => {
+    _ = message.parse(source.text) catch e {
+      return Mistake { key, code: "syntax", message: "{e}" }
+    }
+
+    none
+  })
+}
+
+fn delete(caller: SignedIn<Text>, request: Request, team: Name, name: Name) -> Response {
+  database.write(request, caller, (state, tx) => {
+    member = access.team_member(state, tx.user_id, team)
+    _ = member.catalog(state, name)
+    state.catalogs.remove(member.key(name))
+    http.empty(204)
+  })
+}

@@ -1,0 +1,75 @@
+import server/scenarios
+import ./main { grant, join_team, log_in, submit_texts, with_server }
+
+with scenarios
+
+const path = "/teams/tax/catalogs/form"
+
+test "a submission says which messages are new, changed and removed" {
+  with_server(() => {
+    ann = join_team("ann", "tax")
+    first = submit_texts(ann, [("a", "Name"), ("b", "Open"), ("c", "Age"), ("d", "Town")])
+    expect first.status() == 201 and first.int_at("changes.added.size") == 4
+
+    second = ann.put(
+      path,
+      `{"languages":["fr"],"messages":{"a":{"text":"Name"},"e":{"text":"Job"},`
+        + `"b":{"text":"Open","context":"button"},"c":{"text":"Your age"}}}`,
+    )
+    expect second.status() == 200 and second.int_at("revision") == 2
+    expect second.json_at("changes") == `{"added":["e"],"changed":["b","c"],"removed":["d"]}`
+    expect ann.get("/teams/tax/catalogs").json_at("catalogs")
+      == `[{"name":"form","revision":2,"languages":["fr"],"message_count":4}]`
+  })
+}
+
+test "the same messages in another order aren't a new revision" {
+  with_server(() => {
+    ann = join_team("ann", "tax")
+    _ = submit_texts(ann, [("a", "Name"), ("b", "Age")])
+    expect submit_texts(ann, [("b", "Age"), ("a", "Name")]).int_at("revision") == 1
+  })
+}
+
+test "a catalog with bad messages is refused whole, and each is named" {
+  with_server(() => {
+    ann = join_team("ann", "tax")
+    reply = submit_texts(ann, [("a", `{name`), ("b", "Fine"), ("c", `{n, plural, one {#}}`)])
+    expect reply.status() == 422 and reply.int_at("problems.size") == 2
+    expect reply.text_at("problems.0.key") == "a" and reply.text_at("problems.1.key") == "c"
+    expect ann.get("/teams/tax/catalogs").int_at("catalogs.size") == 0
+  })
+}
+
+test "a catalog needs known languages, and distinct keys with text that fits" {
+  with_server(() => {
+    ann = join_team("ann", "tax")
+    expect submit_texts(ann, [("a", "Name")], ["de"]).status() == 422
+    expect submit_texts(ann, [("a", "Name")], []).status() == 400
+    expect submit_texts(ann, [("", "Name")]).status() == 400
+    for text in ["", " \u{a0}", "a\u{0}", "a".repeat(4_001)] {
+      expect submit_texts(ann, [("a", text)]).status() == 400
+    }
+
+    expect submit_texts(ann, List.filled_by(2_001, i => ("{i}", "Name"))).status() == 400
+    twice = `{"languages":["fr"],"messages":{"a":{"text":"Name"},"a":{"text":"Age"}}}`
+    expect ann.put(path, twice).status() == 400
+  })
+}
+
+test "only a team's current members reach its catalogs" {
+  with_server(() => {
+    (ann, bo, former) =
+      (join_team("ann", "tax"), join_team("bo", "housing"), join_team("cy", "tax"))
+    _ = submit_texts(former, [("a", "Name")])
+    grant("cy")
+    for outsider in [bo, former, log_in("admin")] {
+      expect outsider.get("/teams/tax/catalogs").status() == 404
+      expect submit_texts(outsider, [("a", "Age")]).status() == 404
+      expect outsider.delete(path).status() == 404
+    }
+
+    expect ann.delete(path).status() == 204
+    expect ann.delete(path).status() == 404
+  })
+}
