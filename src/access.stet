@@ -20,3 +20,17 @@ pub fn TeamMember.key(self, catalog_name: Str) -> (Text, Text) { (@team, catalog
 pub fn TeamMember.catalog(self, state: State, name: Str) -> Catalog {
   error.found(state.catalogs.get(@key(name)))
 }
+
+// A caller who translates into this language.
+pub check Translator { pub readonly id: Text, pub readonly language: Text }
+
+pub fn translator(state: State, member_id: Str, language: Str) -> Translator {
+  claim succeeds == state.rights_of(member_id).languages.has(language)
+  claim if succeeds { result.id == member_id and result.language == language }
+
+  if not state.rights_of(member_id).languages.has(language) {
+    fail error.forbidden("you don't translate into that language", code: "not_your_language")
+  }
+
+  Translator { id: member_id, language }
+}

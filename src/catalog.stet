@@ -30,6 +30,8 @@ pub data Catalog {
   messages: Map<Key, Source> = Map(),
 }
 
+pub fn Catalog.sources(self) -> Set<Source> { Set.of(@messages.values()) }
+
 // The keys whose messages differ between two versions of a catalog.
 pub data Changes { added: List<Text>, changed: List<Text>, removed: List<Text> }
 pub Changes is Json

@@ -7,6 +7,7 @@ import ./catalog { Catalog, Changes, Key, Source }
 import ./language { Tag }
 import ./message
 import ./paging { Paging }
+import ./queue
 import ./refusal { Mistake }
 import ./state { database, Name }
 
@@ -43,7 +44,7 @@ type Languages = Set<Tag> where 1 <= it.size <= 24, "must have 1 to 24 languages
 type Messages = Map<Key, Source> where it.size <= 2_000, "must have at most 2,000 messages"
 
 data Submission is Json { languages: Languages, messages: Messages }
-data Receipt is Json { revision: Int, changes: Changes }
+data Receipt is Json { revision: Int, changes: Changes, jobs_opened: Int }
 
 // Replaces the whole catalog, or changes nothing if any message in it can't be parsed.
 fn submit(
@@ -67,16 +68,15 @@ fn submit(
       messages: sent.messages,
     }
 
+    var jobs_opened = 0
     if after != before {
       after.revision += 1
-      state.catalogs.put(member.key(name), after)
+      jobs_opened = queue.save_catalog(edit state, edit tx, member, name, after)
     }
 
     status: u16 = if before.revision == 0 { 201 } else { 200 }
-    http.json_of(status, Receipt {
-      revision: after.revision,
-      changes: catalog.changes(before, after),
-    })
+    changes = catalog.changes(before, after)
+    http.json_of(status, Receipt { revision: after.revision, changes, jobs_opened })
   })
 }
 
@@ -93,8 +93,7 @@ fn syntax_mistakes(messages: Map<Key, Source>) -> List<Mistake> {
 fn delete(caller: SignedIn<Text>, request: Request, team: Name, name: Name) -> Response {
   database.write(request, caller, (state, tx) => {
     member = access.team_member(state, tx.user_id, team)
-    _ = member.catalog(state, name)
-    state.catalogs.remove(member.key(name))
+    queue.remove_catalog(edit state, member, name)
     http.empty(204)
   })
 }

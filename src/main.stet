@@ -13,12 +13,14 @@ import ./catalogs
 import ./languages
 import ./people
 import ./state { admin_role, database }
+import ./translating
 
 fn add_routes(edit router: http.Router<Text>) {
   accounts.add_routes(edit router)
   languages.add_routes(edit router)
   people.add_routes(edit router)
   catalogs.add_routes(edit router)
+  translating.add_routes(edit router)
   router.health("/healthz", () => true)
 }
 

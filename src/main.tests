@@ -37,6 +37,12 @@ pub fn join_team(name: Str, team: Str) -> TestClient {
   member
 }
 
+pub fn join_translators(name: Str, languages: List<Text> = ["fr", "pl"]) -> TestClient {
+  translator = sign_up(name)
+  grant(name, languages: languages)
+  translator
+}
+
 // Submits a catalog of keys and texts, none of which has a context.
 pub fn submit_texts(
   member: TestClient,
@@ -63,9 +69,9 @@ fn set_up_customer(name: Str) -> Customer {
   (admin, no_rights) = (log_in("admin"), `{"teams":[],"languages":[]}`)
   Customer {
     people: [member],
-    staff: [admin],
+    staff: [admin, join_translators("{name}-translator")],
     leavers: [(spare, admin.new_request("PUT", "/people/{name}-spare/rights", no_rights))],
-    staff_only: ["PUT /languages/*", "/people/*"],
+    staff_only: ["PUT /languages/*", "/people/*", "/languages/:language/jobs"],
   }
 }
 

@@ -2,7 +2,7 @@
 import error
 import server/saved_state { Tx }
 import server/store
-import ./catalog { Catalog }
+import ./catalog { Catalog, Source }
 import ./language { Language, Tag }
 
 pub const admin_role = 1
@@ -18,10 +18,35 @@ pub fn is_name(text: Str) -> Bool {
 // The teams that a person is in, and the languages that they translate into.
 pub data Rights { teams: List<Text> = [], languages: List<Text> = [] }
 
+pub data CatalogIndexes { source: store.Index<Source> }
+
+pub CatalogIndexes is store.Indexes<(Text, Text), Catalog> {
+  fn add_keys(edit self, _key: (Text, Text), row: Catalog) {
+    for source in row.sources() { @source.add(source) }
+  }
+}
+
+// A translation that's waiting to be made. The row is removed when it's done or no longer needed.
+pub data Job { language: Text, source: Source, queued_at: Moment }
+
+pub data JobIndexes { source: store.Index<(Text, Source)>, queue: store.Index<(Text, Moment)> }
+
+pub JobIndexes is store.Indexes<Text, Job> {
+  fn add_keys(edit self, _id: Text, job: Job) {
+    @source.add_unique((job.language, job.source))
+    @queue.add((job.language, job.queued_at))
+  }
+}
+
 pub type State {
-  pub languages: store.Table<Text, Language> = store.Table(),        // by tag
-  pub rights: store.Table<Text, Rights> = store.Table(),             // by member id
-  pub catalogs: store.Table<(Text, Text), Catalog> = store.Table(),  // by team and name
+  // By tag.
+  pub languages: store.Table<Text, Language> = store.Table(),
+  // By member id.
+  pub rights: store.Table<Text, Rights> = store.Table(),
+  // By team and name. queue.stet makes every edit, so that the jobs follow.
+  pub catalogs: store.Table<(Text, Text), Catalog, store.InMemory, CatalogIndexes> = store.Table(),
+  // By id.
+  pub jobs: store.Table<Text, Job, store.InMemory, JobIndexes> = store.Table(),
 }
 
 pub State is store.Tables
@@ -29,6 +54,11 @@ pub State is store.Tables
 pub const database = saved_state.Database<State>.new()
 
 pub fn State.rights_of(self, member_id: Str) -> Rights { @rights.get(member_id) else Rights {} }
+
+pub fn State.job_id(self, language: Str, source: Source) -> Text? {
+  (id, _) = try @jobs.find(it => it.source, (language, source))
+  id
+}
 
 // Returns the tags in order, or fails if one of them isn't configured.
 pub fn State.known_languages(self, tags: Set<Tag>) -> List<Text> {
@@ -45,7 +75,7 @@ pub State is saved_state.Stored {
   // This runs after every change, whichever route made it. If a rule is broken, nothing is saved.
   fn rules(before: State, after: State, edit tx: Tx) {
     // A new table won't compile until it's listed here.
-    State { languages, rights, catalogs } = after
+    State { languages, rights, catalogs, jobs: _ } = after
 
     is_admin = tx.role >= admin_role
     set_by_admin = languages.all_changes(before.languages, (_, _, _) => is_admin)

@@ -1,0 +1,66 @@
+// Keeps the queue in step with the catalogs. There's a job for a source in a language exactly when
+// some catalog needs that translation and there isn't one to serve.
+import server/saved_state { Tx }
+import ./access { TeamMember }
+import ./catalog { Catalog, Source }
+import ./state { Job, State }
+
+// Adds or replaces a catalog, and returns how many jobs that opened.
+pub fn save_catalog(
+  edit state: State,
+  edit tx: Tx,
+  member: TeamMember,
+  name: Str,
+  after: Catalog,
+) -> Int {
+  before = state.catalogs.get(member.key(name)) else Catalog {}
+  state.catalogs.put(member.key(name), after)
+
+  (old_sources, new_sources) = (before.sources(), after.sources())
+  dropped_languages = before.languages.filter(tag => not after.languages.has(tag))
+  for source in old_sources {
+    dropped = if new_sources.has(source) { dropped_languages[..] } else { before.languages[..] }
+    withdraw_unneeded(edit state, source, dropped)
+  }
+
+  var opened = 0
+  for source in new_sources {
+    for language in after.languages {
+      if open_job(edit state, edit tx, language, source) { opened += 1 }
+    }
+  }
+
+  opened
+}
+
+pub fn remove_catalog(edit state: State, member: TeamMember, name: Str) {
+  removed = member.catalog(state, name)
+  state.catalogs.remove(member.key(name))
+  for source in removed.sources() { withdraw_unneeded(edit state, source, removed.languages) }
+}
+
+// Returns false if no new job is called for.
+fn open_job(edit state: State, edit tx: Tx, language: Str, source: Source) -> Bool {
+  if state.job_id(language, source) is not none { return false }
+  state.jobs.insert(tx.new_id(), Job { language, source, queued_at: tx.now })
+  true
+}
+
+// Removes the source's jobs in these languages, unless a catalog still needs them.
+fn withdraw_unneeded(edit state: State, source: Source, languages: [Text]) {
+  queued = languages.filter(language => state.job_id(language, source) is not none)
+  for language in unneeded_languages(state, source, queued) {
+    if state.job_id(language, source) is some(id) { state.jobs.remove(id) }
+  }
+}
+
+// Returns those of `languages` in which no catalog needs the source.
+fn unneeded_languages(state: State, source: Source, languages: [Text]) -> List<Text> {
+  var unneeded = copy languages
+  for row in state.catalogs.all_with_key(it => it.source, source) {
+    if unneeded.is_empty() { break }
+    _ = state.catalogs.read(row.key(), user => unneeded.retain(tag => not user.languages.has(tag)))
+  }
+
+  unneeded
+}
