@@ -14,7 +14,7 @@ import ./state { database, Name }
 pub fn add_routes(edit router: http.Router<Text>) {
   router.read("GET /teams/:team/catalogs", list)
   router.write("DELETE /teams/:team/catalogs/:name", delete)
-  router.with(http.Options { max_body: 1 << 20, cpu: 2s }, group => {
+  router.with(http.Options { max_body: 1 << 20, cpu: 5s }, group => {
     group.write("PUT /teams/:team/catalogs/:name", submit)
   })
 }
@@ -39,11 +39,13 @@ fn list(caller: SignedIn<Text>, request: Request, team: Name, paging: Paging) ->
   })
 }
 
-// These keep the jobs of one submission within what a single change can save.
 type Languages = Set<Tag> where 1 <= it.size <= 24, "must have 1 to 24 languages"
-type Messages = Map<Key, Source> where it.size <= 2_000, "must have at most 2,000 messages"
 
-data Submission is Json { languages: Languages, messages: Messages }
+// One change opens all of a submission's jobs, and other writers wait for it. At this limit, that's
+// about a second.
+data Submission is Json { languages: Languages, messages: Map<Key, Source> }
+  where messages.size <= 20_000 / languages.size, "messages times languages must be at most 20,000"
+
 data Receipt is Json { revision: Int, changes: Changes, jobs_opened: Int }
 
 // Replaces the whole catalog, or changes nothing if any message in it can't be parsed.

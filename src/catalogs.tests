@@ -51,7 +51,8 @@ test "a catalog needs known languages, and distinct keys with text that fits" {
       expect submit_texts(ann, [("a", text)]).status() == 400
     }
 
-    expect submit_texts(ann, List.filled_by(2_001, i => ("{i}", "Name"))).status() == 400
+    expect submit_texts(ann, List.filled_by(10_001, i => ("{i}", "Name")), ["fr", "pl"]).status()
+      == 400
     twice = `{"languages":["fr"],"messages":{"a":{"text":"Name"},"a":{"text":"Age"}}}`
     expect ann.put(path, twice).status() == 400
   })
