@@ -1,7 +1,7 @@
 // Who may do what. Each `check` here can only be made by the function that tests for it.
 import error
 import ./catalog { Catalog }
-import ./state { State }
+import ./state { Job, State }
 
 // A caller who is in this team.
 pub check TeamMember { pub readonly team: Text }
@@ -33,4 +33,24 @@ pub fn translator(state: State, member_id: Str, language: Str) -> Translator {
   }
 
   Translator { id: member_id, language }
+}
+
+// A job that the caller holds.
+pub check HeldJob { pub readonly id: Text, pub readonly job: Job }
+
+pub fn Translator.held_job(self, state: State, id: Str) -> HeldJob {
+  claim if succeeds {
+    result.id == id
+      and state.jobs.row(id) == result.job
+      and result.job.language == @language
+      and result.job.is_held_by(@id)
+  }
+
+  job = error.found(state.jobs.get(id))
+  if job.language != @language { fail error.not_found() }
+  if not job.is_held_by(@id) {
+    fail error.conflict("you don't hold that job", code: "not_claimed")
+  }
+
+  HeldJob { id, job }
 }

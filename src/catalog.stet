@@ -1,6 +1,7 @@
 // A team's messages for one form or site.
 import json { Json }
 import unicode
+import ./message { Message }
 
 pub type Key = Text where 1 <= it.size <= 200
 
@@ -22,6 +23,10 @@ pub fn has_control_byte(text: Str) -> Bool {
 // translations, whichever key, catalog or team they come from.
 pub data Source { context: Context = "", text: SourceText }
 pub Source is Ordered, Json
+
+pub fn Source.parsed(self) -> Message {
+  message.parse(@text) catch _ { panic("a source is parsed before it's saved") }
+}
 
 // `revision` counts the submissions that changed it.
 pub data Catalog {

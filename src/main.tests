@@ -58,6 +58,10 @@ pub fn submit_texts(
   member.put(path, json.object().put("languages", languages).object("messages", messages).finish())
 }
 
+pub fn claim_job(translator: TestClient, language: Str = "fr") -> Reply {
+  translator.post("/languages/{language}/claim", "")
+}
+
 fn set_up_customer(name: Str) -> Customer {
   (member, spare) = (join_team(name, name), join_team("{name}-spare", name))
   texts: List<(Text, Text)> = [
@@ -71,7 +75,9 @@ fn set_up_customer(name: Str) -> Customer {
     people: [member],
     staff: [admin, join_translators("{name}-translator")],
     leavers: [(spare, admin.new_request("PUT", "/people/{name}-spare/rights", no_rights))],
-    staff_only: ["PUT /languages/*", "/people/*", "/languages/:language/jobs"],
+    staff_only: [
+      "PUT /languages/*", "/people/*", "/languages/:language/jobs/*", "/languages/:language/claim",
+    ],
   }
 }
 

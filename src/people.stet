@@ -6,6 +6,7 @@ import server/http { Request, Response, SignedIn, Staff }
 import server/members { Member }
 import server/verbs { Verbs }
 import ./language { Tag }
+import ./leases
 import ./paging { Paging }
 import ./state { database, Name, Rights, State }
 
@@ -42,6 +43,7 @@ fn set_rights(admin: Staff<Text>, request: Request, name: Str, wanted: NewRights
     member = error.found(tx.members.by_name(name))
     languages = state.known_languages(wanted.languages)
     state.rights.put(member.id, Rights { teams: wanted.teams.keys().sorted(), languages })
+    leases.release_revoked(edit state, member.id, tx.now)
 
     // A repeated request mustn't show them what they may no longer see.
     tx.withhold_stored_responses(member.id)

@@ -3,7 +3,7 @@ import error
 import server/saved_state { Tx }
 import server/store
 import ./catalog { Catalog, Source }
-import ./language { Language, Tag }
+import ./language { Language, PluralForm, Tag }
 
 pub const admin_role = 1
 
@@ -26,15 +26,30 @@ pub CatalogIndexes is store.Indexes<(Text, Text), Catalog> {
   }
 }
 
-// A translation that's waiting to be made. The row is removed when it's done or no longer needed.
-pub data Job { language: Text, source: Source, queued_at: Moment }
+// A translator's claim on a job. After `until` another may take the job, but till one does, it's
+// still theirs to answer.
+pub data Lease { translator: Text, until: Moment }
 
-pub data JobIndexes { source: store.Index<(Text, Source)>, queue: store.Index<(Text, Moment)> }
+// A translation that's waiting to be made. The row is removed when it's done or no longer needed.
+pub data Job { language: Text, source: Source, queued_at: Moment, lease: Lease? = none }
+
+pub fn Job.is_leased(self, now: Moment) -> Bool { @lease is some(lease) and now < lease.until }
+
+pub fn Job.is_held_by(self, member_id: Str) -> Bool {
+  @lease is some(lease) and lease.translator == member_id
+}
+
+pub data JobIndexes {
+  source: store.Index<(Text, Source)>,
+  queue: store.Index<(Text, Moment)>,
+  holder: store.Index<(Text, Text)>,
+}
 
 pub JobIndexes is store.Indexes<Text, Job> {
   fn add_keys(edit self, _id: Text, job: Job) {
     @source.add_unique((job.language, job.source))
     @queue.add((job.language, job.queued_at))
+    if job.lease is some(lease) { @holder.add_unique((lease.translator, job.language)) }
   }
 }
 
@@ -55,8 +70,17 @@ pub const database = saved_state.Database<State>.new()
 
 pub fn State.rights_of(self, member_id: Str) -> Rights { @rights.get(member_id) else Rights {} }
 
+pub fn State.plural_forms(self, language: Str) -> List<PluralForm> {
+  @languages.get(language)?.plural_forms else panic("a language in use is never removed")
+}
+
 pub fn State.job_id(self, language: Str, source: Source) -> Text? {
   (id, _) = try @jobs.find(it => it.source, (language, source))
+  id
+}
+
+pub fn State.job_held_by(self, member_id: Str, language: Str) -> Text? {
+  (id, _) = try @jobs.find(it => it.holder, (member_id, language))
   id
 }
 
@@ -75,7 +99,7 @@ pub State is saved_state.Stored {
   // This runs after every change, whichever route made it. If a rule is broken, nothing is saved.
   fn rules(before: State, after: State, edit tx: Tx) {
     // A new table won't compile until it's listed here.
-    State { languages, rights, catalogs, jobs: _ } = after
+    State { languages, rights, catalogs, jobs } = after
 
     is_admin = tx.role >= admin_role
     set_by_admin = languages.all_changes(before.languages, (_, _, _) => is_admin)
@@ -92,5 +116,28 @@ pub State is saved_state.Stored {
     })
 
     tx.guard_rule("a team's quota", within_quota, message: "A team may have 1,000 catalogs.")
+
+    fair_edits = jobs.all_changes(before.jobs, (_, old_job, new_job) => {
+      new_job is not some(job)
+        or is_fair_edit(old_job, job, tx.user_id, own_rights, is_admin, tx.now)
+    })
+
+    tx.guard_rule("a job keeps its source, and has one translator at a time", fair_edits)
   }
+}
+
+fn is_fair_edit(
+  before: Job?,
+  after: Job,
+  member_id: Str,
+  rights: Rights,
+  is_admin: Bool,
+  now: Moment,
+) -> Bool {
+  was = before else return after.lease is none
+  if (after.language, after.source) != (was.language, was.source) { return false }
+  if after.lease is none { return was.is_held_by(member_id) or is_admin }
+  after.is_held_by(member_id)
+    and rights.languages.has(after.language)
+    and (was.is_held_by(member_id) or not was.is_leased(now))
 }

@@ -1,11 +1,21 @@
 // These tests break each rule in `State.rules` on purpose. The routes never do, so nothing else
 // would notice if a rule were weakened or removed.
+import ./catalog { SourceText }
+
+fn job(text: SourceText) -> Job {
+  Job { language: "fr", source: Source { text }, queued_at: Moment.epoch() }
+}
+
+fn lease_for(translator: Str) -> Lease { Lease { translator, until: Moment.epoch() + 1h } }
 
 fn sample_state() -> State {
   var state = State {}
   state.languages.put("fr", Language { plural_forms: [:one, :other] })
   state.rights.put("ann", Rights { teams: ["tax"] })
   state.catalogs.put(("tax", "form"), Catalog {})
+  for name in ["tim", "uma"] { state.rights.put(name, Rights { languages: ["fr"] }) }
+  state.jobs.put("free", job("Age"))
+  state.jobs.put("held", Job { ..job(`Hello {name}`), lease: lease_for("tim") })
   state
 }
 
@@ -44,4 +54,27 @@ test "a team has at most 1,000 catalogs" {
     "ann",
     state => for i in 0..more { state.catalogs.put(("tax", "{i}"), Catalog {}) },
   ) == (more == 999)
+}
+
+fn may_set_lease(user: Str, id: Str, lease: Lease?) -> Bool {
+  is_allowed(user, state => _ = state.jobs.update(id, row => row.lease = lease))
+}
+
+test "a job is claimed only when it's free, by one of its language's translators for themselves" {
+  expect may_set_lease("uma", "free", lease_for("uma"))
+  expect not may_set_lease("uma", "held", lease_for("uma"))
+  expect not may_set_lease("ann", "free", lease_for("ann"))
+  expect not may_set_lease("tim", "free", lease_for("uma"))
+}
+
+test "a job is released only by its holder or an admin" {
+  user = each("tim", "admin", "uma")
+  expect may_set_lease(user, "held", none) == (user != "uma")
+}
+
+test "a job's wording doesn't change under its translator" {
+  expect not is_allowed(
+    "tim",
+    state => _ = state.jobs.update("held", row => row.source.text = "Hi"),
+  )
 }

@@ -1,30 +1,80 @@
-// The routes by which translators find their work.
+// The routes by which translators find and claim their work.
 import json { Json }
-import server/http { Request, SignedIn }
+import server/http { Request, Response, SignedIn }
 import server/verbs { Verbs }
 import ./access
-import ./language { Tag }
+import ./language { PluralForm, Tag }
+import ./leases
 import ./paging { Paging }
-import ./state { database }
+import ./state { database, Job, State }
 
 pub fn add_routes(edit router: http.Router<Text>) {
   router.read("GET /languages/:language/jobs", list)
+  router.write("POST /languages/:language/claim", claim_job)
+  router.write("POST /languages/:language/jobs/:id/release", release)
 }
 
-data JobSummary is Json { id: Text, context: Text, text: Text }
+data JobSummary is Json { id: Text, context: Text, text: Text, is_claimed: Bool }
 
 data JobPage { total: Int, jobs: List<JobSummary>, next: Text? }
 JobPage is Json { writes_null = true }
 
 fn list(caller: SignedIn<Text>, request: Request, language: Tag, paging: Paging) -> JobPage {
+  now = Clock.now()
   database.read(request, state => {
     translator = access.translator(state, caller.id, language)
     rows = state.jobs.all_by(it => it.queue).under(translator.language)
     page = rows.page(paging.from, paging.limit, (id, job) => {
-      JobSummary { id, context: job.source.context, text: job.source.text }
+      JobSummary {
+        id,
+        context: job.source.context,
+        text: job.source.text,
+        is_claimed: job.is_leased(now),
+      }
     })
 
     total = state.jobs.all_by(it => it.queue).under(translator.language).count()
     JobPage { total, jobs: page.items, next: page.next }
+  })
+}
+
+// All that a translator needs to do a job.
+data Brief is Json {
+  id: Text,
+  context: Text,
+  text: Text,
+  claimed_until: Moment,
+  placeholders: List<Text>,
+  plural_forms: List<PluralForm>,
+}
+
+// Claiming again returns the same job, so this needs no idempotency key.
+fn claim_job(caller: SignedIn<Text>, request: Request, language: Tag) -> Response {
+  claimed = database.change(caller, (state, tx) => {
+    translator = access.translator(state, tx.user_id, language)
+    leases.assign(edit state, translator, tx.now)
+  })
+
+  (id, job) = claimed else return http.empty(204)
+  http.json_of(200, database.read(request, state => brief(state, id, job)))
+}
+
+fn brief(state: State, id: Str, job: Job) -> Brief {
+  source = job.source.parsed()
+  Brief {
+    id,
+    context: job.source.context,
+    text: job.source.text,
+    claimed_until: job.lease?.until else panic("a claimed job has no lease"),
+    placeholders: Set.of(source.occurrences.map(it => it.placeholder.spelling())).keys(),
+    plural_forms: state.plural_forms(job.language),
+  }
+}
+
+fn release(caller: SignedIn<Text>, request: Request, language: Tag, id: Str) -> Response {
+  database.write(request, caller, (state, tx) => {
+    held = access.translator(state, tx.user_id, language).held_job(state, id)
+    leases.release(edit state, held.id, tx.now)
+    http.empty(204)
   })
 }
