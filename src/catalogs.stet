@@ -15,6 +15,7 @@ pub fn add_routes(edit router: http.Router<Text>) {
   router.read("GET /teams/:team/catalogs", list)
   router.write("DELETE /teams/:team/catalogs/:name", delete)
   router.with(http.Options { max_body: 1 << 20, cpu: 5s }, group => {
+    // allow(mass-assignment): a Source is just what its team wrote.
     group.write("PUT /teams/:team/catalogs/:name", submit)
   })
 }

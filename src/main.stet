@@ -9,6 +9,7 @@ import server/http
 import server/members
 import server/saved_state
 import ./accounts
+import ./answers
 import ./catalogs
 import ./languages
 import ./people
@@ -21,6 +22,7 @@ fn add_routes(edit router: http.Router<Text>) {
   people.add_routes(edit router)
   catalogs.add_routes(edit router)
   translating.add_routes(edit router)
+  answers.add_routes(edit router)
   router.health("/healthz", () => true)
 }
 
@@ -35,7 +37,7 @@ fn main() {
   http_config = http.Config {
     max_body: 65_536,
     staff_role: admin_role,
-    logged_params: ["language", "name", "team"],
+    logged_params: ["id", "language", "name", "team"],
   }
 
   // Check the settings first, since opening the data may upgrade it, and that can't be undone.

@@ -62,6 +62,20 @@ pub fn claim_job(translator: TestClient, language: Str = "fr") -> Reply {
   translator.post("/languages/{language}/claim", "")
 }
 
+pub fn send_answer(translator: TestClient, id: Str, text: Str, language: Str = "fr") -> Reply {
+  translator.post(
+    "/languages/{language}/jobs/{id}/answer",
+    json.object().put("text", text).finish(),
+  )
+}
+
+// Claims the next job, which has to be for `source`, and answers it.
+pub fn translate(translator: TestClient, source: Str, text: Str, language: Str = "fr") {
+  job = claim_job(translator, language)
+  expect job.text_at("text") == source
+  expect send_answer(translator, job.text_at("id"), text, language).status() == 204
+}
+
 fn set_up_customer(name: Str) -> Customer {
   (member, spare) = (join_team(name, name), join_team("{name}-spare", name))
   texts: List<(Text, Text)> = [
@@ -70,10 +84,19 @@ fn set_up_customer(name: Str) -> Customer {
   ]
   expect submit_texts(member, texts, ["fr", "pl"], "/teams/{name}/catalogs/{name}-form").status()
     == 201
+
+  translator = join_translators("{name}-translator")
+  given_up = claim_job(translator, "pl").text_at("id")
+  expect translator.post("/languages/pl/jobs/{given_up}/release", "").status() == 204
+  for _ in texts {
+    job = claim_job(translator)
+    expect send_answer(translator, job.text_at("id"), "Le {job.text_at("text")}").status() == 204
+  }
+
   (admin, no_rights) = (log_in("admin"), `{"teams":[],"languages":[]}`)
   Customer {
     people: [member],
-    staff: [admin, join_translators("{name}-translator")],
+    staff: [admin, translator],
     leavers: [(spare, admin.new_request("PUT", "/people/{name}-spare/rights", no_rights))],
     staff_only: [
       "PUT /languages/*", "/people/*", "/languages/:language/jobs/*", "/languages/:language/claim",
@@ -83,7 +106,9 @@ fn set_up_customer(name: Str) -> Customer {
 
 test "each route keeps teams apart" with scenarios {
   set_time_limit(5m)
-  access_test.run(with_server, set_up_customer)
+
+  // The queue is every team's, so a translator is rightly handed any team's text.
+  access_test.run(with_server, set_up_customer, [:shared_reply("POST /languages/:language/claim")])
 }
 
 // This sends thousands of generated requests, and fails if one breaks a rule in state.stet, causes

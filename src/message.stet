@@ -73,6 +73,7 @@ fn Message.read_parts(edit self, edit input: Scanner, within: [Branch]) {
     run = read_prose(edit input, has_count: count is not none)
     if not run.is_empty() { @prose.push(run) }
     if input.eat("\{") {
+      // allow(may-not-terminate): each level adds to `within`, which is limited to `max_nesting`.
       @read_argument(edit input, within)
     } else if count is some(placeholder) and input.eat("#") {
       @occurrences.push(Occurrence { placeholder, within })

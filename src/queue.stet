@@ -1,9 +1,10 @@
 // Keeps the queue in step with the catalogs. There's a job for a source in a language exactly when
 // some catalog needs that translation and there isn't one to serve.
 import server/saved_state { Tx }
-import ./access { TeamMember }
+import ./access { HeldJob, TeamMember }
 import ./catalog { Catalog, Source }
 import ./state { Job, State }
+import ./translation { Translation }
 
 // Adds or replaces a catalog, and returns how many jobs that opened.
 pub fn save_catalog(
@@ -39,9 +40,15 @@ pub fn remove_catalog(edit state: State, member: TeamMember, name: Str) {
   for source in removed.sources() { withdraw_unneeded(edit state, source, removed.languages) }
 }
 
+pub fn finish_job(edit state: State, held: HeldJob, take accepted: Translation) {
+  state.translations.put((held.job.language, held.job.source), accepted)
+  state.jobs.remove(held.id)
+}
+
 // Returns false if no new job is called for.
 fn open_job(edit state: State, edit tx: Tx, language: Str, source: Source) -> Bool {
   if state.job_id(language, source) is not none { return false }
+  if state.current_translation(language, source) is not none { return false }
   state.jobs.insert(tx.new_id(), Job { language, source, queued_at: tx.now })
   true
 }

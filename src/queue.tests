@@ -1,5 +1,5 @@
 import server/scenarios { TestClient }
-import ./main { join_team, join_translators, submit_texts, with_server }
+import ./main { join_team, join_translators, submit_texts, translate, with_server }
 
 with scenarios
 
@@ -51,5 +51,17 @@ test "only a language's translators see its queue" {
   with_server(() => {
     expect join_team("ann", "tax").get("/languages/fr/jobs").status() == 403
     expect join_translators("tim", ["pl"]).get("/languages/fr/jobs").status() == 403
+  })
+}
+
+test "a message that's been translated needs no job in that language, even for another team" {
+  with_server(() => {
+    (ann, bo, tim) = (join_team("ann", "tax"), join_team("bo", "housing"), join_translators("tim"))
+    _ = submit_texts(ann, [("a", "Name")])
+    translate(tim, "Name", "Nom")
+    expect ann.delete("/teams/tax/catalogs/form").status() == 204
+
+    _ = submit_texts(bo, [("x", "Name"), ("y", "Name:")], ["fr", "pl"], housing_form)
+    expect queued_texts(tim) == ["Name:"] and queued_texts(tim, "pl") == ["Name", "Name:"]
   })
 }

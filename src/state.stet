@@ -4,6 +4,7 @@ import server/saved_state { Tx }
 import server/store
 import ./catalog { Catalog, Source }
 import ./language { Language, PluralForm, Tag }
+import ./translation { Translation }
 
 pub const admin_role = 1
 
@@ -62,6 +63,9 @@ pub type State {
   pub catalogs: store.Table<(Text, Text), Catalog, store.InMemory, CatalogIndexes> = store.Table(),
   // By id.
   pub jobs: store.Table<Text, Job, store.InMemory, JobIndexes> = store.Table(),
+  // By language and the whole of the source, so only an exact match can find one. A row outlasts
+  // the catalogs that needed it.
+  pub translations: store.Table<(Text, Source), Translation> = store.Table(),
 }
 
 pub State is store.Tables
@@ -72,6 +76,12 @@ pub fn State.rights_of(self, member_id: Str) -> Rights { @rights.get(member_id) 
 
 pub fn State.plural_forms(self, language: Str) -> List<PluralForm> {
   @languages.get(language)?.plural_forms else panic("a language in use is never removed")
+}
+
+// Returns the translation that may be served for this source today.
+pub fn State.current_translation(self, language: Str, source: Source) -> Translation? {
+  found = try @translations.get((language, source))
+  if found.suits(@plural_forms(language)) { found } else { none }
 }
 
 pub fn State.job_id(self, language: Str, source: Source) -> Text? {
@@ -99,7 +109,7 @@ pub State is saved_state.Stored {
   // This runs after every change, whichever route made it. If a rule is broken, nothing is saved.
   fn rules(before: State, after: State, edit tx: Tx) {
     // A new table won't compile until it's listed here.
-    State { languages, rights, catalogs, jobs } = after
+    State { languages, rights, catalogs, jobs, translations } = after
 
     is_admin = tx.role >= admin_role
     set_by_admin = languages.all_changes(before.languages, (_, _, _) => is_admin)
@@ -123,7 +133,29 @@ pub State is saved_state.Stored {
     })
 
     tx.guard_rule("a job keeps its source, and has one translator at a time", fair_edits)
+
+    only_answers = translations.all_changes(before.translations, ((language, source), _, row) => {
+      row is some(saved) and before.is_answer_to_own_job(language, source, saved, tx.user_id)
+    })
+
+    tx.guard_rule("a translation is its job's holder's answer, and fits its source", only_answers)
   }
+}
+
+// `accept` is asked again, since a Translation could have been accepted for another source.
+fn State.is_answer_to_own_job(
+  self,
+  language: Str,
+  source: Source,
+  saved: Translation,
+  member_id: Str,
+) -> Bool {
+  id = @job_id(language, source) else return false
+  if not (@jobs.get(id) is some(job) and job.is_held_by(member_id)) { return false }
+  forms = @plural_forms(language)
+  saved == (translation.accept(source, saved.text, forms, member_id, saved.accepted_at) catch _ {
+    return false
+  })
 }
 
 fn is_fair_edit(

@@ -78,3 +78,18 @@ test "a job's wording doesn't change under its translator" {
     state => _ = state.jobs.update("held", row => row.source.text = "Hi"),
   )
 }
+
+// Returns whether `user` may save, for `source`, a translation that was accepted for `checked_as`.
+fn may_translate(user: Str, source: SourceText, checked_as: SourceText) -> Bool {
+  row = translation.accept(Source { text: checked_as }, checked_as, [:other], user, Moment.epoch())
+  is_allowed(user, state => state.translations.put(("fr", Source { text: source }), row))
+}
+
+test "a translation is saved only by its job's holder, and only if it fits that job" {
+  hello = `Hello {name}`
+  expect may_translate("tim", hello, checked_as: hello)
+  expect not may_translate("tim", hello, checked_as: "Hello")
+  expect not may_translate(each("uma", "admin"), hello, checked_as: hello)
+  expect not may_translate("tim", "Age", checked_as: "Age")
+  expect not may_translate("tim", "No job", checked_as: "No job")
+}

@@ -1,0 +1,48 @@
+// The route by which a translator answers a job.
+import json { Json }
+import scan
+import server/http { Request, Response, SignedIn }
+import server/verbs { Verbs }
+import ./access
+import ./language { Tag }
+import ./queue
+import ./refusal { Mistake }
+import ./state { database }
+import ./translation { AnswerText, Rejected }
+
+pub fn add_routes(edit router: http.Router<Text>) {
+  // JSON's escapes can make the longest answer six times its size.
+  router.with(http.Options { max_body: 256 << 10 }, group => {
+    group.write("POST /languages/:language/jobs/:id/answer", answer)
+  })
+}
+
+data Answer is Json { text: AnswerText }
+
+// A refused answer changes nothing, so the translator still holds the job and can try again.
+fn answer(
+  caller: SignedIn<Text>,
+  request: Request,
+  language: Tag,
+  id: Str,
+  sent: Answer,
+) -> Response {
+  database.write(request, caller, (state, tx) => {
+    held = access.translator(state, tx.user_id, language).held_job(state, id)
+    forms = state.plural_forms(language)
+    accepted = translation.accept(held.job.source, sent.text, forms, tx.user_id, tx.now) catch e {
+      return refuse(match e {
+        scan.ParseError(failure) => [Mistake { code: "syntax", message: "{failure}" }]
+        Rejected(rejected) =>
+          rejected.problems.map(it => Mistake { code: it.code(), message: it.explanation() })
+      })
+    }
+
+    queue.finish_job(edit state, held, accepted)
+    http.empty(204)
+  })
+}
+
+fn refuse(mistakes: List<Mistake>) -> Response {
+  refusal.respond("invalid_answer", "the answer doesn't fit its source", mistakes)
+}

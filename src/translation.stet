@@ -1,0 +1,59 @@
+// An accepted answer. Only `accept` can make one.
+import server/store
+import ./catalog { is_visible_text, Source }
+import ./checking { has_every_form, has_same_placeholders, Problem }
+import ./language { PluralForm }
+import ./message { Message }
+
+// This leaves room for a longer script, and for more plural branches than the source has.
+pub type AnswerText = Text
+  where it.size <= 32_000 and is_visible_text(it), "must be up to 32,000 bytes of visible text"
+
+pub type Translation {
+  pub readonly text: AnswerText,
+  // The forms that one of its plurals has no branch for, in case its language comes to need them.
+  pub readonly lacking_forms: List<PluralForm>,
+  pub readonly translator: Text,
+  pub readonly accepted_at: Moment,
+}
+
+pub Translation is store.Row, Equal
+
+// Returns whether it has every branch that a language with these forms needs.
+pub fn Translation.suits(self, forms: [PluralForm]) -> Bool {
+  not forms.any(form => @lacking_forms.has(form))
+}
+
+pub data Rejected { problems: List<Problem> }
+
+// Fails with a scan.ParseError if the answer can't be parsed, and is Rejected if it doesn't fit.
+pub fn accept(
+  source: Source,
+  answer: AnswerText,
+  forms: [PluralForm],
+  translator: Str,
+  now: Moment,
+) -> Translation {
+  claim if succeeds { result.text == answer }
+  claim if succeeds {
+    has_same_placeholders(source.parsed(), message.parse(answer))
+  }
+
+  claim if succeeds { has_every_form(message.parse(answer), forms) }
+
+  // Whatever forms the language is given later, `suits` says truly whether it has them.
+  claim if succeeds {
+    every later: List<PluralForm> {
+      result.suits(later) == has_every_form(message.parse(answer), later)
+    }
+  }
+
+  parsed = message.parse(answer)
+  problems = checking.problems(source.parsed(), parsed, forms)
+  if not problems.is_empty() { fail Rejected { problems } }
+  Translation { text: answer, lacking_forms: lacking_forms(parsed), translator, accepted_at: now }
+}
+
+fn lacking_forms(parsed: Message) -> List<PluralForm> {
+  PluralForm.all.filter(form => parsed.choices.any(choice => choice.lacks(form)))
+}
