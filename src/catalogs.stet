@@ -1,4 +1,5 @@
-// The routes by which a team submits its catalogs.
+// The routes by which a team submits its catalogs, and fetches them translated.
+import error
 import json { Json }
 import server/http { Request, Response, SignedIn }
 import server/verbs { Verbs }
@@ -9,10 +10,12 @@ import ./message
 import ./paging { Paging }
 import ./queue
 import ./refusal { Mistake }
+import ./serving { Translated }
 import ./state { database, Name }
 
 pub fn add_routes(edit router: http.Router<Text>) {
   router.read("GET /teams/:team/catalogs", list)
+  router.read("GET /teams/:team/catalogs/:name/:language", fetch)
   router.write("DELETE /teams/:team/catalogs/:name", delete)
   router.with(http.Options { max_body: 1 << 20, cpu: 5s }, group => {
     // allow(mass-assignment): a Source is just what its team wrote.
@@ -37,6 +40,31 @@ fn list(caller: SignedIn<Text>, request: Request, team: Name, paging: Paging) ->
     })
 
     SummaryPage { catalogs: page.items, next: page.next }
+  })
+}
+
+data Fetched is Json {
+  language: Text,
+  revision: Int,
+  messages: Map<Text, Text>,
+  missing: List<Text>,
+}
+
+fn fetch(
+  caller: SignedIn<Text>,
+  request: Request,
+  team: Name,
+  name: Name,
+  language: Tag,
+) -> Fetched {
+  database.read(request, state => {
+    wanted = access.team_member(state, caller.id, team).catalog(state, name)
+    if not wanted.languages.has(language) {
+      fail error.not_found("the catalog doesn't have that language")
+    }
+
+    Translated { messages, missing } = serving.assemble(state, wanted, language)
+    Fetched { language, revision: wanted.revision, messages, missing }
   })
 }
 
