@@ -3,12 +3,18 @@ import error
 import json { Json }
 import server/http { Request, Response, SignedIn, Staff }
 import server/verbs { Verbs }
-import ./language { Language, PluralForm, Tag }
+import ./language { PluralForm, Tag }
+import ./queue
 import ./state { database }
 
 pub fn add_routes(edit router: http.Router<Text>) {
   router.read("GET /languages", list)
-  router.write("PUT /languages/:language", configure)
+
+  // A new plural form may put every one of the language's plurals back in the queue.
+  router.with(
+    http.Options { cpu: 20s },
+    group => group.write("PUT /languages/:language", configure),
+  )
 }
 
 data LanguageView is Json { language: Text, plural_forms: List<PluralForm> }
@@ -32,7 +38,7 @@ fn configure(
   wanted: LanguageSettings,
 ) -> Response {
   plural_forms = PluralForm.all.filter(form => wanted.plural_forms.has(form))
-  database.write(request, admin, (state, _) => {
+  database.write(request, admin, (state, tx) => {
     // Otherwise pt-br and pt-BR would be two languages, each with its own queue.
     if state.languages.all()
         .keys()
@@ -40,7 +46,7 @@ fn configure(
       fail error.conflict("that language exists with other capitals", code: "other_spelling")
     }
 
-    state.languages.put(language, Language { plural_forms })
+    queue.set_plural_forms(edit state, edit tx, language, plural_forms)
     http.json_of(200, LanguageView { language, plural_forms })
   })
 }

@@ -1,5 +1,8 @@
 import server/scenarios
-import ./main { log_in, sign_up, with_server }
+import ./main {
+  claim_job, join_team, join_translators, log_in, send_answer, sign_up, submit_texts, translate,
+  with_server,
+}
 
 with scenarios
 
@@ -20,5 +23,56 @@ test "a language needs an admin, a tag with one spelling, and the form other" {
     expect admin.put("/languages/ja", `{"plural_forms":["one"]}`).status() == 400
     expect admin.put("/languages/ja", `{"plural_forms":["some","other"]}`).status() == 400
     expect admin.get("/languages").int_at("languages.size") == 2
+  })
+}
+
+const days = `{n, plural, one {# day} other {# days}}`
+const jours = `{n, plural, one {# jour} other {# jours}}`
+const french = "/teams/tax/catalogs/form/fr"
+
+fn set_french_forms(forms: Str) {
+  expect log_in("admin").put("/languages/fr", `{"plural_forms":` + forms + `}`).status() == 200
+}
+
+test "a new plural form takes the translations that lack it out of service, to be redone" {
+  with_server(() => {
+    (ann, tim) = (join_team("ann", "tax"), join_translators("tim"))
+    _ = submit_texts(ann, [("days", days), ("name", "Name")])
+    translate(tim, days, jours)
+    translate(tim, "Name", "Nom")
+
+    set_french_forms(`["one","many","other"]`)
+    expect ann.get(french).json_at("messages") == `{"name":"Nom"}`
+    expect ann.get(french).json_at("missing") == `["days"]`
+    expect send_answer(tim, claim_job(tim).text_at("id"), jours).status() == 422
+
+    with_many = jours.replace("other", `many {# de jours} other`)
+    translate(tim, days, with_many)
+    expect ann.get(french).text_at("messages.days") == with_many
+  })
+}
+
+test "taking the form away again restores them, and withdraws their jobs" {
+  with_server(() => {
+    (ann, tim) = (join_team("ann", "tax"), join_translators("tim"))
+    _ = submit_texts(ann, [("days", days)])
+    translate(tim, days, jours)
+    set_french_forms(`["one","few","many","other"]`)
+    set_french_forms(`["one","many","other"]`)
+    expect tim.get("/languages/fr/jobs").int_at("total") == 1
+    set_french_forms(`["one","other"]`)
+    expect ann.get(french).text_at("messages.days") == jours and claim_job(tim).status() == 204
+  })
+}
+
+test "a translation that nobody uses is only queued again once it's needed" {
+  with_server(() => {
+    (ann, tim) = (join_team("ann", "tax"), join_translators("tim"))
+    _ = submit_texts(ann, [("days", days)])
+    translate(tim, days, jours)
+    _ = submit_texts(ann, [])
+    set_french_forms(`["one","many","other"]`)
+    expect claim_job(tim).status() == 204
+    expect submit_texts(ann, [("days", days)]).int_at("jobs_opened") == 1
   })
 }

@@ -3,6 +3,7 @@
 import server/saved_state { Tx }
 import ./access { HeldJob, TeamMember }
 import ./catalog { Catalog, Source }
+import ./language { Language, PluralForm }
 import ./state { Job, State }
 import ./translation { Translation }
 
@@ -43,6 +44,27 @@ pub fn remove_catalog(edit state: State, member: TeamMember, name: Str) {
 pub fn finish_job(edit state: State, held: HeldJob, take accepted: Translation) {
   state.translations.put((held.job.language, held.job.source), accepted)
   state.jobs.remove(held.id)
+}
+
+// Adds a language or changes its forms. A translation that lacks a new form is kept, to be offered
+// to whoever redoes it, and is served again if the form is taken away first.
+pub fn set_plural_forms(edit state: State, edit tx: Tx, language: Str, forms: [PluralForm]) {
+  old_forms = state.languages.get(language)?.plural_forms else []
+  state.languages.put(language, Language { plural_forms: forms })
+  for form in PluralForm.all {
+    if forms.has(form) == old_forms.has(form) { continue }
+    affected = state.translations.all_with_key(it => it.lacking_form, (language, form.name))
+    for (_, source) in affected.keys() { refresh_job(edit state, edit tx, language, source) }
+  }
+}
+
+// Call this when a source's translation may have started or stopped being current.
+fn refresh_job(edit state: State, edit tx: Tx, language: Text, source: Source) {
+  if state.current_translation(language, source) is not none {
+    if state.job_id(language, source) is some(id) { state.jobs.remove(id) }
+  } else if unneeded_languages(state, source, [language]).is_empty() {
+    _ = open_job(edit state, edit tx, language, source)
+  }
 }
 
 // Returns false if no new job is called for.

@@ -54,6 +54,14 @@ pub JobIndexes is store.Indexes<Text, Job> {
   }
 }
 
+pub data TranslationIndexes { lacking_form: store.Index<(Text, Text)> }
+
+pub TranslationIndexes is store.Indexes<(Text, Source), Translation> {
+  fn add_keys(edit self, key: (Text, Source), row: Translation) {
+    for form in row.lacking_forms { @lacking_form.add((key.0, form.name)) }
+  }
+}
+
 pub type State {
   // By tag.
   pub languages: store.Table<Text, Language> = store.Table(),
@@ -65,7 +73,8 @@ pub type State {
   pub jobs: store.Table<Text, Job, store.InMemory, JobIndexes> = store.Table(),
   // By language and the whole of the source, so only an exact match can find one. A row outlasts
   // the catalogs that needed it.
-  pub translations: store.Table<(Text, Source), Translation> = store.Table(),
+  pub translations: store.Table<(Text, Source), Translation, store.InMemory, TranslationIndexes> =
+    store.Table(),
 }
 
 pub State is store.Tables
