@@ -1,9 +1,11 @@
-// The route by which a translator answers a job.
+// The routes by which a translator answers a job, and an admin takes a wrong answer back.
+import error
 import json { Json }
 import scan
-import server/http { Request, Response, SignedIn }
+import server/http { Request, Response, SignedIn, Staff }
 import server/verbs { Verbs }
 import ./access
+import ./catalog { Context, Source, SourceText }
 import ./language { Tag }
 import ./queue
 import ./refusal { Mistake }
@@ -11,6 +13,8 @@ import ./state { database }
 import ./translation { AnswerText, Rejected }
 
 pub fn add_routes(edit router: http.Router<Text>) {
+  router.write("POST /languages/:language/retractions", retract)
+
   // JSON's escapes can make the longest answer six times its size.
   router.with(http.Options { max_body: 256 << 10 }, group => {
     group.write("POST /languages/:language/jobs/:id/answer", answer)
@@ -45,4 +49,15 @@ fn answer(
 
 fn refuse(mistakes: List<Mistake>) -> Response {
   refusal.respond("invalid_answer", "the answer doesn't fit its source", mistakes)
+}
+
+data Retraction is Json { context: Context = "", text: SourceText }
+
+// Without this, one translator's slip would be reused by every team for good.
+fn retract(admin: Staff<Text>, request: Request, language: Tag, sent: Retraction) -> Response {
+  source = Source { context: sent.context, text: sent.text }
+  database.write(request, admin, (state, tx) => {
+    if not queue.retract(edit state, edit tx, language, source) { fail error.not_found() }
+    http.empty(204)
+  })
 }

@@ -99,7 +99,8 @@ fn set_up_customer(name: Str) -> Customer {
     staff: [admin, translator],
     leavers: [(spare, admin.new_request("PUT", "/people/{name}-spare/rights", no_rights))],
     staff_only: [
-      "PUT /languages/*", "/people/*", "/languages/:language/jobs/*", "/languages/:language/claim",
+      "PUT /languages/*", "/people/*", "/languages/:language/retractions",
+      "/languages/:language/jobs/*", "/languages/:language/claim",
     ],
   }
 }

@@ -46,6 +46,14 @@ pub fn finish_job(edit state: State, held: HeldJob, take accepted: Translation) 
   state.jobs.remove(held.id)
 }
 
+// Removes a translation that's wrong. Returns false if there's none.
+pub fn retract(edit state: State, edit tx: Tx, language: Str, source: Source) -> Bool {
+  if not state.translations.has((language, source)) { return false }
+  state.translations.remove((language, source))
+  refresh_job(edit state, edit tx, language, source)
+  true
+}
+
 // Adds a language or changes its forms. A translation that lacks a new form is kept, to be offered
 // to whoever redoes it, and is served again if the form is taken away first.
 pub fn set_plural_forms(edit state: State, edit tx: Tx, language: Str, forms: [PluralForm]) {

@@ -144,10 +144,13 @@ pub State is saved_state.Stored {
     tx.guard_rule("a job keeps its source, and has one translator at a time", fair_edits)
 
     only_answers = translations.all_changes(before.translations, ((language, source), _, row) => {
-      row is some(saved) and before.is_answer_to_own_job(language, source, saved, tx.user_id)
+      row is not some(saved) or before.is_answer_to_own_job(language, source, saved, tx.user_id)
     })
 
     tx.guard_rule("a translation is its job's holder's answer, and fits its source", only_answers)
+
+    kept = translations.all_changes(before.translations, (_, _, row) => row is not none or is_admin)
+    tx.guard_rule("only an admin retracts a translation", kept)
   }
 }
 

@@ -2,6 +2,8 @@
 // would notice if a rule were weakened or removed.
 import ./catalog { SourceText }
 
+const name_source = Source { text: "Name" }
+
 fn job(text: SourceText) -> Job {
   Job { language: "fr", source: Source { text }, queued_at: Moment.epoch() }
 }
@@ -16,6 +18,10 @@ fn sample_state() -> State {
   for name in ["tim", "uma"] { state.rights.put(name, Rights { languages: ["fr"] }) }
   state.jobs.put("free", job("Age"))
   state.jobs.put("held", Job { ..job(`Hello {name}`), lease: lease_for("tim") })
+  state.translations.put(
+    ("fr", name_source),
+    translation.accept(name_source, "Nom", [:other], "tim", Moment.epoch()),
+  )
   state
 }
 
@@ -92,4 +98,10 @@ test "a translation is saved only by its job's holder, and only if it fits that 
   expect not may_translate(each("uma", "admin"), hello, checked_as: hello)
   expect not may_translate("tim", "Age", checked_as: "Age")
   expect not may_translate("tim", "No job", checked_as: "No job")
+}
+
+test "only an admin retracts a translation" {
+  user = each("admin", "ann", "tim")
+  expect is_allowed(user, state => state.translations.remove(("fr", name_source)))
+    == (user == "admin")
 }
