@@ -1,7 +1,8 @@
 // Who may do what. Each `check` here can only be made by the function that tests for it.
 import error
+import server/http { SignedIn }
 import ./catalog { Catalog }
-import ./state { Job, State }
+import ./state { admin_role, Job, State }
 
 // A caller who is in this team.
 pub check TeamMember { pub readonly team: Text }
@@ -33,6 +34,11 @@ pub fn translator(state: State, member_id: Str, language: Str) -> Translator {
   }
 
   Translator { id: member_id, language }
+}
+
+pub fn permit_reading_glossary(state: State, caller: SignedIn<Text>, language: Str) {
+  if caller.role < admin_role { _ = translator(state, caller.id, language) }
+  if not state.languages.has(language) { fail error.not_found() }
 }
 
 // A job that the caller holds.

@@ -11,6 +11,7 @@ import server/saved_state
 import ./accounts
 import ./answers
 import ./catalogs
+import ./glossary
 import ./languages
 import ./people
 import ./state { admin_role, database }
@@ -19,6 +20,7 @@ import ./translating
 fn add_routes(edit router: http.Router<Text>) {
   accounts.add_routes(edit router)
   languages.add_routes(edit router)
+  glossary.add_routes(edit router)
   people.add_routes(edit router)
   catalogs.add_routes(edit router)
   translating.add_routes(edit router)

@@ -76,6 +76,12 @@ pub fn translate(translator: TestClient, source: Str, text: Str, language: Str =
   expect send_answer(translator, job.text_at("id"), text, language).status() == 204
 }
 
+// Sets a term in the French glossary.
+pub fn add_term(term: Str, translations: List<Text>) {
+  body = json.object().put("translations", translations).finish()
+  expect log_in("admin").put("/languages/fr/glossary/{term.percent_encode()}", body).status() == 200
+}
+
 fn set_up_customer(name: Str) -> Customer {
   (member, spare) = (join_team(name, name), join_team("{name}-spare", name))
   texts: List<(Text, Text)> = [
@@ -85,6 +91,7 @@ fn set_up_customer(name: Str) -> Customer {
   expect submit_texts(member, texts, ["fr", "pl"], "/teams/{name}/catalogs/{name}-form").status()
     == 201
 
+  add_term("form", ["form", "formulaire"])
   translator = join_translators("{name}-translator")
   given_up = claim_job(translator, "pl").text_at("id")
   expect translator.post("/languages/pl/jobs/{given_up}/release", "").status() == 204
@@ -99,8 +106,9 @@ fn set_up_customer(name: Str) -> Customer {
     staff: [admin, translator],
     leavers: [(spare, admin.new_request("PUT", "/people/{name}-spare/rights", no_rights))],
     staff_only: [
-      "PUT /languages/*", "/people/*", "/languages/:language/retractions",
-      "/languages/:language/jobs/*", "/languages/:language/claim",
+      "PUT /languages/*", "/people/*", "/languages/:language/glossary/*",
+      "/languages/:language/retractions", "/languages/:language/jobs/*",
+      "/languages/:language/claim",
     ],
   }
 }

@@ -62,9 +62,14 @@ pub TranslationIndexes is store.Indexes<(Text, Source), Translation> {
   }
 }
 
+// A glossary's entry. Any one of `translations` will do, so they can list a word's inflections.
+pub data Term { spelling: Text, translations: List<Text> }
+
 pub type State {
   // By tag.
   pub languages: store.Table<Text, Language> = store.Table(),
+  // By language, and the term as `words.normalize` gives it.
+  pub glossary: store.Table<(Text, Text), Term> = store.Table(),
   // By member id.
   pub rights: store.Table<Text, Rights> = store.Table(),
   // By team and name. queue.stet makes every edit, so that the jobs follow.
@@ -118,10 +123,11 @@ pub State is saved_state.Stored {
   // This runs after every change, whichever route made it. If a rule is broken, nothing is saved.
   fn rules(before: State, after: State, edit tx: Tx) {
     // A new table won't compile until it's listed here.
-    State { languages, rights, catalogs, jobs, translations } = after
+    State { languages, glossary, rights, catalogs, jobs, translations } = after
 
     is_admin = tx.role >= admin_role
     set_by_admin = languages.all_changes(before.languages, (_, _, _) => is_admin)
+      and glossary.all_changes(before.glossary, (_, _, _) => is_admin)
       and rights.all_changes(before.rights, (_, _, _) => is_admin)
     tx.guard_rule("only an admin configures the service", set_by_admin)
 

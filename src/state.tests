@@ -41,6 +41,12 @@ test "only an admin configures a language" {
   expect is_allowed(user, state => state.languages.put("ja", japanese)) == (user == "admin")
 }
 
+test "only an admin edits a glossary" {
+  user = each("admin", "tim")
+  term = Term { spelling: "tax", translations: ["impôt"] }
+  expect is_allowed(user, state => state.glossary.put(("fr", "tax"), term)) == (user == "admin")
+}
+
 test "only an admin gives rights" {
   user = each("admin", "ann")
   rights = Rights { teams: ["housing"] }

@@ -3,6 +3,7 @@ import json { Json }
 import server/http { Request, Response, SignedIn }
 import server/verbs { Verbs }
 import ./access
+import ./glossary { TermView }
 import ./language { PluralForm, Tag }
 import ./leases
 import ./paging { Paging }
@@ -46,6 +47,7 @@ data Brief is Json {
   claimed_until: Moment,
   placeholders: List<Text>,
   plural_forms: List<PluralForm>,
+  glossary: List<TermView>,
 }
 
 // Claiming again returns the same job, so this needs no idempotency key.
@@ -68,6 +70,7 @@ fn brief(state: State, id: Str, job: Job) -> Brief {
     claimed_until: job.lease?.until else panic("a claimed job has no lease"),
     placeholders: Set.of(source.occurrences.map(it => it.placeholder.spelling())).keys(),
     plural_forms: state.plural_forms(job.language),
+    glossary: glossary.required_terms(state, job.language, source).map(glossary.view),
   }
 }
 

@@ -1,0 +1,58 @@
+import server/scenarios
+import ./main {
+  add_term, claim_job, join_team, join_translators, log_in, submit_texts, with_server,
+}
+
+// Returns which of these French terms the text requires.
+fn find_terms(terms: [Text], text: Str) -> List<Text> {
+  var state = State {}
+  state.glossary.put(("pl", "tax"), Term { spelling: "Polish tax", translations: ["podatek"] })
+  for spelling in terms {
+    state.glossary.put(("fr", words.normalize(spelling)), Term { spelling, translations: ["x"] })
+  }
+
+  required_terms(state, "fr", message.parse(text)).map(term => term.spelling)
+}
+
+test "terms are found as whole words, once each, whatever their case" {
+  expect find_terms(["tax", "tax return", "return", "tax year"], "Your TAX-return: tax!")
+    == ["tax", "tax return", "return"]
+  expect find_terms(["tax", "taxi rank"], "A taxi's syntax") == []
+}
+
+test "terms are found in branches, and not in syntax or across it" {
+  text = `Tax {year} return {n, plural, one {# permit} other {# permits}}`
+  expect find_terms(["year", "plural", "other", "tax return", "permits"], text) == ["permits"]
+}
+
+test "a claimed job comes with the glossary's terms for it, as they are now" with scenarios {
+  with_server(() => {
+    (admin, tim) = (log_in("admin"), join_translators("tim"))
+    _ = submit_texts(join_team("ann", "tax"), [("a", "Send your tax return")], ["fr", "pl"])
+    add_term("Tax return", ["déclaration"])
+    add_term("tax return", ["déclaration de revenus"])
+    add_term("permit", ["permis"])
+    expect claim_job(tim).json_at("glossary")
+      == `[{"term":"tax return","translations":["déclaration de revenus"]}]`
+    expect claim_job(tim, "pl").json_at("glossary") == "[]"
+
+    expect admin.delete("/languages/fr/glossary/TAX%20RETURN").status() == 204
+    expect admin.delete("/languages/fr/glossary/tax%20return").status() == 404
+    expect claim_job(tim).json_at("glossary") == "[]"
+  })
+}
+
+test "an admin edits a glossary, and its language's translators read it too" with scenarios {
+  with_server(() => {
+    (admin, tim) = (log_in("admin"), join_translators("tim", ["fr"]))
+    (path, body) = ("/languages/fr/glossary", `{"translations":["permis"]}`)
+    expect tim.put("{path}/permit", body).status() == 403
+    expect admin.put("/languages/de/glossary/permit", body).status() == 404
+    expect admin.put("{path}/permit", `{"translations":[]}`).status() == 400
+    expect admin.put("{path}/permit", `{"translations":["?"]}`).status() == 400
+    expect admin.put("{path}/permit", body).status() == 200
+    for reader in [admin, tim] { expect reader.get(path).text_at("terms.0.term") == "permit" }
+    expect tim.get("/languages/pl/glossary").status() == 403
+    expect admin.get("/languages/de/glossary").status() == 404
+  })
+}
