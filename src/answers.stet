@@ -6,10 +6,12 @@ import server/http { Request, Response, SignedIn, Staff }
 import server/verbs { Verbs }
 import ./access
 import ./catalog { Context, Source, SourceText }
+import ./glossary
 import ./language { Tag }
+import ./message
 import ./queue
 import ./refusal { Mistake }
-import ./state { database }
+import ./state { database, Job, State }
 import ./translation { AnswerText, Rejected }
 
 pub fn add_routes(edit router: http.Router<Text>) {
@@ -21,7 +23,8 @@ pub fn add_routes(edit router: http.Router<Text>) {
   })
 }
 
-data Answer is Json { text: AnswerText }
+// `waived_terms` are the glossary's terms that don't apply here, as when "permit" is a verb.
+data Answer is Json { text: AnswerText, waived_terms: List<Text> = [] }
 
 // A refused answer changes nothing, so the translator still holds the job and can try again.
 fn answer(
@@ -42,8 +45,20 @@ fn answer(
       })
     }
 
+    mistakes = glossary_mistakes(state, held.job, sent)
+    if not mistakes.is_empty() { return refuse(mistakes) }
+
     queue.finish_job(edit state, held, accepted)
     http.empty(204)
+  })
+}
+
+fn glossary_mistakes(state: State, job: Job, sent: Answer) -> List<Mistake> {
+  parsed = message.parse(sent.text) catch _ { panic("an accepted answer can be parsed") }
+  required = glossary.required_terms(state, job.language, job.source.parsed())
+  glossary.unused_terms(required, parsed, sent.waived_terms).map(term => Mistake {
+    code: "missing_term",
+    message: "translate \"{term.spelling}\" as \"{term.translations[0]}\", or waive it",
   })
 }
 

@@ -1,6 +1,6 @@
 import server/scenarios
 import ./main {
-  add_term, claim_job, join_team, join_translators, log_in, submit_texts, with_server,
+  add_term, claim_job, join_team, join_translators, log_in, send_answer, submit_texts, with_server,
 }
 
 // Returns which of these French terms the text requires.
@@ -23,6 +23,29 @@ test "terms are found as whole words, once each, whatever their case" {
 test "terms are found in branches, and not in syntax or across it" {
   text = `Tax {year} return {n, plural, one {# permit} other {# permits}}`
   expect find_terms(["year", "plural", "other", "tax return", "permits"], text) == ["permits"]
+}
+
+test "any of a term's translations counts, even inside a word, but not as a placeholder's name" {
+  required = [Term { spelling: "tax", translations: ["Steuer", "Abgabe"] }]
+  expect unused_terms(required, message.parse(each("Einkommensteuer", "ABGABEN")), []) == []
+  expect unused_terms(required, message.parse(each("Gebühr", `{steuer}`)), []) == required
+}
+
+test "an answer has to use each required term, or waive it" with scenarios {
+  with_server(() => {
+    tim = join_translators("tim")
+    _ = submit_texts(join_team("ann", "tax"), [("a", "We permit you to pay tax later")])
+    add_term("permit", ["permis"])
+    add_term("tax", ["impôt"])
+    id = claim_job(tim).text_at("id")
+    expect send_answer(tim, id, "Payez l'impôt plus tard").json_at("problems")
+      == `[{"code":"missing_term","message":"translate \"permit\" as \"permis\", or waive it"}]`
+
+    path = "/languages/fr/jobs/{id}/answer"
+    expect tim.post(path, `{"text":"Payez plus tard","waived_terms":["Permit"]}`).status() == 422
+    expect tim.post(path, `{"text":"Payez l'impôt plus tard","waived_terms":["Permit"]}`).status()
+      == 204
+  })
 }
 
 test "a claimed job comes with the glossary's terms for it, as they are now" with scenarios {
