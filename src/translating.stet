@@ -8,6 +8,7 @@ import ./language { PluralForm, Tag }
 import ./leases
 import ./paging { Paging }
 import ./state { database, Job, State }
+import ./suggestions { Suggestion }
 
 pub fn add_routes(edit router: http.Router<Text>) {
   router.read("GET /languages/:language/jobs", list)
@@ -48,9 +49,11 @@ data Brief is Json {
   placeholders: List<Text>,
   plural_forms: List<PluralForm>,
   glossary: List<TermView>,
+  suggestions: List<Suggestion>,
 }
 
-// Claiming again returns the same job, so this needs no idempotency key.
+// Claiming again returns the same job, so this needs no idempotency key. The brief is put together
+// after the change, so that other writers don't wait for the search for suggestions.
 fn claim_job(caller: SignedIn<Text>, request: Request, language: Tag) -> Response {
   claimed = database.change(caller, (state, tx) => {
     translator = access.translator(state, tx.user_id, language)
@@ -71,6 +74,7 @@ fn brief(state: State, id: Str, job: Job) -> Brief {
     placeholders: Set.of(source.occurrences.map(it => it.placeholder.spelling())).keys(),
     plural_forms: state.plural_forms(job.language),
     glossary: glossary.required_terms(state, job.language, source).map(glossary.view),
+    suggestions: suggestions.closest(state, job.language, job.source),
   }
 }
 
