@@ -1,9 +1,10 @@
 // Helpers that run the real server on a simulated network, disk and clock, and the tests that cover
 // all of its routes.
 import json
+import tasks
 import server/access_test { Customer }
 import server/request_search
-import server/scenarios { Reply, TestClient, anonymous, as_user }
+import server/scenarios { Reply, TestClient, anonymous, as_user, power_loss, start }
 
 // Runs a scene on a server that has an admin, French and Polish.
 pub fn with_server(scene: fn()) {
@@ -80,6 +81,57 @@ pub fn translate(translator: TestClient, source: Str, text: Str, language: Str =
 pub fn add_term(term: Str, translations: List<Text>) {
   body = json.object().put("translations", translations).finish()
   expect log_in("admin").put("/languages/fr/glossary/{term.percent_encode()}", body).status() == 200
+}
+
+const french = "/teams/tax/catalogs/form/fr"
+
+test "rights, catalogs, claims and translations outlast a power failure" with scenarios {
+  with_server(() => {
+    (ann, tim, uma) = (join_team("ann", "tax"), join_translators("tim"), join_translators("uma"))
+    _ = submit_texts(ann, [("a", "Name"), ("b", "Age")])
+    translate(tim, "Name", "Nom")
+    id = claim_job(tim).text_at("id")
+
+    power_loss()
+    start([])
+    expect claim_job(uma).status() == 204
+    expect send_answer(tim, id, "Âge").status() == 204
+    expect ann.get(french).json_at("messages") == `{"a":"Nom","b":"Âge"}`
+  })
+}
+
+// This runs many times, with the requests in each order, and with a crash, a power loss or a
+// full disk at each write.
+test "whatever fails while a rewording races two answers, nothing stale is served or lost"
+    with scenarios {
+  set_time_limit(120s)
+  with_server(() => {
+    (ann, tim, uma) = (join_team("ann", "tax"), join_translators("tim"), join_translators("uma"))
+    _ = submit_texts(ann, [("due", "May"), ("name", "Name")])
+    (may, name) = (claim_job(tim).text_at("id"), claim_job(uma).text_at("id"))
+    replies = simulate(() => tasks.map_index(3, i => match i {
+      0 => submit_texts(ann, [("due", "June"), ("name", "Name")])
+      1 => send_answer(tim, may, "mai")
+      else => send_answer(uma, name, "Nom")
+    }))
+
+    fetched = ann.get(french)
+    if replies[0].end is :status(200) { expect fetched.int_at("revision") == 2 }
+    if replies[2].end is :status(204) { expect fetched.text_at("messages.name") == "Nom" }
+    if fetched.int_at("revision") == 2 { expect not fetched.body.contains(`"mai"`) }
+    expect tim.get("/languages/fr/jobs").int_at("total") == fetched.int_at("missing.size")
+  })
+}
+
+test "an answer that's sent again under its idempotency key gets the first reply" with scenarios {
+  with_server(() => {
+    _ = submit_texts(join_team("ann", "tax"), [("a", "Name")])
+    tim = join_translators("tim")
+    id = claim_job(tim).text_at("id")
+    for _ in 0..2 {
+      expect send_answer(tim.with_header("idempotency-key", "k"), id, "Nom").status() == 204
+    }
+  })
 }
 
 fn set_up_customer(name: Str) -> Customer {
