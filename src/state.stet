@@ -129,12 +129,14 @@ pub State is saved_state.Stored {
     set_by_admin = languages.all_changes(before.languages, (_, _, _) => is_admin)
       and glossary.all_changes(before.glossary, (_, _, _) => is_admin)
       and rights.all_changes(before.rights, (_, _, _) => is_admin)
-    tx.guard_rule("only an admin configures the service", set_by_admin)
+    kept_set_by_admin = tx.keeps_rule("only an admin configures the service", set_by_admin)
+    proved require kept_set_by_admin
 
     own_rights = before.rights_of(tx.user_id)
     own_catalogs =
       catalogs.all_changes(before.catalogs, ((team, _), _, _) => own_rights.teams.has(team))
-    tx.guard_rule("only a team's members change its catalogs", own_catalogs)
+    kept_own_catalogs = tx.keeps_rule("only a team's members change its catalogs", own_catalogs)
+    proved require kept_own_catalogs
 
     within_quota = catalogs.all_changes(before.catalogs, ((team, _), _, _) => {
       catalogs.count_under(team) <= 1_000
@@ -147,16 +149,21 @@ pub State is saved_state.Stored {
         or is_fair_edit(old_job, job, tx.user_id, own_rights, is_admin, tx.now)
     })
 
+    // This is only guarded. A proof can't tell that a new job's id isn't that of one just removed.
     tx.guard_rule("a job keeps its source, and has one translator at a time", fair_edits)
 
     only_answers = translations.all_changes(before.translations, ((language, source), _, row) => {
       row is not some(saved) or before.is_answer_to_own_job(language, source, saved, tx.user_id)
     })
 
-    tx.guard_rule("a translation is its job's holder's answer, and fits its source", only_answers)
+    kept_only_answers =
+      tx.keeps_rule("a translation is its job's holder's answer, and fits its source", only_answers)
+    proved require kept_only_answers
 
-    kept = translations.all_changes(before.translations, (_, _, row) => row is not none or is_admin)
-    tx.guard_rule("only an admin retracts a translation", kept)
+    removed_by_admin =
+      translations.all_changes(before.translations, (_, _, row) => row is not none or is_admin)
+    kept_removed_by_admin = tx.keeps_rule("only an admin retracts a translation", removed_by_admin)
+    proved require kept_removed_by_admin
   }
 }
 
