@@ -1,21 +1,102 @@
-// Runs the built server on real sockets and files. It starts in an empty folder, with the program's
-// path in PROGRAM, a free port in PORT, and its address in URL.
+// Runs the largest requests through the built server, on real sockets and files. It starts in an
+// empty folder, with the program's path in PROGRAM, a free port in PORT, and its address in URL.
 import exec
+import json { Json }
 import settings
 import web
+
+data Message is Json { context: Text = "", text: Text }
+data Submission is Json { languages: List<Text>, messages: Map<Text, Message> }
+data Receipt is Json { jobs_opened: Int }
+data Fetched is Json { messages: Map<Text, Text>, missing: List<Text> }
+data Session is Json { token: Text }
+data Job is Json { id: Text }
 
 // Starts the server, and waits until it says that it's ready.
 fn start() -> exec.Child {
   program = settings.program("PROGRAM") else panic("PROGRAM isn't set")
-  options = exec.Start { output: :pipe, error: :inherit, overrides: exec.any_environment() }
+  options = exec.Start {
+    output: :pipe,
+    error: :inherit,
+    overrides: exec.any_environment(),
+    settings: [
+      exec.EnvVar { name: "ADMIN_NAME", value: "admin" },
+      exec.EnvVar { name: "ADMIN_PASSWORD", value: "a long password" },
+    ],
+  }
+
   :started(server) = exec.start(program, options) else panic("the server didn't start")
   if Exec.stream(server, :output)?.next() is none { panic("the server didn't start") }
   server
 }
 
+// Fails unless the reply is a 2xx.
+fn send(api: web.Client, method: Str, path: Url, body: Str) -> web.Response {
+  api.request(path, web.Request { method, body: :bytes("application/json", body) })
+}
+
+fn submit(api: web.Client, name: Str, submission: Submission) {
+  reply = send(api, "PUT", "/teams/tax/catalogs/{name}", json.encode(submission))
+  expected = submission.messages.size * submission.languages.size
+  if reply.parse_json<Receipt>().jobs_opened != expected { panic("some jobs weren't opened") }
+}
+
+// Submits a catalog, and then rewords all of it, which is the most work that one request can cause.
+fn submit_and_reword(api: web.Client, languages: [Text], count: Int, text_size: Int) {
+  for version in ["first", "second"] {
+    var messages = Map<Text, Message>()
+    for i in 0..count {
+      messages["k{i}"] = Message { text: "{version} {i}".pad_end(text_size, 'x') }
+    }
+
+    submit(api, "large", Submission { languages, messages })
+  }
+
+  fetched = api.get_json<Fetched>("/teams/tax/catalogs/large/{languages[0]}")
+  if fetched.missing.size != count { panic("some messages aren't listed as missing") }
+  _ = send(api, "DELETE", "/teams/tax/catalogs/large", "")
+}
+
+// Returns a message of `size` bytes, with 500 placeholders and this many branches.
+fn intricate_message(branch_count: Int, size: Int) -> Text {
+  names = List.filled_by(498, i => "\{a{i}}").join("")
+  branches = List.filled_by(branch_count - 1, i => "={i}\{}").join("")
+  "{names}\{n,plural,{branches}other\{#}}".pad_end(size, '\n')
+}
+
 fn main() {
   url = settings.url("URL") else panic("URL isn't set")
+  var api = web.Client { site: web.site(url) }, server = start()
+  login = send(api, "POST", "/login", `{"name":"admin","password":"a long password"}`)
+  api.auth = web.bearer_from_secret(login.parse_json<Session>().token, url)
+
+  languages = List.filled_by(24, i => "xx-{i.zero_pad(3)}")
+  for language in languages {
+    _ = send(api, "PUT", "/languages/{language}", `{"plural_forms":["other"]}`)
+  }
+
+  rights = json.object().put("teams", ["tax"]).put("languages", languages).finish()
+  _ = send(api, "PUT", "/people/admin/rights", rights)
+
+  // Each of these nearly fills a body of 1 MiB.
+  submit_and_reword(api, languages[..1], count: 20_000, text_size: 17)
+  submit_and_reword(api, languages, count: 833, text_size: 1_200)
+
+  source = Message { context: "c".repeat(1_000), text: intricate_message(150, 4_000) }
+  submit(api, "intricate", Submission { languages, messages: Map.of_pairs([("k", source)]) })
+  job = send(api, "POST", "/languages/xx-000/claim", "").parse_json<Job>()
+  answer = intricate_message(500, 32_000)
+  _ = send(
+    api,
+    "POST",
+    "/languages/xx-000/jobs/{job.id}/answer",
+    json.object().put("text", answer).finish(),
+  )
+
+  // The answer is really on the disk.
+  _ = exec.stop(server, :kill, 0s)
   server = start()
-  _ = web.Client { site: web.site(url) }.get("/healthz")
-  if exec.stop(server, :term, 10s) is not :exited(0) { panic("the server didn't stop cleanly") }
+  fetched = api.get_json<Fetched>("/teams/tax/catalogs/intricate/xx-000")
+  if fetched.messages.get("k") != answer { panic("the translation is lost") }
+  if exec.stop(server, :term, 30s) is not :exited(0) { panic("the server didn't stop cleanly") }
 }
