@@ -14,3 +14,37 @@
 5. No message is forgotten or translated twice: each is either served, or listed as missing with one job for it.
 6. A job has one translator at a time, who works in its language, and only they can answer it.
 7. Only a team's members can read or change its catalogs.
+
+## Other rules
+Matching
+- A match is byte for byte, so case, spacing and Unicode form all count. Catalogs are taken to share one source language.
+- Translations outlast their catalogs, so going back to an old wording brings its translation back.
+- A catalog with one message that can't be parsed is refused whole. Of two submissions, the later wins.
+
+Answers
+- A placeholder's type, style and offset are part of it, and a plural's `#` is a placeholder. Placeholders may move and repeat.
+- Each branch has to show the placeholders that the source shows in the same case. The count itself may be spelled out in `zero`, `one`, `two` and `=N`.
+- A plural may have forms that its language doesn't need, and may add or drop `=N` branches, but those don't stand in for a form. A select keeps exactly its source's cases.
+- Markup such as `<b>` is plain text, and isn't checked.
+
+Jobs
+- A translator holds one job in a language at a time. Claiming again returns the same one, and renews it.
+- Jobs go out oldest first, and a released one goes to the back.
+- After an hour another translator may take a job. Until one does, its holder can still answer.
+- A job that no catalog needs any more is withdrawn, even if it's claimed, and an answer to it gets 404.
+- Someone who loses a language loses their job in it at once.
+
+Glossary and suggestions
+- A term is required if the source has it as whole words, whatever their case and punctuation, so "form" and "forms" need an entry each. The answer needs one of its translations somewhere, even inside a longer word.
+- A change to the glossary applies to answers from then on, and not to accepted ones.
+- Up to three suggestions are sent, each at least 40% alike by runs of three characters. They come from any team and context. Finding them reads all of the language's translations, at about 4 ms a thousand.
+
+People
+- An admin has no access to a team's catalogs without joining it. Translators see every team's texts and contexts, but not their keys or whose they are.
+- A team exists as soon as someone is put in it. Languages and accounts can't be removed.
+
+Limits
+- A catalog may have 24 languages, 20,000 messages times languages, and a body of 1 MiB. A team may have 1,000 catalogs.
+- A key may have 200 bytes, a context 1,000, a source 4,000 and an answer 32,000. A source or an answer can't be blank, or have ASCII control characters other than tabs and line breaks.
+- A message may have 500 placeholders and 500 branches, nested 8 deep.
+- A term may have 50 translations, and each may have 200 bytes, as may the term.
