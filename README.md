@@ -75,5 +75,5 @@ Checked on every change, which is refused otherwise: a source has at most one jo
 Only tested:
 - The queue has just the jobs that catalogs need. It's compared with a plain model over generated steps, and tried with races, crashes and a full disk.
 - Who may read what.
-- Select cases, placeholders lost from a single branch, glossary terms, suggestions, and the report of what a submission changed.
+- Select cases, blank branches, placeholders lost from a single branch, glossary terms, suggestions, and the report of what a submission changed.
 - The largest requests, on the built server.

@@ -9,6 +9,7 @@ pub type Problem =
   | missing_plural_form(name: Text, form: PluralForm)
   | missing_case(name: Text, label: Text)
   | extra_case(name: Text, label: Text)
+  | blank_branch(name: Text, label: Text)
   | missing_in_branch(name: Text, label: Text, placeholder: Placeholder)
 
 pub fn Problem.code(self) -> Str {
@@ -18,6 +19,7 @@ pub fn Problem.code(self) -> Str {
     :missing_plural_form(_, _) => "missing_plural_form"
     :missing_case(_, _) => "missing_case"
     :extra_case(_, _) => "extra_case"
+    :blank_branch(_, _) => "blank_branch"
     :missing_in_branch(_, _, _) => "missing_in_branch"
   }
 }
@@ -29,6 +31,7 @@ pub fn Problem.explanation(self) -> Text {
     :missing_plural_form(name, form) => "the plural of \{{name}} needs the branch {form.name}"
     :missing_case(name, label) => "the select of \{{name}} needs the branch {label}"
     :extra_case(name, label) => "the source's select of \{{name}} has no branch {label}"
+    :blank_branch(name, label) => "the branch {label} of \{{name}} is blank"
     :missing_in_branch(name, label, placeholder) =>
       "{placeholder.spelling()} is missing from the branch {label} of \{{name}}"
   }
@@ -55,6 +58,7 @@ pub fn problems(source: Message, answer: Message, forms: [PluralForm]) -> List<P
   found = placeholder_problems(source, answer)
     + plural_problems(answer, forms)
     + case_problems(source, answer)
+    + blank_problems(source, answer)
 
   // A placeholder that's missing altogether would be reported again for each branch.
   if found.is_empty() { branch_problems(source, answer) } else { found }
@@ -114,6 +118,12 @@ fn select_cases(parsed: Message) -> Set<(Text, Text)> {
   }
 
   cases
+}
+
+// A branch that's there but blank is as good as missing, unless the source has blank ones too.
+fn blank_problems(source: Message, answer: Message) -> List<Problem> {
+  if not source.blank_branches.is_empty() { return [] }
+  answer.blank_branches.map(it => Problem.blank_branch(answer.choices[it.choice].name, it.label))
 }
 
 // A reader sees just one branch of each choice, so a placeholder that's only in the others is lost

@@ -55,8 +55,14 @@ test "a placeholder that one branch loses is missing for that branch's readers" 
   expect explain(source, answer, polish) == []
   expect explain(source, answer.replace(`few {{name} #}`, `few {#}`), polish)
     == [`{name} is missing from the branch few of {n}`]
-  expect explain(source, answer.replace(`many {{name} #}`, `many {}`), polish)
+  expect explain(source, answer.replace(`many {{name} #}`, `many {wiele}`), polish)
     == [`{name} is missing from the branch many of {n}`]
+}
+
+test "a branch may be blank only if one of the source's is" {
+  expect explain(permits, `{n, plural, one { } other {#}}`) == [`the branch one of {n} is blank`]
+  suffix = `day{n, plural, one {} other {s}}`
+  expect explain(suffix, suffix.replace("day", "jour")) == []
 }
 
 test "only a small or exact count may be spelled out" {

@@ -5,6 +5,7 @@
 // The result is flat lists and not a tree, since the checks ask which placeholders and branches a
 // message has, and never in what order they come.
 import scan { Scanner }
+import unicode
 import ./language { PluralForm }
 
 // `format` is what follows the name, such as "number, percent" or "plural", and is empty for a
@@ -33,6 +34,7 @@ pub data Occurrence { placeholder: Placeholder, within: List<Branch> }
 pub data Message {
   occurrences: List<Occurrence> = [],
   choices: List<Choice> = [],
+  blank_branches: List<Branch> = [],
   prose: List<Text> = [],  // each run of literal text
 }
 
@@ -155,7 +157,9 @@ fn Message.read_branches(
     if @choices[choice].labels.has(label) { fail input.error("the branch {label} is repeated") }
     @choices[choice].labels.push(label)
     input.expect_token("\{")
-    @read_parts(edit input, within + [Branch { choice, label }])
+    (branch, start) = (Branch { choice, label }, input.offset())
+    @read_parts(edit input, within + [branch])
+    if unicode.trim(input.text_since(start)).is_empty() { @blank_branches.push(branch) }
     input.expect_token("}")
   }
 
