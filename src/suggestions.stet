@@ -12,37 +12,31 @@ const min_similarity = 40
 pub data Suggestion { similarity: Int, context: Text, text: Text, translation: Text }
 pub Suggestion is Json
 
-// Returns the closest first. Among equals, the very same text comes first, then the same context,
-// and then the newest. This reads all of the language's translations, so don't call it in a change.
+// Ranks are compared field by field, and the greater is the closer.
+data Rank { similarity: Int, is_same_text: Bool, is_same_context: Bool, accepted_at: Moment }
+Rank is Ordered
+
+// Returns the closest first. This reads all of the language's translations, so don't call it in a
+// change.
 pub fn closest(state: State, language: Str, wanted: Source) -> List<Suggestion> {
   wanted_trigrams = trigrams(wanted.text)
-  var best = List<((Int, Bool, Bool, Moment), Suggestion)>()
+  var best = List<(Rank, Suggestion)>()
   for row in state.translations.all().under(language) {
-    (_, source) = row.key()
-    similarity = similarity_of(wanted_trigrams, trigrams(source.text))
+    (_, Source { context, text }) = row.key()
+    similarity = similarity_of(wanted_trigrams, trigrams(text))
     if similarity < min_similarity { continue }
 
     earlier = row.value()
-    rank = (
+    rank = Rank {
       similarity,
-      source.text == wanted.text,
-      source.context == wanted.context,
-      earlier.accepted_at,
-    )
-    place = best.partition_point(((better, _)) => better >= rank)
+      is_same_text: text == wanted.text,
+      is_same_context: context == wanted.context,
+      accepted_at: earlier.accepted_at,
+    }
+
+    place = best.partition_point(((other, _)) => other >= rank)
     if place == max_suggestions { continue }
-    best.insert(
-      place,
-      (
-        rank,
-        Suggestion {
-          similarity,
-          context: source.context,
-          text: source.text,
-          translation: earlier.text,
-        },
-      ),
-    )
+    best.insert(place, (rank, Suggestion { similarity, context, text, translation: earlier.text }))
     best.truncate(max_suggestions)
   }
 
