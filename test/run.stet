@@ -49,7 +49,7 @@ fn submit_and_reword(api: web.Client, languages: [Text], count: Int, text_size: 
       messages["k{i}"] = Message { text: "{version} {i}".pad_end(text_size, 'x') }
     }
 
-    submit(api, "large", Submission { languages, messages })
+    submit(api, "large", Submission { languages: copy languages, messages })
   }
 
   fetched = api.get_json<Fetched>("/teams/tax/catalogs/large/{languages[0]}")
