@@ -24,7 +24,8 @@ Matching
 Answers
 - A placeholder's type, style and offset are part of it, and a plural's `#` is a placeholder. Placeholders may move and repeat.
 - Each branch has to show the placeholders that the source shows in the same case. The count itself may be spelled out in `zero`, `one`, `two` and `=N`.
-- A plural may have forms that its language doesn't need, and may add or drop `=N` branches, but those don't stand in for a form. A select keeps exactly its source's cases.
+- A plural may have forms that its language doesn't need, and may add or drop `=N` branches, but those don't stand in for a form.
+- Each select keeps exactly its source's cases. Where the source has several of one name, each of the answer's has to match one that the same reader may see, and none may be lost from a branch. Selects may move and repeat.
 - A branch may be blank only if the source has a blank one too.
 - Markup such as `<b>` is plain text, and isn't checked.
 

@@ -29,6 +29,22 @@ test "a bad answer is explained and can be mended, and a good one finishes the j
   })
 }
 
+test "an answer is refused if one branch's select lacks a case" {
+  with_server(() => {
+    status = `{s, select, approved {approved} refused {refused} other {pending}}`
+    source = "\{n, plural, one \{# claim is {status}} other \{# claims are {status}}}"
+    _ = submit_texts(join_team("ann", "tax"), [("a", source)], ["pl"])
+    tim = join_translators("tim")
+    id = claim_job(tim, "pl").text_at("id")
+
+    answer = "\{n, plural, one \{# {status}} few \{# FEW} many \{# {status}} other \{# {status}}}"
+    short = status.replace(`refused {refused}`, "")
+    expect send_answer(tim, id, answer.replace("FEW", short), "pl").json_at("problems")
+      == `[{"code":"missing_case","message":"the select of {s} needs the branch refused"}]`
+    expect send_answer(tim, id, answer.replace("FEW", status), "pl").status() == 204
+  })
+}
+
 test "only the job's holder answers it, even late, until someone else takes it" {
   with_server(() => {
     _ = submit_texts(join_team("ann", "tax"), [("a", "Name"), ("b", "Age")])

@@ -1,6 +1,6 @@
 // Decides whether an answer fits its source and its language.
 import ./language { PluralForm }
-import ./message { Branch, Choice, Message, Placeholder }
+import ./message { Branch, Choice, Message, Occurrence, Placeholder }
 
 // Each `name` is that of a plural or a select.
 pub type Problem =
@@ -50,10 +50,27 @@ pub spec fn has_every_form(answer: Message, forms: [PluralForm]) -> Bool {
   }
 }
 
+spec fn has_same_cases(wanted: Choice, given: Choice) -> Bool {
+  wanted.labels.all(label => given.labels.has(label))
+    and given.labels.all(label => wanted.labels.has(label))
+}
+
+spec fn is_select_of(source: Message, given: Choice) -> Bool {
+  any wanted in source.choices {
+    not wanted.is_plural and wanted.name == given.name and has_same_cases(wanted, given)
+  }
+}
+
+// Each of the answer's selects has just the cases of a select of that name in the source.
+pub spec fn keeps_cases(source: Message, answer: Message) -> Bool {
+  every given in answer.choices { given.is_plural or is_select_of(source, given) }
+}
+
 // Returns what's wrong with an answer, in a language that has these plural forms.
 pub fn problems(source: Message, answer: Message, forms: [PluralForm]) -> List<Problem> {
   claim if result.is_empty() { has_same_placeholders(source, answer) }
   claim if result.is_empty() { has_every_form(answer, forms) }
+  claim if result.is_empty() { keeps_cases(source, answer) }
 
   found = placeholder_problems(source, answer)
     + plural_problems(answer, forms)
@@ -104,10 +121,58 @@ fn plural_problems(answer: Message, forms: [PluralForm]) -> List<Problem> {
 // A select's cases are values that the team's program passes, so they aren't the translator's to
 // add, drop or translate.
 fn case_problems(source: Message, answer: Message) -> List<Problem> {
+  claim if result.is_empty() { keeps_cases(source, answer) }
+
   (wanted, given) = (select_cases(source), select_cases(answer))
   missing = wanted.difference(given).map(((name, label)) => Problem.missing_case(name, label))
   extra = given.difference(wanted).map(((name, label)) => Problem.extra_case(name, label))
-  missing + extra
+
+  // Those only cover the message as a whole, which may have several selects of one name.
+  var found = Set.of(missing + extra)
+  for at, choice in answer.choices {
+    invariant if found.is_empty() {
+      every done in answer.choices[..at] { done.is_plural or is_select_of(source, done) }
+    }
+
+    if not choice.is_plural { found.extend(select_problems(source, answer, choice)) }
+  }
+
+  found.keys()
+}
+
+// Compares one of the answer's selects with the most similar of those that it may stand for.
+fn select_problems(source: Message, answer: Message, given: Choice) -> List<Problem> {
+  claim if result.is_empty() { is_select_of(source, given) }
+
+  differences = counterparts(source, answer, given).map(wanted => case_differences(wanted, given))
+  differences.min_by(it => it.size) else [Problem.extra_case(given.name, "other")]
+}
+
+// Returns the source's selects of this name that the same readers may see. If there are none, or no
+// reader can reach the answer's, it returns all of that name.
+fn counterparts(source: Message, answer: Message, given: Choice) -> List<Choice> {
+  claim every it in result {
+    source.choices.has(it) and not it.is_plural and it.name == given.name
+  }
+
+  namesakes = source.choices.filter(it => not it.is_plural and it.name == given.name)
+  values = values_in(answer, given.within)
+  route = route_for(source, values)
+  seen = namesakes.filter(it => route.may_reach(it.within))
+  if seen.is_empty() or not route_for(answer, values).may_reach(given.within) {
+    namesakes
+  } else {
+    seen
+  }
+}
+
+fn case_differences(wanted: Choice, given: Choice) -> List<Problem> {
+  claim result.is_empty() == has_same_cases(wanted, given)
+
+  missing = wanted.labels.filter(label => not given.labels.has(label))
+  extra = given.labels.filter(label => not wanted.labels.has(label))
+  missing.map(label => Problem.missing_case(given.name, label))
+    + extra.map(label => Problem.extra_case(given.name, label))
 }
 
 fn select_cases(parsed: Message) -> Set<(Text, Text)> {
@@ -129,14 +194,12 @@ fn blank_problems(source: Message, answer: Message) -> List<Problem> {
 // A reader sees just one branch of each choice, so a placeholder that's only in the others is lost
 // to them. This reports the first one that each branch has lost.
 fn branch_problems(source: Message, answer: Message) -> List<Problem> {
+  (wanted, given) = (with_cases_as_placeholders(source), with_cases_as_placeholders(answer))
   var found = List<Problem>()
   for index, choice in answer.choices {
     for label in choice.labels {
-      path = (copy choice.within) + [Branch { choice: index, label }]
-      values =
-        path.map(branch => Value { name: answer.choices[branch.choice].name, label: branch.label })
-      lost = shown_for(source, values).difference(shown_for(answer, values))
-      for placeholder in lost {
+      values = values_in(answer, (copy choice.within) + [Branch { choice: index, label }])
+      for placeholder in shown_for(wanted, values).difference(shown_for(given, values)) {
         if values.any(value => value.may_be_spelled_out(placeholder)) { continue }
         found.push_unique(:missing_in_branch(choice.name, label, placeholder))
         break
@@ -147,8 +210,25 @@ fn branch_problems(source: Message, answer: Message) -> List<Problem> {
   found
 }
 
+// Gives each select a second placeholder that names its cases, so that a select with other cases
+// can't stand in for it.
+fn with_cases_as_placeholders(take parsed: Message) -> Message {
+  for choice in parsed.choices {
+    if choice.is_plural { continue }
+    format = "select, {choice.labels.sorted().join(" ")}"
+    placeholder = Placeholder { name: choice.name, format }
+    parsed.occurrences.push(Occurrence { placeholder, within: choice.within })
+  }
+
+  parsed
+}
+
 // What's known of an argument's value inside a branch with this label.
-data Value { name: Str, label: Str }
+data Value { name: Text, label: Text }
+
+fn values_in(parsed: Message, within: [Branch]) -> List<Value> {
+  within.map(branch => Value { name: parsed.choices[branch.choice].name, label: branch.label })
+}
 
 // A branch for a small or exact count may give it in words, as in "un permis".
 fn Value.may_be_spelled_out(self, placeholder: Placeholder) -> Bool {
@@ -157,15 +237,24 @@ fn Value.may_be_spelled_out(self, placeholder: Placeholder) -> Bool {
 
 // Returns the placeholders that a reader may see when the arguments have these values.
 fn shown_for(parsed: Message, values: [Value]) -> Set<Placeholder> {
-  taken = parsed.choices.map(choice => label_taken(choice, values))
+  route = route_for(parsed, values)
   var shown = Set<Placeholder>()
   for occurrence in parsed.occurrences {
-    is_hidden =
-      occurrence.within.any(branch => taken[branch.choice] is some(label) and label != branch.label)
-    if not is_hidden { shown.add(occurrence.placeholder) }
+    if route.may_reach(occurrence.within) { shown.add(occurrence.placeholder) }
   }
 
   shown
+}
+
+// The label that each of a message's choices takes, or none where that isn't known.
+data Route { taken: List<Text?> }
+
+fn route_for(parsed: Message, values: [Value]) -> Route {
+  Route { taken: parsed.choices.map(choice => label_taken(choice, values)) }
+}
+
+fn Route.may_reach(self, within: [Branch]) -> Bool {
+  not within.any(branch => @taken[branch.choice] is some(label) and label != branch.label)
 }
 
 // Returns none if the values don't decide this choice.

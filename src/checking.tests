@@ -49,6 +49,64 @@ test "a select keeps its source's cases" {
     == [`the select of {s} needs the branch paid`, `the source's select of {s} has no branch paye`]
 }
 
+// Returns a select of {s} that has these cases and `other`.
+fn select_of(cases: Str) -> Text {
+  branches = cases.words().map(label => "{label} \{x} ").join("")
+  "\{s, select, {branches}other \{x}}"
+}
+
+fn polish_plural(one: Str, few: Str, rest: Str) -> Text {
+  "\{n, plural, one \{# {one}} few \{# {few}} many \{# {rest}} other \{# {rest}}}"
+}
+
+test "a select keeps its cases in each branch of a plural" {
+  (whole, short) = (select_of("approved refused"), select_of("approved"))
+  source = "\{n, plural, one \{# claim is {whole}} other \{# claims are {whole}}}"
+  expect explain(source, polish_plural(whole, select_of("refused approved"), whole), polish) == []
+  expect explain(source, polish_plural(whole, short, whole), polish)
+    == [`the select of {s} needs the branch refused`]
+}
+
+test "each of two selects side by side keeps its cases" {
+  (whole, short) = (select_of("a b"), select_of("a"))
+  expect explain(whole + whole, whole + whole) == []
+  expect explain(whole + whole, each(whole + short, short + whole))
+    == [`the select of {s} needs the branch b`]
+}
+
+test "selects of one name that differ in the source may move, but not trade or merge their cases" {
+  (a, b, both) = (select_of("a"), select_of("b"), select_of("a b"))
+  expect explain(a + b, each(a + b, b + a, a + b + a)) == []
+  expect explain(a + b, both + b) == [`the source's select of {s} has no branch b`]
+  expect explain(a + both, both + both)[0]
+    == `{s, select, a other} is missing from the branch a of {s}`
+}
+
+test "a select has the cases that the source has for the same count" {
+  (whole, short) = (select_of("a b"), select_of("a"))
+  source = "\{n, plural, one \{# {short}} other \{# {whole} {whole}}}"
+  expect explain(source, polish_plural(short, whole + whole, whole), polish) == []
+  expect explain(source, "\{n, plural, other \{# {whole}}}") == []
+  expect explain(source, polish_plural(short, each(copy short, whole + short), whole), polish)
+    == [`the select of {s} needs the branch b`]
+  expect explain(source, polish_plural(whole, whole, whole), polish)
+    == [`the source's select of {s} has no branch b`]
+}
+
+test "a branch can't drop one of two selects that differ" {
+  (a, b) = (select_of("a"), select_of("b"))
+  expect explain("\{n, plural, other \{# {a} {b}}}", polish_plural(a + b, a, a + b), polish)
+    == ["few of \{n}", "a of \{s}", "other of \{s}"].map(
+      branch => `{s, select, b other} is missing from the branch ` + branch
+    )
+}
+
+test "a case that only one of the source's branches has can't be lost with that branch" {
+  source = "\{n, plural, one \{{select_of("a b")}} other \{# {select_of("a")}}}"
+  expect explain(source, "\{n, plural, other \{# {select_of("a")}}}")
+    == [`the select of {s} needs the branch b`]
+}
+
 test "a placeholder that one branch loses is missing for that branch's readers" {
   source = `{name} has {n, plural, one {# permit} other {# permits}}`
   answer = `{n, plural, one {{name} #} few {{name} #} many {{name} #} other {{name} #}}`

@@ -1,7 +1,7 @@
 // An accepted answer. Only `accept` can make one.
 import server/store
 import ./catalog { is_visible_text, Source }
-import ./checking { has_every_form, has_same_placeholders, Problem }
+import ./checking { has_every_form, has_same_placeholders, keeps_cases, Problem }
 import ./language { PluralForm }
 import ./message { Message }
 
@@ -40,6 +40,7 @@ pub fn accept(
   }
 
   claim if succeeds { has_every_form(message.parse(answer), forms) }
+  claim if succeeds { keeps_cases(source.parsed(), message.parse(answer)) }
 
   // Whatever forms the language is given later, `suits` says truly whether it has them.
   claim if succeeds {
