@@ -224,15 +224,20 @@ fn with_cases_as_placeholders(take parsed: Message) -> Message {
 }
 
 // What's known of an argument's value inside a branch with this label.
-data Value { name: Text, label: Text }
+data Value { name: Text, label: Text, is_count: Bool }
 
 fn values_in(parsed: Message, within: [Branch]) -> List<Value> {
-  within.map(branch => Value { name: parsed.choices[branch.choice].name, label: branch.label })
+  within.map(branch => {
+    choice = parsed.choices[branch.choice]
+    Value { name: choice.name, label: branch.label, is_count: choice.is_plural }
+  })
 }
 
 // A branch for a small or exact count may give it in words, as in "un permis".
 fn Value.may_be_spelled_out(self, placeholder: Placeholder) -> Bool {
-  placeholder.name == @name and (@label is "zero" | "one" | "two" or @label.starts_with("="))
+  @is_count
+    and placeholder.name == @name
+    and (@label is "zero" | "one" | "two" or @label.starts_with("="))
 }
 
 // Returns the placeholders that a reader may see when the arguments have these values.
@@ -259,7 +264,9 @@ fn Route.may_reach(self, within: [Branch]) -> Bool {
 
 // Returns none if the values don't decide this choice.
 fn label_taken(choice: Choice, values: [Value]) -> Text? {
-  value = try values.first_where(it => it.name == choice.name)
+  // Inside `other`, a second choice of the same name may say more.
+  value = try (values.first_where(it => it.name == choice.name and it.label != "other")
+    else values.first_where(it => it.name == choice.name))
   if choice.labels.has(value.label) { return value.label }
   if value.label == "=1" and choice.labels.has("one") { "one" } else { "other" }
 }

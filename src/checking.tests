@@ -129,6 +129,41 @@ test "only a small or exact count may be spelled out" {
     == [`the # of {n} is missing from the branch few of {n}`]
 }
 
+test "a branch that may spell out its count still needs every other placeholder" {
+  label = each("zero", "one", "two", "=0", "=7")
+  lost = each(`{name}`, `{m, number}`, `{nn}`)
+  source = "{lost} \{n, plural, other \{# \{n, number}}}"
+  answer = "\{n, plural, {label} \{a word X} other \{{lost} # \{n, number}}}"
+  expect explain(source, answer.replace("X", lost)) == []
+  expect explain(source, answer) == ["{lost} is missing from the branch {label} of \{n}"]
+}
+
+test "a branch can't spell out the count of a plural that's around it or inside it" {
+  source = `{m} {n} {m, plural, other {{n, plural, other {a}}}}`
+  expect explain(source, `{m, plural, other {{n, plural, one {{m}} other {{m} {n}}}}}`) == []
+  expect explain(source, `{m, plural, other {{n, plural, one {{n}} other {{m} {n}}}}}`)
+    == [`{m} is missing from the branch one of {n}`]
+  expect explain(
+    source,
+    `{n, plural, one {{m, plural, other {{n}}}} other {{m, plural, other {{m} {n}}}}}`,
+  ).has(`{m} is missing from the branch one of {n}`)
+}
+
+test "a select's case isn't a count, whatever it's called" {
+  label = each("zero", "one", "two")
+  source = "\{k, select, {label} \{Zone \{k}} other \{Area \{k}}}"
+  expect explain(source, source.replace(`Zone {k}`, "Zone"))
+    == ["\{k} is missing from the branch {label} of \{k}"]
+}
+
+test "a branch inside the other branch of a choice of the same name is checked" {
+  source = `{name} {s, select, a {x} other {y}} {s, select, b {x} other {y}}`
+  inner = `{s, select, b {X} other {{name}}}`
+  answer = "\{s, select, a \{{inner.replace("X", "x")}} other \{{inner}}}"
+  expect explain(source, answer.replace("X", `{name}`)) == []
+  expect explain(source, answer) == [`{name} is missing from the branch b of {s}`]
+}
+
 test "a branch needs only what the source shows for the same count" {
   source = `{n, plural, =0 {None} one {Just {name}} other {# in {city}}}`
   expect explain(source, `{n, plural, =0 {なし} =1 {{name}} other {{city} #}}`) == []
