@@ -23,7 +23,7 @@ Matching
 
 Answers
 - A placeholder's type, style and offset are part of it, and a plural's `#` is a placeholder. Placeholders may move and repeat.
-- Each branch has to show the placeholders that the source shows in the same case. A plural's own count, and nothing else, may be spelled out in its `zero`, `one`, `two` and `=N`.
+- Each branch has to show the placeholders that the source shows in the same case, and another choice only makes up for one by showing it in every branch. A plural's own count, and nothing else, may be spelled out in its `zero`, `one`, `two` and `=N`.
 - A plural may have forms that its language doesn't need, and may add or drop `=N` branches, but those don't stand in for a form.
 - Each select keeps exactly its source's cases. Where the source has several of one name, each of the answer's has to match one that the same reader may see, and none may be lost from a branch. Selects may move and repeat.
 - A branch may be blank only if the source has a blank one too.

@@ -192,22 +192,53 @@ fn blank_problems(source: Message, answer: Message) -> List<Problem> {
 }
 
 // A reader sees just one branch of each choice, so a placeholder that's only in the others is lost
-// to them. This reports the first one that each branch has lost.
+// to them.
 fn branch_problems(source: Message, answer: Message) -> List<Problem> {
   (wanted, given) = (with_cases_as_placeholders(source), with_cases_as_placeholders(answer))
+  found = losses(given, values => lost_to_all(wanted, given, values))
+
+  // That points more closely at the mistake, since this also blames the branches around it.
+  if found.is_empty() {
+    losses(given, values => lost_to_some(wanted, given, values))
+  } else {
+    found
+  }
+}
+
+// Reports what `find_lost` returns for each of the answer's branches.
+fn losses(answer: Message, find_lost: fn([Value]) -> Placeholder?) -> List<Problem> {
   var found = List<Problem>()
   for index, choice in answer.choices {
     for label in choice.labels {
       values = values_in(answer, (copy choice.within) + [Branch { choice: index, label }])
-      for placeholder in shown_for(wanted, values).difference(shown_for(given, values)) {
-        if values.any(value => value.may_be_spelled_out(placeholder)) { continue }
-        found.push_unique(:missing_in_branch(choice.name, label, placeholder))
-        break
+      if find_lost(values) is some(lost) {
+        found.push_unique(:missing_in_branch(choice.name, label, lost))
       }
     }
   }
 
   found
+}
+
+// Returns a placeholder that the source may show for these values, and the answer never does.
+fn lost_to_all(source: Message, answer: Message, values: [Value]) -> Placeholder? {
+  for placeholder in ever_shown(source, values).difference(ever_shown(answer, values)) {
+    if not values.any(value => value.may_be_spelled_out(placeholder)) { return placeholder }
+  }
+
+  none
+}
+
+// Returns one that the source always shows for these values, and the answer only in some branches
+// of another choice. A count is let off, since the rest of its plural's branches may spell it out.
+fn lost_to_some(source: Message, answer: Message, values: [Value]) -> Placeholder? {
+  for placeholder in always_shown(source, values).difference(always_shown(answer, values)) {
+    if not answer.choices.any(it => it.is_plural and it.name == placeholder.name) {
+      return placeholder
+    }
+  }
+
+  none
 }
 
 // Gives each select a second placeholder that names its cases, so that a select with other cases
@@ -240,8 +271,8 @@ fn Value.may_be_spelled_out(self, placeholder: Placeholder) -> Bool {
     and (@label is "zero" | "one" | "two" or @label.starts_with("="))
 }
 
-// Returns the placeholders that a reader may see when the arguments have these values.
-fn shown_for(parsed: Message, values: [Value]) -> Set<Placeholder> {
+// Returns the placeholders that some reader sees when the arguments have these values.
+fn ever_shown(parsed: Message, values: [Value]) -> Set<Placeholder> {
   route = route_for(parsed, values)
   var shown = Set<Placeholder>()
   for occurrence in parsed.occurrences {
@@ -249,6 +280,32 @@ fn shown_for(parsed: Message, values: [Value]) -> Set<Placeholder> {
   }
 
   shown
+}
+
+// Returns the placeholders that every reader sees when the arguments have these values.
+fn always_shown(parsed: Message, values: [Value]) -> Set<Placeholder> {
+  route = route_for(parsed, values)
+
+  // By the innermost branch around them, or none for those outside every branch.
+  var shown = Map<Branch?, Set<Placeholder>>()
+  for occurrence in parsed.occurrences {
+    shown.get_or_insert(occurrence.within.last(), Set()).add(occurrence.placeholder)
+  }
+
+  // A choice is listed before those inside it.
+  for index, choice in reverse parsed.choices {
+    labels = if route.taken[index] is some(label) { [label] } else { choice.labels }
+    var common = shown.swap_remove(Branch { choice: index, label: labels[0] }) else continue
+    for label in labels[1..] {
+      common = common.intersection(shown.swap_remove(Branch { choice: index, label }) else Set())
+    }
+
+    edit outer = shown.get_or_insert(choice.within.last(), Set())
+    if common.size > outer.size { swap(edit common, edit outer) }  // so that fewer are copied
+    outer.add_all(common)
+  }
+
+  shown.swap_remove(none) else Set()
 }
 
 // The label that each of a message's choices takes, or none where that isn't known.

@@ -117,6 +117,20 @@ test "a placeholder that one branch loses is missing for that branch's readers" 
     == [`{name} is missing from the branch many of {n}`]
 }
 
+test "a placeholder that another choice only sometimes shows doesn't make up for a lost one" {
+  source =
+    `{n, plural, one {# for {name}} other {# for {name}}} {s, select, own {by {name}} other {x}}`
+  expect explain(source, source) == []
+  expect explain(source, source.replace(`one {# for {name}}`, `one {#}`))[0]
+    == `{name} is missing from the branch one of {n}`
+}
+
+test "a count may be spelled out beside another choice" {
+  select = `{s, select, own {x} other {y}}`
+  expect explain(select + `{n} {n, plural, other {a}}`, select + `{n, plural, one {a} other {{n}}}`)
+    == []
+}
+
 test "a branch may be blank only if one of the source's is" {
   expect explain(permits, `{n, plural, one { } other {#}}`) == [`the branch one of {n} is blank`]
   suffix = `day{n, plural, one {} other {s}}`
