@@ -1,3 +1,5 @@
+import random { Rng }
+
 fn placeholders(text: Str) -> List<Text> {
   parse(text).occurrences.map(occurrence => occurrence.placeholder.spelling())
 }
@@ -102,4 +104,159 @@ test "no jumble of syntax makes the parser panic" (picks: List<u8>) {
   text = picks.map(pick => fragments[Int(pick) % fragments.size]).join("")
   message = parse(text) catch _ { return }
   expect message.choices.all(choice => choice.labels.has("other"))
+}
+
+// These are ICU's. They're listed again here so that the parser can't lose one unnoticed.
+const icu_types: List<Text> = ["number", "date", "time", "spellout", "ordinal", "duration"]
+
+test "each type is known, with or without a style" {
+  kind = each(icu_types)
+  expect placeholders("\{x, {kind}} \{x, {kind}, short}") == ["\{x, {kind}}", "\{x, {kind}, short}"]
+}
+
+test "an offset and an exact count keep their numbers" (offset: u64, exact: u64) {
+  parsed = parse("\{n, plural, offset:{offset} ={exact} \{a} other \{b}}")
+  expect parsed.occurrences[0].placeholder.format
+    == if offset == 0 { "plural" } else { "plural, offset:{offset}" }
+  expect parsed.choices[0].labels == ["={exact}", "other"]
+}
+
+// Writes a random message, and keeps the Message that it stands for. It calls none of the parser.
+data Writer { rng: Rng, text: Text = "", expected: Message = Message {} }
+
+fn Writer.pick(edit self, options: [Text]) -> Text { options[@rng.below(options.size)] }
+
+// Writes a token, with any spacing before it.
+fn Writer.token(edit self, token: Str) {
+  spacing = @pick(["", "", " ", "\t", "\r\n  "])
+  @text.add(spacing + token)
+}
+
+fn Writer.parts(edit self, within: [Branch], count_name: Str?) {
+  for _ in 0..1 + @rng.below(2) {
+    @prose(is_in_plural: count_name is not none)
+    match @rng.below(if within.size < 3 { 4 } else { 2 }) {
+      0 if count_name is some(name) => {
+        @text.add("#")
+        @expected.occurrences.push(Occurrence {
+          placeholder: Placeholder { name, format: "#" },
+          within,
+        })
+      }
+      0 | 1 => @value(within)
+      kind => @choice(within, is_plural: kind == 2)
+    }
+  }
+
+  @prose(is_in_plural: count_name is not none)
+}
+
+// Each is a piece of literal text as it's written, and as it's shown.
+const literals: List<(Text, Text)> = [
+  ("word", "word"),
+  (" ", " "),
+  ("é件", "é件"),
+  ("a, =1", "a, =1"),
+  ("<b>", "<b>"),
+  ("it's", "it's"),
+  ("l''", "l'"),
+  (`x'{a}'y`, `x{a}y`),
+  (`x'}'y`, `x}y`),
+  (`x'{it''s'y`, `x{it'sy`),
+]
+
+fn Writer.prose(edit self, is_in_plural: Bool) {
+  var shown = ""
+  for _ in 0..@rng.below(3) {
+    hash: (Text, Text) = (if is_in_plural { "x'#'y" } else { "x#y" }, "x#y")
+    (written, literal) = literals.get(@rng.below(literals.size + 1)) else hash
+    @text.add(written)
+    shown.add(literal)
+  }
+
+  if not shown.is_empty() { @expected.prose.push(shown) }
+}
+
+fn Writer.open(edit self) -> Text {
+  name = @pick(["n", "N", "name", "0", "first_name2", "other"])
+  @text.add("\{")
+  @token(name)
+  name
+}
+
+fn Writer.value(edit self, within: [Branch]) {
+  name = @open()
+  var format = List<Text>()
+  if @rng.below(4) > 0 { format.push(@pick(icu_types)) }
+  if format.size == 1 and @rng.below(2) > 0 {
+    format.push(@pick(["short", "Short", "::currency/EUR .00", "#,##0.0", "d 'de'  MMMM"]))
+  }
+
+  for part in format {
+    @token(",")
+    @token(part)
+  }
+
+  @token("}")
+  placeholder = Placeholder { name, format: format.join(", ") }
+  @expected.occurrences.push(Occurrence { placeholder, within })
+}
+
+fn Writer.choice(edit self, within: [Branch], is_plural: Bool) {
+  name = @open()
+  var format = if is_plural { "plural" } else { "select" }
+  for token in [",", format, ","] { @token(token) }
+  if is_plural and @rng.below(2) == 0 {
+    offset = @rng.below(13)
+    @token("offset:{offset} ")
+    if offset > 0 { format.add(", offset:{offset}") }
+  }
+
+  forms: List<Text> = ["zero", "one", "two", "few", "many", "=0", "=1", "=12"]
+  cases: List<Text> = ["yes", "Yes", "one", "7", "a_b", "offset"]
+  var labels = if is_plural { forms } else { cases }
+  @rng.shuffle(edit labels)
+  labels.truncate(@rng.below(3))
+  labels.insert(@rng.below(labels.size + 1), "other")
+
+  choice = @expected.choices.size
+  @expected.occurrences.push(Occurrence { placeholder: Placeholder { name, format }, within })
+  @expected.choices.push(Choice { name, is_plural, within, labels })
+  for label in labels {
+    @token(label)
+    @token("\{")
+    (branch, start) = (Branch { choice, label }, @text.size)
+    if @rng.below(5) == 0 {
+      @prose(is_in_plural: is_plural)
+    } else {
+      @parts(within + [branch], if is_plural { name } else { none })
+    }
+
+    if @text[start..].is_blank() { @expected.blank_branches.push(branch) }
+    @text.add("}")
+  }
+
+  @token("}")
+}
+
+test "a written message is parsed into just what it was written from" (seed: u64) {
+  var writer = Writer { rng: random.new(seed) }
+  writer.parts([], none)
+  expect parse(writer.text) == writer.expected
+}
+
+test "if a damaged message is still parsed, each of its braces is accounted for" (seed: u64) {
+  var writer = Writer { rng: random.new(seed) }
+  writer.parts([], none)
+  chars = writer.text.char_list().map(char => "{char}")
+  start = writer.rng.below(chars.size + 1)
+  end = min(start + writer.rng.below(3), chars.size)
+  text = chars[..start].join("") + writer.pick(fragments) + chars[end..].join("")
+
+  parsed = parse(text) catch _ { return }
+  pairs = parsed.occurrences.count(it => it.placeholder.format != "#")
+    + parsed.choices.sum(choice => choice.labels.size)
+  for brace in [`{`, `}`] {
+    expect text.count(brace) == pairs + parsed.prose.sum(run => run.count(brace))
+  }
 }
