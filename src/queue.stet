@@ -1,5 +1,8 @@
 // Keeps the queue in step with the catalogs. There's a job for a source in a language exactly when
 // some catalog needs that translation and there isn't one to serve.
+//
+// A change opens all of its jobs before it removes any. The proof that a job keeps its source
+// relies on that, since it can't tell that a new id isn't that of a job just removed.
 import server/saved_state { Tx }
 import ./access { HeldJob, TeamMember }
 import ./catalog { Catalog, Source }
@@ -19,17 +22,17 @@ pub fn save_catalog(
   state.catalogs.put(member.key(name), after)
 
   (old_sources, new_sources) = (before.sources(), after.sources())
-  dropped_languages = before.languages.filter(tag => not after.languages.has(tag))
-  for source in old_sources {
-    dropped = if new_sources.has(source) { dropped_languages[..] } else { before.languages[..] }
-    withdraw_unneeded(edit state, source, dropped)
-  }
-
   var opened = 0
   for source in new_sources {
     for language in after.languages {
       if open_job(edit state, edit tx, language, source) { opened += 1 }
     }
+  }
+
+  dropped_languages = before.languages.filter(tag => not after.languages.has(tag))
+  for source in old_sources {
+    dropped = if new_sources.has(source) { dropped_languages[..] } else { before.languages[..] }
+    withdraw_unneeded(edit state, source, dropped)
   }
 
   opened
@@ -50,7 +53,7 @@ pub fn finish_job(edit state: State, held: HeldJob, take accepted: Translation) 
 pub fn retract(edit state: State, edit tx: Tx, language: Str, source: Source) -> Bool {
   if not state.translations.has((language, source)) { return false }
   state.translations.remove((language, source))
-  refresh_job(edit state, edit tx, language, source)
+  reopen_job(edit state, edit tx, language, source)
   true
 }
 
@@ -59,18 +62,30 @@ pub fn retract(edit state: State, edit tx: Tx, language: Str, source: Source) ->
 pub fn set_plural_forms(edit state: State, edit tx: Tx, language: Str, forms: [PluralForm]) {
   old_forms = state.languages.get(language)?.plural_forms else []
   state.languages.put(language, Language { plural_forms: forms })
-  for form in PluralForm.all {
-    if forms.has(form) == old_forms.has(form) { continue }
-    affected = state.translations.all_with_key(it => it.lacking_form, (language, form.name))
-    for (_, source) in affected.keys() { refresh_job(edit state, edit tx, language, source) }
+  for form in forms {
+    if old_forms.has(form) { continue }
+    for (_, source) in keys_lacking(state, language, form) {
+      reopen_job(edit state, edit tx, language, source)
+    }
+  }
+
+  for form in old_forms {
+    if forms.has(form) { continue }
+    for (_, source) in keys_lacking(state, language, form) {
+      if state.current_translation(language, source) is not none {
+        remove_job(edit state, language, source)
+      }
+    }
   }
 }
 
-// Call this when a source's translation may have started or stopped being current.
-fn refresh_job(edit state: State, edit tx: Tx, language: Text, source: Source) {
-  if state.current_translation(language, source) is not none {
-    if state.job_id(language, source) is some(id) { state.jobs.remove(id) }
-  } else if unneeded_languages(state, source, [language]).is_empty() {
+fn keys_lacking(state: State, language: Str, form: PluralForm) -> List<(Text, Source)> {
+  state.translations.all_with_key(it => it.lacking_form, (language, form.name)).keys()
+}
+
+// Call this when a source's translation has stopped being current.
+fn reopen_job(edit state: State, edit tx: Tx, language: Text, source: Source) {
+  if unneeded_languages(state, source, [language]).is_empty() {
     _ = open_job(edit state, edit tx, language, source)
   }
 }
@@ -87,8 +102,12 @@ fn open_job(edit state: State, edit tx: Tx, language: Str, source: Source) -> Bo
 fn withdraw_unneeded(edit state: State, source: Source, languages: [Text]) {
   queued = languages.filter(language => state.job_id(language, source) is not none)
   for language in unneeded_languages(state, source, queued) {
-    if state.job_id(language, source) is some(id) { state.jobs.remove(id) }
+    remove_job(edit state, language, source)
   }
+}
+
+fn remove_job(edit state: State, language: Str, source: Source) {
+  if state.job_id(language, source) is some(id) { state.jobs.remove(id) }
 }
 
 // Returns those of `languages` in which no catalog needs the source.

@@ -149,8 +149,9 @@ pub State is saved_state.Stored {
         or is_fair_edit(old_job, job, tx.user_id, own_rights, is_admin, tx.now)
     })
 
-    // This is only guarded. A proof can't tell that a new job's id isn't that of one just removed.
-    tx.guard_rule("a job keeps its source, and has one translator at a time", fair_edits)
+    kept_fair_edits =
+      tx.keeps_rule("a job keeps its source, and has one translator at a time", fair_edits)
+    proved require kept_fair_edits
 
     only_answers = translations.all_changes(before.translations, ((language, source), _, row) => {
       row is not some(saved) or before.is_answer_to_own_job(language, source, saved, tx.user_id)

@@ -26,10 +26,10 @@ fn sample_state() -> State {
 }
 
 // Returns whether the rules let `user_id` make this edit to the sample state.
-fn is_allowed(user_id: Str, make_edit: fn(edit State)) -> Bool {
+fn is_allowed(user_id: Str, make_edit: fn(edit State), now: Moment = Moment.epoch()) -> Bool {
   before = sample_state()
   role = if user_id == "admin" { admin_role } else { 0 }
-  var after = copy before, tx = saved_state.fake_tx(user_id, Moment.epoch(), role)
+  var after = copy before, tx = saved_state.fake_tx(user_id, now, role)
   make_edit(edit after)
   saved_state.run_rules(before, after, edit tx)
   tx.broken_rule is none
@@ -77,6 +77,23 @@ test "a job is claimed only when it's free, by one of its language's translators
   expect not may_set_lease("uma", "held", lease_for("uma"))
   expect not may_set_lease("ann", "free", lease_for("ann"))
   expect not may_set_lease("tim", "free", lease_for("uma"))
+}
+
+test "a job can be taken over from the moment that its lease ends" {
+  elapsed = each(1h - 1ms, 1h)
+  expect is_allowed(
+    "uma",
+    state => _ = state.jobs.update("held", row => row.lease = lease_for("uma")),
+    now: Moment.epoch() + elapsed,
+  ) == (elapsed == 1h)
+}
+
+test "a new job has no translator" {
+  expect is_allowed("tim", state => state.jobs.put("new", job("Town")))
+  expect not is_allowed("uma", state => state.jobs.put("new", Job {
+    ..job("Town"),
+    lease: lease_for("uma"),
+  }))
 }
 
 test "a job is released only by its holder or an admin" {
