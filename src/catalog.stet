@@ -35,7 +35,13 @@ pub data Catalog {
   messages: Map<Key, Source> = Map(),
 }
 
-pub fn Catalog.sources(self) -> Set<Source> { Set.of(@messages.values()) }
+pub spec fn Catalog.has_source(self, source: Source) -> Bool { @messages.values().has(source) }
+
+pub fn Catalog.sources(self) -> Set<Source> {
+  claim every source: Source { result.has(source) == @has_source(source) }
+
+  Set.of(@messages.values())
+}
 
 // The keys whose messages differ between two versions of a catalog.
 pub data Changes { added: List<Text>, changed: List<Text>, removed: List<Text> }

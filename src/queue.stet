@@ -6,6 +6,9 @@
 import server/saved_state { Tx }
 import ./access { HeldJob, TeamMember }
 import ./catalog { Catalog, Source }
+import ./invariants {
+  asks_for, has_job, has_no_twin_jobs, is_needed, is_needed_by, is_translated, is_valid, Task,
+}
 import ./language { Language, PluralForm }
 import ./state { Job, State }
 import ./translation { Translation }
@@ -18,80 +21,185 @@ pub fn save_catalog(
   name: Str,
   after: Catalog,
 ) -> Int {
-  before = state.catalogs.get(member.key(name)) else Catalog {}
-  state.catalogs.put(member.key(name), after)
-
-  (old_sources, new_sources) = (before.sources(), after.sources())
-  var opened = 0
-  for source in new_sources {
-    for language in after.languages {
-      if open_job(edit state, edit tx, language, source) { opened += 1 }
-    }
+  claim if old is_valid(state)
+      and after.languages.all(tag => state.languages.row(tag) is not none) {
+    is_valid(state)
   }
 
-  dropped_languages = before.languages.filter(tag => not after.languages.has(tag))
-  for source in old_sources {
-    dropped = if new_sources.has(source) { dropped_languages[..] } else { before.languages[..] }
-    withdraw_unneeded(edit state, source, dropped)
+  before = state.catalogs.get(member.key(name)) else Catalog {}
+  state.catalogs.put(member.key(name), after)
+  opened = open_jobs(edit state, edit tx, after)
+  withdraw_dropped(edit state, before, after)
+  opened
+}
+
+pub fn remove_catalog(edit state: State, member: TeamMember, name: Str) {
+  claim if old is_valid(state) { is_valid(state) }
+
+  removed = member.catalog(state, name)
+  state.catalogs.remove(member.key(name))
+  withdraw_dropped(edit state, removed, Catalog {})
+}
+
+// Opens the jobs that a catalog calls for, and returns how many.
+fn open_jobs(edit state: State, edit tx: Tx, catalog: Catalog) -> Int {
+  claim if old has_no_twin_jobs(state) { has_no_twin_jobs(state) }
+  claim every task: Task {
+    has_job(state, task)
+      == (has_job(old state, task) or (asks_for(catalog, task) and not is_translated(state, task)))
+  }
+
+  var opened = 0
+  sources = catalog.sources()
+  for source in sources {
+    invariant if old has_no_twin_jobs(state) { has_no_twin_jobs(state) }
+    invariant every task: Task {
+      has_job(state, task)
+        == (has_job(old state, task)
+          or (asks_for(catalog, task) and not _rest.has(task.1) and not is_translated(state, task)))
+    }
+
+    spec start = state
+    for at, language in catalog.languages {
+      invariant if old has_no_twin_jobs(state) { has_no_twin_jobs(state) }
+      invariant every task: Task {
+        has_job(state, task)
+          == (has_job(start, task)
+            or (catalog.languages[..at].has(task.0)
+              and task.1 == source
+              and not is_translated(state, task)))
+      }
+
+      if open_job(edit state, edit tx, language, source) { opened += 1 }
+    }
   }
 
   opened
 }
 
-pub fn remove_catalog(edit state: State, member: TeamMember, name: Str) {
-  removed = member.catalog(state, name)
-  state.catalogs.remove(member.key(name))
-  for source in removed.sources() { withdraw_unneeded(edit state, source, removed.languages) }
+// Removes the jobs that a catalog no longer calls for, unless another still does.
+fn withdraw_dropped(edit state: State, before: Catalog, after: Catalog) {
+  claim if old has_no_twin_jobs(state) { has_no_twin_jobs(state) }
+  claim every task: Task {
+    has_job(state, task)
+      == (has_job(old state, task)
+        and not (asks_for(before, task)
+          and not asks_for(after, task)
+          and not is_needed(state, task)))
+  }
+
+  (old_sources, kept_sources) = (before.sources(), after.sources())
+  dropped_languages = before.languages.filter(tag => not after.languages.has(tag))
+  for source in old_sources {
+    invariant if old has_no_twin_jobs(state) { has_no_twin_jobs(state) }
+    invariant every task: Task {
+      has_job(state, task)
+        == (has_job(old state, task)
+          and not (asks_for(before, task)
+            and not _rest.has(task.1)
+            and not asks_for(after, task)
+            and not is_needed(state, task)))
+    }
+
+    dropped = if kept_sources.has(source) { dropped_languages[..] } else { before.languages[..] }
+    withdraw_unneeded(edit state, source, dropped)
+  }
 }
 
 pub fn finish_job(edit state: State, held: HeldJob, take accepted: Translation) {
+  claim if old is_valid(state)
+      and (old state).jobs.row(held.id) == held.job
+      and state.languages.row(held.job.language) is some(configured)
+      and accepted.suits(configured.plural_forms) {
+    is_valid(state)
+  }
+
   state.translations.put((held.job.language, held.job.source), accepted)
   state.jobs.remove(held.id)
 }
 
 // Removes a translation that's wrong. Returns false if there's none.
 pub fn retract(edit state: State, edit tx: Tx, language: Str, source: Source) -> Bool {
+  claim if old is_valid(state) { is_valid(state) }
+
   if not state.translations.has((language, source)) { return false }
   state.translations.remove((language, source))
-  reopen_job(edit state, edit tx, language, source)
+  reopen_jobs(edit state, edit tx, [(Text(language), source)])
   true
 }
 
 // Adds a language or changes its forms. A translation that lacks a new form is kept, to be offered
 // to whoever redoes it, and is served again if the form is taken away first.
 pub fn set_plural_forms(edit state: State, edit tx: Tx, language: Str, forms: [PluralForm]) {
+  claim if old is_valid(state) { is_valid(state) }
+
   old_forms = state.languages.get(language)?.plural_forms else []
   state.languages.put(language, Language { plural_forms: forms })
+  added = forms.filter(form => not old_forms.has(form))
+  removed = old_forms.filter(form => not forms.has(form))
+  reopen_jobs(edit state, edit tx, tasks_lacking(state, language, added))
+  withdraw_translated(edit state, tasks_lacking(state, language, removed))
+}
+
+// Returns the tasks whose translations lack one of these forms.
+fn tasks_lacking(state: State, language: Str, forms: [PluralForm]) -> List<Task> {
+  claim every task: Task {
+    result.has(task)
+      == (task.0 == language
+        and state.translations.row(task) is some(saved)
+        and not saved.suits(forms))
+  }
+
+  var tasks = List<Task>()
   for form in forms {
-    if old_forms.has(form) { continue }
-    for (_, source) in keys_lacking(state, language, form) {
-      reopen_job(edit state, edit tx, language, source)
-    }
+    tasks.append(
+      state.translations.all_with_key(it => it.lacking_form, (language, form.name)).keys()
+    )
   }
 
-  for form in old_forms {
-    if forms.has(form) { continue }
-    for (_, source) in keys_lacking(state, language, form) {
-      if state.current_translation(language, source) is not none {
-        remove_job(edit state, language, source)
-      }
+  tasks
+}
+
+// Call this for tasks whose translations have stopped being current.
+fn reopen_jobs(edit state: State, edit tx: Tx, tasks: [Task]) {
+  claim if old has_no_twin_jobs(state) { has_no_twin_jobs(state) }
+  claim every task: Task {
+    has_job(state, task)
+      == (has_job(old state, task)
+        or (tasks.has(task) and is_needed(state, task) and not is_translated(state, task)))
+  }
+
+  for (language, source) in tasks {
+    if unneeded_languages(state, source, [language]).is_empty() {
+      _ = open_job(edit state, edit tx, language, source)
     }
   }
 }
 
-fn keys_lacking(state: State, language: Str, form: PluralForm) -> List<(Text, Source)> {
-  state.translations.all_with_key(it => it.lacking_form, (language, form.name)).keys()
-}
+// Call this for tasks whose translations may have become current again.
+fn withdraw_translated(edit state: State, tasks: [Task]) {
+  claim if old has_no_twin_jobs(state) { has_no_twin_jobs(state) }
+  claim every task: Task {
+    has_job(state, task)
+      == (has_job(old state, task) and not (tasks.has(task) and is_translated(state, task)))
+  }
 
-// Call this when a source's translation has stopped being current.
-fn reopen_job(edit state: State, edit tx: Tx, language: Text, source: Source) {
-  if unneeded_languages(state, source, [language]).is_empty() {
-    _ = open_job(edit state, edit tx, language, source)
+  for (language, source) in tasks {
+    if state.current_translation(language, source) is not none {
+      remove_job(edit state, language, source)
+    }
   }
 }
 
 // Returns false if no new job is called for.
 fn open_job(edit state: State, edit tx: Tx, language: Str, source: Source) -> Bool {
+  claim if old has_no_twin_jobs(state) { has_no_twin_jobs(state) }
+  claim every task: Task {
+    has_job(state, task)
+      == (has_job(old state, task)
+        or (task == (language, source) and not is_translated(state, task)))
+  }
+
   if state.job_id(language, source) is not none { return false }
   if state.current_translation(language, source) is not none { return false }
   state.jobs.insert(tx.new_id(), Job { language, source, queued_at: tx.now })
@@ -100,6 +208,13 @@ fn open_job(edit state: State, edit tx: Tx, language: Str, source: Source) -> Bo
 
 // Removes the source's jobs in these languages, unless a catalog still needs them.
 fn withdraw_unneeded(edit state: State, source: Source, languages: [Text]) {
+  claim if old has_no_twin_jobs(state) { has_no_twin_jobs(state) }
+  claim every task: Task {
+    has_job(state, task)
+      == (has_job(old state, task)
+        and not (languages.has(task.0) and task.1 == source and not is_needed(state, task)))
+  }
+
   queued = languages.filter(language => state.job_id(language, source) is not none)
   for language in unneeded_languages(state, source, queued) {
     remove_job(edit state, language, source)
@@ -107,13 +222,33 @@ fn withdraw_unneeded(edit state: State, source: Source, languages: [Text]) {
 }
 
 fn remove_job(edit state: State, language: Str, source: Source) {
+  claim if old has_no_twin_jobs(state) { has_no_twin_jobs(state) }
+  claim every task: Task {
+    has_job(state, task) == (has_job(old state, task) and not (task == (language, source)))
+  }
+
   if state.job_id(language, source) is some(id) { state.jobs.remove(id) }
 }
 
 // Returns those of `languages` in which no catalog needs the source.
 fn unneeded_languages(state: State, source: Source, languages: [Text]) -> List<Text> {
+  claim every tag: Text {
+    result.has(tag) == (languages.has(tag) and not is_needed(state, (tag, source)))
+  }
+
   var unneeded = copy languages
   for row in state.catalogs.all_with_key(it => it.source, source) {
+    invariant every tag: Text {
+      if unneeded.has(tag) { languages.has(tag) }
+    }
+
+    invariant every tag in languages { unneeded.has(tag) or is_needed(state, (tag, source)) }
+    invariant every key: (Text, Text) {
+      every tag in unneeded {
+        if is_needed_by(state, key, (tag, source)) { _rest.rows_left().has(key) }
+      }
+    }
+
     if unneeded.is_empty() { break }
     _ = state.catalogs.read(row.key(), user => unneeded.retain(tag => not user.languages.has(tag)))
   }

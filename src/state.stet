@@ -3,6 +3,7 @@ import error
 import server/saved_state { Tx }
 import server/store
 import ./catalog { Catalog, Source }
+import ./invariants { is_job_for, has_job, is_translated }
 import ./language { Language, PluralForm, Tag }
 import ./translation { Translation }
 
@@ -23,6 +24,10 @@ pub data CatalogIndexes { source: store.Index<Source> }
 
 pub CatalogIndexes is store.Indexes<(Text, Text), Catalog> {
   fn add_keys(edit self, _key: (Text, Text), row: Catalog) {
+    claim every source: Source {
+      @source.has(source) == ((old @source).has(source) or row.has_source(source))
+    }
+
     for source in row.sources() { @source.add(source) }
   }
 }
@@ -58,6 +63,12 @@ pub data TranslationIndexes { lacking_form: store.Index<(Text, Text)> }
 
 pub TranslationIndexes is store.Indexes<(Text, Source), Translation> {
   fn add_keys(edit self, key: (Text, Source), row: Translation) {
+    claim every wanted: (Text, Text) {
+      @lacking_form.has(wanted)
+        == ((old @lacking_form).has(wanted)
+          or (wanted.0 == key.0 and row.lacking_forms.any(form => form.name == wanted.1)))
+    }
+
     for form in row.lacking_forms { @lacking_form.add((key.0, form.name)) }
   }
 }
@@ -94,11 +105,18 @@ pub fn State.plural_forms(self, language: Str) -> List<PluralForm> {
 
 // Returns the translation that may be served for this source today.
 pub fn State.current_translation(self, language: Str, source: Source) -> Translation? {
+  claim (result is not none) == is_translated(self, (language, source))
+
   found = try @translations.get((language, source))
   if found.suits(@plural_forms(language)) { found } else { none }
 }
 
 pub fn State.job_id(self, language: Str, source: Source) -> Text? {
+  claim (result is not none) == has_job(self, (language, source))
+  claim every id: Text {
+    is_job_for(self, id, (language, source)) == (result is some(found) and found == id)
+  }
+
   (id, _) = try @jobs.find(it => it.source, (language, source))
   id
 }
@@ -165,6 +183,11 @@ pub State is saved_state.Stored {
       translations.all_changes(before.translations, (_, _, row) => row is not none or is_admin)
     kept_removed_by_admin = tx.keeps_rule("only an admin retracts a translation", removed_by_admin)
     proved require kept_removed_by_admin
+
+    // This is only proved, and isn't checked as the server runs.
+    if not tx.skips_proof {
+      proved require if invariants.is_valid(before) { invariants.is_valid(after) }
+    }
   }
 }
 
