@@ -58,8 +58,17 @@ pub spec fn has_known_languages(state: State) -> Bool {
   }
 }
 
+// Whoever holds a job still translates into its language.
+pub spec fn has_qualified_holders(state: State) -> Bool {
+  every id: Text {
+    if state.jobs.row(id) is some(job) and job.lease is some(lease) {
+      state.rights.row(lease.translator) is some(rights) and rights.languages.has(job.language)
+    }
+  }
+}
+
 pub spec fn is_valid(state: State) -> Bool {
   has_right_jobs(state) and has_no_twin_jobs(state) and has_known_languages(state)
 }
 
-pub proof fn new_state_is_valid() { claim is_valid(State {}) }
+pub proof fn new_state_is_valid() { claim is_valid(State {}) and has_qualified_holders(State {}) }

@@ -35,8 +35,27 @@ pub fn release(edit state: State, id: Str, now: Moment) {
 
 // Releases what a person holds in the languages that they no longer translate into.
 pub fn release_revoked(edit state: State, member_id: Str, now: Moment) {
+  claim every id: Text {
+    if state.jobs.row(id) is some(job) and job.lease is some(lease) {
+      (old state).jobs.row(id) == job
+        and (lease.translator != member_id
+          or state.languages.row(job.language) is none
+          or state.rights_of(member_id).languages.has(job.language))
+    }
+  }
+
   rights = state.rights_of(member_id)
-  for language in state.languages.all().keys() {
+  languages = state.languages.all().keys()
+  for at, language in languages {
+    invariant every id: Text {
+      if state.jobs.row(id) is some(job) and job.lease is some(lease) {
+        (old state).jobs.row(id) == job
+          and (lease.translator != member_id
+            or not languages[..at].has(job.language)
+            or rights.languages.has(job.language))
+      }
+    }
+
     if rights.languages.has(language) { continue }
     if state.job_held_by(member_id, language) is some(id) { release(edit state, id, now) }
   }

@@ -184,9 +184,12 @@ pub State is saved_state.Stored {
     kept_removed_by_admin = tx.keeps_rule("only an admin retracts a translation", removed_by_admin)
     proved require kept_removed_by_admin
 
-    // This is only proved, and isn't checked as the server runs.
+    // These are only proved, and aren't checked as the server runs.
     if not tx.skips_proof {
       proved require if invariants.is_valid(before) { invariants.is_valid(after) }
+      proved require if invariants.is_valid(before) and invariants.has_qualified_holders(before) {
+        invariants.has_qualified_holders(after)
+      }
     }
   }
 }
