@@ -87,6 +87,24 @@ fn submit(
 ) -> Response {
   mistakes = syntax_mistakes(sent.messages)
   database.write(request, caller, (state, tx) => {
+    // Unless it's refused, what's saved under this name is just what was sent.
+    claim if succeeds and result.status < 400 {
+      state.catalogs.row((team, name)) is some(saved)
+        and saved.messages == sent.messages
+        and sent.languages.all(tag => saved.languages.has(tag))
+        and saved.languages.all(tag => sent.languages.any(it => it == tag))
+    }
+
+    // A member's submission is accepted if it has no mistakes, and its languages are configured.
+    claim (succeeds and result.status < 400)
+      == ((old state).rights_of(old tx.user_id).teams.has(team)
+        and mistakes.is_empty()
+        and sent.languages.all(tag => (old state).languages.row(tag) is not none))
+
+    claim every key: (Text, Text) {
+      key == (team, name) or identical(state.catalogs.row(key), (old state).catalogs.row(key))
+    }
+
     member = access.team_member(state, tx.user_id, team)
     if not mistakes.is_empty() {
       return refusal.respond("invalid_messages", "some messages can't be parsed", mistakes)
@@ -123,6 +141,11 @@ fn syntax_mistakes(messages: Map<Key, Source>) -> List<Mistake> {
 
 fn delete(caller: SignedIn<Text>, request: Request, team: Name, name: Name) -> Response {
   database.write(request, caller, (state, tx) => {
+    claim if succeeds { state.catalogs.row((team, name)) is none }
+    claim every key: (Text, Text) {
+      key == (team, name) or identical(state.catalogs.row(key), (old state).catalogs.row(key))
+    }
+
     member = access.team_member(state, tx.user_id, team)
     queue.remove_catalog(edit state, member, name)
     http.empty(204)

@@ -5,7 +5,7 @@ import ./main {
 
 // Returns which of these French terms the text requires.
 fn find_terms(terms: [Text], text: Str) -> List<Text> {
-  var state = State {}
+  var state = State()
   state.glossary.put(("pl", "tax"), Term { spelling: "Polish tax", translations: ["podatek"] })
   for spelling in terms {
     state.glossary.put(("fr", words.normalize(spelling)), Term { spelling, translations: ["x"] })

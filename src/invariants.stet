@@ -70,5 +70,3 @@ pub spec fn has_qualified_holders(state: State) -> Bool {
 pub spec fn is_valid(state: State) -> Bool {
   has_right_jobs(state) and has_no_twin_jobs(state) and has_known_languages(state)
 }
-
-pub proof fn new_state_is_valid() { claim is_valid(State {}) and has_qualified_holders(State {}) }

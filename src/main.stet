@@ -17,6 +17,10 @@ import ./people
 import ./state { admin_role, database }
 import ./translating
 
+// So a saved catalog stays as it was last submitted, until it's deleted.
+claim never uses state.State.put_catalog except [catalogs.submit]
+claim never uses state.State.remove_catalog except [catalogs.delete]
+
 fn add_routes(edit router: http.Router<Text>) {
   accounts.add_routes(edit router)
   languages.add_routes(edit router)

@@ -27,7 +27,7 @@ pub fn save_catalog(
   }
 
   before = state.catalogs.get(member.key(name)) else Catalog {}
-  state.catalogs.put(member.key(name), after)
+  state.put_catalog(member.key(name), after)
   opened = open_jobs(edit state, edit tx, after)
   withdraw_dropped(edit state, before, after)
   opened
@@ -37,7 +37,7 @@ pub fn remove_catalog(edit state: State, member: TeamMember, name: Str) {
   claim if old is_valid(state) { is_valid(state) }
 
   removed = member.catalog(state, name)
-  state.catalogs.remove(member.key(name))
+  state.remove_catalog(member.key(name))
   withdraw_dropped(edit state, removed, Catalog {})
 }
 

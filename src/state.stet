@@ -84,7 +84,8 @@ pub type State {
   // By member id.
   pub rights: store.Table<Text, Rights> = store.Table(),
   // By team and name. queue.stet makes every edit, so that the jobs follow.
-  pub catalogs: store.Table<(Text, Text), Catalog, store.InMemory, CatalogIndexes> = store.Table(),
+  pub readonly catalogs: store.Table<(Text, Text), Catalog, store.InMemory, CatalogIndexes> =
+    store.Table(),
   // By id.
   pub jobs: store.Table<Text, Job, store.InMemory, JobIndexes> = store.Table(),
   // By language and the whole of the source, so only an exact match can find one. A row outlasts
@@ -96,6 +97,20 @@ pub type State {
 pub State is store.Tables
 
 pub const database = saved_state.Database<State>.new()
+
+pub fn State.new() -> State {
+  // The proofs in `rules` start from this, as a new server does.
+  claim invariants.is_valid(result) and invariants.has_qualified_holders(result)
+
+  State {}
+}
+
+// These are the only ways to edit a catalog, and main.stet says which routes may reach them.
+pub fn State.put_catalog(edit self, key: (Text, Text), take catalog: Catalog) {
+  @catalogs.put(key, catalog)
+}
+
+pub fn State.remove_catalog(edit self, key: (Text, Text)) { @catalogs.remove(key) }
 
 pub fn State.rights_of(self, member_id: Str) -> Rights { @rights.get(member_id) else Rights {} }
 

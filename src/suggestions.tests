@@ -6,7 +6,7 @@ import ./translation
 // Returns the contexts and texts that are suggested, given French translations from oldest to
 // newest.
 fn suggested(wanted: Source, earlier: [Source]) -> List<Text> {
-  var state = State {}
+  var state = State()
   for age, source in earlier {
     accepted = translation.accept(source, "Oui", [:other], "tim", Moment.epoch() + 1s * age)
     state.translations.put(("fr", source), accepted)
