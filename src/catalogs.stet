@@ -1,5 +1,4 @@
 // The routes by which a team submits its catalogs, and fetches them translated.
-import error
 import json { Json }
 import server/http { Request, Response, SignedIn }
 import server/verbs { Verbs }
@@ -10,7 +9,7 @@ import ./message
 import ./paging { Paging }
 import ./queue
 import ./refusal { Mistake }
-import ./serving { Translated }
+import ./serving { Fetched }
 import ./state { database, Name }
 
 pub fn add_routes(edit router: http.Router<Text>) {
@@ -43,13 +42,6 @@ fn list(caller: SignedIn<Text>, request: Request, team: Name, paging: Paging) ->
   })
 }
 
-data Fetched is Json {
-  language: Text,
-  revision: Int,
-  messages: Map<Text, Text>,
-  missing: List<Text>,
-}
-
 fn fetch(
   caller: SignedIn<Text>,
   request: Request,
@@ -57,15 +49,17 @@ fn fetch(
   name: Name,
   language: Tag,
 ) -> Fetched {
-  database.read(request, state => {
-    wanted = access.team_member(state, caller.id, team).catalog(state, name)
-    if not wanted.languages.has(language) {
-      fail error.not_found("the catalog doesn't have that language")
+  claim if succeeds {
+    any serving.fetch(_, member_id, asked_team, asked_name, asked_language) returned fetched {
+      member_id == caller.id
+        and asked_team == team
+        and asked_name == name
+        and asked_language == language
+        and identical(result, fetched)
     }
+  }
 
-    Translated { messages, missing } = serving.assemble(state, wanted, language)
-    Fetched { language, revision: wanted.revision, messages, missing }
-  })
+  database.read(request, state => serving.fetch(state, caller.id, team, name, language))
 }
 
 type Languages = Set<Tag> where 1 <= it.size <= 24, "must have 1 to 24 languages"

@@ -21,6 +21,13 @@ import ./translating
 claim never uses state.State.put_catalog except [catalogs.submit]
 claim never uses state.State.remove_catalog except [catalogs.delete]
 
+// A request that fetches a catalog is sent just what was put together for it, as JSON.
+claim before http.route_answers(_, _, answer) inside http.run_route {
+  every catalogs.fetch(_, _, _, _, _) returned fetched {
+    answer is not :passed(reply) or identical(reply, http.json_of(200, fetched))
+  }
+}
+
 fn add_routes(edit router: http.Router<Text>) {
   accounts.add_routes(edit router)
   languages.add_routes(edit router)

@@ -1,13 +1,51 @@
 // Puts a catalog together in one language.
+import error
+import json { Json }
+import ./access
 import ./catalog { Catalog }
-import ./invariants { is_translated }
+import ./invariants { has_job, is_translated, is_valid }
 import ./state { State }
 
+pub data Fetched { language: Text, revision: Int, messages: Map<Text, Text>, missing: List<Text> }
+pub Fetched is Json
+
+pub fn fetch(state: State, member_id: Str, team: Str, name: Str, language: Str) -> Fetched {
+  claim succeeds
+    == (state.rights_of(member_id).teams.has(team)
+      and state.catalogs.row((team, name)) is some(saved)
+      and saved.languages.has(language))
+
+  // It's the saved catalog, as `assemble` puts it together.
+  claim if succeeds {
+    state.catalogs.row((team, name)) is some(saved)
+      and result.language == language
+      and result.revision == saved.revision
+      and identical(result.messages, assemble(state, saved, language).messages)
+      and result.missing == assemble(state, saved, language).missing
+  }
+
+  // Each message is either served and has no job, or is missing and has one.
+  claim if succeeds and is_valid(state) and state.catalogs.row((team, name)) is some(saved) {
+    every key, source in saved.messages {
+      result.missing.has(key) == has_job(state, (language, source))
+        and result.messages.has(key) != result.missing.has(key)
+    }
+  }
+
+  wanted = access.team_member(state, member_id, team).catalog(state, name)
+  if not wanted.languages.has(language) {
+    fail error.not_found("the catalog doesn't have that language")
+  }
+
+  Translated { messages, missing } = assemble(state, wanted, language)
+  Fetched { language, revision: wanted.revision, messages, missing }
+}
+
 // Each of the catalog's keys is in one of these.
-pub data Translated { messages: Map<Text, Text>, missing: List<Text> }
+data Translated { messages: Map<Text, Text>, missing: List<Text> }
 
 // Nothing is stored under a message's key, so nothing can be left over from its older wording.
-pub fn assemble(state: State, wanted: Catalog, language: Str) -> Translated {
+fn assemble(state: State, wanted: Catalog, language: Str) -> Translated {
   // Whatever is served is the translation of the key's wording and context as they are now.
   claim every key, text in result.messages {
     wanted.messages.get(key) is some(source)
