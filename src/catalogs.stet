@@ -10,7 +10,7 @@ import ./paging { Paging }
 import ./queue
 import ./refusal { Mistake }
 import ./serving { Fetched }
-import ./state { database, Name }
+import ./state { database, Name, State }
 
 pub fn add_routes(edit router: http.Router<Text>) {
   router.read("GET /teams/:team/catalogs", list)
@@ -22,24 +22,26 @@ pub fn add_routes(edit router: http.Router<Text>) {
   })
 }
 
-data Summary is Json { name: Text, revision: Int, languages: List<Text>, message_count: Int }
+pub data Summary is Json { name: Text, revision: Int, languages: List<Text>, message_count: Int }
 
-data SummaryPage { catalogs: List<Summary>, next: Text? }
+pub data SummaryPage { catalogs: List<Summary>, next: Text? }
 SummaryPage is Json { writes_null = true }
 
 fn list(caller: SignedIn<Text>, request: Request, team: Name, paging: Paging) -> SummaryPage {
-  database.read(request, state => {
-    member = access.team_member(state, caller.id, team)
-    rows = state.catalogs.all().under(member.team)
-    page = rows.page(paging.from, paging.limit, ((_, name), found) => Summary {
-      name,
-      revision: found.revision,
-      languages: found.languages,
-      message_count: found.messages.size,
-    })
+  database.read(request, state => summaries(state, caller.id, team, paging))
+}
 
-    SummaryPage { catalogs: page.items, next: page.next }
+pub fn summaries(state: State, member_id: Str, team: Str, paging: Paging) -> SummaryPage {
+  member = access.team_member(state, member_id, team)
+  rows = state.catalogs.all().under(member.team)
+  page = rows.page(paging.from, paging.limit, ((_, name), found) => Summary {
+    name,
+    revision: found.revision,
+    languages: found.languages,
+    message_count: found.messages.size,
   })
+
+  SummaryPage { catalogs: page.items, next: page.next }
 }
 
 fn fetch(

@@ -14,6 +14,7 @@ import ./catalogs
 import ./glossary
 import ./languages
 import ./people
+import ./privacy
 import ./state { admin_role, database }
 import ./translating
 

@@ -172,6 +172,37 @@ test "each route keeps teams apart" with scenarios {
   access_test.run(with_server, set_up_customer, [:shared_reply("POST /languages/:language/claim")])
 }
 
+fn replies_to(outsider: TestClient) -> List<(Int, Text)> {
+  paths = [
+    "/me", "/people", "/languages", "/languages/fr/jobs", "/languages/fr/glossary",
+    "/teams/tax/catalogs", "/teams/tax/catalogs/fraud/fr", "/teams/tax/catalogs/fraud/pl",
+    "/teams/housing/catalogs", "/teams/housing/catalogs?limit=1", "/teams/housing/catalogs/form/fr",
+    "/teams/housing/catalogs/fraud/fr",
+  ]
+
+  fraud = "/teams/tax/catalogs/fraud"
+  writes = [submit_texts(outsider, [("a", `{`)], ["fr"], fraud), outsider.delete(fraud)]
+  (paths.map(path => outsider.get(path)) + writes).map(
+    reply => (Int(reply.status()), copy reply.body)
+  )
+}
+
+// Its texts are in the queue already, since translators may see those.
+test "nobody outside a team can tell that it has a catalog, or what its keys are" with scenarios {
+  with_server(() => {
+    (ann, bo, tim) = (join_team("ann", "tax"), join_team("bo", "housing"), join_translators("tim"))
+    texts: List<(Text, Text)> = [("a", "Name"), ("b", "Age")]
+    _ = submit_texts(bo, texts, ["fr"], "/teams/housing/catalogs/form")
+    translate(tim, "Name", "Nom")
+
+    outsiders = [bo, tim, log_in("admin"), anonymous()]
+    before = outsiders.map(outsider => replies_to(outsider))
+    secret: List<(Text, Text)> = [("suspect", "Name"), ("fine", "Age")]
+    expect submit_texts(ann, secret, ["fr"], "/teams/tax/catalogs/fraud").status() == 201
+    expect outsiders.map(outsider => replies_to(outsider)) == before
+  })
+}
+
 // This sends thousands of generated requests, and fails if one breaks a rule in state.stet, causes
 // a panic or gets a 500.
 test "no sequence of requests breaks a rule" (seed: request_search.Seed) with scenarios {
