@@ -1,12 +1,13 @@
 // Runs generated steps on the server and on a plain model of the spec, and compares every catalog
 // and queue after each. The model calls none of the server's code.
 import json { Json }
-import server/scenarios { TestClient }
-import ./main { claim_job, grant, log_in, send_answer, with_server }
+import server/scenarios { TestClient, minute, wait }
+import ./main { claim_job, grant, join_translators, log_in, send_answer, with_server }
 
 // There are few of each, so that steps often meet.
 type Team = tax | housing
 type Language = fr | pl
+type Person = tim | uma | val
 
 table Wording | context: Str | text: Str {
   button      | "button"     | "Open"
@@ -18,16 +19,33 @@ table Wording | context: Str | text: Str {
 type Step =
   | submit(Team, a: Wording, b: Wording?, has_polish: Bool)
   | delete(Team)
-  | take_job(Language)
-  | answer(Language)
-  | take_and_answer(Language)
+  | take_job(Person, Language)
+  | all_take_jobs(Language)
+  | answer(Person, Language)
+  | take_and_answer(Person, Language)
+  | release(Person, Language)
+  | wait_40_minutes
+  | set_barred(Person, Language?)
   | retract(Language, Wording)
   | set_french_many(Bool)
 
+// `holder` has the minute at which their hour is up.
+data Job { id: Text, wording: Wording, holder: (Person, Int)? = none }
+
+fn Job.is_held_by(self, person: Person) -> Bool { @holder is some((who, _)) and who == person }
+fn Job.is_claimed(self, minutes: Int) -> Bool { @holder is some((_, until)) and minutes < until }
+
 data Model {
+  admin: TestClient,  // who is also in both teams, and can see both queues
+  translators: List<TestClient>,
+  minutes: Int = 0,
   catalogs: Map<Team, (List<Language>, Map<Text, Wording>)> = Map(),
   answers: Map<(Language, Wording), Text> = Map(),
-  held: Map<Language, (Text, Wording)> = Map(),
+  jobs: Map<Language, List<Job>> =
+    Map.of_pairs([(Language.fr, List<Job>()), (Language.pl, List<Job>())]),
+  // The id of the job that each was last given, which may no longer be theirs.
+  last_given: Map<(Person, Language), Text> = Map(),
+  barred: Map<Person, Language?> = Map(),
   french_has_many: Bool = false,
 }
 
@@ -54,11 +72,12 @@ fn Model.queue(self, language: Language) -> List<Wording> {
 data Sent is Json { context: Text, text: Text }
 data Submission is Json { languages: List<Text>, messages: Map<Text, Sent> }
 data Fetched is Json { messages: Map<Text, Text>, missing: List<Text> }
-data Queue is Json { jobs: List<Sent> }
+data Listed is Json { id: Text, context: Text, text: Text, is_claimed: Bool }
+data Queue is Json { jobs: List<Listed> }
 
 fn Wording.sent(self) -> Sent { Sent { context: @context, text: @text } }
 
-fn Model.run(edit self, client: TestClient, step: Step, serial: Int) {
+fn Model.run(edit self, step: Step, serial: Int) {
   match step {
     :submit(team, a, b, has_polish) => {
       languages: List<Language> = if has_polish { [:fr, :pl] } else { [:fr] }
@@ -71,47 +90,84 @@ fn Model.run(edit self, client: TestClient, step: Step, serial: Int) {
       })
 
       status = if @catalogs.has(team) { 200 } else { 201 }
-      expect client.put("/teams/{team.name}/catalogs/form", body).status() == status
+      expect @admin.put("/teams/{team.name}/catalogs/form", body).status() == status
       @catalogs[team] = (languages, messages)
     }
     :delete(team) => {
       status = if @catalogs.swap_remove(team) is none { 404 } else { 204 }
-      expect client.delete("/teams/{team.name}/catalogs/form").status() == status
+      expect @admin.delete("/teams/{team.name}/catalogs/form").status() == status
     }
-    :take_job(language) => @take_job(client, language)
-    :answer(language) => @answer(client, language, serial)
-    :take_and_answer(language) => {
-      @take_job(client, language)
-      @answer(client, language, serial)
+    :take_job(person, language) => @take_job(person, language)
+    :all_take_jobs(language) => for person in Person.all { @take_job(person, language) }
+    :answer(person, language) => @answer(person, language, serial)
+    :take_and_answer(person, language) => {
+      @take_job(person, language)
+      @answer(person, language, serial)
+    }
+    :release(person, language) => @release(person, language)
+    :wait_40_minutes => {
+      wait(40 * minute)
+      @minutes += 40
+    }
+    :set_barred(person, barred) => {
+      languages = Language.all.filter(it => it != barred).map(it => Text(it.name))
+      rights = json.object().put("teams", List<Text>()).put("languages", languages).finish()
+      expect @admin.put("/people/{person.name}/rights", rights).status() == 200
+      @barred[person] = barred
+      if barred is some(language) { @give_back(person, language) }
     }
     :retract(language, wording) => {
       status = if @answers.swap_remove((language, wording)) is none { 404 } else { 204 }
       path = "/languages/{language.name}/retractions"
-      expect client.post(path, json.encode(wording.sent())).status() == status
+      expect @admin.post(path, json.encode(wording.sent())).status() == status
     }
     :set_french_many(has_many) => {
       forms = if has_many { `["one","many","other"]` } else { `["one","other"]` }
-      expect client.put("/languages/fr", `{"plural_forms":` + forms + `}`).status() == 200
+      expect @admin.put("/languages/fr", `{"plural_forms":` + forms + `}`).status() == 200
       @french_has_many = has_many
     }
   }
 }
 
-fn Model.take_job(edit self, client: TestClient, language: Language) {
-  reply = claim_job(client, language.name)
-  if @queue(language).is_empty() {
+fn Model.is_barred(self, person: Person, language: Language) -> Bool {
+  @barred.get(person) is some(some(barred)) and barred == language
+}
+
+fn Model.take_job(edit self, person: Person, language: Language) {
+  reply = claim_job(@translators[Int(person)], language.name)
+  if @is_barred(person, language) {
+    expect reply.status() == 403
+    return
+  }
+
+  at = (@jobs[language].find_where(job => job.is_held_by(person))
+      else @jobs[language].find_where(job => not job.is_claimed(@minutes))) else {
     expect reply.status() == 204
     return
   }
 
-  given = json.decode<Sent>(reply.body)
-  wording = @queue(language).first_where(it => it.sent() == given) else panic("a needless job")
-  @held[language] = (reply.text_at("id"), wording)
+  edit job = @jobs[language][at]
+  expect reply.text_at("id") == job.id and json.decode<Sent>(reply.body) == job.wording.sent()
+  job.holder = (person, @minutes + 60)
+  @last_given[(person, language)] = job.id
+}
+
+// Returns the status that an answer to this job, or its release, should get.
+fn Model.status_for(self, person: Person, language: Language, id: Str) -> Int {
+  if @is_barred(person, language) { return 403 }
+  job = @jobs[language].first_where(it => it.id == id) else return 404
+  if job.is_held_by(person) { 204 } else { 409 }
+}
+
+// Someone who has never had a job tries the first in the queue.
+fn Model.job_to_try(self, person: Person, language: Language) -> Text? {
+  @last_given.get((person, language)) else @jobs[language].first()?.id
 }
 
 // Each answer has its own number, so that one can't be mistaken for another.
-fn Model.answer(edit self, client: TestClient, language: Language, serial: Int) {
-  (id, wording) = @held.swap_remove(language) else return
+fn Model.answer(edit self, person: Person, language: Language, serial: Int) {
+  id = @job_to_try(person, language) else return
+  wording = @jobs[language].first_where(it => it.id == id)?.wording else Wording.button
   more = if @needs_many(language) { `few {#} many {#}` } else { "" }
   text = if wording == :plural {
     "{serial} \{n, plural, one \{#} {more} other \{#}}"
@@ -119,20 +175,56 @@ fn Model.answer(edit self, client: TestClient, language: Language, serial: Int) 
     "{serial}"
   }
 
-  expect send_answer(client, id, text, language.name).status() == 204
-  @answers[(language, wording)] = text
+  status = @status_for(person, language, id)
+  expect send_answer(@translators[Int(person)], id, text, language.name).status() == status
+  if status == 204 { @answers[(language, wording)] = text }
 }
 
-fn Model.compare(edit self, client: TestClient, language: Language) {
-  waiting = @queue(language)
-  jobs = json.decode<Queue>(client.get("/languages/{language.name}/jobs").body).jobs
-  expect jobs.size == waiting.size and waiting.all(wording => jobs.has(wording.sent()))
+fn Model.release(edit self, person: Person, language: Language) {
+  id = @job_to_try(person, language) else return
+  status = @status_for(person, language, id)
+  path = "/languages/{language.name}/jobs/{id}/release"
+  expect @translators[Int(person)].post(path, "").status() == status
+  if status == 204 { @give_back(person, language) }
+}
 
-  if @held.get(language) is some((id, wording)) and not waiting.has(wording) {
-    expect send_answer(client, id, "too late", language.name).status() == 404
-    _ = @held.swap_remove(language)
+fn Model.give_back(edit self, person: Person, language: Language) {
+  edit jobs = @jobs[language]
+  job = jobs.remove(jobs.find_where(it => it.is_held_by(person)) else return)
+  jobs.push(Job { ..job, holder: none })
+}
+
+// A job that's still needed keeps its id, its place and its holder. New ones go behind those, and
+// the server may choose their ids and their order.
+fn Model.compare_queue(edit self, language: Language) {
+  waiting = @queue(language)
+  listed = json.decode<Queue>(@admin.get("/languages/{language.name}/jobs").body).jobs
+  expect listed.size == waiting.size
+
+  edit jobs = @jobs[language]
+  for job in jobs {
+    if waiting.has(job.wording) { continue }
+    (person, _) = job.holder else continue
+    expect send_answer(@translators[Int(person)], job.id, "too late", language.name).status() == 404
   }
 
+  jobs.retain(job => waiting.has(job.wording))
+  for row in listed[jobs.size..] {
+    wording = waiting.first_where(it => (it.context, it.text) == (row.context, row.text))
+      else panic("a needless job")
+    expect not jobs.any(job => job.wording == wording)
+    jobs.push(Job { id: row.id, wording })
+  }
+
+  expect listed == jobs.map(job => Listed {
+    id: job.id,
+    context: job.wording.context,
+    text: job.wording.text,
+    is_claimed: job.is_claimed(@minutes),
+  })
+}
+
+fn Model.compare_catalogs(self, language: Language) {
   for team, (languages, messages) in @catalogs {
     if not languages.has(language) { continue }
     var expected = Fetched { messages: Map(), missing: [] }
@@ -143,20 +235,24 @@ fn Model.compare(edit self, client: TestClient, language: Language) {
       }
     }
 
-    reply = client.get("/teams/{team.name}/catalogs/form/{language.name}")
+    reply = @admin.get("/teams/{team.name}/catalogs/form/{language.name}")
     expect json.decode<Fetched>(reply.body) == expected
   }
 }
 
-test "catalogs and queues match a plain model" (steps: [Step; 30]) with scenarios {
+test "catalogs and queues match a plain model" (steps: [Step; 50]) with scenarios {
   set_time_limit(120s)
   with_server(() => {
     grant("admin", teams: ["tax", "housing"], languages: ["fr", "pl"])
-    client = log_in("admin")
-    var model = Model {}
+    translators = Person.all.map(person => join_translators(person.name))
+    var model = Model { admin: log_in("admin"), translators }
     for serial, step in steps {
-      model.run(client, step, serial)
-      for language in Language.all { model.compare(client, language) }
+      wait(1s)  // so that no two steps tie for a place in the queue
+      model.run(step, serial)
+      for language in Language.all {
+        model.compare_queue(language)
+        model.compare_catalogs(language)
+      }
     }
   })
 }
