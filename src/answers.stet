@@ -35,6 +35,13 @@ fn answer(
   sent: Answer,
 ) -> Response {
   database.write(request, caller, (state, tx) => {
+    // Unless it's refused, the text that was sent is now the translation of that job's source.
+    claim if succeeds and result.status < 400 {
+      (old state).jobs.row(id) is some(job)
+        and state.translations.row((language, job.source)) is some(saved)
+        and saved.text == sent.text
+    }
+
     held = access.translator(state, tx.user_id, language).held_job(state, id)
     forms = state.plural_forms(language)
     accepted = translation.accept(held.job.source, sent.text, forms, tx.user_id, tx.now) catch e {
