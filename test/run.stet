@@ -64,6 +64,21 @@ fn intricate_message(branch_count: Int, size: Int) -> Text {
   "{names}\{n,plural,{branches}other\{#}}".pad_end(size, '\n')
 }
 
+// The same, with its placeholders inside seven selects, which is the slowest kind to check.
+fn nested_message(branch_count: Int) -> Text {
+  names = List.filled_by(491, i => "\{a{i}}").join("")
+  branches = List.filled_by(branch_count - 8, i => "={i}\{}").join("")
+  `{s,select,other{`.repeat(7) + names + `}}`.repeat(7) + "\{n,plural,{branches}other\{#}}"
+}
+
+// Submits a catalog of one message, and answers its job.
+fn translate(api: web.Client, name: Str, languages: [Text], source: Message, answer: Str) {
+  submit(api, name, Submission { languages, messages: Map.of_pairs([("k", source)]) })
+  job = send(api, "POST", "/languages/xx-000/claim", "").parse_json<Job>()
+  body = json.object().put("text", answer).finish()
+  _ = send(api, "POST", "/languages/xx-000/jobs/{job.id}/answer", body)
+}
+
 fn main() {
   url = settings.url("URL") else panic("URL isn't set")
   var api = web.Client { site: web.site(url) }, server = start()
@@ -83,15 +98,9 @@ fn main() {
   submit_and_reword(api, languages, count: 833, text_size: 1_200)
 
   source = Message { context: "c".repeat(1_000), text: intricate_message(150, 4_000) }
-  submit(api, "intricate", Submission { languages, messages: Map.of_pairs([("k", source)]) })
-  job = send(api, "POST", "/languages/xx-000/claim", "").parse_json<Job>()
   answer = intricate_message(500, 32_000)
-  _ = send(
-    api,
-    "POST",
-    "/languages/xx-000/jobs/{job.id}/answer",
-    json.object().put("text", answer).finish(),
-  )
+  translate(api, "intricate", languages, source, answer)
+  translate(api, "nested", languages, Message { text: nested_message(9) }, nested_message(500))
 
   // The answer is really on the disk.
   _ = exec.stop(server, :kill, 0s)
