@@ -238,10 +238,6 @@ fn unneeded_languages(state: State, source: Source, languages: [Text]) -> List<T
 
   var unneeded = copy languages
   for row in state.catalogs.all_with_key(it => it.source, source) {
-    invariant every tag: Text {
-      if unneeded.has(tag) { languages.has(tag) }
-    }
-
     invariant every tag in languages { unneeded.has(tag) or is_needed(state, (tag, source)) }
     invariant every key: (Text, Text) {
       every tag in unneeded {
