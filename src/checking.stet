@@ -197,7 +197,7 @@ fn branch_problems(source: Message, answer: Message) -> List<Problem> {
   (wanted, given) = (with_cases_as_placeholders(source), with_cases_as_placeholders(answer))
   found = losses(given, values => lost_to_all(wanted, given, values))
 
-  // That points more closely at the mistake, since this also blames the branches around it.
+  // The second search also blames the branches around a mistake, so it's left till last.
   if found.is_empty() {
     losses(given, values => lost_to_some(wanted, given, values))
   } else {
