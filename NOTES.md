@@ -5,6 +5,8 @@
 - **Which message syntax?** The spec names none. Here it's ICU MessageFormat, without `selectordinal`, for which a language would need a second list of forms.
 - **Is earlier work shared between teams?** Here it is. Two teams that send the same text in the same context get the same translation, even if both left the context empty.
 - **What if a language gains a plural form?** Here its translations that lack the form stop being served, and go back in the queue.
+- **What if the check of answers gets stricter?** Here translations that were accepted earlier aren't checked again. One from before each select was checked by itself may lack a case, and is served until an admin retracts it.
+- **May `one` leave out its count in every language?** Here it may, though in Russian `one` also covers 21 and 31. A language's settings don't say which numbers a form covers.
 
 ## Rules that must always hold
 1. An accepted translation has exactly the placeholders of its source.
@@ -25,7 +27,7 @@ Answers
 - A placeholder's type, style and offset are part of it, and a plural's `#` is a placeholder. Placeholders may move and repeat.
 - Each branch has to show the placeholders that the source shows in the same case, and another choice only makes up for one by showing it in every branch. A plural's own count, and nothing else, may be spelled out in its `zero`, `one`, `two` and `=N`.
 - A plural may have forms that its language doesn't need, and may add or drop `=N` branches, but those don't stand in for a form.
-- Each select keeps exactly its source's cases. Where the source has several of one name, each of the answer's has to match one that the same reader may see, and none may be lost from a branch. Selects may move and repeat.
+- Each select keeps exactly its source's cases. Where the source has several of one name, each of the answer's has to match one that the same reader may see, and none may be lost from a branch. Selects may move and repeat, so two that differ can trade places unnoticed.
 - A branch may be blank only if the source has a blank one too.
 - Markup such as `<b>` is plain text, and isn't checked.
 
@@ -42,7 +44,7 @@ Glossary and suggestions
 - Up to three suggestions are sent, each at least 40% alike by runs of three characters. They come from any team and context. Finding them reads all of the language's translations, at about 4 ms a thousand.
 
 People
-- An admin has no access to a team's catalogs without joining it. Translators see every team's texts and contexts, but not their keys or whose they are.
+- An admin has no access to a team's catalogs without joining it. Translators see every team's texts and contexts, but not their keys or whose they are. A team can tell from `jobs_opened`, or from a translation that's served at once, that another has sent the same text and context.
 - A team exists as soon as someone is put in it. Languages and accounts can't be removed.
 
 Limits

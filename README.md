@@ -64,16 +64,28 @@ Messages are in ICU MessageFormat: `{name}`, `{sum, number, STYLE}`, `date`, `ti
 
 ## What's proved and what's tested
 
-Proved, taking the store's library as correct:
-- An accepted answer has exactly its source's placeholders, and each of its plurals has every form of the language. That's about the two texts as they were parsed. Parsing is only tested, and so is that a good answer gets accepted.
-- No route saves a translation unless it passed that check for that very source, and came from the holder of its job.
-- When a catalog is put together, each message served is the stored translation of its key's present text and context, in that language, and suits the language's present forms. So neither older wording nor a near match is served. Every other key is listed as missing. The route that sends the result is only tested.
-- No route lets anyone but a team's members change its catalogs, or anyone but an admin change languages, glossaries or rights, or remove a translation.
+The proofs take the server's library as correct, including its store, sign-in and JSON. They cover requests that don't panic. Which handler a path leads to is only tested.
 
-Checked on every change, which is refused otherwise: a source has at most one job in a language, and a job is only claimed when it's free, by one of that language's translators.
+**Answers**
+- Proved: an accepted answer has exactly its source's placeholders. Each of its plurals has every form of the language, and each of its selects has exactly the cases of a select of that name in the source. That's about the two texts as they were parsed.
+- Proved: an accepted answer is saved as it was sent. No route saves a translation unless it passed the check for that very source, and came from the holder of its job.
+- Only tested: parsing, against a writer of random messages, and that a good answer gets accepted.
+- Only tested: that no branch loses a placeholder or a select, apart from spelling out its own count, and that a select matches the right one of several in the source. Answers with one slip are compared with what each reader would see. An answer that also rearranges its choices has just a few examples.
 
-Only tested:
-- The queue has just the jobs that catalogs need. It's compared with a plain model over generated steps, and tried with races, crashes and a full disk.
-- Who may read what.
-- Select cases, blank branches, placeholders lost from a single branch, glossary terms, suggestions, and the report of what a submission changed.
-- The largest requests, on the built server.
+**Catalogs**
+- Proved: an accepted submission saves just the messages and languages that were sent, and a deletion removes its catalog. Neither touches another catalog, and no other route can change one. A member's submission isn't refused by the route if its languages are configured and no mistake was found in its messages. Finding those is only tested.
+- Proved: a fetch sends the saved catalog as it was put together. Each message served is the stored translation of its key's present text and context, in that language, and suits the language's present forms. So neither older wording nor a near match is served. Every other key is listed as missing.
+
+**Jobs**
+- Proved for every route: a source has a job in a language exactly when some catalog needs it and it has no translation to serve, and it never has two. So each message that's fetched is either served, or missing with one job. Whoever holds a job still translates into its language. Those proofs start from an empty store, and aren't checked as the server runs, so they take on trust that older saved data was in order.
+- Proved for every route: a job keeps its source. It's only claimed when it's free or its time is up, by one of that language's translators, and only its holder or an admin takes it back.
+- Only tested: that a free job is handed out, oldest first and for an hour, and that it keeps its id and its holder for as long as it's needed. The queue is compared with a plain model that has three translators and passing time, and is tried with races, crashes and a full disk.
+
+**Access**
+- Proved: no route lets anyone but a team's members change its catalogs, or anyone but an admin change languages, glossaries or rights, or remove a translation.
+- Proved: a catalog is only sent to its team's members. Adding, changing or removing it makes no difference to any outsider's fetch, or to their request for that team's list, refusals included.
+- Only tested: that other replies don't give a catalog away, that a list is made for the real caller, and who may read queues, glossaries and rights. The jobs and translations that a catalog leads to are shared on purpose.
+
+**The rest**
+- Checked on every change, which is refused otherwise: a team's quota of catalogs, and that a translator holds one job in a language.
+- Only tested: blank branches, glossary terms, suggestions, the report of what a submission changed, and the largest requests, on the built server.
