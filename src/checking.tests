@@ -127,6 +127,14 @@ test "a placeholder that another choice only sometimes shows doesn't make up for
     == `{name} is missing from the branch one of {n}`
 }
 
+test "a count that another choice only sometimes shows doesn't make up for a lost one" {
+  shared = `{s, select, joint {{n, plural, one {#} few {#} many {#} other {#}}} other {x}}`
+  source = permits + shared
+  expect explain(source, polish_plural("a", "b", "c") + shared, polish) == []
+  expect explain(source, polish_plural("a", "b", "c").replace("# b", "b") + shared, polish)
+    == [`the # of {n} is missing for some who see it in the source's branch other of {n}`]
+}
+
 test "a count may be spelled out beside another choice" {
   select = `{s, select, own {x} other {y}}`
   expect explain(select + `{n} {n, plural, other {a}}`, select + `{n, plural, one {a} other {{n}}}`)
