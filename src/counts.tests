@@ -1,0 +1,154 @@
+// Shows a random English message and its answer to readers with real numbers, and compares the
+// check with what they see. The model calls none of the check's code.
+import random { Rng }
+import ./checking
+import ./language { PluralForm }
+import ./message
+
+type Part = value(Text) | count | choice(Choice)
+
+// m and n are counts, and s is selected on. The last branch is `other`.
+data Choice { name: Text, branches: List<(Text, List<Part>)> }
+
+fn Choice.is_plural(self) -> Bool { @name != "s" }
+fn Choice.branch(self, label: Str) -> List<Part>? { @branches.first_where(it => it.0 == label)?.1 }
+
+table Language | forms: List<PluralForm> {
+  english      | [:one, :other]
+  polish       | [:one, :few, :many, :other]
+}
+
+table form_of(language: Language, count: Int) -> Str {
+  _        | 1     => "one"
+  :english | _     => "other"
+  :polish  | 2..=4 => "few"
+  :polish  | _     => "many"
+}
+
+// Returns a source whose choices are on the `names` that none around them has.
+fn draw_source(edit rng: Rng, names: List<Text>, has_count: Bool = false) -> List<Part> {
+  var parts = List<Part>()
+  if has_count and rng.below(3) > 0 { parts.push(:count) }
+  for _ in 0..rng.below(2) + names.size / 3 {
+    if names.size == 1 or rng.below(3) == 0 {
+      parts.push(:value(if rng.below(4) == 0 { "a" } else { "b" }))
+      continue
+    }
+
+    var choice = Choice { name: names[rng.below(names.size)], branches: [] }
+    labels: List<Text> = if choice.is_plural() { ["one", "other"] } else { ["x", "other"] }
+    rest = names.filter(it => it != choice.name)
+    for label in labels {
+      choice.branches.push((label, draw_source(edit rng, rest, choice.is_plural())))
+    }
+
+    parts.push(:choice(choice))
+  }
+
+  parts
+}
+
+// A translator, who makes a slip at the step at which `countdown` reaches 0.
+data Translator { language: Language, countdown: Int = 0 }
+
+fn Translator.slips(edit self) -> Bool {
+  @countdown -= 1
+  @countdown == 0
+}
+
+fn Translator.translate(edit self, parts: [Part]) -> List<Part> {
+  var answer = List<Part>()
+  for part in parts {
+    if part is :choice(choice) {
+      answer.push(:choice(@translate_choice(choice)))
+    } else if not @slips() {
+      answer.push(part)
+    }
+  }
+
+  answer
+}
+
+fn Translator.translate_choice(edit self, source: Choice) -> Choice {
+  labels = if source.is_plural() {
+    @language.forms.map(form => Text(form.name))
+  } else {
+    source.branches.map(it => copy it.0)
+  }
+
+  var answer = Choice { ..source, branches: [] }
+  for label in labels {
+    inside = source.branch(label) else source.branch("other") else panic("other is missing")
+    answer.branches.push((label, @translate(inside)))
+  }
+
+  answer
+}
+
+fn write(parts: [Part]) -> Text {
+  written = parts.map(part => match part {
+    :value(name) => "\{{name}}"
+    :count => "#"
+    :choice(choice) => {
+      kind = if choice.is_plural() { "plural," } else { "select," }
+      inner = choice.branches.map(((label, inside)) => "{label} \{{write(inside)}}").join(" ")
+      "\{{choice.name}, {kind} {inner}}"
+    }
+  })
+
+  "word " + written.join("")
+}
+
+data Reader { m: Int, n: Int, s: Text }
+
+// Adds what the reader sees to `seen`, and the counts that may be in words there to `in_words`.
+data Page { seen: Set<Text> = Set(), in_words: Set<Text> = Set() }
+
+fn Page.show(edit self, parts: [Part], reader: Reader, language: Language, count_name: Str = "") {
+  for part in parts {
+    match part {
+      :value(name) => @seen.add(name)
+      :count => @seen.add(count_name)
+      :choice(choice) => {
+        number = if choice.name == "m" { reader.m } else { reader.n }
+        label = if choice.is_plural() { Text(form_of(language, number)) } else { reader.s }
+        if label == "one" { @in_words.add(choice.name) }
+        inside = choice.branch(label) else choice.branch("other") else panic("other is missing")
+        @show(inside, reader, language, choice.name)
+      }
+    }
+  }
+}
+
+fn is_missed_by_anyone(source: [Part], answer: [Part], language: Language) -> Bool {
+  numbers: List<Int> = [1, 2, 5]
+  numbers.any(m => numbers.any(n => ["x", "y"].any(s => {
+    var original = Page {}, translated = Page {}
+    original.show(source, Reader { m, n, s }, :english)
+    translated.show(answer, Reader { m, n, s }, language)
+    original.seen.any(it => not translated.seen.has(it) and not translated.in_words.has(it))
+  })))
+}
+
+fn is_accepted(source: Str, answer: Str, language: Language) -> Bool {
+  checking.problems(message.parse(source), message.parse(answer), language.forms).is_empty()
+}
+
+test "a careful answer is accepted, and none with a slip that a reader would notice" (seed: u64) {
+  var rng = random.new(seed)
+  source = draw_source(edit rng, ["m", "n", "s"])
+  for language in Language.all {
+    var careful = Translator { language }
+    faithful = careful.translate(source)
+    expect not is_missed_by_anyone(source, faithful, language)
+    expect is_accepted(write(source), write(faithful), language)
+
+    for slip in 1..=-careful.countdown {
+      var careless = Translator { language, countdown: slip }
+      answer = careless.translate(source)
+      if is_missed_by_anyone(source, answer, language) {
+        expect not is_accepted(write(source), write(answer), language)
+      }
+    }
+  }
+}
