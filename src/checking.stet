@@ -11,6 +11,8 @@ pub type Problem =
   | extra_case(name: Text, label: Text)
   | blank_branch(name: Text, label: Text)
   | missing_in_branch(name: Text, label: Text, placeholder: Placeholder)
+  // `source_branch` is the name and the label of the innermost one that shows it, if there is one.
+  | missing_for_some(placeholder: Placeholder, source_branch: (Text, Text)?)
 
 pub fn Problem.code(self) -> Str {
   match self {
@@ -20,7 +22,7 @@ pub fn Problem.code(self) -> Str {
     :missing_case(_, _) => "missing_case"
     :extra_case(_, _) => "extra_case"
     :blank_branch(_, _) => "blank_branch"
-    :missing_in_branch(_, _, _) => "missing_in_branch"
+    :missing_in_branch(_, _, _) | :missing_for_some(_, _) => "missing_in_branch"
   }
 }
 
@@ -34,6 +36,10 @@ pub fn Problem.explanation(self) -> Text {
     :blank_branch(name, label) => "the branch {label} of \{{name}} is blank"
     :missing_in_branch(name, label, placeholder) =>
       "{placeholder.spelling()} is missing from the branch {label} of \{{name}}"
+    :missing_for_some(placeholder, none) => "{placeholder.spelling()} is missing for some readers"
+    :missing_for_some(placeholder, some((name, label))) =>
+      "{placeholder.spelling()} is missing for some who see it in the source's branch {label} of "
+        + "\{{name}}"
   }
 }
 
@@ -194,25 +200,23 @@ fn blank_problems(source: Message, answer: Message) -> List<Problem> {
 // A reader sees just one branch of each choice, so a placeholder that's only in the others is lost
 // to them.
 fn branch_problems(source: Message, answer: Message) -> List<Problem> {
-  (wanted, given) = (with_cases_as_placeholders(source), with_cases_as_placeholders(answer))
-  found = losses(given, values => lost_to_all(wanted, given, values))
-
-  // The second search also blames the branches around a mistake, so it's left till last.
-  if found.is_empty() {
-    losses(given, values => lost_to_some(wanted, given, values))
-  } else {
-    found
-  }
+  // The first search can name the answer's branch that's at fault, but the second finds more.
+  found = lost_from_branches(with_cases(source, all_together), with_cases(answer, all_together))
+  if not found.is_empty() { return found }
+  lost_to_some(with_cases(source, one_by_one), with_cases(answer, one_by_one))
 }
 
-// Reports what `find_lost` returns for each of the answer's branches.
-fn losses(answer: Message, find_lost: fn([Value]) -> Placeholder?) -> List<Problem> {
+// Reports each of the answer's branches whose readers never see something that the source has for
+// them.
+fn lost_from_branches(source: Message, answer: Message) -> List<Problem> {
   var found = List<Problem>()
   for index, choice in answer.choices {
     for label in choice.labels {
       values = values_in(answer, (copy choice.within) + [Branch { choice: index, label }])
-      if find_lost(values) is some(lost) {
+      for lost in ever_shown(source, values).difference(ever_shown(answer, values)) {
+        if values.any(value => value.may_be_spelled_out(lost)) { continue }
         found.push_unique(:missing_in_branch(choice.name, label, lost))
+        break
       }
     }
   }
@@ -220,48 +224,98 @@ fn losses(answer: Message, find_lost: fn([Value]) -> Placeholder?) -> List<Probl
   found
 }
 
-// Returns a placeholder that the source may show for these values, and the answer never does.
-fn lost_to_all(source: Message, answer: Message, values: [Value]) -> Placeholder? {
-  for placeholder in ever_shown(source, values).difference(ever_shown(answer, values)) {
-    if not values.any(value => value.may_be_spelled_out(placeholder)) { return placeholder }
-  }
+// Reports each of the source's placeholders that some of its readers may not see in the answer.
+fn lost_to_some(source: Message, answer: Message) -> List<Problem> {
+  // A select inside another of its name can't take all of its cases.
+  possible = answer.choices.map(it => {
+    if it.is_plural { copy it.labels } else { narrow(it.labels, it, answer, it.within) }
+  })
 
-  none
-}
+  var found = List<Problem>()
+  for _, neighbors in source.occurrences.group_by(it => it.within.last()) {
+    within = neighbors[0].within
+    if not route_for(source, values_in(source, within)).may_reach(within) { continue }
 
-// Returns one that the source always shows for these values, and the answer only in some branches
-// of another choice. A count is let off, since the rest of its plural's branches may spell it out.
-fn lost_to_some(source: Message, answer: Message, values: [Value]) -> Placeholder? {
-  for placeholder in always_shown(source, values).difference(always_shown(answer, values)) {
-    if not answer.choices.any(it => it.is_plural and it.name == placeholder.name) {
-      return placeholder
+    labels =
+      List.filled_by(possible.size, at => narrow(possible[at], answer.choices[at], source, within))
+    branch = within.last().map(it => (copy source.choices[it.choice].name, copy it.label))
+    for placeholder in Set.of(neighbors.map(it => it.placeholder)) {
+      if not is_always_shown(answer, labels, placeholder) {
+        found.push_unique(:missing_for_some(placeholder, branch))
+      }
     }
   }
 
-  none
+  found
 }
 
-// Gives each select a second placeholder that names its cases, so that a select with other cases
+// Returns those of a choice's labels that it may take, for the readers of a place in `parsed`.
+fn narrow(
+  take labels: List<Text>,
+  choice: Choice,
+  parsed: Message,
+  within: [Branch],
+) -> List<Text> {
+  for branch in within {
+    outer = parsed.choices[branch.choice]
+    if outer.name != choice.name { continue }
+    labels.retain(label => label_taken(outer, [value_in(choice, label)]) == branch.label)
+    if labels.is_empty() {
+      labels.push(label_taken(choice, [value_in(outer, branch.label)]) else panic("same name"))
+    }
+  }
+
+  labels
+}
+
+// Returns whether every reader sees a placeholder, or a branch that may spell it out. `labels` has
+// those that each choice may take.
+fn is_always_shown(parsed: Message, labels: [List<Text>], placeholder: Placeholder) -> Bool {
+  // The branches that show it to all their readers. None stands for the whole message.
+  var showing = Set<Branch?>()
+  for occurrence in parsed.occurrences {
+    if occurrence.placeholder == placeholder { showing.add(occurrence.within.last()) }
+  }
+
+  // A choice is listed before those inside it.
+  for index, choice in reverse parsed.choices {
+    is_shown = labels[index].all(label => {
+      showing.has(Branch { choice: index, label })
+        or value_in(choice, label).may_be_spelled_out(placeholder)
+    })
+
+    if is_shown { showing.add(choice.within.last()) }
+  }
+
+  showing.has(none)
+}
+
+// Gives each select further placeholders that name its cases, so that a select with other cases
 // can't stand in for it.
-fn with_cases_as_placeholders(take parsed: Message) -> Message {
+fn with_cases(take parsed: Message, group: fn([Text]) -> List<Text>) -> Message {
   for choice in parsed.choices {
     if choice.is_plural { continue }
-    format = "select, {choice.labels.sorted().join(" ")}"
-    placeholder = Placeholder { name: choice.name, format }
-    parsed.occurrences.push(Occurrence { placeholder, within: choice.within })
+    for cases in group(choice.labels) {
+      placeholder = Placeholder { name: choice.name, format: "select, {cases}" }
+      parsed.occurrences.push(Occurrence { placeholder, within: choice.within })
+    }
   }
 
   parsed
 }
 
+fn all_together(labels: [Text]) -> List<Text> { [labels.sorted().join(" ")] }
+fn one_by_one(labels: [Text]) -> List<Text> { labels.filter(label => label != "other") }
+
 // What's known of an argument's value inside a branch with this label.
 data Value { name: Text, label: Text, is_count: Bool }
 
 fn values_in(parsed: Message, within: [Branch]) -> List<Value> {
-  within.map(branch => {
-    choice = parsed.choices[branch.choice]
-    Value { name: choice.name, label: branch.label, is_count: choice.is_plural }
-  })
+  within.map(branch => value_in(parsed.choices[branch.choice], branch.label))
+}
+
+fn value_in(choice: Choice, label: Str) -> Value {
+  Value { name: choice.name, label, is_count: choice.is_plural }
 }
 
 // A branch for a small or exact count may give it in words, as in "un permis".
@@ -280,32 +334,6 @@ fn ever_shown(parsed: Message, values: [Value]) -> Set<Placeholder> {
   }
 
   shown
-}
-
-// Returns the placeholders that every reader sees when the arguments have these values.
-fn always_shown(parsed: Message, values: [Value]) -> Set<Placeholder> {
-  route = route_for(parsed, values)
-
-  // By the innermost branch around them, or none for those outside every branch.
-  var shown = Map<Branch?, Set<Placeholder>>()
-  for occurrence in parsed.occurrences {
-    shown.get_or_insert(occurrence.within.last(), Set()).add(occurrence.placeholder)
-  }
-
-  // A choice is listed before those inside it.
-  for index, choice in reverse parsed.choices {
-    labels = if route.taken[index] is some(label) { [label] } else { choice.labels }
-    var common = shown.swap_remove(Branch { choice: index, label: labels[0] }) else continue
-    for label in labels[1..] {
-      common = common.intersection(shown.swap_remove(Branch { choice: index, label }) else Set())
-    }
-
-    edit outer = shown.get_or_insert(choice.within.last(), Set())
-    if common.size > outer.size { swap(edit common, edit outer) }  // so that fewer are copied
-    outer.add_all(common)
-  }
-
-  shown.swap_remove(none) else Set()
 }
 
 // The label that each of a message's choices takes, or none where that isn't known.

@@ -123,8 +123,14 @@ test "a placeholder that another choice only sometimes shows doesn't make up for
   source =
     `{n, plural, one {# for {name}} other {# for {name}}} {s, select, own {by {name}} other {x}}`
   expect explain(source, source) == []
-  expect explain(source, source.replace(`one {# for {name}}`, `one {#}`))[0]
-    == `{name} is missing from the branch one of {n}`
+  expect explain(source, source.replace(`one {# for {name}}`, `one {#}`))
+    == [`{name} is missing for some who see it in the source's branch one of {n}`]
+}
+
+test "two choices that each show a placeholder sometimes don't show it to everyone" {
+  choices = `{s, select, a {X} other {y}} {t, select, a {X} other {y}}`
+  expect explain(`{name} ` + choices, choices.replace("X", `{name}`))
+    == [`{name} is missing for some readers`]
 }
 
 test "a count that another choice only sometimes shows doesn't make up for a lost one" {
@@ -191,6 +197,11 @@ test "a branch inside the other branch of a choice of the same name is checked" 
 test "a branch needs only what the source shows for the same count" {
   source = `{n, plural, =0 {None} one {Just {name}} other {# in {city}}}`
   expect explain(source, `{n, plural, =0 {なし} =1 {{name}} other {{city} #}}`) == []
+}
+
+test "the form one may stand in for the source's =1" {
+  source = `{n, plural, =1 {Just {name}} other {# people}}`
+  expect explain(source, `{n, plural, one {{name}} few {#} many {#} other {#}}`, polish) == []
 }
 
 test "choices may swap their nesting, and each pair of branches is checked" {
