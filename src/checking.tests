@@ -204,6 +204,24 @@ test "the form one may stand in for the source's =1" {
   expect explain(source, `{n, plural, one {{name}} few {#} many {#} other {#}}`, polish) == []
 }
 
+test "an exact count's branch can be dropped only if its readers lose nothing" {
+  source = `{n, plural, =0 {Apply at {url}} one {# permit, at {url}} other {# permits}}`
+  lost = `{url} is missing for some who see it in the source's branch =0 of {n}`
+  expect explain(source, polish_plural(`{url}`, "b", "c"), polish) == [lost]
+  expect explain(source, polish_plural(`{url}`, `{url}`, `{url}`), polish) == []
+
+  // In Polish, 0 is `many`.
+  expect explain(source, `{n, plural, one {{url}} few {#} many {#} other {# {url}}}`, polish)
+    == [lost]
+}
+
+test "a placeholder isn't shown by a form that the language doesn't have" {
+  source = `{n, plural, one {{name} applied} other {# people applied}}`
+  expect explain(source, `{n, plural, =1 {{name}} other {#人}}`) == []
+  expect explain(source, `{n, plural, one {{name}} other {#人}}`)
+    == [`{name} is missing for some who see it in the source's branch one of {n}`]
+}
+
 test "choices may swap their nesting, and each pair of branches is checked" {
   inner = `{n, plural, one {{name}} other {{name} #}}`
   source = "\{s, select, a \{{inner}} other \{{inner}}}"
