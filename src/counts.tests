@@ -11,18 +11,42 @@ type Part = value(Text) | count | choice(Choice)
 data Choice { name: Text, branches: List<(Text, List<Part>)> }
 
 fn Choice.is_plural(self) -> Bool { @name != "s" }
-fn Choice.branch(self, label: Str) -> List<Part>? { @branches.first_where(it => it.0 == label)?.1 }
+fn Choice.has(self, label: Str) -> Bool { @branches.any(it => it.0 == label) }
+
+fn Choice.branch(self, label: Str) -> List<Part> {
+  (@branches.first_where(it => it.0 == label) else @branches[@branches.size - 1]).1
+}
 
 table Language | forms: List<PluralForm> {
   english      | [:one, :other]
   polish       | [:one, :few, :many, :other]
+  arabic       | [:zero, :one, :two, :few, :many, :other]
+  japanese     | [:other]
 }
 
+// These are Unicode's rules, for counts up to 10.
 table form_of(language: Language, count: Int) -> Str {
-  _        | 1     => "one"
-  :english | _     => "other"
-  :polish  | 2..=4 => "few"
-  :polish  | _     => "many"
+  :japanese | _     => "other"
+  _         | 1     => "one"
+  :english  | _     => "other"
+  :polish   | 2..=4 => "few"
+  :polish   | _     => "many"
+  :arabic   | 0     => "zero"
+  :arabic   | 2     => "two"
+  :arabic   | _     => "few"
+}
+
+fn Choice.label_for(self, number: Int, language: Language) -> Text {
+  if @has("={number}") { "={number}" } else { form_of(language, number) }
+}
+
+fn draw_exact_labels(edit rng: Rng) -> List<Text> {
+  var labels = List<Text>()
+  for number in 0..4 {
+    if rng.below(6) == 0 { labels.push("={number}") }
+  }
+
+  labels
 }
 
 // Returns a source whose choices are on the `names` that none around them has.
@@ -36,7 +60,9 @@ fn draw_source(edit rng: Rng, names: List<Text>, has_count: Bool = false) -> Lis
     }
 
     var choice = Choice { name: names[rng.below(names.size)], branches: [] }
-    labels: List<Text> = if choice.is_plural() { ["one", "other"] } else { ["x", "other"] }
+    var labels: List<Text> = if choice.is_plural() { draw_exact_labels(edit rng) } else { ["x"] }
+    if choice.is_plural() and rng.below(4) > 0 { labels.push("one") }
+    labels.push("other")
     rest = names.filter(it => it != choice.name)
     for label in labels {
       choice.branches.push((label, draw_source(edit rng, rest, choice.is_plural())))
@@ -48,8 +74,9 @@ fn draw_source(edit rng: Rng, names: List<Text>, has_count: Bool = false) -> Lis
   parts
 }
 
-// A translator, who makes a slip at the step at which `countdown` reaches 0.
-data Translator { language: Language, countdown: Int = 0 }
+// A translator, who makes a slip at the step at which `countdown` reaches 0, by leaving out a
+// placeholder or an exact count's branch. They add the branches `added` to each plural.
+data Translator { language: Language, added: List<Text>, countdown: Int = 0 }
 
 fn Translator.slips(edit self) -> Bool {
   @countdown -= 1
@@ -70,16 +97,22 @@ fn Translator.translate(edit self, parts: [Part]) -> List<Part> {
 }
 
 fn Translator.translate_choice(edit self, source: Choice) -> Choice {
-  labels = if source.is_plural() {
-    @language.forms.map(form => Text(form.name))
-  } else {
-    source.branches.map(it => copy it.0)
+  var answer = Choice { ..source, branches: [] }
+  var labels = source.branches.map(it => copy it.0).filter(label => label != "other")
+  if source.is_plural() {
+    if not @language.forms.has(:one) { labels.push_unique("=1") }
+    for label in @added + @language.forms.map(form => Text(form.name)) { labels.push_unique(label) }
   }
 
-  var answer = Choice { ..source, branches: [] }
+  labels.push_unique("other")
   for label in labels {
-    inside = source.branch(label) else source.branch("other") else panic("other is missing")
-    answer.branches.push((label, @translate(inside)))
+    var original = copy label
+    if label.strip_prefix("=")?.to_int() is some(number) {
+      if @slips() { continue }
+      original = source.label_for(number, :english)
+    }
+
+    answer.branches.push((label, @translate(source.branch(original))))
   }
 
   answer
@@ -111,17 +144,16 @@ fn Page.show(edit self, parts: [Part], reader: Reader, language: Language, count
       :count => @seen.add(count_name)
       :choice(choice) => {
         number = if choice.name == "m" { reader.m } else { reader.n }
-        label = if choice.is_plural() { Text(form_of(language, number)) } else { reader.s }
-        if label == "one" { @in_words.add(choice.name) }
-        inside = choice.branch(label) else choice.branch("other") else panic("other is missing")
-        @show(inside, reader, language, choice.name)
+        label = if choice.is_plural() { choice.label_for(number, language) } else { reader.s }
+        if label is "zero" | "one" | "two" or label.starts_with("=") { @in_words.add(choice.name) }
+        @show(choice.branch(label), reader, language, choice.name)
       }
     }
   }
 }
 
 fn is_missed_by_anyone(source: [Part], answer: [Part], language: Language) -> Bool {
-  numbers: List<Int> = [1, 2, 5]
+  numbers: List<Int> = [0, 1, 2, 3, 4, 6]
   numbers.any(m => numbers.any(n => ["x", "y"].any(s => {
     var original = Page {}, translated = Page {}
     original.show(source, Reader { m, n, s }, :english)
@@ -137,17 +169,18 @@ fn is_accepted(source: Str, answer: Str, language: Language) -> Bool {
 test "a careful answer is accepted, and none with a slip that a reader would notice" (seed: u64) {
   var rng = random.new(seed)
   source = draw_source(edit rng, ["m", "n", "s"])
+  added = draw_exact_labels(edit rng)
   for language in Language.all {
-    var careful = Translator { language }
+    var careful = Translator { language, added }
     faithful = careful.translate(source)
     expect not is_missed_by_anyone(source, faithful, language)
     expect is_accepted(write(source), write(faithful), language)
 
-    for slip in 1..=-careful.countdown {
-      var careless = Translator { language, countdown: slip }
+    for _ in 0..5 {
+      var careless = Translator { language, added, countdown: 1 + rng.below(1 - careful.countdown) }
       answer = careless.translate(source)
-      if is_missed_by_anyone(source, answer, language) {
-        expect not is_accepted(write(source), write(answer), language)
+      if is_accepted(write(source), write(answer), language) {
+        expect not is_missed_by_anyone(source, answer, language)
       }
     }
   }
