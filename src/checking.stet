@@ -84,7 +84,7 @@ pub fn problems(source: Message, answer: Message, forms: [PluralForm]) -> List<P
     + blank_problems(source, answer)
 
   // A placeholder that's missing altogether would be reported again for each branch.
-  if found.is_empty() { branch_problems(source, answer) } else { found }
+  if found.is_empty() { branch_problems(source, answer, forms) } else { found }
 }
 
 fn placeholder_problems(source: Message, answer: Message) -> List<Problem> {
@@ -199,11 +199,11 @@ fn blank_problems(source: Message, answer: Message) -> List<Problem> {
 
 // A reader sees just one branch of each choice, so a placeholder that's only in the others is lost
 // to them.
-fn branch_problems(source: Message, answer: Message) -> List<Problem> {
+fn branch_problems(source: Message, answer: Message, forms: [PluralForm]) -> List<Problem> {
   // The first search can name the answer's branch that's at fault, but the second finds more.
   found = lost_from_branches(with_cases(source, all_together), with_cases(answer, all_together))
   if not found.is_empty() { return found }
-  lost_to_some(with_cases(source, one_by_one), with_cases(answer, one_by_one))
+  lost_to_some(with_cases(source, one_by_one), with_cases(answer, one_by_one), forms)
 }
 
 // Reports each of the answer's branches whose readers never see something that the source has for
@@ -225,19 +225,21 @@ fn lost_from_branches(source: Message, answer: Message) -> List<Problem> {
 }
 
 // Reports each of the source's placeholders that some of its readers may not see in the answer.
-fn lost_to_some(source: Message, answer: Message) -> List<Problem> {
+fn lost_to_some(source: Message, answer: Message, forms: [PluralForm]) -> List<Problem> {
   // A select inside another of its name can't take all of its cases.
   possible = answer.choices.map(it => {
-    if it.is_plural { copy it.labels } else { narrow(it.labels, it, answer, it.within) }
+    if it.is_plural { copy it.labels } else { narrow(it.labels, it, answer, it.within, forms) }
   })
 
   var found = List<Problem>()
   for _, neighbors in source.occurrences.group_by(it => it.within.last()) {
     within = neighbors[0].within
-    if not route_for(source, values_in(source, within)).may_reach(within) { continue }
+    if not has_readers(source, within, forms) { continue }
 
-    labels =
-      List.filled_by(possible.size, at => narrow(possible[at], answer.choices[at], source, within))
+    labels = List.filled_by(
+      possible.size,
+      at => narrow(possible[at], answer.choices[at], source, within, forms),
+    )
     branch = within.last().map(it => (copy source.choices[it.choice].name, copy it.label))
     for placeholder in Set.of(neighbors.map(it => it.placeholder)) {
       if not is_always_shown(answer, labels, placeholder) {
@@ -249,23 +251,50 @@ fn lost_to_some(source: Message, answer: Message) -> List<Problem> {
   found
 }
 
+// Nobody gets a branch that contradicts one around it, or a `one` whose only count has a branch.
+fn has_readers(source: Message, within: [Branch], forms: [PluralForm]) -> Bool {
+  route_for(source, values_in(source, within)).may_reach(within) and within.all(branch => {
+    choice = source.choices[branch.choice]
+    count = value_in(choice, branch.label).only_count(forms) else return true
+    branch.label != "one" or not choice.labels.has("={count}")
+  })
+}
+
 // Returns those of a choice's labels that it may take, for the readers of a place in `parsed`.
 fn narrow(
   take labels: List<Text>,
   choice: Choice,
   parsed: Message,
   within: [Branch],
+  forms: [PluralForm],
 ) -> List<Text> {
   for branch in within {
     outer = parsed.choices[branch.choice]
     if outer.name != choice.name { continue }
-    labels.retain(label => label_taken(outer, [value_in(choice, label)]) == branch.label)
-    if labels.is_empty() {
-      labels.push(label_taken(choice, [value_in(outer, branch.label)]) else panic("same name"))
+    if choice.is_plural and value_in(outer, branch.label).only_count(forms) is some(count) {
+      taken = labels_for_count(choice, count, forms)
+      labels.retain(label => taken.has(label))
+      if labels.is_empty() { labels = taken }
+    } else {
+      labels.retain(label => label_taken(outer, [value_in(choice, label)]) == branch.label)
+      if labels.is_empty() { labels.push("other") }
     }
   }
 
   labels
+}
+
+// A language's settings don't say which numbers a form covers. But in every language that has them,
+// `zero` covers 0, `one` covers 1 and `two` covers 2.
+fn labels_for_count(plural: Choice, count: u64, forms: [PluralForm]) -> List<Text> {
+  if plural.labels.has("={count}") { return ["={count}"] }
+  match count {
+    0 if forms.has(:zero) => ["zero"]
+    1 if forms.has(:one) => ["one"]
+    2 if forms.has(:two) => ["two"]
+    // This includes any that the language doesn't have yet.
+    else => plural.labels.filter(label => not label.starts_with("="))
+  }
 }
 
 // Returns whether every reader sees a placeholder, or a branch that may spell it out. `labels` has
@@ -316,6 +345,13 @@ fn values_in(parsed: Message, within: [Branch]) -> List<Value> {
 
 fn value_in(choice: Choice, label: Str) -> Value {
   Value { name: choice.name, label, is_count: choice.is_plural }
+}
+
+// Returns the count, if the branch is for just one. In a language without `one`, the source's is
+// taken to be for 1, as in English.
+fn Value.only_count(self, forms: [PluralForm]) -> u64? {
+  if @is_count and @label == "one" and not forms.has(:one) { return 1 }
+  @label.strip_prefix("=")?.to_u64()
 }
 
 // A branch for a small or exact count may give it in words, as in "un permis".
