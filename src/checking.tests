@@ -222,6 +222,19 @@ test "a placeholder isn't shown by a form that the language doesn't have" {
     == [`{name} is missing for some who see it in the source's branch one of {n}`]
 }
 
+test "with an offset of 1, it's =2 that stands for the form one" {
+  source = `{n, plural, offset:1 one {{a} and {b}} other {{a} and # from {town}}}`
+  answer = source.replace("one", `=2 {{a} et X} one`)
+  expect explain(source, answer.replace("X", `{b}`), [:one, :other]) == []
+  expect explain(source, answer.replace("X", `{town}`), [:one, :other])
+    == [`{b} is missing from the branch =2 of {n}`]
+}
+
+test "the # of a plural with an offset is another number than that of one without" {
+  source = `{n, plural, offset:1 other {You and # more}}, {n, plural, other {# in all}}`
+  expect explain(source, source.replace("# more", "more")) == [`the # of {n, offset:1} is missing`]
+}
+
 test "choices may swap their nesting, and each pair of branches is checked" {
   inner = `{n, plural, one {{name}} other {{name} #}}`
   source = "\{s, select, a \{{inner}} other \{{inner}}}"
