@@ -8,7 +8,7 @@ import ./message
 type Part = value(Text) | count | choice(Choice)
 
 // m and n are counts, and s is selected on. The last branch is `other`.
-data Choice { name: Text, branches: List<(Text, List<Part>)> }
+data Choice { name: Text, offset: Int = 0, branches: List<(Text, List<Part>)> }
 
 fn Choice.is_plural(self) -> Bool { @name != "s" }
 fn Choice.has(self, label: Str) -> Bool { @branches.any(it => it.0 == label) }
@@ -37,7 +37,7 @@ table form_of(language: Language, count: Int) -> Str {
 }
 
 fn Choice.label_for(self, number: Int, language: Language) -> Text {
-  if @has("={number}") { "={number}" } else { form_of(language, number) }
+  if @has("={number}") { "={number}" } else { form_of(language, number - @offset) }
 }
 
 fn draw_exact_labels(edit rng: Rng) -> List<Text> {
@@ -60,6 +60,7 @@ fn draw_source(edit rng: Rng, names: List<Text>, has_count: Bool = false) -> Lis
     }
 
     var choice = Choice { name: names[rng.below(names.size)], branches: [] }
+    if choice.is_plural() and rng.below(3) == 0 { choice.offset = 1 }
     var labels: List<Text> = if choice.is_plural() { draw_exact_labels(edit rng) } else { ["x"] }
     if choice.is_plural() and rng.below(4) > 0 { labels.push("one") }
     labels.push("other")
@@ -100,7 +101,7 @@ fn Translator.translate_choice(edit self, source: Choice) -> Choice {
   var answer = Choice { ..source, branches: [] }
   var labels = source.branches.map(it => copy it.0).filter(label => label != "other")
   if source.is_plural() {
-    if not @language.forms.has(:one) { labels.push_unique("=1") }
+    if not @language.forms.has(:one) { labels.push_unique("={1 + source.offset}") }
     for label in @added + @language.forms.map(form => Text(form.name)) { labels.push_unique(label) }
   }
 
@@ -123,7 +124,7 @@ fn write(parts: [Part]) -> Text {
     :value(name) => "\{{name}}"
     :count => "#"
     :choice(choice) => {
-      kind = if choice.is_plural() { "plural," } else { "select," }
+      kind = if choice.is_plural() { "plural, offset:{choice.offset}" } else { "select," }
       inner = choice.branches.map(((label, inside)) => "{label} \{{write(inside)}}").join(" ")
       "\{{choice.name}, {kind} {inner}}"
     }
@@ -134,19 +135,25 @@ fn write(parts: [Part]) -> Text {
 
 data Reader { m: Int, n: Int, s: Text }
 
-// Adds what the reader sees to `seen`, and the counts that may be in words there to `in_words`.
-data Page { seen: Set<Text> = Set(), in_words: Set<Text> = Set() }
+// What a reader sees, each by its name and any offset, and the counts that may be in words there.
+data Page { seen: Set<(Text, Int)> = Set(), in_words: Set<Text> = Set() }
 
-fn Page.show(edit self, parts: [Part], reader: Reader, language: Language, count_name: Str = "") {
+fn Page.show(
+  edit self,
+  parts: [Part],
+  reader: Reader,
+  language: Language,
+  count: (Text, Int) = ("", 0),
+) {
   for part in parts {
     match part {
-      :value(name) => @seen.add(name)
-      :count => @seen.add(count_name)
+      :value(name) => @seen.add((name, 0))
+      :count => @seen.add(count)
       :choice(choice) => {
         number = if choice.name == "m" { reader.m } else { reader.n }
         label = if choice.is_plural() { choice.label_for(number, language) } else { reader.s }
         if label is "zero" | "one" | "two" or label.starts_with("=") { @in_words.add(choice.name) }
-        @show(choice.branch(label), reader, language, choice.name)
+        @show(choice.branch(label), reader, language, (choice.name, choice.offset))
       }
     }
   }
@@ -158,7 +165,7 @@ fn is_missed_by_anyone(source: [Part], answer: [Part], language: Language) -> Bo
     var original = Page {}, translated = Page {}
     original.show(source, Reader { m, n, s }, :english)
     translated.show(answer, Reader { m, n, s }, language)
-    original.seen.any(it => not translated.seen.has(it) and not translated.in_words.has(it))
+    original.seen.any(it => not translated.seen.has(it) and not translated.in_words.has(it.0))
   })))
 }
 
