@@ -276,7 +276,10 @@ fn narrow(
       labels.retain(label => taken.has(label))
       if labels.is_empty() { labels = taken }
     } else {
-      labels.retain(label => label_taken(outer, [value_in(choice, label)]) == branch.label)
+      labels.retain(label => {
+        label_taken(outer, [value_in(choice, label)]) is not some(taken) or taken == branch.label
+      })
+
       if labels.is_empty() { labels.push("other") }
     }
   }
@@ -288,10 +291,10 @@ fn narrow(
 // `zero` covers 0, `one` covers 1 and `two` covers 2.
 fn labels_for_count(plural: Choice, count: u64, forms: [PluralForm]) -> List<Text> {
   if plural.labels.has("={count}") { return ["={count}"] }
-  match count {
-    0 if forms.has(:zero) => ["zero"]
-    1 if forms.has(:one) => ["one"]
-    2 if forms.has(:two) => ["two"]
+  match count.checked_sub(plural.offset) {
+    some(0) if forms.has(:zero) => ["zero"]
+    some(1) if forms.has(:one) => ["one"]
+    some(2) if forms.has(:two) => ["two"]
     // This includes any that the language doesn't have yet.
     else => plural.labels.filter(label => not label.starts_with("="))
   }
@@ -337,21 +340,28 @@ fn all_together(labels: [Text]) -> List<Text> { [labels.sorted().join(" ")] }
 fn one_by_one(labels: [Text]) -> List<Text> { labels.filter(label => label != "other") }
 
 // What's known of an argument's value inside a branch with this label.
-data Value { name: Text, label: Text, is_count: Bool }
+data Value { name: Text, label: Text, is_count: Bool, offset: u64 }
 
 fn values_in(parsed: Message, within: [Branch]) -> List<Value> {
   within.map(branch => value_in(parsed.choices[branch.choice], branch.label))
 }
 
 fn value_in(choice: Choice, label: Str) -> Value {
-  Value { name: choice.name, label, is_count: choice.is_plural }
+  Value { name: choice.name, label, is_count: choice.is_plural, offset: choice.offset }
 }
 
 // Returns the count, if the branch is for just one. In a language without `one`, the source's is
 // taken to be for 1, as in English.
 fn Value.only_count(self, forms: [PluralForm]) -> u64? {
-  if @is_count and @label == "one" and not forms.has(:one) { return 1 }
-  @label.strip_prefix("=")?.to_u64()
+  if @is_count and @label == "one" and not forms.has(:one) { return @offset.checked_add(1) }
+  @exact_count()
+}
+
+fn Value.exact_count(self) -> u64? { @label.strip_prefix("=")?.to_u64() }
+
+// A form says nothing of the branch that a plural with another offset takes.
+fn Value.decides(self, choice: Choice) -> Bool {
+  @name == choice.name and (@offset == choice.offset or @label.starts_with("="))
 }
 
 // A branch for a small or exact count may give it in words, as in "un permis".
@@ -386,8 +396,9 @@ fn Route.may_reach(self, within: [Branch]) -> Bool {
 // Returns none if the values don't decide this choice.
 fn label_taken(choice: Choice, values: [Value]) -> Text? {
   // Inside `other`, a second choice of the same name may say more.
-  value = try (values.first_where(it => it.name == choice.name and it.label != "other")
-    else values.first_where(it => it.name == choice.name))
+  value = try (values.first_where(it => it.decides(choice) and it.label != "other")
+    else values.first_where(it => it.decides(choice)))
   if choice.labels.has(value.label) { return value.label }
-  if value.label == "=1" and choice.labels.has("one") { "one" } else { "other" }
+  is_one = value.exact_count()?.checked_sub(choice.offset) == 1
+  if is_one and choice.labels.has("one") { "one" } else { "other" }
 }

@@ -23,8 +23,12 @@ test "a plural stays a plural, with its count and its offset" {
   expect explain(permits, `{n, plural, other {件}}`) == [`the # of {n} is missing`]
   expect explain(permits, `{n}件`).has(`{n, plural} is missing`)
   expect explain(permits, `{n, plural, offset:1 other {#}}`).has(`{n, plural} is missing`)
-  expect explain(`{n, plural, offset:2 other {#}}`, `{n, plural, offset:1 other {#}}`)
-    == [`{n, plural, offset:2} is missing`, `{n, plural, offset:1} isn't in the source`]
+  expect explain(`{n, plural, offset:2 other {#}}`, `{n, plural, offset:1 other {#}}`) == [
+    `{n, plural, offset:2} is missing`,
+    `the # of {n, offset:2} is missing`,
+    `{n, plural, offset:1} isn't in the source`,
+    `the # of {n, offset:1} isn't in the source`,
+  ]
 }
 
 test "a plural needs every form of the language, and may have more" {

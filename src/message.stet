@@ -9,19 +9,24 @@ import unicode
 import ./language { PluralForm }
 
 // `format` is what follows the name, such as "number, percent" or "plural", and is empty for a
-// plain {name}. The # in a plural is a placeholder too, with the plural's name and the format "#".
+// plain {name}. The # in a plural is a placeholder too, with the plural's name and the format "#",
+// or "#, offset:1" if it has an offset.
 pub data Placeholder { name: Text, format: Text = "" }
 
 pub fn Placeholder.spelling(self) -> Text {
-  match @format {
-    "" => "\{{@name}}"
-    "#" => "the # of \{{@name}}"
-    else => "\{{@name}, {@format}}"
-  }
+  if @format.strip_prefix("#") is some(offset) { return "the # of \{{@name}{offset}}" }
+  if @format == "" { "\{{@name}}" } else { "\{{@name}, {@format}}" }
 }
 
-// A plural or a select, with the branches around it, and the label of each of its own.
-pub data Choice { name: Text, is_plural: Bool, within: List<Branch>, labels: List<Text> = [] }
+// A plural or a select, with the branches around it, and the label of each of its own. A plural
+// takes its `offset` from the count to choose a form and to show #, but not to match an =N.
+pub data Choice {
+  name: Text,
+  is_plural: Bool,
+  offset: u64 = 0,
+  within: List<Branch>,
+  labels: List<Text> = [],
+}
 
 pub fn Choice.lacks(self, form: PluralForm) -> Bool { @is_plural and not @labels.has(form.name) }
 
@@ -68,7 +73,8 @@ fn Message.read_parts(edit self, edit input: Scanner, within: [Branch]) {
   // As in ICU, # is the count only directly inside a plural, and not in a select inside one.
   var count: Placeholder? = none
   if within.last() is some(branch) and @choices[branch.choice].is_plural {
-    count = Placeholder { name: @choices[branch.choice].name, format: "#" }
+    plural = @choices[branch.choice]
+    count = Placeholder { name: plural.name, format: with_offset("#", plural.offset) }
   }
 
   loop {
@@ -122,12 +128,12 @@ fn Message.read_argument(edit self, edit input: Scanner, within: [Branch]) {
   name = read_name(edit input, "a placeholder's name")
   kind = if input.eat_token(",") { read_name(edit input, "a type") } else { "" }
   is_choice = kind is "plural" | "select"
-  var format = copy kind
+  var format = copy kind, offset: u64 = 0
   if is_choice {
     input.expect_token(",")
     if kind == "plural" and input.eat_token("offset:") {
       offset = read_number(edit input)
-      if offset != 0 { format.add(", offset:{offset}") }
+      format = with_offset(kind, offset)
     }
   } else if value_types.has(kind) {
     if input.eat_token(",") { format.add(", {read_style(edit input)}") }
@@ -137,28 +143,27 @@ fn Message.read_argument(edit self, edit input: Scanner, within: [Branch]) {
 
   @occurrences.push(Occurrence { placeholder: Placeholder { name, format }, within })
   if is_choice {
-    @read_branches(edit input, name, is_plural: kind == "plural", within)
+    @read_branches(edit input, Choice { name, is_plural: kind == "plural", offset, within })
   }
 
   input.expect_token("}")
 }
 
-fn Message.read_branches(
-  edit self,
-  edit input: Scanner,
-  name: Str,
-  is_plural: Bool,
-  within: [Branch],
-) {
+fn with_offset(format: Str, offset: u64) -> Text {
+  if offset == 0 { format } else { "{format}, offset:{offset}" }
+}
+
+// Reads the branches of a choice that has no labels yet, and adds it.
+fn Message.read_branches(edit self, edit input: Scanner, opened: Choice) {
   choice = @choices.size
-  @choices.push(Choice { name, is_plural, within })
+  @choices.push(opened)
   while input.skip_to_token() is some(next) and next != '}' {
-    label = read_label(edit input, is_plural)
+    label = read_label(edit input, opened.is_plural)
     if @choices[choice].labels.has(label) { fail input.error("the branch {label} is repeated") }
     @choices[choice].labels.push(label)
     input.expect_token("\{")
     (branch, start) = (Branch { choice, label }, input.offset())
-    @read_parts(edit input, within + [branch])
+    @read_parts(edit input, opened.within[..] + [branch])
     if unicode.trim(input.text_since(start)).is_empty() { @blank_branches.push(branch) }
     input.expect_token("}")
   }

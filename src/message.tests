@@ -13,8 +13,8 @@ test "placeholders are found with their types and styles, however they're spaced
 test "a plural has its labels, its offset and its #" {
   text = `{n, plural, offset:1 =00 {Nobody} one {{name}} other {{name} and # more}}`
   expect parse(text).choices
-    == [Choice { name: "n", is_plural: true, within: [], labels: ["=0", "one", "other"] }]
-  expect placeholders(text) == [`{n, plural, offset:1}`, `{name}`, `{name}`, `the # of {n}`]
+    == [Choice { name: "n", is_plural: true, offset: 1, within: [], labels: ["=0", "one", "other"] }]
+  expect placeholders(text) == [`{n, plural, offset:1}`, `{name}`, `{name}`, `the # of {n, offset:1}`]
 }
 
 test "an occurrence knows the branches around it" {
@@ -132,23 +132,20 @@ fn Writer.token(edit self, token: Str) {
   @text.add(spacing + token)
 }
 
-fn Writer.parts(edit self, within: [Branch], count_name: Str?) {
+fn Writer.parts(edit self, within: [Branch], count: Placeholder?) {
   for _ in 0..1 + @rng.below(2) {
-    @prose(is_in_plural: count_name is not none)
+    @prose(is_in_plural: count is not none)
     match @rng.below(if within.size < 3 { 4 } else { 2 }) {
-      0 if count_name is some(name) => {
+      0 if count is some(placeholder) => {
         @text.add("#")
-        @expected.occurrences.push(Occurrence {
-          placeholder: Placeholder { name, format: "#" },
-          within,
-        })
+        @expected.occurrences.push(Occurrence { placeholder, within })
       }
       0 | 1 => @value(within)
       kind => @choice(within, is_plural: kind == 2)
     }
   }
 
-  @prose(is_in_plural: count_name is not none)
+  @prose(is_in_plural: count is not none)
 }
 
 // Each is a piece of literal text as it's written, and as it's shown.
@@ -206,8 +203,9 @@ fn Writer.choice(edit self, within: [Branch], is_plural: Bool) {
   name = @open()
   var format = if is_plural { "plural" } else { "select" }
   for token in [",", format, ","] { @token(token) }
+  var offset: u64 = 0
   if is_plural and @rng.below(2) == 0 {
-    offset = @rng.below(13)
+    offset = u64(@rng.below(13))
     @token("offset:{offset} ")
     if offset > 0 { format.add(", offset:{offset}") }
   }
@@ -221,7 +219,8 @@ fn Writer.choice(edit self, within: [Branch], is_plural: Bool) {
 
   choice = @expected.choices.size
   @expected.occurrences.push(Occurrence { placeholder: Placeholder { name, format }, within })
-  @expected.choices.push(Choice { name, is_plural, within, labels })
+  @expected.choices.push(Choice { name, is_plural, offset, within, labels })
+  count = Placeholder { name, format: format.replace("plural", "#") }
   for label in labels {
     @token(label)
     @token("\{")
@@ -229,7 +228,7 @@ fn Writer.choice(edit self, within: [Branch], is_plural: Bool) {
     if @rng.below(5) == 0 {
       @prose(is_in_plural: is_plural)
     } else {
-      @parts(within + [branch], if is_plural { name } else { none })
+      @parts(within + [branch], if is_plural { count } else { none })
     }
 
     if @text[start..].is_blank() { @expected.blank_branches.push(branch) }
@@ -254,7 +253,7 @@ test "if a damaged message is still parsed, each of its braces is accounted for"
   text = chars[..start].join("") + writer.pick(fragments) + chars[end..].join("")
 
   parsed = parse(text) catch _ { return }
-  pairs = parsed.occurrences.count(it => it.placeholder.format != "#")
+  pairs = parsed.occurrences.count(it => not it.placeholder.format.starts_with("#"))
     + parsed.choices.sum(choice => choice.labels.size)
   for brace in [`{`, `}`] {
     expect text.count(brace) == pairs + parsed.prose.sum(run => run.count(brace))
