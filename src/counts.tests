@@ -192,3 +192,23 @@ test "a careful answer is accepted, and none with a slip that a reader would not
     }
   }
 }
+
+test "nor is a slip accepted for choices that are added beside it, unless they make up for it" (
+  seed: u64,
+) {
+  var rng = random.new(seed)
+  source = draw_source(edit rng, ["m", "n", "s"])
+  for language in Language.all {
+    var translator = Translator { language, added: [], countdown: 1 + rng.below(8) }
+    slipped = translator.translate(source)
+    for _ in 0..10 {
+      translator.added = draw_exact_labels(edit rng)
+      translator.countdown = 1 + rng.below(8)
+      more = if rng.below(2) == 0 { copy source } else { draw_source(edit rng, ["m", "n", "s"]) }
+      answer = translator.translate(more) + slipped
+      if is_accepted(write(source), write(answer), language) {
+        expect not is_missed_by_anyone(source, answer, language)
+      }
+    }
+  }
+}
