@@ -157,6 +157,14 @@ test "a branch may be blank only if one of the source's is" {
   expect explain(suffix, suffix.replace("day", "jour")) == []
 }
 
+test "a source that says nothing for 0 doesn't let other branches be blank" {
+  source = `{n, plural, =0 {} one {# due} other {# due}} {s, select, late {Late} other {On time}}`
+  expect explain(source, source.replace("=0", `zero {} =0`)) == []
+  expect explain(source, source.replace(`one {# due}`, `one {}`))
+    == [`the branch one of {n} is blank`]
+  expect explain(source, source.replace("Late", "")) == [`the branch late of {s} is blank`]
+}
+
 test "only a small or exact count may be spelled out" {
   expect explain(permits, `{n, plural, =0 {aucun} one {un} two {deux} other {#}}`) == []
   expect explain(permits, `{n, plural, few {kilka} other {#}}`)
