@@ -165,6 +165,27 @@ test "a source that says nothing for 0 doesn't let other branches be blank" {
   expect explain(source, source.replace("Late", "")) == [`the branch late of {s} is blank`]
 }
 
+// Which branches have words, for the counts 0, 1 and more, and for the two cases of a select.
+data Worded { counts: [Bool; 3], cases: [Bool; 2] }
+
+fn Worded.write(self) -> Text {
+  counts = @counts.map(has_words => if has_words { `{words}` } else { `{}` })
+  cases = @cases.map(has_words => if has_words { `{words}` } else { `{}` })
+  "\{n, plural, =0 {counts[0]} one {counts[1]} other {counts[2]}}"
+    + "\{s, select, a {cases[0]} other {cases[1]}}"
+}
+
+test "a choice that always has something to say doesn't fall silent in an accepted answer" (
+  source: Worded,
+  answer: Worded,
+) {
+  expect explain(source.write(), source.write()) == []
+  if not explain(source.write(), answer.write()).is_empty() { return }
+  expect answer.counts.all(it => it) or source.counts.has(false)
+  expect answer.counts[1..].all(it => it) or source.counts[1..].has(false)
+  expect answer.cases.all(it => it) or source.cases.has(false)
+}
+
 test "only a small or exact count may be spelled out" {
   expect explain(permits, `{n, plural, =0 {aucun} one {un} two {deux} other {#}}`) == []
   expect explain(permits, `{n, plural, few {kilka} other {#}}`)
