@@ -191,10 +191,15 @@ fn select_cases(parsed: Message) -> Set<(Text, Text)> {
   cases
 }
 
-// A branch that's there but blank is as good as missing, unless the source has blank ones too.
+// A branch that's there but blank is as good as missing. But a choice with a blank one in the
+// source may be a word's ending, and languages differ in which forms have one.
 fn blank_problems(source: Message, answer: Message) -> List<Problem> {
-  if not source.blank_branches.is_empty() { return [] }
-  answer.blank_branches.map(it => Problem.blank_branch(answer.choices[it.choice].name, it.label))
+  blank_in_source = values_in(source, source.blank_branches)
+  values_in(answer, answer.blank_branches)
+    .filter(given => not blank_in_source.any(wanted => {
+      wanted.name == given.name and (given.is_zero() or not wanted.is_zero())
+    }))
+    .map(given => Problem.blank_branch(given.name, given.label))
 }
 
 // A reader sees just one branch of each choice, so a placeholder that's only in the others is lost
@@ -342,8 +347,8 @@ fn one_by_one(labels: [Text]) -> List<Text> { labels.filter(label => label != "o
 // What's known of an argument's value inside a branch with this label.
 data Value { name: Text, label: Text, is_count: Bool, offset: u64 }
 
-fn values_in(parsed: Message, within: [Branch]) -> List<Value> {
-  within.map(branch => value_in(parsed.choices[branch.choice], branch.label))
+fn values_in(parsed: Message, branches: [Branch]) -> List<Value> {
+  branches.map(branch => value_in(parsed.choices[branch.choice], branch.label))
 }
 
 fn value_in(choice: Choice, label: Str) -> Value {
@@ -357,6 +362,7 @@ fn Value.only_count(self, forms: [PluralForm]) -> u64? {
   @exact_count()
 }
 
+fn Value.is_zero(self) -> Bool { @is_count and @label is "zero" | "=0" }
 fn Value.exact_count(self) -> u64? { @label.strip_prefix("=")?.to_u64() }
 
 // A form says nothing of the branch that a plural with another offset takes.
