@@ -12,9 +12,11 @@ test "placeholders are found with their types and styles, however they're spaced
 
 test "a plural has its labels, its offset and its #" {
   text = `{n, plural, offset:1 =00 {Nobody} one {{name}} other {{name} and # more}}`
-  expect parse(text).choices
-    == [Choice { name: "n", is_plural: true, offset: 1, within: [], labels: ["=0", "one", "other"] }]
-  expect placeholders(text) == [`{n, plural, offset:1}`, `{name}`, `{name}`, `the # of {n, offset:1}`]
+  expect parse(text).choices == [
+    Choice { name: "n", is_plural: true, offset: 1, within: [], labels: ["=0", "one", "other"] },
+  ]
+  expect placeholders(text)
+    == [`{n, plural, offset:1}`, `{name}`, `{name}`, `the # of {n, offset:1}`]
 }
 
 test "an occurrence knows the branches around it" {
@@ -55,6 +57,9 @@ test "malformed messages are refused" {
     `{n, plural, other {a} other {b}}`,
     `{n, plural, once {a} other {b}}`,
     `{n, plural, =1 {a} =01 {b} other {c}}`,
+    `{n, plural, = 1 {a} other {b}}`,
+    `{01}`,
+    `{32768}`,
     `{n, plural, =x {a} other {b}}`,
     `{n, plural, other {a}`,
     `{n, plural, other a}`,
