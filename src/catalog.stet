@@ -25,7 +25,7 @@ pub data Source { context: Context = "", text: SourceText }
 pub Source is Ordered, Json
 
 pub fn Source.parsed(self) -> Message {
-  message.parse(@text) catch _ { panic("a source is parsed before it's saved") }
+  message.parse_despite_flaws(@text) catch _ { panic("a source is parsed before it's saved") }
 }
 
 // `revision` counts the submissions that changed it.

@@ -40,7 +40,8 @@ pub data Message {
   occurrences: List<Occurrence> = [],
   choices: List<Choice> = [],
   blank_branches: List<Branch> = [],
-  prose: List<Text> = [],  // each run of literal text
+  prose: List<Text> = [],         // each run of literal text
+  flaw: scan.ParseError? = none,  // the first thing that ICU refuses, though its meaning is clear
 }
 
 const spaces = ascii_set(" \t\r\n")
@@ -54,6 +55,13 @@ const max_nesting = 8
 const max_parts = 500
 
 pub fn parse(text: Str) -> Message fails scan.ParseError {
+  message = parse_despite_flaws(text)
+  if message.flaw is some(flaw) { fail flaw }
+  message
+}
+
+// A source that an earlier release saved may have a flaw, and still has to be read.
+pub fn parse_despite_flaws(text: Str) -> Message fails scan.ParseError {
   var input = scan.new(text), message = Message {}
   message.read_parts(edit input, [])
   if not input.is_at_end() { fail input.error("this } has no \{ before it") }
@@ -62,6 +70,10 @@ pub fn parse(text: Str) -> Message fails scan.ParseError {
   }
 
   message
+}
+
+fn Message.note_flaw(edit self, input: Scanner, why: Str) {
+  if @flaw is none { @flaw = input.error(why) }
 }
 
 // Reads to the end of the text, or up to the } that ends the innermost branch.
@@ -126,6 +138,10 @@ fn is_syntax(char: Char, has_count: Bool) -> Bool {
 // Reads what follows a {, through its }.
 fn Message.read_argument(edit self, edit input: Scanner, within: [Branch]) {
   name = read_name(edit input, "a placeholder's name")
+  if is_bad_position(name) {
+    @note_flaw(input, "a placeholder's number must be 0 to 32767, with no 0 in front")
+  }
+
   kind = if input.eat_token(",") { read_name(edit input, "a type") } else { "" }
   is_choice = kind is "plural" | "select"
   var format = copy kind, offset: u64 = 0
@@ -149,6 +165,12 @@ fn Message.read_argument(edit self, edit input: Scanner, within: [Branch]) {
   input.expect_token("}")
 }
 
+// To ICU, a name that's all digits is a position in a list of arguments.
+fn is_bad_position(name: Str) -> Bool {
+  name.bytes.all(byte => byte.is_digit())
+    and not (name.to_int() is some(position) and position <= 32_767 and name == "{position}")
+}
+
 fn with_offset(format: Str, offset: u64) -> Text {
   if offset == 0 { format } else { "{format}, offset:{offset}" }
 }
@@ -158,7 +180,7 @@ fn Message.read_branches(edit self, edit input: Scanner, opened: Choice) {
   choice = @choices.size
   @choices.push(opened)
   while input.skip_to_token() is some(next) and next != '}' {
-    label = read_label(edit input, opened.is_plural)
+    label = @read_label(edit input, opened.is_plural)
     if @choices[choice].labels.has(label) { fail input.error("the branch {label} is repeated") }
     @choices[choice].labels.push(label)
     input.expect_token("\{")
@@ -171,8 +193,15 @@ fn Message.read_branches(edit self, edit input: Scanner, opened: Choice) {
   if not @choices[choice].labels.has("other") { fail input.error("the branch other is missing") }
 }
 
-fn read_label(edit input: Scanner, is_plural: Bool) -> Text {
-  if is_plural and input.eat("=") { return "={read_number(edit input)}" }
+fn Message.read_label(edit self, edit input: Scanner, is_plural: Bool) -> Text {
+  if is_plural and input.eat("=") {
+    if not input.eat_while(spaces).is_empty() {
+      @note_flaw(input, "there can't be a space after =")
+    }
+
+    return "={read_number(edit input)}"
+  }
+
   label = read_name(edit input, "a branch's label")
   if is_plural and PluralForm.from_name(label) is none {
     fail input.error("{label} isn't a plural form")
