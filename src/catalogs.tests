@@ -74,3 +74,10 @@ test "only a team's current members reach its catalogs" {
     expect ann.delete(path).status() == 404
   })
 }
+
+test "an outsider is turned away before their submission is read" {
+  with_server(() => {
+    expect join_team("bo", "housing").put(path, `{"languages":`).status() == 404
+    expect join_team("ann", "tax").put(path, `{"languages":`).status() == 400
+  })
+}
