@@ -81,6 +81,9 @@ fn submit(
   name: Name,
   sent: Submission,
 ) -> Response {
+  // Parsing is slow, and anyone may sign up.
+  claim before message.parse(_) { access.team_member returned _ }
+
   mistakes = syntax_mistakes(sent.messages)
   database.write(request, caller, (state, tx) => {
     // Unless it's refused, what's saved under this name is just what was sent.
