@@ -17,7 +17,6 @@ pub fn add_routes(edit router: http.Router<Text>) {
   router.read("GET /teams/:team/catalogs/:name/:language", fetch)
   router.write("DELETE /teams/:team/catalogs/:name", delete)
   router.with(http.Options { max_body: 1 << 20, cpu: 5s }, group => {
-    // allow(mass-assignment): a Source is just what its team wrote.
     group.write("PUT /teams/:team/catalogs/:name", submit)
   })
 }
@@ -79,11 +78,16 @@ fn submit(
   request: Request,
   team: Name,
   name: Name,
-  sent: Submission,
+  body: http.Later<Submission>,
 ) -> Response {
   // Parsing is slow, and anyone may sign up.
   claim before message.parse(_) { access.team_member returned _ }
 
+  // The change asks again, in case they've left the team by then.
+  _ = access.team_member(database.state(), caller.id, team)
+
+  // allow(mass-assignment): a Source is just what its team wrote.
+  sent = body.read()
   mistakes = syntax_mistakes(sent.messages)
   database.write(request, caller, (state, tx) => {
     // Unless it's refused, what's saved under this name is just what was sent.
