@@ -100,7 +100,7 @@ fn main() {
   source = Message { context: "c".repeat(1_000), text: intricate_message(150, 4_000) }
   answer = intricate_message(500, 32_000)
   translate(api, "intricate", languages, source, answer)
-  translate(api, "nested", languages, Message { text: nested_message(9) }, nested_message(500))
+  translate(api, "nested", languages, Message { text: nested_message(10) }, nested_message(500))
 
   // The answer is really on the disk.
   _ = exec.stop(server, :kill, 0s)
