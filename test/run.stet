@@ -13,7 +13,7 @@ data Session is Json { token: Text }
 data Job is Json { id: Text }
 
 // Starts the server, and waits until it says that it's ready.
-fn start() -> exec.Child {
+pub fn start() -> exec.Child {
   program = settings.program("PROGRAM") else panic("PROGRAM isn't set")
   options = exec.Start {
     output: :pipe,
@@ -31,7 +31,7 @@ fn start() -> exec.Child {
 }
 
 // Fails unless the reply is a 2xx.
-fn send(api: web.Client, method: Str, path: Url, body: Str) -> web.Response {
+pub fn send(api: web.Client, method: Str, path: Url, body: Str) -> web.Response {
   api.request(path, web.Request { method, body: :bytes("application/json", body) })
 }
 
@@ -79,19 +79,26 @@ fn translate(api: web.Client, name: Str, languages: [Text], source: Message, ans
   _ = send(api, "POST", "/languages/xx-000/jobs/{job.id}/answer", body)
 }
 
-fn main() {
+// Adds the languages, and returns a client who is in the team and translates into all of them.
+pub fn set_up(languages: [Text]) -> web.Client {
   url = settings.url("URL") else panic("URL isn't set")
-  var api = web.Client { site: web.site(url) }, server = start()
+  var api = web.Client { site: web.site(url) }
   login = send(api, "POST", "/login", `{"name":"admin","password":"a long password"}`)
   api.auth = web.bearer_from_secret(login.parse_json<Session>().token, url)
 
-  languages = List.filled_by(24, i => "xx-{i.zero_pad(3)}")
   for language in languages {
     _ = send(api, "PUT", "/languages/{language}", `{"plural_forms":["other"]}`)
   }
 
   rights = json.object().put("teams", ["tax"]).put("languages", languages).finish()
   _ = send(api, "PUT", "/people/admin/rights", rights)
+  api
+}
+
+fn main() {
+  var server = start()
+  languages = List.filled_by(24, i => "xx-{i.zero_pad(3)}")
+  api = set_up(languages)
 
   // Each of these nearly fills a body of 1 MiB.
   submit_and_reword(api, languages[..1], count: 20_000, text_size: 17)
