@@ -4,6 +4,7 @@
 // A change opens all of its jobs before it removes any. The proof that a job keeps its source
 // relies on that, since it can't tell that a new id isn't that of a job just removed.
 import server/saved_state { Tx }
+import server/store
 import ./access { HeldJob, TeamMember }
 import ./catalog { Catalog, Source }
 import ./invariants {
@@ -26,6 +27,11 @@ pub fn save_catalog(
     is_valid(state)
   }
 
+  // It walks no table, so its work doesn't grow with what else is stored.
+  claim never uses store.Table.all
+  claim never uses store.Table.all_by
+  claim never uses store.Table.all_with_key
+
   before = state.catalogs.get(member.key(name)) else Catalog {}
   state.put_catalog(member.key(name), after)
   opened = open_jobs(edit state, edit tx, after)
@@ -35,6 +41,11 @@ pub fn save_catalog(
 
 pub fn remove_catalog(edit state: State, member: TeamMember, name: Str) {
   claim if old is_valid(state) { is_valid(state) }
+
+  // As in `save_catalog`.
+  claim never uses store.Table.all
+  claim never uses store.Table.all_by
+  claim never uses store.Table.all_with_key
 
   removed = member.catalog(state, name)
   state.remove_catalog(member.key(name))
