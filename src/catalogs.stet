@@ -15,7 +15,12 @@ import ./state { database, Name, State }
 pub fn add_routes(edit router: http.Router<Text>) {
   router.read("GET /teams/:team/catalogs", list)
   router.read("GET /teams/:team/catalogs/:name/:language", fetch)
-  router.write("DELETE /teams/:team/catalogs/:name", delete)
+
+  // Deleting a catalog withdraws as many jobs as submitting it opened.
+  router.with(http.Options { cpu: 5s }, group => {
+    group.write("DELETE /teams/:team/catalogs/:name", delete)
+  })
+
   router.with(http.Options { max_body: 1 << 20, cpu: 5s }, group => {
     group.write("PUT /teams/:team/catalogs/:name", submit)
   })

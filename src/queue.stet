@@ -8,7 +8,7 @@ import server/store
 import ./access { HeldJob, TeamMember }
 import ./catalog { Catalog, Source }
 import ./invariants {
-  asks_for, has_job, has_no_twin_jobs, is_needed, is_needed_by, is_translated, is_valid, Task,
+  asks_for, has_job, has_no_twin_jobs, is_needed, is_translated, is_valid, Task,
 }
 import ./language { Language, PluralForm }
 import ./state { Job, State }
@@ -181,9 +181,7 @@ fn reopen_jobs(edit state: State, edit tx: Tx, tasks: [Task]) {
   }
 
   for (language, source) in tasks {
-    if unneeded_languages(state, source, [language]).is_empty() {
-      _ = open_job(edit state, edit tx, language, source)
-    }
+    if state.needs(language, source) { _ = open_job(edit state, edit tx, language, source) }
   }
 }
 
@@ -226,9 +224,8 @@ fn withdraw_unneeded(edit state: State, source: Source, languages: [Text]) {
         and not (languages.has(task.0) and task.1 == source and not is_needed(state, task)))
   }
 
-  queued = languages.filter(language => state.job_id(language, source) is not none)
-  for language in unneeded_languages(state, source, queued) {
-    remove_job(edit state, language, source)
+  for language in languages {
+    if not state.needs(language, source) { remove_job(edit state, language, source) }
   }
 }
 
@@ -239,26 +236,4 @@ fn remove_job(edit state: State, language: Str, source: Source) {
   }
 
   if state.job_id(language, source) is some(id) { state.jobs.remove(id) }
-}
-
-// Returns those of `languages` in which no catalog needs the source.
-fn unneeded_languages(state: State, source: Source, languages: [Text]) -> List<Text> {
-  claim every tag: Text {
-    result.has(tag) == (languages.has(tag) and not is_needed(state, (tag, source)))
-  }
-
-  var unneeded = copy languages
-  for row in state.catalogs.all_with_key(it => it.source, source) {
-    invariant every tag in languages { unneeded.has(tag) or is_needed(state, (tag, source)) }
-    invariant every key: (Text, Text) {
-      every tag in unneeded {
-        if is_needed_by(state, key, (tag, source)) { _rest.rows_left().has(key) }
-      }
-    }
-
-    if unneeded.is_empty() { break }
-    _ = state.catalogs.read(row.key(), user => unneeded.retain(tag => not user.languages.has(tag)))
-  }
-
-  unneeded
 }

@@ -3,7 +3,7 @@ import error
 import server/saved_state { Tx }
 import server/store
 import ./catalog { Catalog, Source }
-import ./invariants { is_job_for, has_job, is_translated }
+import ./invariants { asks_for, has_job, is_job_for, is_needed, is_translated }
 import ./language { Language, PluralForm, Tag }
 import ./translation { Translation }
 
@@ -20,15 +20,32 @@ pub fn is_name(text: Str) -> Bool {
 // The teams that a person is in, and the languages that they translate into.
 pub data Rights { teams: List<Text> = [], languages: List<Text> = [] }
 
-pub data CatalogIndexes { source: store.Index<Source> }
+pub data CatalogIndexes { need: store.Index<(Source, Text)> }
 
 pub CatalogIndexes is store.Indexes<(Text, Text), Catalog> {
   fn add_keys(edit self, _key: (Text, Text), row: Catalog) {
-    claim every source: Source {
-      @source.has(source) == ((old @source).has(source) or row.has_source(source))
+    claim every wanted: (Source, Text) {
+      @need.has(wanted) == ((old @need).has(wanted) or asks_for(row, (wanted.1, wanted.0)))
     }
 
-    for source in row.sources() { @source.add(source) }
+    sources = row.sources()
+    for source in sources {
+      invariant every wanted: (Source, Text) {
+        @need.has(wanted)
+          == ((old @need).has(wanted)
+            or (asks_for(row, (wanted.1, wanted.0)) and not _rest.has(wanted.0)))
+      }
+
+      spec start = @need
+      for at, language in row.languages {
+        invariant every wanted: (Source, Text) {
+          @need.has(wanted)
+            == (start.has(wanted) or (wanted.0 == source and row.languages[..at].has(wanted.1)))
+        }
+
+        @need.add((source, language))
+      }
+    }
   }
 }
 
@@ -124,6 +141,13 @@ pub fn State.current_translation(self, language: Str, source: Source) -> Transla
 
   found = try @translations.get((language, source))
   if found.suits(@plural_forms(language)) { found } else { none }
+}
+
+// Returns whether some catalog has this source, and asks for this language.
+pub fn State.needs(self, language: Str, source: Source) -> Bool {
+  claim result == is_needed(self, (language, source))
+
+  @catalogs.count_by(it => it.need, (source, language)) > 0
 }
 
 pub fn State.job_id(self, language: Str, source: Source) -> Text? {
