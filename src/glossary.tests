@@ -31,6 +31,11 @@ test "any of a term's translations counts, even inside a word, but not as a plac
   expect unused_terms(required, message.parse(each("Gebühr", `{steuer}`)), []) == required
 }
 
+test "a Turkish translation counts when it has capitals" {
+  required = [Term { spelling: "permit", translations: ["izin", "sınır"] }]
+  expect unused_terms(required, message.parse(each("İzin verildi", "SINIR")), []) == []
+}
+
 test "an answer has to use each required term, or waive it" with scenarios {
   with_server(() => {
     tim = join_translators("tim")
