@@ -36,6 +36,25 @@ test "a Turkish translation counts when it has capitals" {
   expect unused_terms(required, message.parse(each("İzin verildi", "SINIR")), []) == []
 }
 
+test "a translation counts in capitals, in any of these languages' alphabets" {
+  (small, capitals) = each(
+    ("abcçdefgğhıijklmnoöprsştuüvyz", "ABCÇDEFGĞHIİJKLMNOÖPRSŞTUÜVYZ"),
+    ("iàâéèêëîïôœùûÿäößẞ", "IÀÂÉÈÊËÎÏÔŒÙÛŸÄÖẞß"),
+    ("ąćęłńóśźżįėųūșțđ", "ĄĆĘŁŃÓŚŹŻĮĖŲŪȘȚĐ"),
+    ("αάιίϊσςωώ", "ΑΆΙΊΪΣΣΩΏ"),
+    ("аёийіїґя", "АЁИЙІЇҐЯ"),
+  )
+
+  for at, letter in small.char_list() {
+    (word, in_capitals) = ("t{letter}n", "T{capitals.char_list()[at]}N")
+    for (listed, written) in [(word, in_capitals), (in_capitals, word)] {
+      required = [Term { spelling: "term", translations: [listed] }]
+      expect unused_terms(required, message.parse(written), []) == []
+      expect unused_terms(required, message.parse("tn"), []) == required
+    }
+  }
+}
+
 test "an answer has to use each required term, or waive it" with scenarios {
   with_server(() => {
     tim = join_translators("tim")
