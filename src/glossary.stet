@@ -40,11 +40,13 @@ pub fn required_terms(state: State, language: Str, source: Message) -> List<Term
 // Returns the terms that an answer neither uses nor waives. A translation may be part of a longer
 // word, since some languages make compounds, and some have no spaces.
 pub fn unused_terms(required: [Term], answer: Message, waived: [Text]) -> List<Term> {
-  text = words.of_message(answer)
+  text = words.with_one_i(words.of_message(answer))
   waived_words = Set.of(waived.map(term => words.normalize(term)))
   required.filter(term => {
     not waived_words.has(words.normalize(term.spelling))
-      and not term.translations.any(phrase => text.contains(words.normalize(phrase)))
+      and not term.translations.any(
+        phrase => text.contains(words.with_one_i(words.normalize(phrase)))
+      )
   })
 }
 
