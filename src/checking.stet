@@ -280,13 +280,15 @@ fn narrow(
       taken = labels_for_count(choice, count, forms)
       labels.retain(label => taken.has(label))
       if labels.is_empty() { labels = taken }
+    } else if not outer.is_plural and branch.label != "other" {
+      labels.retain(label => label == branch.label)
     } else {
       labels.retain(label => {
         label_taken(outer, [value_in(choice, label)]) is not some(taken) or taken == branch.label
       })
-
-      if labels.is_empty() { labels.push("other") }
     }
+
+    if labels.is_empty() { labels.push("other") }
   }
 
   labels

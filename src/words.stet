@@ -8,8 +8,8 @@ pub fn normalize(text: Str) -> Text {
   unicode.split_where(folded, char => not is_in_word(char)).filter(word => word != "").join(" ")
 }
 
-// Takes normalized text. Turkish pairs İ with i and I with ı, so these can only match in any case if
-// they're all one letter. `normalize` leaves them, since the glossary's saved keys come from it.
+// Takes normalized text. Turkish pairs İ with i and I with ı, so these can only match in any case
+// if they're all one letter. `normalize` leaves them, since the glossary's saved keys come from it.
 pub fn with_one_i(text: Str) -> Text { text.replace("i\u{307}", "i").replace("ı", "i") }
 
 // Marks count, since many scripts write their vowels with them.

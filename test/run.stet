@@ -64,11 +64,17 @@ fn intricate_message(branch_count: Int, size: Int) -> Text {
   "{names}\{n,plural,{branches}other\{#}}".pad_end(size, '\n')
 }
 
-// The same, with its placeholders inside seven selects, which is the slowest kind to check.
+// The same, with its placeholders inside seven selects.
 fn nested_message(branch_count: Int) -> Text {
   names = List.filled_by(491, i => "\{a{i}}").join("")
   branches = List.filled_by(branch_count - 8, i => "={i}\{}").join("")
   `{s,select,other{`.repeat(7) + names + `}}`.repeat(7) + "\{n,plural,{branches}other\{#}}"
+}
+
+// A select with about as many cases as fit in a source, each of which has a placeholder.
+fn wide_message() -> Text {
+  cases = List.filled_by(450, i => "{i}\{\{x}}").join("")
+  "\{s,select,{cases}other\{\{x}}}"
 }
 
 // Submits a catalog of one message, and answers its job.
@@ -108,6 +114,7 @@ fn main() {
   answer = intricate_message(500, 32_000)
   translate(api, "intricate", languages, source, answer)
   translate(api, "nested", languages, Message { text: nested_message(10) }, nested_message(500))
+  translate(api, "wide", languages, Message { text: wide_message() }, wide_message())
 
   // The answer is really on the disk.
   _ = exec.stop(server, :kill, 0s)
