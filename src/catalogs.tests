@@ -66,6 +66,7 @@ test "only a team's current members reach its catalogs" {
     grant("cy")
     for outsider in [bo, former, log_in("admin")] {
       expect outsider.get("/teams/tax/catalogs").status() == 404
+      expect outsider.get("{path}/fr").status() == 404
       expect submit_texts(outsider, [("a", "Age")]).status() == 404
       expect outsider.delete(path).status() == 404
     }

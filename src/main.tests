@@ -143,6 +143,7 @@ fn set_up_customer(name: Str) -> Customer {
   expect submit_texts(member, texts, ["fr", "pl"], "/teams/{name}/catalogs/{name}-form").status()
     == 201
 
+  expect spare.get("/teams/{name}/catalogs/{name}-form/fr").status() == 200
   add_term("form", ["form", "formulaire"])
   translator = join_translators("{name}-translator")
   given_up = claim_job(translator, "pl").text_at("id")
@@ -153,6 +154,15 @@ fn set_up_customer(name: Str) -> Customer {
   }
 
   (admin, no_rights) = (log_in("admin"), `{"teams":[],"languages":[]}`)
+  for form in ["one", "two", "few", "many"] {
+    expect admin.put("/languages/cy", "\{\"plural_forms\":[\"{form}\",\"other\"]}").status() == 200
+  }
+
+  wrong = claim_job(translator, "pl")
+  expect send_answer(translator, wrong.text_at("id"), "Źle", "pl").status() == 204
+  source = json.object().put("text", wrong.text_at("text")).put("context", wrong.text_at("context"))
+  expect admin.post("/languages/pl/retractions", source.finish()).status() == 204
+
   Customer {
     people: [member],
     staff: [admin, translator],
