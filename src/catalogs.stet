@@ -86,7 +86,9 @@ fn submit(
   body: http.Later<Submission>,
 ) -> Response {
   // Parsing is slow, and anyone may sign up.
-  claim before message.parse(_) { access.team_member returned _ }
+  claim before message.parse(_) {
+    access.team_member(member_id: caller.id, team: team) returned _
+  }
 
   // The change asks again, in case they've left the team by then.
   _ = access.team_member(database.state(), caller.id, team)
