@@ -5,8 +5,12 @@
 - **Which message syntax?** The spec names none. Here it's ICU MessageFormat, without `selectordinal`, for which a language would need a second list of forms.
 - **Is earlier work shared between teams?** Here it is. Two teams that send the same text in the same context get the same translation, even if both left the context empty.
 - **What if a language gains a plural form?** Here its translations that lack the form stop being served, and go back in the queue.
-- **What if the check of answers gets stricter?** Here translations that were accepted earlier aren't checked again. One from before each select was checked by itself may lack a case, and is served until an admin retracts it.
-- **May `one` leave out its count in every language?** Here it may, though in Russian `one` also covers 21 and 31. A language's settings don't say which numbers a form covers.
+- **What if the check of answers gets stricter?** Here translations that were accepted earlier aren't checked again, and nor are they when their language loses a form. So one that today's check would refuse, for a branch that lacks a case or a placeholder, a blank branch or syntax that ICU can't load, is served until an admin retracts it. The alternative is to check them all at an upgrade, and take those that fail out of live forms until they're redone.
+- **May `one` leave out its count in every language?** Here it may, though in Russian `one` also covers 21 and 31, and in French 0, so those readers may be told "one permit". The alternative is a setting for each language, since its forms don't say which numbers they cover.
+- **May a branch show a placeholder that the source only has in another branch?** Here it may, since placeholders may move. But a form that only passes `{reason}` with a refusal can't fill it in for an approval.
+- **Must two selects of one name keep their order?** Here they needn't, since word order differs. So two with different cases can trade their words unnoticed.
+- **Is markup a placeholder?** Here `<b>` and `<a href>` are plain text, so an answer may drop a link or add a `<script>`. A form has to escape what it fetches.
+- **How much may one team store?** Here only its catalogs are counted. The largest takes about 75 MB of memory with its jobs, so a team can fill the server long before it has 1,000, and then nobody can submit or answer. The alternative is a quota in bytes.
 
 ## Rules that must always hold
 1. An accepted translation has exactly the placeholders of its source.
@@ -22,14 +26,15 @@ Matching
 - A match is byte for byte, so case, spacing and Unicode form all count. Catalogs are taken to share one source language.
 - Translations outlast their catalogs, so going back to an old wording brings its translation back.
 - A catalog with one message that can't be parsed is refused whole. Of two submissions, the later wins.
+- Names and cases are ASCII letters, digits and underscores. A name that's all digits is 0 to 32767, with no 0 in front. A saved source with another number can't be answered until its team mends it.
 
 Answers
-- A placeholder's type, style and offset are part of it, and a plural's `#` is a placeholder. Placeholders may move and repeat.
+- A placeholder's type, style and offset are part of it, and a plural's `#` is a placeholder, with that offset. Placeholders may move and repeat.
 - Each branch has to show the placeholders that the source shows in the same case, and another choice only makes up for one by showing it in every branch. A plural's own count, and nothing else, may be spelled out in its `zero`, `one`, `two` and `=N`.
 - A plural may have forms that its language doesn't need, and may add or drop `=N` branches, but those don't stand in for a form.
-- Each select keeps exactly its source's cases. Where the source has several of one name, each of the answer's has to match one that the same reader may see, and none may be lost from a branch. Selects may move and repeat, so two that differ can trade places unnoticed.
-- A branch may be blank only if the source has a blank one too.
-- Markup such as `<b>` is plain text, and isn't checked.
+- If it drops an `=N`, each form that N may take has to show what that branch showed. That's every form, unless N, less any offset, is 0, 1 or 2 and the language has `zero`, `one` or `two`. In a language without `one`, the source's `one` counts as `=1`.
+- Each select keeps exactly its source's cases. Where the source has several of one name, each of the answer's has to match one that the same reader may see, and none may be lost from a branch. Selects may move and repeat.
+- A branch may be blank only if the source has a blank one in a choice of that name. A blank `=0` or `zero` only excuses those two. Blank means white space, so a zero-width space counts as text.
 
 Jobs
 - A translator holds one job in a language at a time. Claiming again returns the same one, and renews it.
@@ -39,9 +44,10 @@ Jobs
 - Someone who loses a language loses their job in it at once.
 
 Glossary and suggestions
-- A term is required if the source has it as whole words, whatever their case and punctuation, so "form" and "forms" need an entry each. The answer needs one of its translations somewhere, even inside a longer word.
+- A term is required if the source has it as whole words, whatever their case and punctuation, so "form" and "forms" need an entry each. The answer needs one of its translations somewhere, even inside a longer word, and there i, ı, I and İ are one letter. A soft hyphen parts words.
+- A term can't have a slash, but "and or" finds "and/or".
 - A change to the glossary applies to answers from then on, and not to accepted ones.
-- Up to three suggestions are sent, each at least 40% alike by runs of three characters. They come from any team and context. Finding them reads all of the language's translations, at about 4 ms a thousand.
+- Up to three suggestions are sent, each at least 40% alike by runs of three characters. They come from any team and context. Finding them reads all of the language's translations, at about 4 ms a thousand, or 140 ms if their sources are the longest allowed. A claim fails if that takes 10 s.
 
 People
 - An admin has no access to a team's catalogs without joining it. Translators see every team's texts and contexts, but not their keys or whose they are. A team can tell from `jobs_opened`, or from a translation that's served at once, that another has sent the same text and context.
@@ -49,6 +55,7 @@ People
 
 Limits
 - A catalog may have 24 languages, 20,000 messages times languages, and a body of 1 MiB. A team may have 1,000 catalogs.
-- A key may have 200 bytes, a context 1,000, a source 4,000 and an answer 32,000. A source or an answer can't be blank, or have ASCII control characters other than tabs and line breaks.
-- A message may have 500 placeholders and 500 branches, nested 8 deep.
+- A key may have 200 bytes, a context 1,000, a source 4,000 and an answer 32,000. A source or an answer can't be blank, or have characters below the space other than tabs and line breaks.
+- A message may have 500 placeholders and 500 branches, nested 8 deep. That goes for answers too, so a source with over 80 different plurals can't be put into a language with six forms.
+- A fetch that needs over 256 MiB of memory gets 507, as one of 20,000 of the longest answers would.
 - A term may have 50 translations, and each may have 200 bytes, as may the term.

@@ -67,10 +67,10 @@ Messages are in ICU MessageFormat: `{name}`, `{sum, number, STYLE}`, `date`, `ti
 The proofs take the server's library as correct, including its store, sign-in and JSON. They cover requests that don't panic. Which handler a path leads to is only tested.
 
 **Answers**
-- Proved: an accepted answer has exactly its source's placeholders. Each of its plurals has every form of the language, and each of its selects has exactly the cases of a select of that name in the source. That's about the two texts as they were parsed.
+- Proved: an accepted answer has exactly its source's placeholders. Each of its plurals has every form of the language, and each of its selects has exactly the cases of a select of that name in the source. That's about the two texts as they were parsed, each as a whole, and doesn't say that any one reader sees a placeholder.
 - Proved: an accepted answer is saved as it was sent. No route saves a translation unless it passed the check for that very source, and came from the holder of its job.
-- Only tested: parsing, against a writer of random messages, and that a good answer gets accepted.
-- Only tested: that no branch loses a placeholder or a select, apart from spelling out its own count, and that a select matches the right one of several in the source. Answers with one slip are compared with what each reader would see. An answer that also rearranges its choices has just a few examples.
+- Only tested: parsing, against a writer of random messages and against ICU's grammar, and that a good answer gets accepted.
+- Only tested: that no branch loses a placeholder or a select, apart from spelling out its own count, and that a select matches the right one of several in the source. Answers with a slip, and with added choices, are compared with what each reader would see, for counts up to 6 in English, Polish, Arabic and Japanese. An answer that nests its choices in another order has just a few examples.
 
 **Catalogs**
 - Proved: an accepted submission saves just the messages and languages that were sent, and a deletion removes its catalog. Neither touches another catalog, and no other route can change one. A member's submission isn't refused by the route if its languages are configured and no mistake was found in its messages. Finding those is only tested.
@@ -84,8 +84,9 @@ The proofs take the server's library as correct, including its store, sign-in an
 **Access**
 - Proved: no route lets anyone but a team's members change its catalogs, or anyone but an admin change languages, glossaries or rights, or remove a translation.
 - Proved: a catalog is only sent to its team's members. Adding, changing or removing it makes no difference to any outsider's fetch, or to their request for that team's list, refusals included.
+- Proved: a submission's messages are only parsed once the caller has been found in its team.
 - Only tested: that other replies don't give a catalog away, that a list is made for the real caller, and who may read queues, glossaries and rights. The jobs and translations that a catalog leads to are shared on purpose.
 
 **The rest**
 - Checked on every change, which is refused otherwise: a team's quota of catalogs, and that a translator holds one job in a language.
-- Only tested: blank branches, glossary terms, suggestions, the report of what a submission changed, and the largest requests, on the built server.
+- Only tested: blank branches, glossary terms, suggestions, the report of what a submission changed, and the largest requests, on the built server. slow/shared_messages.stet, which the gate doesn't run, deletes a catalog whose messages 200 others share.
