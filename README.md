@@ -45,7 +45,7 @@ call $ANN GET /teams/tax/catalogs/refund/pl
 | Anyone | `POST /join`, `POST /login` | Takes `name` and `password`, and returns a bearer `token`. A new account has no rights |
 | Anyone | `GET /healthz` | Says whether the server is ready |
 | Signed in | `GET /me`, `GET /languages`, `POST /logout` | Shows your rights, lists the languages, or ends the session |
-| Admin | `PUT /languages/:language` | Sets its `plural_forms` |
+| Admin | `PUT /languages/:language` | Sets its `plural_forms`, and any `wide_forms` |
 | Admin | `GET /people`, `PUT /people/:name/rights` | Lists people, or replaces someone's `teams` and `languages` |
 | Admin | `PUT`, `DELETE /languages/:language/glossary/:term` | Sets a term's accepted `translations`, or removes it |
 | Admin | `POST /languages/:language/retractions` | Takes back the translation of a source's `text` and `context`, to be redone |
@@ -54,11 +54,13 @@ call $ANN GET /teams/tax/catalogs/refund/pl
 | Team | `GET /teams/:team/catalogs/:name/:language` | Returns the translated `messages`, and the keys that are `missing` |
 | Translator | `GET /languages/:language/jobs` | Lists the queue |
 | Translator, admin | `GET /languages/:language/glossary` | Lists the terms |
-| Translator | `POST /languages/:language/claim` | Returns a job with its `placeholders`, `plural_forms`, `glossary` and `suggestions`, or 204 if none is free |
+| Translator | `POST /languages/:language/claim` | Returns a job with its `placeholders`, `plural_forms`, `wide_forms`, `glossary` and `suggestions`, or 204 if none is free |
 | Translator | `POST /languages/:language/jobs/:id/answer` | Takes `text`, and any `waived_terms` |
 | Translator | `POST /languages/:language/jobs/:id/release` | Gives the job back |
 
 A list that has a `next` is paged by `?from=NEXT&limit=50`. An error has an `error` code and a `message`, and the 422 for a bad message or answer lists its `problems`.
+
+A language's `wide_forms` are those of its `zero`, `one` and `two` that cover more than one number, as Ukrainian's `one` covers 21 and 31. They're listed in the order of `plural_forms`. If they're left out, it has none.
 
 Messages are in ICU MessageFormat: `{name}`, `{sum, number, STYLE}`, `date`, `time`, `plural` and `select`. Write `''` for an apostrophe before a brace, as in `l''{name}`. NOTES.md has the finer rules and the limits.
 

@@ -43,7 +43,7 @@ fn answer(
     }
 
     held = access.translator(state, tx.user_id, language).held_job(state, id)
-    forms = state.plural_forms(language)
+    forms = state.language(language).plural_forms
     accepted = translation.accept(held.job.source, sent.text, forms, tx.user_id, tx.now) catch e {
       return refuse(match e {
         scan.ParseError(failure) => [Mistake { code: "syntax", message: "{failure}" }]

@@ -17,4 +17,6 @@ expect not ["", "f", "fr-", "-fr", "fr_CA", "fr CA", "français"].any(is_tag)
 pub type PluralForm = zero | one | two | few | many | other
 pub PluralForm is Json
 
-pub data Language { plural_forms: List<PluralForm> }
+// A wide form is a `zero`, `one` or `two` that covers more than one number, as Ukrainian's `one`
+// covers 1, 21 and 31.
+pub data Language { plural_forms: List<PluralForm>, wide_forms: List<PluralForm> = [] }

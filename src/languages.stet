@@ -3,7 +3,7 @@ import error
 import json { Json }
 import server/http { Request, Response, SignedIn, Staff }
 import server/verbs { Verbs }
-import ./language { PluralForm, Tag }
+import ./language { Language, PluralForm, Tag }
 import ./queue
 import ./state { database }
 
@@ -17,19 +17,33 @@ pub fn add_routes(edit router: http.Router<Text>) {
   )
 }
 
-data LanguageView is Json { language: Text, plural_forms: List<PluralForm> }
+data LanguageView is Json {
+  language: Text,
+  plural_forms: List<PluralForm>,
+  wide_forms: List<PluralForm>,
+}
+
+fn view(tag: Str, language: Language) -> LanguageView {
+  LanguageView {
+    language: tag,
+    plural_forms: language.plural_forms,
+    wide_forms: language.wide_forms,
+  }
+}
+
 data LanguageList is Json { languages: List<LanguageView> }
 
 fn list(_: SignedIn<Text>, request: Request) -> LanguageList {
   database.read(request, state => LanguageList {
-    languages: state.languages.all().map(row => {
-      LanguageView { language: row.key(), plural_forms: row.value().plural_forms }
-    }),
+    languages: state.languages.all().map(row => view(row.key(), row.value())),
   })
 }
 
 type PluralForms = List<PluralForm> where it.has(:other), "must include other"
-data LanguageSettings is Json { plural_forms: PluralForms }
+
+data LanguageSettings is Json { plural_forms: PluralForms, wide_forms: List<PluralForm> = [] }
+  where wide_forms.all(form => form is :zero | :one | :two and plural_forms.has(form)),
+    "wide_forms may only have the language's zero, one and two"
 
 fn configure(
   admin: Staff<Text>,
@@ -37,7 +51,11 @@ fn configure(
   language: Tag,
   wanted: LanguageSettings,
 ) -> Response {
-  plural_forms = PluralForm.all.filter(form => wanted.plural_forms.has(form))
+  configured = Language {
+    plural_forms: PluralForm.all.filter(form => wanted.plural_forms.has(form)),
+    wide_forms: PluralForm.all.filter(form => wanted.wide_forms.has(form)),
+  }
+
   database.write(request, admin, (state, tx) => {
     // Otherwise pt-br and pt-BR would be two languages, each with its own queue.
     if state.languages.all()
@@ -46,7 +64,7 @@ fn configure(
       fail error.conflict("that language exists with other capitals", code: "other_spelling")
     }
 
-    queue.set_plural_forms(edit state, edit tx, language, plural_forms)
-    http.json_of(200, LanguageView { language, plural_forms })
+    queue.set_language(edit state, edit tx, language, configured)
+    http.json_of(200, view(language, configured))
   })
 }

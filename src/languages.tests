@@ -1,4 +1,4 @@
-import server/scenarios
+import server/scenarios { kill, start }
 import ./main {
   claim_job, join_team, join_translators, log_in, send_answer, sign_up, submit_texts, translate,
   with_server,
@@ -9,7 +9,7 @@ with scenarios
 test "an admin configures a language, and its forms are put in order" {
   with_server(() => {
     reply = log_in("admin").put("/languages/cy", `{"plural_forms":["other","two","zero","two"]}`)
-    expect reply.body == `{"language":"cy","plural_forms":["zero","two","other"]}`
+    expect reply.body == `{"language":"cy","plural_forms":["zero","two","other"],"wide_forms":[]}`
     expect sign_up("ann").get("/languages").json_at("languages.0") == reply.body
   })
 }
@@ -23,6 +23,45 @@ test "a language needs an admin, a tag with one spelling, and the form other" {
     expect admin.put("/languages/ja", `{"plural_forms":["one"]}`).status() == 400
     expect admin.put("/languages/ja", `{"plural_forms":["some","other"]}`).status() == 400
     expect admin.get("/languages").int_at("languages.size") == 2
+  })
+}
+
+fn ukrainian_with(wide_forms: Str) -> Text {
+  `{"plural_forms":["one","few","many","other"],"wide_forms":` + wide_forms + `}`
+}
+
+test "wide forms are listed and come with a job, also after a restart" {
+  with_server(() => {
+    admin = log_in("admin")
+    expect admin.put("/languages/uk", ukrainian_with(`["one"]`)).json_at("wide_forms") == `["one"]`
+    _ = submit_texts(join_team("ann", "tax"), [("a", "Name")], ["fr", "uk"])
+    tim = join_translators("tim", ["fr", "uk"])
+    for _ in 0..2 {
+      listed = tim.get("/languages")
+      expect listed.json_at("languages.0.wide_forms") == "[]"
+      expect listed.json_at("languages.2.wide_forms") == `["one"]`
+      expect claim_job(tim, "fr").json_at("wide_forms") == "[]"
+      expect claim_job(tim, "uk").json_at("wide_forms") == `["one"]`
+      kill()
+      start([])
+    }
+  })
+}
+
+test "only a language's own zero, one and two can be wide, and none is unless it's sent" {
+  with_server(() => {
+    admin = log_in("admin")
+    latvian = `{"plural_forms":["zero","one","other"],"wide_forms":["one","zero","one"]}`
+    expect admin.put("/languages/lv", latvian).json_at("wide_forms") == `["zero","one"]`
+
+    expect admin.put("/languages/uk", ukrainian_with(`["one"]`)).status() == 200
+    for wrong in [`["few"]`, `["two"]`, `["other"]`, `["one","many"]`, `["=1"]`, `"one"`, "null"] {
+      expect admin.put("/languages/uk", ukrainian_with(wrong)).status() == 400
+      expect admin.get("/languages").json_at("languages.3.wide_forms") == `["one"]`
+    }
+
+    _ = admin.put("/languages/uk", `{"plural_forms":["one","few","many","other"]}`)
+    expect admin.get("/languages").json_at("languages.3.wide_forms") == "[]"
   })
 }
 
@@ -74,5 +113,18 @@ test "a translation that nobody uses is only queued again once it's needed" {
     set_french_forms(`["one","many","other"]`)
     expect claim_job(tim).status() == 204
     expect submit_texts(ann, [("days", days)]).int_at("jobs_opened") == 1
+  })
+}
+
+test "making a form wide leaves its translations in service, and opens no job" {
+  with_server(() => {
+    (ann, tim) = (join_team("ann", "tax"), join_translators("tim"))
+    _ = submit_texts(ann, [("days", days)])
+    in_words = jours.replace("one \{#", "one \{un")
+    translate(tim, days, in_words)
+
+    wide = `{"plural_forms":["one","other"],"wide_forms":["one"]}`
+    expect log_in("admin").put("/languages/fr", wide).status() == 200
+    expect ann.get(french).text_at("messages.days") == in_words and claim_job(tim).status() == 204
   })
 }

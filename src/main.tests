@@ -154,6 +154,11 @@ fn set_up_customer(name: Str) -> Customer {
   }
 
   (admin, no_rights) = (log_in("admin"), `{"teams":[],"languages":[]}`)
+  for wide in [`["zero"]`, `["one"]`, `["two"]`, `["one","two"]`] {
+    body = `{"plural_forms":["other","zero","one","two"],"wide_forms":` + wide + `}`
+    expect admin.put("/languages/cy", body).status() == 200
+  }
+
   for form in ["one", "two", "few", "many"] {
     expect admin.put("/languages/cy", "\{\"plural_forms\":[\"{form}\",\"other\"]}").status() == 200
   }

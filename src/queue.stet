@@ -141,11 +141,12 @@ pub fn retract(edit state: State, edit tx: Tx, language: Str, source: Source) ->
 
 // Adds a language or changes its forms. A translation that lacks a new form is kept, to be offered
 // to whoever redoes it, and is served again if the form is taken away first.
-pub fn set_plural_forms(edit state: State, edit tx: Tx, language: Str, forms: [PluralForm]) {
+pub fn set_language(edit state: State, edit tx: Tx, language: Str, configured: Language) {
   claim if old is_valid(state) { is_valid(state) }
 
   old_forms = state.languages.get(language)?.plural_forms else []
-  state.languages.put(language, Language { plural_forms: forms })
+  forms = configured.plural_forms
+  state.languages.put(language, configured)
   added = forms.filter(form => not old_forms.has(form))
   removed = old_forms.filter(form => not forms.has(form))
   reopen_jobs(edit state, edit tx, tasks_lacking(state, language, added))

@@ -131,8 +131,8 @@ pub fn State.remove_catalog(edit self, key: (Text, Text)) { @catalogs.remove(key
 
 pub fn State.rights_of(self, member_id: Str) -> Rights { @rights.get(member_id) else Rights {} }
 
-pub fn State.plural_forms(self, language: Str) -> List<PluralForm> {
-  @languages.get(language)?.plural_forms else panic("a language in use is never removed")
+pub fn State.language(self, tag: Str) -> Language {
+  @languages.get(tag) else panic("a language in use is never removed")
 }
 
 // Returns the translation that may be served for this source today.
@@ -140,7 +140,7 @@ pub fn State.current_translation(self, language: Str, source: Source) -> Transla
   claim (result is not none) == is_translated(self, (language, source))
 
   found = try @translations.get((language, source))
-  if found.suits(@plural_forms(language)) { found } else { none }
+  if found.suits(@language(language).plural_forms) { found } else { none }
 }
 
 // Returns whether some catalog has this source, and asks for this language.
@@ -243,7 +243,7 @@ fn State.is_answer_to_own_job(
 ) -> Bool {
   id = @job_id(language, source) else return false
   if not (@jobs.get(id) is some(job) and job.is_held_by(member_id)) { return false }
-  forms = @plural_forms(language)
+  forms = @language(language).plural_forms
   saved == (translation.accept(source, saved.text, forms, member_id, saved.accepted_at) catch _ {
     return false
   })

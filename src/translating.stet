@@ -48,6 +48,7 @@ data Brief is Json {
   claimed_until: Moment,
   placeholders: List<Text>,
   plural_forms: List<PluralForm>,
+  wide_forms: List<PluralForm>,
   glossary: List<TermView>,
   suggestions: List<Suggestion>,
 }
@@ -65,14 +66,15 @@ fn claim_job(caller: SignedIn<Text>, request: Request, language: Tag) -> Respons
 }
 
 fn brief(state: State, id: Str, job: Job) -> Brief {
-  source = job.source.parsed()
+  (source, language) = (job.source.parsed(), state.language(job.language))
   Brief {
     id,
     context: job.source.context,
     text: job.source.text,
     claimed_until: job.lease?.until else panic("a claimed job has no lease"),
     placeholders: Set.of(source.occurrences.map(it => it.placeholder.spelling())).keys(),
-    plural_forms: state.plural_forms(job.language),
+    plural_forms: language.plural_forms,
+    wide_forms: language.wide_forms,
     glossary: glossary.required_terms(state, job.language, source).map(glossary.view),
     suggestions: suggestions.closest(state, job.language, job.source),
   }
