@@ -43,8 +43,8 @@ fn answer(
     }
 
     held = access.translator(state, tx.user_id, language).held_job(state, id)
-    forms = state.language(language).plural_forms
-    accepted = translation.accept(held.job.source, sent.text, forms, tx.user_id, tx.now) catch e {
+    (source, configured) = (held.job.source, state.language(language))
+    accepted = translation.accept(source, sent.text, configured, tx.user_id, tx.now) catch e {
       return refuse(match e {
         scan.ParseError(failure) => [Mistake { code: "syntax", message: "{failure}" }]
         Rejected(rejected) =>

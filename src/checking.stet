@@ -1,5 +1,5 @@
 // Decides whether an answer fits its source and its language.
-import ./language { PluralForm }
+import ./language { Language, PluralForm }
 import ./message { Branch, Choice, Message, Occurrence, Placeholder }
 
 // Each `name` is that of a plural or a select.
@@ -72,19 +72,19 @@ pub spec fn keeps_cases(source: Message, answer: Message) -> Bool {
   every given in answer.choices { given.is_plural or is_select_of(source, given) }
 }
 
-// Returns what's wrong with an answer, in a language that has these plural forms.
-pub fn problems(source: Message, answer: Message, forms: [PluralForm]) -> List<Problem> {
+// Returns what's wrong with an answer in this language.
+pub fn problems(source: Message, answer: Message, language: Language) -> List<Problem> {
   claim if result.is_empty() { has_same_placeholders(source, answer) }
-  claim if result.is_empty() { has_every_form(answer, forms) }
+  claim if result.is_empty() { has_every_form(answer, language.plural_forms) }
   claim if result.is_empty() { keeps_cases(source, answer) }
 
   found = placeholder_problems(source, answer)
-    + plural_problems(answer, forms)
+    + plural_problems(answer, language.plural_forms)
     + case_problems(source, answer)
     + blank_problems(source, answer)
 
   // A placeholder that's missing altogether would be reported again for each branch.
-  if found.is_empty() { branch_problems(source, answer, forms) } else { found }
+  if found.is_empty() { branch_problems(source, answer, language.plural_forms) } else { found }
 }
 
 fn placeholder_problems(source: Message, answer: Message) -> List<Problem> {

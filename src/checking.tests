@@ -2,7 +2,8 @@ const polish: List<PluralForm> = [:one, :few, :many, :other]
 const permits = `{n, plural, one {# permit} other {# permits}}`
 
 fn explain(source: Str, answer: Str, forms: [PluralForm] = [:other]) -> List<Text> {
-  problems(message.parse(source), message.parse(answer), forms).map(it => it.explanation())
+  problems(message.parse(source), message.parse(answer), Language { plural_forms: forms })
+    .map(it => it.explanation())
 }
 
 test "placeholders may move and repeat" {

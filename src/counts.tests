@@ -2,7 +2,7 @@
 // check with what they see. The model calls none of the check's code.
 import random { Rng }
 import ./checking
-import ./language { PluralForm }
+import ./language as settings { PluralForm }
 import ./message
 
 type Part = value(Text) | count | choice(Choice)
@@ -170,7 +170,8 @@ fn is_missed_by_anyone(source: [Part], answer: [Part], language: Language) -> Bo
 }
 
 fn is_accepted(source: Str, answer: Str, language: Language) -> Bool {
-  checking.problems(message.parse(source), message.parse(answer), language.forms).is_empty()
+  configured = settings.Language { plural_forms: language.forms }
+  checking.problems(message.parse(source), message.parse(answer), configured).is_empty()
 }
 
 test "a careful answer is accepted, and none with a slip that a reader would notice" (seed: u64) {

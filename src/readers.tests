@@ -2,6 +2,7 @@
 // see. The model shows a message to every reader in turn, and calls none of the check's code.
 import random { Rng }
 import ./checking
+import ./language { Language }
 import ./message
 
 type Part = value(Text) | choice(Text, List<(Text, List<Part>)>)
@@ -101,8 +102,8 @@ fn sees(reader: Reader, parts: [Part], placeholder: Str) -> Bool {
 }
 
 fn is_accepted(source: Str, answer: Str) -> Bool {
-  checking.problems(message.parse(source), message.parse(answer), [:one, :few, :many, :other])
-    .is_empty()
+  polish = Language { plural_forms: [:one, :few, :many, :other] }
+  checking.problems(message.parse(source), message.parse(answer), polish).is_empty()
 }
 
 test "an answer with one placeholder left out is refused if some reader would miss it" (

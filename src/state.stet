@@ -243,8 +243,8 @@ fn State.is_answer_to_own_job(
 ) -> Bool {
   id = @job_id(language, source) else return false
   if not (@jobs.get(id) is some(job) and job.is_held_by(member_id)) { return false }
-  forms = @language(language).plural_forms
-  saved == (translation.accept(source, saved.text, forms, member_id, saved.accepted_at) catch _ {
+  (configured, when) = (@language(language), saved.accepted_at)
+  saved == (translation.accept(source, saved.text, configured, member_id, when) catch _ {
     return false
   })
 }

@@ -2,6 +2,7 @@
 // would notice if a rule were weakened or removed.
 import ./catalog { SourceText }
 
+const japanese = Language { plural_forms: [:other] }
 const name_source = Source { text: "Name" }
 
 fn job(text: SourceText) -> Job {
@@ -20,7 +21,7 @@ fn sample_state() -> State {
   state.jobs.put("held", Job { ..job(`Hello {name}`), lease: lease_for("tim") })
   state.translations.put(
     ("fr", name_source),
-    translation.accept(name_source, "Nom", [:other], "tim", Moment.epoch()),
+    translation.accept(name_source, "Nom", japanese, "tim", Moment.epoch()),
   )
   state
 }
@@ -37,7 +38,6 @@ fn is_allowed(user_id: Str, make_edit: fn(edit State), now: Moment = Moment.epoc
 
 test "only an admin configures a language" {
   user = each("admin", "ann")
-  japanese = Language { plural_forms: [:other] }
   expect is_allowed(user, state => state.languages.put("ja", japanese)) == (user == "admin")
 }
 
@@ -110,7 +110,7 @@ test "a job's wording doesn't change under its translator" {
 
 // Returns whether `user` may save, for `source`, a translation that was accepted for `checked_as`.
 fn may_translate(user: Str, source: SourceText, checked_as: SourceText) -> Bool {
-  row = translation.accept(Source { text: checked_as }, checked_as, [:other], user, Moment.epoch())
+  row = translation.accept(Source { text: checked_as }, checked_as, japanese, user, Moment.epoch())
   is_allowed(user, state => state.translations.put(("fr", Source { text: source }), row))
 }
 

@@ -1,14 +1,16 @@
 import server/scenarios
 import ./catalog { SourceText }
+import ./language { Language }
 import ./main { claim_job, join_team, join_translators, submit_texts, translate, with_server }
 import ./translation
 
 // Returns the contexts and texts that are suggested, given French translations from oldest to
 // newest.
 fn suggested(wanted: Source, earlier: [Source]) -> List<Text> {
+  french = Language { plural_forms: [:one, :other] }
   var state = State()
   for age, source in earlier {
-    accepted = translation.accept(source, "Oui", [:other], "tim", Moment.epoch() + 1s * age)
+    accepted = translation.accept(source, "Oui", french, "tim", Moment.epoch() + 1s * age)
     state.translations.put(("fr", source), accepted)
     state.translations.put(("fr-CA", wanted), accepted)
   }

@@ -2,7 +2,7 @@
 import server/store
 import ./catalog { is_visible_text, Source }
 import ./checking { has_every_form, has_same_placeholders, keeps_cases, Problem }
-import ./language { PluralForm }
+import ./language { Language, PluralForm }
 import ./message { Message }
 
 // This leaves room for a longer script, and for more plural branches than the source has.
@@ -30,7 +30,7 @@ pub data Rejected { problems: List<Problem> }
 pub fn accept(
   source: Source,
   answer: AnswerText,
-  forms: [PluralForm],
+  language: Language,
   translator: Str,
   now: Moment,
 ) -> Translation {
@@ -39,7 +39,7 @@ pub fn accept(
     has_same_placeholders(source.parsed(), message.parse(answer))
   }
 
-  claim if succeeds { has_every_form(message.parse(answer), forms) }
+  claim if succeeds { has_every_form(message.parse(answer), language.plural_forms) }
   claim if succeeds { keeps_cases(source.parsed(), message.parse(answer)) }
 
   // Whatever forms the language is given later, `suits` says truly whether it has them.
@@ -50,7 +50,7 @@ pub fn accept(
   }
 
   parsed = message.parse(answer)
-  problems = checking.problems(source.parsed(), parsed, forms)
+  problems = checking.problems(source.parsed(), parsed, language)
   if not problems.is_empty() { fail Rejected { problems } }
   Translation { text: answer, lacking_forms: lacking_forms(parsed), translator, accepted_at: now }
 }
