@@ -1,4 +1,4 @@
-import server/scenarios { hour, wait }
+import server/scenarios { TestClient, hour, wait }
 import ./main {
   claim_job, grant, join_team, join_translators, log_in, send_answer, submit_texts, translate,
   with_server,
@@ -87,5 +87,71 @@ test "an admin retracts a wrong translation, which is then missing until it's re
 
     translate(tim, "Name", "Nom")
     expect ann.get(french).text_at("messages.a") == "Nom"
+  })
+}
+
+// Adds a language, and has a translator claim the job of putting `source` into it.
+fn with_job(language: Str, source: Str, scene: fn(Desk)) {
+  settings = match language {
+    "uk" => `{"plural_forms":["one","few","many","other"],"wide_forms":["one"]}`
+    "lv" => `{"plural_forms":["zero","one","other"],"wide_forms":["zero","one"]}`
+    else => `{"plural_forms":["one","other"]}`
+  }
+
+  with_server(() => {
+    expect log_in("admin").put("/languages/{language}", settings).status() == 200
+    expect submit_texts(join_team("ann", "tax"), [("a", source)], [language]).status() == 201
+    translator = join_translators("tim", [language])
+    scene(Desk { translator, language, id: claim_job(translator, language).text_at("id") })
+  })
+}
+
+data Desk { translator: TestClient, language: Text, id: Text }
+
+// Sends an answer, and returns the codes of its problems, which are none if it's accepted.
+fn Desk.codes(self, text: Str) -> List<Text> {
+  reply = send_answer(@translator, @id, text, @language)
+  if reply.status() == 204 { return [] }
+  expect reply.status() == 422 and reply.int_at("problems.size") > 0
+  List.filled_by(reply.int_at("problems.size"), at => reply.text_at("problems.{at}.code"))
+}
+
+test "a form that also covers 21 can't spell out its count" {
+  source = `{n, plural, one {# day left} other {# days left}}`
+  with_job("uk", source, desk => {
+    rest = `few {# дні} many {# днів} other {# дня}}`
+    expect desk.codes(`{n, plural, one {один день} ` + rest) == ["missing_in_branch"]
+    expect desk.codes(`{n, plural, =1 {один день} one {# день} ` + rest) == []
+  })
+}
+
+test "a form that covers just one number can" {
+  with_job("de", `{n, plural, one {# day left} other {# days left}}`, desk => {
+    expect desk.codes(`{n, plural, one {ein Tag} other {# Tage}}`) == []
+  })
+}
+
+test "a wide form shows what the source's other does, and =1 what its one does" {
+  with_job("uk", `{n, plural, one {Delete {file}?} other {Delete # files?}}`, desk => {
+    rest = `few {# файли} many {# файлів} other {# файлу}}`
+    expect desk.codes(`{n, plural, one {Видалити {file}?} ` + rest) == ["missing_in_branch"]
+    expect desk.codes(`{n, plural, =1 {Видалити {file}?} one {Видалити # файл?} ` + rest) == []
+  })
+}
+
+test "with an offset of 1, it's =2 that relieves a wide one" {
+  source = `{n, plural, offset:1 =1 {You} one {You and {name}} other {You and # others}}`
+  with_job("uk", source, desk => {
+    rest = `one {Ви і ще #} few {Ви і ще #} many {Ви і ще #} other {Ви і ще #}}`
+    expect desk.codes(`{n, plural, offset:1 =1 {Ви і {name}} ` + rest) == ["missing_in_branch"]
+    expect desk.codes(`{n, plural, offset:1 =1 {Ви} =2 {Ви і {name}} ` + rest) == []
+  })
+}
+
+test "a source that says nothing for 0 doesn't let a wide zero be blank" {
+  with_job("lv", `{n, plural, =0 {} other {New letters}}`, desk => {
+    rest = `one {Jaunas vēstules} other {Jaunas vēstules}}`
+    expect desk.codes(`{n, plural, zero {} ` + rest) == ["blank_branch"]
+    expect desk.codes(`{n, plural, =0 {} zero {Jaunas vēstules} ` + rest) == []
   })
 }
