@@ -1,9 +1,13 @@
 const polish: List<PluralForm> = [:one, :few, :many, :other]
 const permits = `{n, plural, one {# permit} other {# permits}}`
+const latvian = Language { plural_forms: [:zero, :one, :other], wide_forms: [:zero, :one] }
+
+fn explain_in(language: Language, source: Str, answer: Str) -> List<Text> {
+  problems(message.parse(source), message.parse(answer), language).map(it => it.explanation())
+}
 
 fn explain(source: Str, answer: Str, forms: [PluralForm] = [:other]) -> List<Text> {
-  problems(message.parse(source), message.parse(answer), Language { plural_forms: forms })
-    .map(it => it.explanation())
+  explain_in(Language { plural_forms: forms }, source, answer)
 }
 
 test "placeholders may move and repeat" {
@@ -185,6 +189,15 @@ test "a choice that always has something to say doesn't fall silent in an accept
   expect answer.counts.all(it => it) or source.counts.has(false)
   expect answer.counts[1..].all(it => it) or source.counts[1..].has(false)
   expect answer.cases.all(it => it) or source.cases.has(false)
+}
+
+test "nor does it for the many readers of a wide zero, if it's only silent for 0" (
+  source: Worded,
+  answer: Worded,
+) {
+  written = source.write().replace("=0", each("=0", "zero"))
+  if not explain_in(latvian, written, answer.write().replace("=0", "zero")).is_empty() { return }
+  expect answer.counts[0] or source.counts[1..].has(false)
 }
 
 test "only a small or exact count may be spelled out" {
