@@ -6,7 +6,6 @@
 - **Is earlier work shared between teams?** Here it is. Two teams that send the same text in the same context get the same translation, even if both left the context empty.
 - **What if a language gains a plural form?** Here its translations that lack the form stop being served, and go back in the queue.
 - **What if the check of answers gets stricter?** Here translations that were accepted earlier aren't checked again, and nor are they when their language loses a form. So one that today's check would refuse, for a branch that lacks a case or a placeholder, a blank branch or syntax that ICU can't load, is served until an admin retracts it. The alternative is to check them all at an upgrade, and take those that fail out of live forms until they're redone.
-- **May `one` leave out its count in every language?** Here it may, though in Russian `one` also covers 21 and 31, and in French 0, so those readers may be told "one permit". The alternative is a setting for each language, since its forms don't say which numbers they cover.
 - **May a branch show a placeholder that the source only has in another branch?** Here it may, since placeholders may move. But a form that only passes `{reason}` with a refusal can't fill it in for an approval.
 - **Must two selects of one name keep their order?** Here they needn't, since word order differs. So two with different cases can trade their words unnoticed.
 - **Is markup a placeholder?** Here `<b>` and `<a href>` are plain text, so an answer may drop a link or add a `<script>`. A form has to escape what it fetches.
@@ -20,6 +19,7 @@
 5. No message is forgotten or translated twice: each is either served, or listed as missing with one job for it.
 6. A job has one translator at a time, who works in its language, and only they can answer it.
 7. Only a team's members can read or change its catalogs.
+8. A reader who'd see the count in the source never gets a wide form's branch without it, unless the answer shows it elsewhere.
 
 ## Other rules
 Matching
@@ -30,11 +30,12 @@ Matching
 
 Answers
 - A placeholder's type, style and offset are part of it, and a plural's `#` is a placeholder, with that offset. Placeholders may move and repeat.
-- Each branch has to show the placeholders that the source shows in the same case, and another choice only makes up for one by showing it in every branch. A plural's own count, and nothing else, may be spelled out in its `zero`, `one`, `two` and `=N`.
+- Each branch has to show the placeholders that the source shows in the same case, and another choice only makes up for one by showing it in every branch. A plural's own count, and nothing else, may be spelled out in its `=N`, and in a `zero`, `one` or `two` that isn't wide.
+- A wide form's branch has to show what the source's `other` shows. The source's branch of that name counts as `=0`, `=1` or `=2`, plus any offset, unless the source has that one too. So the wide branch has to show what that shows as well, unless the answer has that exact branch.
 - A plural may have forms that its language doesn't need, and may add or drop `=N` branches, but those don't stand in for a form.
 - If it drops an `=N`, each form that N may take has to show what that branch showed. That's every form, unless N, less any offset, is 0, 1 or 2 and the language has `zero`, `one` or `two`. In a language without `one`, the source's `one` counts as `=1`.
 - Each select keeps exactly its source's cases. Where the source has several of one name, each of the answer's has to match one that the same reader may see, and none may be lost from a branch. Selects may move and repeat.
-- A branch may be blank only if the source has a blank one in a choice of that name. A blank `=0` or `zero` only excuses those two. Blank means white space, so a zero-width space counts as text.
+- A branch may be blank only if the source has a blank one in a choice of that name. A blank `=0` or `zero` only excuses those two, and never a wide `zero`. Where `zero` is wide, a blank one also excuses the `=N` that it counts as. Blank means white space, so a zero-width space counts as text.
 
 Jobs
 - A translator holds one job in a language at a time. Claiming again returns the same one, and renews it.

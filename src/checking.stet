@@ -80,11 +80,11 @@ pub fn problems(source: Message, answer: Message, language: Language) -> List<Pr
 
   found = placeholder_problems(source, answer)
     + plural_problems(answer, language.plural_forms)
-    + case_problems(source, answer)
-    + blank_problems(source, answer)
+    + case_problems(source, answer, language)
+    + blank_problems(source, answer, language)
 
   // A placeholder that's missing altogether would be reported again for each branch.
-  if found.is_empty() { branch_problems(source, answer, language.plural_forms) } else { found }
+  if found.is_empty() { branch_problems(source, answer, language) } else { found }
 }
 
 fn placeholder_problems(source: Message, answer: Message) -> List<Problem> {
@@ -126,7 +126,7 @@ fn plural_problems(answer: Message, forms: [PluralForm]) -> List<Problem> {
 
 // A select's cases are values that the team's program passes, so they aren't the translator's to
 // add, drop or translate.
-fn case_problems(source: Message, answer: Message) -> List<Problem> {
+fn case_problems(source: Message, answer: Message, language: Language) -> List<Problem> {
   claim if result.is_empty() { keeps_cases(source, answer) }
 
   (wanted, given) = (select_cases(source), select_cases(answer))
@@ -140,36 +140,69 @@ fn case_problems(source: Message, answer: Message) -> List<Problem> {
       every done in answer.choices[..at] { done.is_plural or is_select_of(source, done) }
     }
 
-    if not choice.is_plural { found.extend(select_problems(source, answer, choice)) }
+    if not choice.is_plural {
+      found.extend(select_problems(source, answer, choice, language))
+    }
   }
 
   found.keys()
 }
 
 // Compares one of the answer's selects with the most similar of those that it may stand for.
-fn select_problems(source: Message, answer: Message, given: Choice) -> List<Problem> {
+fn select_problems(
+  source: Message,
+  answer: Message,
+  given: Choice,
+  language: Language,
+) -> List<Problem> {
   claim if result.is_empty() { is_select_of(source, given) }
 
-  differences = counterparts(source, answer, given).map(wanted => case_differences(wanted, given))
+  differences =
+    counterparts(source, answer, given, language).map(wanted => case_differences(wanted, given))
   differences.min_by(it => it.size) else [Problem.extra_case(given.name, "other")]
 }
 
 // Returns the source's selects of this name that the same readers may see. If there are none, or no
 // reader can reach the answer's, it returns all of that name.
-fn counterparts(source: Message, answer: Message, given: Choice) -> List<Choice> {
+fn counterparts(
+  source: Message,
+  answer: Message,
+  given: Choice,
+  language: Language,
+) -> List<Choice> {
   claim every it in result {
     source.choices.has(it) and not it.is_plural and it.name == given.name
   }
 
   namesakes = source.choices.filter(it => not it.is_plural and it.name == given.name)
   values = values_in(answer, given.within)
-  route = route_for(source, values)
-  seen = namesakes.filter(it => route.may_reach(it.within))
-  if seen.is_empty() or not route_for(answer, values).may_reach(given.within) {
+  routes = routes_in_source(source, answer, given.within, language)
+  seen =
+    namesakes.filter(it => it.within.all(branch => routes.any(route => route.may_take(branch))))
+  if seen.is_empty() or not route_for(answer, values, language).may_reach(given.within) {
     namesakes
   } else {
     seen
   }
+}
+
+// Returns the ways through the source that the readers of a place in the answer take. Most readers
+// of a wide form take `other`, but it also has those of its =N, unless that's beside it.
+fn routes_in_source(
+  source: Message,
+  answer: Message,
+  within: [Branch],
+  language: Language,
+) -> List<Route> {
+  most = values_in(answer, within).map(it => it.as_other(language))
+  rest = within.map(branch => {
+    choice = answer.choices[branch.choice]
+    value = value_in(choice, branch.label)
+    exact = value.as_exact(language)
+    if choice.labels.has(exact.label) { value.as_other(language) } else { exact }
+  })
+
+  [route_for(source, most, language), route_for(source, rest, language)]
 }
 
 fn case_differences(wanted: Choice, given: Choice) -> List<Problem> {
@@ -193,33 +226,41 @@ fn select_cases(parsed: Message) -> Set<(Text, Text)> {
 
 // A branch that's there but blank is as good as missing. But a choice with a blank one in the
 // source may be a word's ending, and languages differ in which forms have one.
-fn blank_problems(source: Message, answer: Message) -> List<Problem> {
+fn blank_problems(source: Message, answer: Message, language: Language) -> List<Problem> {
   blank_in_source = values_in(source, source.blank_branches)
   values_in(answer, answer.blank_branches)
-    .filter(given => not blank_in_source.any(wanted => {
-      wanted.name == given.name and (given.is_zero() or not wanted.is_zero())
-    }))
+    .filter(given => not blank_in_source.any(wanted => wanted.excuses_blank(given, language)))
     .map(given => Problem.blank_branch(given.name, given.label))
+}
+
+// A source that only says nothing for 0 has something to say to everyone else.
+fn Value.excuses_blank(self, given: Value, language: Language) -> Bool {
+  if @name != given.name { return false }
+  not @is_zero()
+    or (given.is_zero() and not given.is_wide(language))
+    or given == @as_exact(language)
 }
 
 // A reader sees just one branch of each choice, so a placeholder that's only in the others is lost
 // to them.
-fn branch_problems(source: Message, answer: Message, forms: [PluralForm]) -> List<Problem> {
+fn branch_problems(source: Message, answer: Message, language: Language) -> List<Problem> {
   // The first search can name the answer's branch that's at fault, but the second finds more.
-  found = lost_from_branches(with_cases(source, all_together), with_cases(answer, all_together))
+  found =
+    lost_from_branches(with_cases(source, all_together), with_cases(answer, all_together), language)
   if not found.is_empty() { return found }
-  lost_to_some(with_cases(source, one_by_one), with_cases(answer, one_by_one), forms)
+  lost_to_some(with_cases(source, one_by_one), with_cases(answer, one_by_one), language)
 }
 
 // Reports each of the answer's branches whose readers never see something that the source has for
 // them.
-fn lost_from_branches(source: Message, answer: Message) -> List<Problem> {
+fn lost_from_branches(source: Message, answer: Message, language: Language) -> List<Problem> {
   var found = List<Problem>()
   for index, choice in answer.choices {
     for label in choice.labels {
       values = values_in(answer, (copy choice.within) + [Branch { choice: index, label }])
-      for lost in ever_shown(source, values).difference(ever_shown(answer, values)) {
-        if values.any(value => value.may_be_spelled_out(lost)) { continue }
+      wanted = ever_shown(source, values.map(it => it.as_other(language)), language)
+      for lost in wanted.difference(ever_shown(answer, values, language)) {
+        if values.any(value => value.may_be_spelled_out(lost, language)) { continue }
         found.push_unique(:missing_in_branch(choice.name, label, lost))
         break
       }
@@ -230,24 +271,24 @@ fn lost_from_branches(source: Message, answer: Message) -> List<Problem> {
 }
 
 // Reports each of the source's placeholders that some of its readers may not see in the answer.
-fn lost_to_some(source: Message, answer: Message, forms: [PluralForm]) -> List<Problem> {
+fn lost_to_some(source: Message, answer: Message, language: Language) -> List<Problem> {
   // A select inside another of its name can't take all of its cases.
   possible = answer.choices.map(it => {
-    if it.is_plural { copy it.labels } else { narrow(it.labels, it, answer, it.within, forms) }
+    if it.is_plural { copy it.labels } else { narrow(it.labels, it, answer, it.within, language) }
   })
 
   var found = List<Problem>()
   for _, neighbors in source.occurrences.group_by(it => it.within.last()) {
     within = neighbors[0].within
-    if not has_readers(source, within, forms) { continue }
+    if not has_readers(source, within, language) { continue }
 
     labels = List.filled_by(
       possible.size,
-      at => narrow(possible[at], answer.choices[at], source, within, forms),
+      at => narrow(possible[at], answer.choices[at], source, within, language),
     )
     branch = within.last().map(it => (copy source.choices[it.choice].name, copy it.label))
     for placeholder in Set.of(neighbors.map(it => it.placeholder)) {
-      if not is_always_shown(answer, labels, placeholder) {
+      if not is_always_shown(answer, labels, placeholder, language) {
         found.push_unique(:missing_for_some(placeholder, branch))
       }
     }
@@ -257,10 +298,11 @@ fn lost_to_some(source: Message, answer: Message, forms: [PluralForm]) -> List<P
 }
 
 // Nobody gets a branch that contradicts one around it, or a `one` whose only count has a branch.
-fn has_readers(source: Message, within: [Branch], forms: [PluralForm]) -> Bool {
-  route_for(source, values_in(source, within)).may_reach(within) and within.all(branch => {
+fn has_readers(source: Message, within: [Branch], language: Language) -> Bool {
+  values = values_in(source, within).map(it => it.as_exact(language))
+  route_for(source, values, language).may_reach(within) and within.all(branch => {
     choice = source.choices[branch.choice]
-    count = value_in(choice, branch.label).only_count(forms) else return true
+    count = value_in(choice, branch.label).only_count(language) else return true
     branch.label != "one" or not choice.labels.has("={count}")
   })
 }
@@ -271,20 +313,21 @@ fn narrow(
   choice: Choice,
   parsed: Message,
   within: [Branch],
-  forms: [PluralForm],
+  language: Language,
 ) -> List<Text> {
   for branch in within {
     outer = parsed.choices[branch.choice]
     if outer.name != choice.name { continue }
-    if choice.is_plural and value_in(outer, branch.label).only_count(forms) is some(count) {
-      taken = labels_for_count(choice, count, forms)
+    if choice.is_plural and value_in(outer, branch.label).only_count(language) is some(count) {
+      taken = labels_for_count(choice, count, language.plural_forms)
       labels.retain(label => taken.has(label))
       if labels.is_empty() { labels = taken }
     } else if not outer.is_plural and branch.label != "other" {
       labels.retain(label => label == branch.label)
     } else {
       labels.retain(label => {
-        label_taken(outer, [value_in(choice, label)]) is not some(taken) or taken == branch.label
+        value = value_in(choice, label).as_other(language)
+        label_taken(outer, [value], language) is not some(taken) or taken == branch.label
       })
     }
 
@@ -296,20 +339,28 @@ fn narrow(
 
 // A language's settings don't say which numbers a form covers. But in every language that has them,
 // `zero` covers 0, `one` covers 1 and `two` covers 2.
+const small_forms: List<PluralForm> = [:zero, :one, :two]
+
+fn small_form_for(plural: Choice, count: u64) -> PluralForm? {
+  small_forms.get(try Int.of(try count.checked_sub(plural.offset)))
+}
+
 fn labels_for_count(plural: Choice, count: u64, forms: [PluralForm]) -> List<Text> {
   if plural.labels.has("={count}") { return ["={count}"] }
-  match count.checked_sub(plural.offset) {
-    some(0) if forms.has(:zero) => ["zero"]
-    some(1) if forms.has(:one) => ["one"]
-    some(2) if forms.has(:two) => ["two"]
-    // This includes any that the language doesn't have yet.
-    else => plural.labels.filter(label => not label.starts_with("="))
-  }
+  if small_form_for(plural, count) is some(form) and forms.has(form) { return [form.name] }
+
+  // This includes any that the language doesn't have yet.
+  plural.labels.filter(label => not label.starts_with("="))
 }
 
 // Returns whether every reader sees a placeholder, or a branch that may spell it out. `labels` has
 // those that each choice may take.
-fn is_always_shown(parsed: Message, labels: [List<Text>], placeholder: Placeholder) -> Bool {
+fn is_always_shown(
+  parsed: Message,
+  labels: [List<Text>],
+  placeholder: Placeholder,
+  language: Language,
+) -> Bool {
   // The branches that show it to all their readers. None stands for the whole message.
   var showing = Set<Branch?>()
   for occurrence in parsed.occurrences {
@@ -320,7 +371,7 @@ fn is_always_shown(parsed: Message, labels: [List<Text>], placeholder: Placehold
   for index, choice in reverse parsed.choices {
     is_shown = labels[index].all(label => {
       showing.has(Branch { choice: index, label })
-        or value_in(choice, label).may_be_spelled_out(placeholder)
+        or value_in(choice, label).may_be_spelled_out(placeholder, language)
     })
 
     if is_shown { showing.add(choice.within.last()) }
@@ -357,11 +408,28 @@ fn value_in(choice: Choice, label: Str) -> Value {
   Value { name: choice.name, label, is_count: choice.is_plural, offset: choice.offset }
 }
 
-// Returns the count, if the branch is for just one. In a language without `one`, the source's is
-// taken to be for 1, as in English.
-fn Value.only_count(self, forms: [PluralForm]) -> u64? {
-  if @is_count and @label == "one" and not forms.has(:one) { return @offset.checked_add(1) }
-  @exact_count()
+// Returns the count, if the source's branch is for just one. In a language without `one`, the
+// source's is taken to be for 1, as in English.
+fn Value.only_count(self, language: Language) -> u64? {
+  lacks_one = not language.plural_forms.has(:one)
+  if @is_count and @label == "one" and lacks_one { return @offset.checked_add(1) }
+  @as_exact(language).exact_count()
+}
+
+fn Value.is_wide(self, language: Language) -> Bool {
+  @is_count and language.wide_forms.any(form => form.name == @label)
+}
+
+// In a source, the branch that's named after a wide form counts as the =N for its one count.
+fn Value.as_exact(self, language: Language) -> Value {
+  if not @is_wide(language) { return self }
+  count = small_forms.find_where(form => form.name == @label) else panic("a wide form is small")
+  Value { ..self, label: "={i128(@offset) + count}" }
+}
+
+// In an answer, a wide form also has counts such as 21, which take the source's `other`.
+fn Value.as_other(self, language: Language) -> Value {
+  if @is_wide(language) { Value { ..self, label: "other" } } else { self }
 }
 
 fn Value.is_zero(self) -> Bool { @is_count and @label is "zero" | "=0" }
@@ -372,16 +440,17 @@ fn Value.decides(self, choice: Choice) -> Bool {
   @name == choice.name and (@offset == choice.offset or @label.starts_with("="))
 }
 
-// A branch for a small or exact count may give it in words, as in "un permis".
-fn Value.may_be_spelled_out(self, placeholder: Placeholder) -> Bool {
+// A branch for just one count may give it in words, as in "ein Tag".
+fn Value.may_be_spelled_out(self, placeholder: Placeholder, language: Language) -> Bool {
   @is_count
     and placeholder.name == @name
     and (@label is "zero" | "one" | "two" or @label.starts_with("="))
+    and not @is_wide(language)
 }
 
 // Returns the placeholders that some reader sees when the arguments have these values.
-fn ever_shown(parsed: Message, values: [Value]) -> Set<Placeholder> {
-  route = route_for(parsed, values)
+fn ever_shown(parsed: Message, values: [Value], language: Language) -> Set<Placeholder> {
+  route = route_for(parsed, values, language)
   var shown = Set<Placeholder>()
   for occurrence in parsed.occurrences {
     if route.may_reach(occurrence.within) { shown.add(occurrence.placeholder) }
@@ -393,20 +462,24 @@ fn ever_shown(parsed: Message, values: [Value]) -> Set<Placeholder> {
 // The label that each of a message's choices takes, or none where that isn't known.
 data Route { taken: List<Text?> }
 
-fn route_for(parsed: Message, values: [Value]) -> Route {
-  Route { taken: parsed.choices.map(choice => label_taken(choice, values)) }
+fn route_for(parsed: Message, values: [Value], language: Language) -> Route {
+  Route { taken: parsed.choices.map(choice => label_taken(choice, values, language)) }
 }
 
-fn Route.may_reach(self, within: [Branch]) -> Bool {
-  not within.any(branch => @taken[branch.choice] is some(label) and label != branch.label)
+fn Route.may_take(self, branch: Branch) -> Bool {
+  @taken[branch.choice] is not some(label) or label == branch.label
 }
+
+fn Route.may_reach(self, within: [Branch]) -> Bool { within.all(branch => @may_take(branch)) }
 
 // Returns none if the values don't decide this choice.
-fn label_taken(choice: Choice, values: [Value]) -> Text? {
-  // Inside `other`, a second choice of the same name may say more.
-  value = try (values.first_where(it => it.decides(choice) and it.label != "other")
-    else values.first_where(it => it.decides(choice)))
+fn label_taken(choice: Choice, values: [Value], language: Language) -> Text? {
+  // Inside `other` or a wide form, a second choice of the same name may say more.
+  value = try values
+    .filter(it => it.decides(choice))
+    .min_by(it => (it.label == "other", it.is_wide(language)))
   if choice.labels.has(value.label) { return value.label }
-  is_one = value.exact_count()?.checked_sub(choice.offset) == 1
-  if is_one and choice.labels.has("one") { "one" } else { "other" }
+  form = small_form_for(choice, value.exact_count() else return "other") else return "other"
+  is_known = form is :one or language.wide_forms.has(form)
+  if is_known and choice.labels.has(form.name) { form.name } else { "other" }
 }

@@ -1,5 +1,6 @@
 const polish: List<PluralForm> = [:one, :few, :many, :other]
 const permits = `{n, plural, one {# permit} other {# permits}}`
+const ukrainian = Language { plural_forms: polish, wide_forms: [:one] }
 const latvian = Language { plural_forms: [:zero, :one, :other], wide_forms: [:zero, :one] }
 
 fn explain_in(language: Language, source: Str, answer: Str) -> List<Text> {
@@ -288,6 +289,60 @@ test "choices may swap their nesting, and each pair of branches is checked" {
   answer = `{n, plural, one {{s, select, a {{name}} other {{name}}}} other {# {s, select, a {X} other {{name}}}}}`
   expect explain(source, answer.replace("X", `{name}`)) == []
   expect explain(source, answer) == [`{name} is missing from the branch a of {s}`]
+}
+
+test "a wide form needs its count in any format, unless the answer shows it elsewhere" {
+  (source, days) = (`{n} {n, plural, one {day} other {days}}`, `few {{n}} many {{n}} other {{n}}}`)
+  expect explain_in(ukrainian, source, `{n, plural, one {a day} ` + days)
+    == [`{n} is missing from the branch one of {n}`]
+  expect explain_in(ukrainian, source, `{n} {n, plural, one {day} ` + days) == []
+}
+
+test "without an =1, a wide one shows what the source's one and other both do" {
+  source = `{n, plural, one {Delete {file}?} other {Delete # files?}}`
+  expect explain_in(ukrainian, source, polish_plural(`{file}`, "b", "c")) == []
+  expect explain_in(ukrainian, source, polish_plural("a", `{file}`, "c"))
+    == [`{file} is missing for some who see it in the source's branch one of {n}`]
+}
+
+test "an =1 may also be inside the wide one" {
+  source = `{n, plural, one {Delete {file}?} other {Delete # files?}}`
+  inner = polish_plural("a", "b", "c").replace("one", `=1 {{file}} one`)
+  expect explain_in(ukrainian, source, polish_plural(inner, "b", "c").replace(`# {n`, `{n`)) == []
+}
+
+test "a wide form's selects are those that its readers have in the source" {
+  (whole, short) = (select_of("a b"), select_of("a"))
+  source = "\{n, plural, one \{{short}} other \{# {whole}}}"
+  expect explain_in(ukrainian, source, polish_plural(short + whole, whole, whole)) == []
+  expect explain_in(ukrainian, source, polish_plural(whole, whole, whole)) == []
+  expect explain_in(ukrainian, source, polish_plural(short, whole, whole))
+    == ["one of \{n}", "a of \{s}", "other of \{s}"].map(
+      branch => `{s, select, a b other} is missing from the branch ` + branch
+    )
+
+  with_exact = polish_plural("X", whole, whole).replace("one", "=1 \{{short}} one")
+  expect explain_in(ukrainian, source, with_exact.replace("X", whole)) == []
+  expect explain_in(ukrainian, source, with_exact.replace("X", whole + short))
+    == [`the select of {s} needs the branch b`]
+}
+
+test "a select's case isn't wide, whatever it's called" {
+  source = `{k, select, zero {} one {{a}} other {{b}}}`
+  expect explain_in(latvian, source, source) == []
+}
+
+test "a source's blank zero moves to the =N that it stands for" {
+  source = `{n, plural, offset:1 zero {} other {and # more}}`
+  answer = `{n, plural, offset:1 =1 {} zero {un #} one {un #} other {un #}}`
+  expect explain_in(latvian, source, answer) == []
+  expect explain_in(latvian, source, answer.replace(`zero {un #}`, `zero {}`))
+    == [`the branch zero of {n} is blank`]
+}
+
+test "the largest offset leaves no count for a wide one to stand for" {
+  source = `{n, plural, offset:18446744073709551615 one {#} few {#} many {#} other {#}}`
+  expect explain_in(ukrainian, source, source) == []
 }
 
 type Argument = a | b | c
