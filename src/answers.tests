@@ -155,3 +155,45 @@ test "a source that says nothing for 0 doesn't let a wide zero be blank" {
     expect desk.codes(`{n, plural, =0 {} zero {Jaunas vēstules} ` + rest) == []
   })
 }
+
+test "a link is listed with its job, and can't be lost or changed" {
+  with_job("de", `Read the <a href="{url}">terms</a>`, desk => {
+    expect desk.codes(`Lesen Sie {url}`) == ["missing_placeholder", "missing_placeholder"]
+    expect desk.codes(`<a href="{url}" onclick="x()">Bedingungen</a> lesen`)
+      == ["missing_placeholder", "extra_placeholder"]
+
+    expect log_in("admin").put("/languages/de/glossary/href", `{"translations":["Ziel"]}`).status()
+      == 200
+    job = claim_job(desk.translator, "de")
+    expect job.json_at("placeholders") == `["<a href=\"{url}\">","{url}","</a>"]`
+    expect job.json_at("glossary") == "[]"
+    expect desk.codes(`<a href="{url}">Bedingungen</a> lesen`) == []
+  })
+}
+
+test "an answer can't add a tag, or the start of one" {
+  with_job("de", "Send", desk => {
+    expect desk.codes("Senden<script>x()</script>") == ["extra_placeholder", "extra_placeholder"]
+    expect desk.codes("Senden <img src=x") == ["stray_markup"]
+  })
+}
+
+test "nor can it put one together from a branch and what follows" {
+  with_job("de", `{g, select, a {A} other {B}}`, desk => {
+    expect desk.codes(`{g, select, a {<} other {B}}script>`) == ["stray_markup"]
+  })
+}
+
+test "a source may have a stray <, though its answer may not" {
+  with_job("de", `Aged <{age}`, desk => {
+    expect desk.codes(`Alter <{age}`) == ["stray_markup"]
+    expect desk.codes(`Alter < {age}`) == []
+  })
+}
+
+test "a branch that spells out its count keeps the tags around it" {
+  with_job("de", `{n, plural, one {<b>#</b> day} other {<b>#</b> days}}`, desk => {
+    expect desk.codes(`{n, plural, one {ein Tag} other {<b>#</b> Tage}}`) == ["missing_in_branch"]
+    expect desk.codes(`{n, plural, one {<b>ein</b> Tag} other {<b>#</b> Tage}}`) == []
+  })
+}
