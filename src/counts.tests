@@ -5,6 +5,7 @@ import ./checking
 import ./language as settings { PluralForm }
 import ./message
 
+// A value is a placeholder or a tag, as it's written.
 type Part = value(Text) | count | choice(Choice)
 
 // m and n are counts, and s is selected on. The last branch is `other`.
@@ -59,6 +60,8 @@ fn Choice.label_for(self, number: Int, language: Language?) -> Text {
   small_forms.get(number - @offset) else "other"
 }
 
+const values: List<Text> = [`{a}`, `{b}`, `{b}`, `{b}`, "<b>"]
+
 fn draw_exact_labels(edit rng: Rng) -> List<Text> {
   var labels = List<Text>()
   for number in 0..4 {
@@ -80,7 +83,7 @@ fn draw_source(
   if has_count and rng.below(3) > 0 { parts.push(:count) }
   for _ in 0..rng.below(2) + names.size / 3 {
     if names.size == 1 or rng.below(3) == 0 {
-      parts.push(:value(if rng.below(4) == 0 { "a" } else { "b" }))
+      parts.push(:value(values[rng.below(values.size)]))
       continue
     }
 
@@ -164,7 +167,7 @@ fn Translator.translate_choice(edit self, source: Choice) -> Choice {
 
 fn write(parts: [Part]) -> Text {
   written = parts.map(part => match part {
-    :value(name) => "\{{name}}"
+    :value(text) => copy text
     :count => "#"
     :choice(choice) => {
       kind = if choice.is_plural() { "plural, offset:{choice.offset}" } else { "select," }
@@ -190,7 +193,7 @@ fn Page.show(
 ) {
   for part in parts {
     match part {
-      :value(name) => @seen.add((name, 0))
+      :value(text) => @seen.add((text, 0))
       :count => @seen.add(count)
       :choice(choice) => {
         number = if choice.name == "m" { reader.m } else { reader.n }
