@@ -8,7 +8,6 @@
 - **What if the check of answers gets stricter?** Here translations that were accepted earlier aren't checked again, and nor are they when their language loses a form. So one that today's check would refuse, for a branch that lacks a case or a placeholder, a blank branch or syntax that ICU can't load, is served until an admin retracts it. The alternative is to check them all at an upgrade, and take those that fail out of live forms until they're redone.
 - **May a branch show a placeholder that the source only has in another branch?** Here it may, since placeholders may move. But a form that only passes `{reason}` with a refusal can't fill it in for an approval.
 - **Must two selects of one name keep their order?** Here they needn't, since word order differs. So two with different cases can trade their words unnoticed.
-- **Is markup a placeholder?** Here `<b>` and `<a href>` are plain text, so an answer may drop a link or add a `<script>`. A form has to escape what it fetches.
 - **How much may one team store?** Here only its catalogs are counted. The largest takes about 75 MB of memory with its jobs, so a team can fill the server long before it has 1,000, and then nobody can submit or answer. The alternative is a quota in bytes.
 
 ## Rules that must always hold
@@ -20,6 +19,7 @@
 6. A job has one translator at a time, who works in its language, and only they can answer it.
 7. Only a team's members can read or change its catalogs.
 8. A reader who'd see the count in the source never gets a wide form's branch without it, unless the answer shows it elsewhere.
+9. An accepted translation has exactly the tags of its source, and no reader loses one.
 
 ## Other rules
 Matching
@@ -36,6 +36,8 @@ Answers
 - If it drops an `=N`, each form that N may take has to show what that branch showed. That's every form, unless N, less any offset, is 0, 1 or 2 and the language has `zero`, `one` or `two`. In a language without `one`, the source's `one` counts as `=1`.
 - Each select keeps exactly its source's cases. Where the source has several of one name, each of the answer's has to match one that the same reader may see, and none may be lost from a branch. Selects may move and repeat.
 - A branch may be blank only if the source has a blank one in a choice of that name. A blank `=0` or `zero` only excuses those two, and never a wide `zero`. Where `zero` is wide, a blank one also excuses the `=N` that it counts as. Blank means white space, so a zero-width space counts as text.
+- A tag counts wherever it's written, even in a quotation or a placeholder's style, and so does a stray `<`. A source with a stray one in a style can't be answered until its team mends it. After a `<`, white space and digits may be any of Unicode's.
+- A tag can't move to where it would be shown differently. So one with a `#`, such as `<a href="#top">`, can't move into or out of a plural, and nor can one with a `#`, a brace or an apostrophe move into or out of a quotation.
 
 Jobs
 - A translator holds one job in a language at a time. Claiming again returns the same one, and renews it.
@@ -45,7 +47,7 @@ Jobs
 - Someone who loses a language loses their job in it at once.
 
 Glossary and suggestions
-- A term is required if the source has it as whole words, whatever their case and punctuation, so "form" and "forms" need an entry each. The answer needs one of its translations somewhere, even inside a longer word, and there i, ı, I and İ are one letter. A soft hyphen parts words.
+- A term is required if the source has it as whole words, whatever their case and punctuation, so "form" and "forms" need an entry each. The answer needs one of its translations somewhere, even inside a longer word, and there i, ı, I and İ are one letter. A soft hyphen parts words. Words inside a tag don't count, in a source or an answer, and no phrase is found across a tag.
 - A term can't have a slash, but "and or" finds "and/or".
 - A change to the glossary applies to answers from then on, and not to accepted ones.
 - Up to three suggestions are sent, each at least 40% alike by runs of three characters. They come from any team and context. Finding them reads all of the language's translations, at about 4 ms a thousand, or 140 ms if their sources are the longest allowed. A claim fails if that takes 10 s.
@@ -57,6 +59,6 @@ People
 Limits
 - A catalog may have 24 languages, 20,000 messages times languages, and a body of 1 MiB. A team may have 1,000 catalogs.
 - A key may have 200 bytes, a context 1,000, a source 4,000 and an answer 32,000. A source or an answer can't be blank, or have characters below the space other than tabs and line breaks.
-- A message may have 500 placeholders and 500 branches, nested 8 deep. That goes for answers too, so a source with over 80 different plurals can't be put into a language with six forms.
+- A message may have 500 placeholders, not counting its tags, and 500 branches, nested 8 deep. That goes for answers too, so a source with over 80 different plurals can't be put into a language with six forms.
 - A fetch that needs over 256 MiB of memory gets 507, as one of 20,000 of the longest answers would.
 - A term may have 50 translations, and each may have 200 bytes, as may the term.

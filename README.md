@@ -62,7 +62,17 @@ A list that has a `next` is paged by `?from=NEXT&limit=50`. An error has an `err
 
 A language's `wide_forms` are those of its `zero`, `one` and `two` that cover more than one number, as Ukrainian's `one` covers 21 and 31. They're listed in the order of `plural_forms`. If they're left out, it has none.
 
-Messages are in ICU MessageFormat: `{name}`, `{sum, number, STYLE}`, `date`, `time`, `plural` and `select`. Write `''` for an apostrophe before a brace, as in `l''{name}`. NOTES.md has the finer rules and the limits.
+Messages are in ICU MessageFormat: `{name}`, `{sum, number, STYLE}`, `date`, `time`, `plural` and `select`. Write `''` for an apostrophe before a brace, as in `l''{name}`.
+
+A tag is a `<`, perhaps a `/`, an ASCII letter, and everything up to the next `>`, so long as that has no other `<` and no start or end of a branch. It's a placeholder, compared byte for byte, and may hold others, as `<a href="{url}">` does. Any other `<` in an answer has to be followed at once by white space, a digit or `=`, or the answer is refused with `stray_markup`. Sources aren't held to that. The check of markup has limits:
+- Whether tags pair up isn't checked.
+- Their attributes can't be translated.
+- A tag can't hold a plural or a select.
+- A tag ends at its first `>`, even inside an attribute's value, so write `&gt;` there.
+
+**A form still has to filter the markup that it shows.**
+
+NOTES.md has the finer rules and the limits.
 
 ## What's proved and what's tested
 

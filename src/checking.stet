@@ -6,6 +6,7 @@ import ./message { Branch, Choice, Message, Occurrence, Placeholder }
 pub type Problem =
   | missing_placeholder(Placeholder)
   | extra_placeholder(Placeholder)
+  | stray_markup(excerpt: Text)
   | missing_plural_form(name: Text, form: PluralForm)
   | missing_case(name: Text, label: Text)
   | extra_case(name: Text, label: Text)
@@ -18,6 +19,7 @@ pub fn Problem.code(self) -> Str {
   match self {
     :missing_placeholder(_) => "missing_placeholder"
     :extra_placeholder(_) => "extra_placeholder"
+    :stray_markup(_) => "stray_markup"
     :missing_plural_form(_, _) => "missing_plural_form"
     :missing_case(_, _) => "missing_case"
     :extra_case(_, _) => "extra_case"
@@ -28,8 +30,9 @@ pub fn Problem.code(self) -> Str {
 
 pub fn Problem.explanation(self) -> Text {
   match self {
-    :missing_placeholder(placeholder) => "{placeholder.spelling()} is missing"
-    :extra_placeholder(placeholder) => "{placeholder.spelling()} isn't in the source"
+    :missing_placeholder(placeholder) => "{placeholder.description()} is missing"
+    :extra_placeholder(placeholder) => "{placeholder.description()} isn't in the source"
+    :stray_markup(excerpt) => "the < of \"{excerpt}\" starts no tag, so it needs a space after it"
     :missing_plural_form(name, form) => "the plural of \{{name}} needs the branch {form.name}"
     :missing_case(name, label) => "the select of \{{name}} needs the branch {label}"
     :extra_case(name, label) => "the source's select of \{{name}} has no branch {label}"
@@ -77,8 +80,10 @@ pub fn problems(source: Message, answer: Message, language: Language) -> List<Pr
   claim if result.is_empty() { has_same_placeholders(source, answer) }
   claim if result.is_empty() { has_every_form(answer, language.plural_forms) }
   claim if result.is_empty() { keeps_cases(source, answer) }
+  claim if result.is_empty() { answer.stray_markup is none }
 
   found = placeholder_problems(source, answer)
+    + markup_problems(answer)
     + plural_problems(answer, language.plural_forms)
     + case_problems(source, answer, language)
     + blank_problems(source, answer, language)
@@ -107,6 +112,11 @@ fn placeholders_only_in(this: Message, that: Message) -> List<Placeholder> {
   }
 
   found
+}
+
+// Tags are checked as placeholders. Any other < could make one with whatever is shown after it.
+fn markup_problems(answer: Message) -> List<Problem> {
+  if answer.stray_markup is some(excerpt) { [:stray_markup(excerpt)] } else { [] }
 }
 
 // A branch that the language doesn't need is allowed, so that translators can add a form before

@@ -24,6 +24,20 @@ test "a placeholder can't be dropped, added, renamed, quoted or given another fo
     == [`{x, number, ::currency/EUR} is missing`, `{x, number, ::currency/PLN} isn't in the source`]
 }
 
+test "a tag is compared byte for byte" {
+  expect explain(`<a href="{url}">`, each(`<A href="{url}">`, `<a href="{ url }">`)).size == 2
+  expect explain(`<a id='x'>`, `<a id=''x''>`)
+    == [`<a id='x'> is missing`, `<a id=''x''> isn't in the source`]
+}
+
+test "a tag can't move to where its own characters would be read another way" {
+  expect explain(`<a href="#top">{n, plural, other {#}}`, `{n, plural, other {<a href="#top">}}`)
+    == [`<a href="#top"> is missing`, `<a href="#top"> with the # of {n} isn't in the source`]
+  expect explain(`<a id='x'>`, `'{<a id='x'>`)
+    == [`<a id='x'> is missing`, `<a id='x'> in a quotation isn't in the source`]
+  expect explain(`'{<b>}'`, `'{'<b>'}'`) == []
+}
+
 test "a plural stays a plural, with its count and its offset" {
   expect explain(permits, `{n, plural, other {#件}}`) == []
   expect explain(permits, `{n, plural, other {件}}`) == [`the # of {n} is missing`]

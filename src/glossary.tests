@@ -31,6 +31,14 @@ test "any of a term's translations counts, even inside a word, but not as a plac
   expect unused_terms(required, message.parse(each("Gebühr", `{steuer}`)), []) == required
 }
 
+test "words inside a tag don't count, in a source or in an answer" {
+  link = `<a href="/tax/{year}/steuer">`
+  expect find_terms(["a", "href", "tax", "steuer", "return"], link + "return</a>") == ["return"]
+  required = [Term { spelling: "tax", translations: ["Steuer"] }]
+  expect unused_terms(required, message.parse(link + "Gebühr</a>"), []) == required
+  expect unused_terms(required, message.parse(link + "Steuer</a>"), []) == []
+}
+
 test "a Turkish translation counts when it has capitals" {
   required = [Term { spelling: "permit", translations: ["izin", "sınır"] }]
   expect unused_terms(required, message.parse(each("İzin verildi", "SINIR")), []) == []

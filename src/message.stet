@@ -10,10 +10,19 @@ import ./language { PluralForm }
 
 // `format` is what follows the name, such as "number, percent" or "plural", and is empty for a
 // plain {name}. The # in a plural is a placeholder too, with the plural's name and the format "#",
-// or "#, offset:1" if it has an offset.
+// or "#, offset:1" if it has an offset. So is a tag, whose name is all of it, from < to >, and
+// whose format is what `tag_format` gives.
 pub data Placeholder { name: Text, format: Text = "" }
 
+pub fn Placeholder.is_tag(self) -> Bool { @name.starts_with("<") }
+
+// Unlike its spelling, this tells apart two tags that are written alike but shown differently.
+pub fn Placeholder.description(self) -> Text {
+  if @is_tag() and @format != "" { "{@name} {@format}" } else { @spelling() }
+}
+
 pub fn Placeholder.spelling(self) -> Text {
+  if @is_tag() { return @name }
   if @format.strip_prefix("#") is some(offset) { return "the # of \{{@name}{offset}}" }
   if @format == "" { "\{{@name}}" } else { "\{{@name}, {@format}}" }
 }
@@ -40,7 +49,9 @@ pub data Message {
   occurrences: List<Occurrence> = [],
   choices: List<Choice> = [],
   blank_branches: List<Branch> = [],
-  prose: List<Text> = [],         // each run of literal text
+  prose: List<Text> = [],  // each run of literal text, outside any tag
+  // the first < that starts no tag but might on a page, and what follows
+  stray_markup: Text? = none,
   flaw: scan.ParseError? = none,  // the first thing that ICU refuses, though its meaning is clear
 }
 
@@ -50,8 +61,8 @@ const braces = ascii_set("\{}")
 const value_types: List<Text> = ["number", "date", "time", "spellout", "ordinal", "duration"]
 const max_nesting = 8
 
-// The most placeholders in a message, and the most branches. Checking an answer takes time in
-// proportion to the two multiplied.
+// The most placeholders in a message, not counting its tags, and the most branches. Checking an
+// answer takes time in proportion to the two multiplied.
 const max_parts = 500
 
 pub fn parse(text: Str) -> Message fails scan.ParseError {
@@ -65,7 +76,9 @@ pub fn parse_despite_flaws(text: Str) -> Message fails scan.ParseError {
   var input = scan.new(text), message = Message {}
   message.read_parts(edit input, [])
   if not input.is_at_end() { fail input.error("this } has no \{ before it") }
-  if max(message.occurrences.size, message.choices.sum(choice => choice.labels.size)) > max_parts {
+  message.prose.retain(run => not run.is_empty())
+  placeholder_count = message.occurrences.count(it => not it.placeholder.is_tag())
+  if max(placeholder_count, message.choices.sum(choice => choice.labels.size)) > max_parts {
     fail input.error("a message may have {max_parts} placeholders and {max_parts} branches at most")
   }
 
@@ -76,6 +89,23 @@ fn Message.note_flaw(edit self, input: Scanner, why: Str) {
   if @flaw is none { @flaw = input.error(why) }
 }
 
+// Where the parser is in one branch's text, or in the text outside all of them.
+data Place {
+  within: List<Branch>,
+  count: Placeholder? = none,  // what a # stands for
+  quotation: Size? = none,     // the offset of the ' that began one, until it ends
+  tag: OpenTag? = none,
+}
+
+// A tag that awaits its >, with how much of the Message had been read before it.
+data OpenTag {
+  start: Size,
+  is_quoted: Bool,
+  occurrence_count: Size,
+  run_count: Size,
+  run_size: Size,
+}
+
 // Reads to the end of the text, or up to the } that ends the innermost branch.
 fn Message.read_parts(edit self, edit input: Scanner, within: [Branch]) {
   if within.size > max_nesting {
@@ -83,49 +113,66 @@ fn Message.read_parts(edit self, edit input: Scanner, within: [Branch]) {
   }
 
   // As in ICU, # is the count only directly inside a plural, and not in a select inside one.
-  var count: Placeholder? = none
+  var place = Place { within }
   if within.last() is some(branch) and @choices[branch.choice].is_plural {
     plural = @choices[branch.choice]
-    count = Placeholder { name: plural.name, format: with_offset("#", plural.offset) }
+    place.count = Placeholder { name: plural.name, format: with_offset("#", plural.offset) }
   }
 
+  @prose.push("")
   loop {
-    run = read_prose(edit input, has_count: count is not none)
-    if not run.is_empty() { @prose.push(run) }
+    @add_prose(read_prose(edit input, edit place))
+    (start, choice_count) = (input.offset(), @choices.size)
+    if input.eat("<") or input.eat(">") {
+      ends_tag = place.tag is not none and input.text[start] == '>'
+      @note_angles(input, start, edit place)
+      if not ends_tag { @add_prose(input.text_since(start)) }
+      continue
+    }
+
     if input.eat("\{") {
       // allow(may-not-terminate): each level adds to `within`, which is limited to `max_nesting`.
       @read_argument(edit input, within)
-    } else if count is some(placeholder) and input.eat("#") {
+    } else if place.count is some(placeholder) and input.eat("#") {
       @occurrences.push(Occurrence { placeholder, within })
     } else {
-      return
+      return @abandon_tag(input.text, edit place)
+    }
+
+    @prose.push("")
+    if @choices.size == choice_count {
+      @note_angles(input, start, edit place)
+    } else {
+      @abandon_tag(input.text, edit place)
     }
   }
 }
 
-// An apostrophe starts a quotation only before a character that would otherwise be syntax, and two
-// apostrophes stand for one.
-fn read_prose(edit input: Scanner, has_count: Bool) -> Text {
+fn Message.add_prose(edit self, text: Str) { @prose[@prose.size - 1].add(text) }
+
+// Reads literal text, up to any syntax, < or >. An apostrophe starts a quotation only before a
+// character that would otherwise be syntax, and two apostrophes stand for one.
+fn read_prose(edit input: Scanner, edit place: Place) -> Text {
   var prose = ""
+  has_count = place.count is not none
   loop {
-    prose.add(input.eat_chars_while(char => char != '\'' and not is_syntax(char, has_count)))
-    start = input.offset()
-    if not input.eat("'") { return prose }
-    if input.eat("'") or not (input.peek() is some(char) and is_syntax(char, has_count)) {
-      prose.add("'")
-      continue
+    is_quoted = place.quotation is not none
+    prose.add(input.eat_chars_while(char => {
+      char is not '\'' | '<' | '>' and (is_quoted or not is_syntax(char, has_count))
+    }))
+
+    if input.is_at_end() and place.quotation is some(start) {
+      fail input.error_at(start, "this ' starts a quotation that never ends. Write '' to show one")
     }
 
-    loop {
-      prose.add(input.eat_until('\''))
-      if not input.eat("'") {
-        fail input.error_at(
-          start,
-          "this ' starts a quotation that never ends. Write '' to show one",
-        )
-      }
-
-      if not input.eat("'") { break }
+    if not input.eat("'") { return prose }
+    if input.eat("'") {
+      prose.add("'")
+    } else if is_quoted {
+      place.quotation = none
+    } else if input.peek() is some(char) and is_syntax(char, has_count) {
+      place.quotation = input.offset() - 1
+    } else {
       prose.add("'")
     }
   }
@@ -228,4 +275,64 @@ fn read_style(edit input: Scanner) -> Text {
   // ICU would read on past the brace.
   if style.count("'") % 2 == 1 { fail input.error("a style can't quote a brace") }
   style
+}
+
+// Takes each < and > that has been read since `start` as the start or end of a tag, if it is one.
+// Those in a quotation or a placeholder's style count too, since they're shown as they are.
+fn Message.note_angles(edit self, input: Scanner, start: Size, edit place: Place) {
+  for at in start..input.offset() {
+    if input.text[at] == '<' { @open_tag(input.text, at, edit place) }
+    if input.text[at] == '>' { @close_tag(input.text, at + 1, edit place) }
+  }
+}
+
+fn Message.open_tag(edit self, text: Str, start: Size, edit place: Place) {
+  @abandon_tag(text, edit place)
+  rest = text[start + 1..]
+  if rest.trim_prefix("/").get(0) is some(byte) and byte.is_letter() {
+    place.tag = OpenTag {
+      start,
+      is_quoted: place.quotation is not none,
+      occurrence_count: @occurrences.size,
+      run_count: @prose.size,
+      run_size: @prose[@prose.size - 1].size,
+    }
+  } else if not (rest.decode_char(0) is some((next, _)) and may_follow_less_than(next)) {
+    @note_stray(text, start)
+  }
+}
+
+fn may_follow_less_than(char: Char) -> Bool {
+  char.is_space() or unicode.is_digit(char) or char == '='
+}
+
+// Adds the tag, ahead of any placeholders inside it, and takes its words back out of the prose.
+fn Message.close_tag(edit self, text: Str, end: Size, edit place: Place) {
+  opened = place.tag.take() else return
+  name = text[opened.start..end]
+  placeholder = Placeholder { name, format: tag_format(name, opened.is_quoted, place.count) }
+  @occurrences.insert(opened.occurrence_count, Occurrence { placeholder, within: place.within })
+  @prose.truncate(opened.run_count)
+  @prose[opened.run_count - 1].truncate(opened.run_size)
+  @prose.push("")
+}
+
+// Says where a tag is, if that changes what it shows. In a plural, <a href="#top"> links to 5top.
+fn tag_format(tag: Str, is_quoted: Bool, count: Placeholder?) -> Text {
+  var places = List<Text>()
+  if is_quoted and tag.bytes.any(byte => byte is '{' | '}' | '#' | '\'') {
+    places.push("in a quotation")
+  }
+
+  if tag.has('#') and count is some(it) { places.push("with {it.spelling()}") }
+  places.join(" ")
+}
+
+// A tag can't hold another <, or the start or end of a branch.
+fn Message.abandon_tag(edit self, text: Str, edit place: Place) {
+  if place.tag.take() is some(opened) { @note_stray(text, opened.start) }
+}
+
+fn Message.note_stray(edit self, text: Str, start: Size) {
+  if @stray_markup is none { @stray_markup = text[start..].first_bytes(20) }
 }

@@ -38,6 +38,48 @@ test "apostrophes quote as they do in ICU" {
   expect placeholders(`l'{name} d'or`) == []
 }
 
+test "a tag is a placeholder, and so are those that it holds" {
+  expect placeholders(`<a href="{url}">x</a><br/>`)
+    == [`<a href="{url}">`, `{url}`, "</a>", "<br/>"]
+  expect placeholders(`{n, plural, other {<a id=#>}}`)
+    == [`{n, plural}`, "<a id=#>", `the # of {n}`]
+  expect parse(`a < b<a href="{url}" c>d > e</a>`).prose == ["a < b", "d > e"]
+}
+
+test "a tag is found in a quotation or a style too" {
+  expect placeholders(`'{<b>}' '{<i }' x>`) == ["<b>", `<i }' x>`]
+  expect placeholders(`{d, date, '<b>'d}`) == [`{d, date, '<b>'d}`, "<b>"]
+}
+
+test "a < that starts no tag is stray, unless white space, a digit or = follows" {
+  expect parse(each("a < b", "<\n", "<\u{202f}5", "<5", "<٥", "<= 5", "a > b", "<b>")).stray_markup
+    is none
+  for text in [
+    "<",
+    "<b",
+    "</",
+    "</>",
+    "<//b>",
+    "<!-- -->",
+    "<?x>",
+    "<é>",
+    "<<b>",
+    "<a <b>",
+    `<{x}>`,
+  ] {
+    expect parse("a" + text).stray_markup == text
+  }
+
+  expect parse(each(`'{<'b>`, `{n, plural, other {<#}}`, `{n, number, #<}b>`)).stray_markup
+    is not none
+}
+
+test "a tag can't hold the start or the end of a branch" {
+  text =
+    each(`<a {s, select, other {x}}>`, `{s, select, other {<a }}>`, `<a {s, select, other {>}}`)
+  expect placeholders(text) == [`{s, select}`] and parse(text).stray_markup is not none
+}
+
 test "malformed messages are refused" {
   text = each(
     `{`,
@@ -82,6 +124,7 @@ test "choices nest eight deep, and no deeper" {
 test "a message has at most 500 placeholders and 500 branches" {
   expect parse(`{a}`.repeat(500)).occurrences.size == 500
   expect parse(`{a}`.repeat(501)) fails scan.ParseError { .. }
+  expect parse(`<b>{a}`.repeat(500) + "<b>".repeat(300)).occurrences.size == 1_300
   two_branches = `{a, select, b {} other {}}`
   expect parse(two_branches.repeat(250)).choices.size == 250
   expect parse(two_branches.repeat(251)) fails scan.ParseError { .. }
@@ -103,6 +146,9 @@ const fragments: List<Text> = [
   `{n, select,`,
   `{n, number,`,
   `offset:`,
+  `<b`,
+  `<`,
+  `>`,
 ]
 
 test "no jumble of syntax makes the parser panic" (picks: List<u8>) {
@@ -145,7 +191,7 @@ fn Writer.parts(edit self, within: [Branch], count: Placeholder?) {
         @text.add("#")
         @expected.occurrences.push(Occurrence { placeholder, within })
       }
-      0 | 1 => @value(within)
+      0 | 1 => if @rng.below(4) == 0 { @tag(within) } else { @value(within) }
       kind => @choice(within, is_plural: kind == 2)
     }
   }
@@ -159,7 +205,8 @@ const literals: List<(Text, Text)> = [
   (" ", " "),
   ("é件", "é件"),
   ("a, =1", "a, =1"),
-  ("<b>", "<b>"),
+  ("< b", "< b"),
+  ("b>", "b>"),
   ("it's", "it's"),
   ("l''", "l'"),
   (`x'{a}'y`, `x{a}y`),
@@ -202,6 +249,15 @@ fn Writer.value(edit self, within: [Branch]) {
   @token("}")
   placeholder = Placeholder { name, format: format.join(", ") }
   @expected.occurrences.push(Occurrence { placeholder, within })
+}
+
+fn Writer.tag(edit self, within: [Branch]) {
+  (start, at) = (@text.size, @expected.occurrences.size)
+  @text.add(@pick(["<b", "</B", "<a\n  title='é' ", `<a id='{x}' `]))
+  if @rng.below(2) == 0 { @value(within) }
+  @text.add(@pick([">", " />"]))
+  placeholder = Placeholder { name: @text[start..] }
+  @expected.occurrences.insert(at, Occurrence { placeholder, within })
 }
 
 fn Writer.choice(edit self, within: [Branch], is_plural: Bool) {
@@ -257,7 +313,14 @@ test "if a damaged message is still parsed, each of its braces is accounted for"
   end = min(start + writer.rng.below(3), chars.size)
   text = chars[..start].join("") + writer.pick(fragments) + chars[end..].join("")
 
-  parsed = parse(text) catch _ { return }
+  // Tags hide their quoted braces from the prose, and change nothing else.
+  parsed = parse(text.replace("<", "(")) catch _ {
+    expect parse(text) fails scan.ParseError { .. }
+    return
+  }
+
+  expect parse(text).choices == parsed.choices
+  expect parse(text).occurrences.count(it => not it.placeholder.is_tag()) == parsed.occurrences.size
   pairs = parsed.occurrences.count(it => not it.placeholder.format.starts_with("#"))
     + parsed.choices.sum(choice => choice.labels.size)
   for brace in [`{`, `}`] {

@@ -19,7 +19,7 @@ fn is_in_word(char: Char) -> Bool {
 
 // Returns the words of each run of a message's literal text, with a space at either end, so that
 // searching for " word " finds whole words. A line break parts the runs, so that no phrase is found
-// across a placeholder or two branches.
+// across a placeholder, a tag or two branches.
 pub fn of_message(parsed: Message) -> Text {
   parsed.prose.map(run => " {normalize(run)} ").join("\n")
 }
