@@ -104,14 +104,9 @@ fn placeholders_only_in(this: Message, that: Message) -> List<Placeholder> {
   claim result.is_empty()
     == this.occurrences.all(a => that.occurrences.any(b => a.placeholder == b.placeholder))
 
-  var found = List<Placeholder>()
-  for occurrence in this.occurrences {
-    if not that.occurrences.any(other => other.placeholder == occurrence.placeholder) {
-      found.push_unique(occurrence.placeholder)
-    }
-  }
-
-  found
+  these = Set.of(this.occurrences.map(it => it.placeholder))
+  those = Set.of(that.occurrences.map(it => it.placeholder))
+  these.difference(those).keys()
 }
 
 // Tags are checked as placeholders. Any other < could make one with whatever is shown after it.
@@ -189,7 +184,7 @@ fn counterparts(
   routes = routes_in_source(source, answer, given.within, language)
   seen =
     namesakes.filter(it => it.within.all(branch => routes.any(route => route.may_take(branch))))
-  if seen.is_empty() or not route_for(answer, values, language).may_reach(given.within) {
+  if seen.is_empty() or not route_for(answer, values, language).may_reach(given.within.last()) {
     namesakes
   } else {
     seen
@@ -212,7 +207,9 @@ fn routes_in_source(
     if choice.labels.has(exact.label) { value.as_other(language) } else { exact }
   })
 
-  [route_for(source, most, language), route_for(source, rest, language)]
+  var routes: List<Route> = [route_for(source, most, language)]
+  if rest != most { routes.push(route_for(source, rest, language)) }
+  routes
 }
 
 fn case_differences(wanted: Choice, given: Choice) -> List<Problem> {
@@ -264,15 +261,21 @@ fn branch_problems(source: Message, answer: Message, language: Language) -> List
 // Reports each of the answer's branches whose readers never see something that the source has for
 // them.
 fn lost_from_branches(source: Message, answer: Message, language: Language) -> List<Problem> {
+  places = places_in(answer)
   var found = List<Problem>()
   for index, choice in answer.choices {
     for label in choice.labels {
       values = values_in(answer, (copy choice.within) + [Branch { choice: index, label }])
-      wanted = ever_shown(source, values.map(it => it.as_other(language)), language)
-      for lost in wanted.difference(ever_shown(answer, values, language)) {
-        if values.any(value => value.may_be_spelled_out(lost, language)) { continue }
-        found.push_unique(:missing_in_branch(choice.name, label, lost))
-        break
+      wanted = route_for(source, values.map(it => it.as_other(language)), language)
+      given = route_for(answer, values, language)
+      lost = source.occurrences.first_where(it => {
+        wanted.may_reach(it.within.last())
+          and places.get(it.placeholder)?.any(place => given.may_reach(place)) != true
+          and not values.any(value => value.may_be_spelled_out(it.placeholder, language))
+      })
+
+      if lost is some(it) {
+        found.push_unique(:missing_in_branch(choice.name, label, it.placeholder))
       }
     }
   }
@@ -287,6 +290,7 @@ fn lost_to_some(source: Message, answer: Message, language: Language) -> List<Pr
     if it.is_plural { copy it.labels } else { narrow(it.labels, it, answer, it.within, language) }
   })
 
+  places = places_in(answer)
   var found = List<Problem>()
   for _, neighbors in source.occurrences.group_by(it => it.within.last()) {
     within = neighbors[0].within
@@ -298,7 +302,8 @@ fn lost_to_some(source: Message, answer: Message, language: Language) -> List<Pr
     )
     branch = within.last().map(it => (copy source.choices[it.choice].name, copy it.label))
     for placeholder in Set.of(neighbors.map(it => it.placeholder)) {
-      if not is_always_shown(answer, labels, placeholder, language) {
+      showing = copy (places.get(placeholder) else Set())
+      if not is_always_shown(answer, labels, placeholder, showing, language) {
         found.push_unique(:missing_for_some(placeholder, branch))
       }
     }
@@ -310,7 +315,7 @@ fn lost_to_some(source: Message, answer: Message, language: Language) -> List<Pr
 // Nobody gets a branch that contradicts one around it, or a `one` whose only count has a branch.
 fn has_readers(source: Message, within: [Branch], language: Language) -> Bool {
   values = values_in(source, within).map(it => it.as_exact(language))
-  route_for(source, values, language).may_reach(within) and within.all(branch => {
+  route_for(source, values, language).may_reach(within.last()) and within.all(branch => {
     choice = source.choices[branch.choice]
     count = value_in(choice, branch.label).only_count(language) else return true
     branch.label != "one" or not choice.labels.has("={count}")
@@ -364,19 +369,14 @@ fn labels_for_count(plural: Choice, count: u64, forms: [PluralForm]) -> List<Tex
 }
 
 // Returns whether every reader sees a placeholder, or a branch that may spell it out. `labels` has
-// those that each choice may take.
+// those that each choice may take, and `showing` has the places that show it to all their readers.
 fn is_always_shown(
   parsed: Message,
   labels: [List<Text>],
   placeholder: Placeholder,
+  take showing: Set<Branch?>,
   language: Language,
 ) -> Bool {
-  // The branches that show it to all their readers. None stands for the whole message.
-  var showing = Set<Branch?>()
-  for occurrence in parsed.occurrences {
-    if occurrence.placeholder == placeholder { showing.add(occurrence.within.last()) }
-  }
-
   // A choice is listed before those inside it.
   for index, choice in reverse parsed.choices {
     is_shown = labels[index].all(label => {
@@ -458,36 +458,47 @@ fn Value.may_be_spelled_out(self, placeholder: Placeholder, language: Language) 
     and not @is_wide(language)
 }
 
-// Returns the placeholders that some reader sees when the arguments have these values.
-fn ever_shown(parsed: Message, values: [Value], language: Language) -> Set<Placeholder> {
-  route = route_for(parsed, values, language)
-  var shown = Set<Placeholder>()
+// Returns the innermost branch around each use of each placeholder. None stands for the whole
+// message.
+fn places_in(parsed: Message) -> Map<Placeholder, Set<Branch?>> {
+  var places = Map<Placeholder, Set<Branch?>>()
   for occurrence in parsed.occurrences {
-    if route.may_reach(occurrence.within) { shown.add(occurrence.placeholder) }
+    places.get_or_insert(occurrence.placeholder, Set()).add(occurrence.within.last())
   }
 
-  shown
+  places
 }
 
-// The label that each of a message's choices takes, or none where that isn't known.
-data Route { taken: List<Text?> }
+// For each of a message's choices, the label that it takes, or none where that isn't known, and
+// whether a reader may come to it.
+data Route { taken: List<Text?> = [], is_reached: List<Bool> = [] }
 
 fn route_for(parsed: Message, values: [Value], language: Language) -> Route {
-  Route { taken: parsed.choices.map(choice => label_taken(choice, values, language)) }
+  var route = Route {}
+
+  // A choice is listed before those inside it.
+  for choice in parsed.choices {
+    route.is_reached.push(route.may_reach(choice.within.last()))
+    route.taken.push(label_taken(choice, values, language))
+  }
+
+  route
 }
 
 fn Route.may_take(self, branch: Branch) -> Bool {
   @taken[branch.choice] is not some(label) or label == branch.label
 }
 
-fn Route.may_reach(self, within: [Branch]) -> Bool { within.all(branch => @may_take(branch)) }
+fn Route.may_reach(self, place: Branch?) -> Bool {
+  place is not some(branch) or (@is_reached[branch.choice] and @may_take(branch))
+}
 
 // Returns none if the values don't decide this choice.
 fn label_taken(choice: Choice, values: [Value], language: Language) -> Text? {
   // Inside `other` or a wide form, a second choice of the same name may say more.
-  value = try values
-    .filter(it => it.decides(choice))
-    .min_by(it => (it.label == "other", it.is_wide(language)))
+  value =
+    try values.min_by(it => (not it.decides(choice), it.label == "other", it.is_wide(language)))
+  if not value.decides(choice) { return none }
   if choice.labels.has(value.label) { return value.label }
   form = small_form_for(choice, value.exact_count() else return "other") else return "other"
   is_known = form is :one or language.wide_forms.has(form)

@@ -77,6 +77,17 @@ fn wide_message() -> Text {
   "\{s,select,{cases}other\{\{x}}}"
 }
 
+// Nearly as many different tags as fit in a source, `copies` times over, and this many selects, all
+// inside seven more.
+fn tagged_message(copies: Int, select_count: Int) -> Text {
+  letters = "abcdefghijklmnopqrstuvwxyzABCDEFGHIJKLMNOPQRSTUVWXYZ".char_list()
+  tags = List.filled_by(960, i => "<{letters[i % 52]}{letters[i / 52]}>").join("")
+  `{s,select,other{`.repeat(7)
+    + `{s,select,other{x}}`.repeat(select_count)
+    + tags.repeat(copies)
+    + `}}`.repeat(7)
+}
+
 // Submits a catalog of one message, and answers its job.
 fn translate(api: web.Client, name: Str, languages: [Text], source: Message, answer: Str) {
   submit(api, name, Submission { languages, messages: Map.of_pairs([("k", source)]) })
@@ -115,6 +126,13 @@ fn main() {
   translate(api, "intricate", languages, source, answer)
   translate(api, "nested", languages, Message { text: nested_message(10) }, nested_message(500))
   translate(api, "wide", languages, Message { text: wide_message() }, wide_message())
+  translate(
+    api,
+    "tagged",
+    languages,
+    Message { text: tagged_message(1, 1) },
+    tagged_message(5, 493),
+  )
 
   // The answer is really on the disk.
   _ = exec.stop(server, :kill, 0s)
