@@ -60,7 +60,7 @@ call $ANN GET /teams/tax/catalogs/refund/pl
 
 A list that has a `next` is paged by `?from=NEXT&limit=50`. An error has an `error` code and a `message`, and the 422 for a bad message or answer lists its `problems`.
 
-A language's `wide_forms` are those of its `zero`, `one` and `two` that cover more than one number, as Ukrainian's `one` covers 21 and 31. They're listed in the order of `plural_forms`. If they're left out, it has none.
+A language's `wide_forms` are those of its `zero`, `one` and `two` that cover more than one number, as Ukrainian's `one` covers 21 and 31. They're listed in the order of `plural_forms`, and any other form gets 400. If they're left out, it has none. A wide form's branch can't spell out its count, so write `=1 {один день} one {# день}`.
 
 Messages are in ICU MessageFormat: `{name}`, `{sum, number, STYLE}`, `date`, `time`, `plural` and `select`. Write `''` for an apostrophe before a brace, as in `l''{name}`.
 
@@ -79,10 +79,11 @@ NOTES.md has the finer rules and the limits.
 The proofs take the server's library as correct, including its store, sign-in and JSON. They cover requests that don't panic. Which handler a path leads to is only tested.
 
 **Answers**
-- Proved: an accepted answer has exactly its source's placeholders. Each of its plurals has every form of the language, and each of its selects has exactly the cases of a select of that name in the source. That's about the two texts as they were parsed, each as a whole, and doesn't say that any one reader sees a placeholder.
+- Proved: an accepted answer has exactly its source's placeholders, including its tags, and no stray `<` was found in it. Each of its plurals has every form of the language, and each of its selects has exactly the cases of a select of that name in the source. That's about the two texts as they were parsed, each as a whole, and doesn't say that any one reader sees a placeholder.
 - Proved: an accepted answer is saved as it was sent. No route saves a translation unless it passed the check for that very source, and came from the holder of its job.
-- Only tested: parsing, against a writer of random messages and against ICU's grammar, and that a good answer gets accepted.
-- Only tested: that no branch loses a placeholder or a select, apart from spelling out its own count, and that a select matches the right one of several in the source. Answers with a slip, and with added choices, are compared with what each reader would see, for counts up to 6 in English, Polish, Arabic and Japanese. An answer that nests its choices in another order has just a few examples.
+- Only tested: parsing, which includes finding tags and stray `<`s, against a writer of random messages and against ICU's grammar, and that a good answer gets accepted.
+- Only tested: that no branch loses a placeholder or a select, apart from spelling out its own count where it isn't a wide form, and that a select matches the right one of several in the source. Answers with a slip, and with added choices, are compared with what each reader would see, for counts up to 6 in English, Polish, Arabic, Japanese and French, and also for counts such as 11, 21 and 102 in Ukrainian, Latvian and Slovenian. An answer that nests its choices in another order has just a few examples.
+- Only tested: that no reader loses a tag, or gets markup that the source lacks. Answers that add, drop, move and quote markup are compared with what a browser would find in each reader's page.
 
 **Catalogs**
 - Proved: an accepted submission saves just the messages and languages that were sent, and a deletion removes its catalog. Neither touches another catalog, and no other route can change one. A member's submission isn't refused by the route if its languages are configured and no mistake was found in its messages. Finding those is only tested.
@@ -101,4 +102,4 @@ The proofs take the server's library as correct, including its store, sign-in an
 
 **The rest**
 - Checked on every change, which is refused otherwise: a team's quota of catalogs, and that a translator holds one job in a language.
-- Only tested: blank branches, glossary terms, suggestions, the report of what a submission changed, and the largest requests, on the built server. slow/shared_messages.stet, which the gate doesn't run, deletes a catalog whose messages 200 others share.
+- Only tested: setting `wide_forms`, blank branches, glossary terms, suggestions, the report of what a submission changed, and the largest requests, on the built server. slow/shared_messages.stet, which the gate doesn't run, deletes a catalog whose messages 200 others share.
