@@ -1,15 +1,5 @@
 # Notes
 
-## Open questions about the spec
-- **Is an answer refused if it lacks a "required" glossary term?** The spec only makes placeholders and plurals a condition. Here it is refused, unless the translator waives that term by name, since a word may be inflected or used in another sense.
-- **Which message syntax?** The spec names none. Here it's ICU MessageFormat, without `selectordinal`, for which a language would need a second list of forms.
-- **Is earlier work shared between teams?** Here it is. Two teams that send the same text in the same context get the same translation, even if both left the context empty.
-- **What if a language gains a plural form?** Here its translations that lack the form stop being served, and go back in the queue.
-- **What if the check of answers gets stricter?** Here translations that were accepted earlier aren't checked again, and nor are they when their language loses a form. So one that today's check would refuse, for a branch that lacks a case or a placeholder, a blank branch or syntax that ICU can't load, is served until an admin retracts it. The alternative is to check them all at an upgrade, and take those that fail out of live forms until they're redone.
-- **May a branch show a placeholder that the source only has in another branch?** Here it may, since placeholders may move. But a form that only passes `{reason}` with a refusal can't fill it in for an approval.
-- **Must two selects of one name keep their order?** Here they needn't, since word order differs. So two with different cases can trade their words unnoticed.
-- **How much may one team store?** Here only its catalogs are counted. The largest takes about 75 MB of memory with its jobs, so a team can fill the server long before it has 1,000, and then nobody can submit or answer. The alternative is a quota in bytes.
-
 ## Rules that must always hold
 1. An accepted translation has exactly the placeholders of its source.
 2. A translation that's accepted or served has every plural branch configured for its language.
@@ -24,17 +14,23 @@
 ## Other rules
 Matching
 - A match is byte for byte, so case, spacing and Unicode form all count. Catalogs are taken to share one source language.
+- Teams share earlier work. Two that send the same text in the same context get the same translation, even if both left the context empty.
 - Translations outlast their catalogs, so going back to an old wording brings its translation back.
 - A catalog with one message that can't be parsed is refused whole. Of two submissions, the later wins.
 - Names and cases are ASCII letters, digits and underscores. A name that's all digits is 0 to 32767, with no 0 in front. A saved source with another number can't be answered until its team mends it.
+- `selectordinal` isn't supported.
+
+Accepted translations
+- If a language gains a plural form, its translations that lack the form stop being served, and go back in the queue.
+- Otherwise a translation isn't checked again, whether the check gets stricter, its language loses a form, or `wide_forms` changes, which opens no job. So one that would be refused today, even for a lost count or an added script, is served until an admin retracts it.
 
 Answers
-- A placeholder's type, style and offset are part of it, and a plural's `#` is a placeholder, with that offset. Placeholders may move and repeat.
+- A placeholder's type, style and offset are part of it, and a plural's `#` is a placeholder, with that offset. Placeholders may move and repeat, even into a branch where the source doesn't have them, so a form should pass every argument in every case.
 - Each branch has to show the placeholders that the source shows in the same case, and another choice only makes up for one by showing it in every branch. A plural's own count, and nothing else, may be spelled out in its `=N`, and in a `zero`, `one` or `two` that isn't wide.
-- A wide form's branch has to show what the source's `other` shows. The source's branch of that name counts as `=0`, `=1` or `=2`, plus any offset, unless the source has that one too. So the wide branch has to show what that shows as well, unless the answer has that exact branch.
+- A wide form's branch has to show what the source's `other` shows. The source's branch of that name counts as `=0`, `=1` or `=2`, plus any offset, unless the source has that one too. So the wide branch has to show what the source shows for that count as well, unless the answer has that exact branch.
 - A plural may have forms that its language doesn't need, and may add or drop `=N` branches, but those don't stand in for a form.
 - If it drops an `=N`, each form that N may take has to show what that branch showed. That's every form, unless N, less any offset, is 0, 1 or 2 and the language has `zero`, `one` or `two`. In a language without `one`, the source's `one` counts as `=1`.
-- Each select keeps exactly its source's cases. Where the source has several of one name, each of the answer's has to match one that the same reader may see, and none may be lost from a branch. Selects may move and repeat.
+- Each select keeps exactly its source's cases. Where the source has several of one name, each of the answer's has to match one that the same reader may see, and none may be lost from a branch. Selects may move and repeat, so two of one name with different cases can trade their words unnoticed.
 - A branch may be blank only if the source has a blank one in a choice of that name. A blank `=0` or `zero` only excuses those two, and never a wide `zero`. Where `zero` is wide, a blank one also excuses the `=N` that it counts as. Blank means white space, so a zero-width space counts as text.
 - A tag counts wherever it's written, even in a quotation or a placeholder's style, and so does a stray `<`. A source with a stray one in a style can't be answered until its team mends it. After a `<`, white space and digits may be any of Unicode's.
 - A tag can't move to where it would be shown differently. So one with a `#`, such as `<a href="#top">`, can't move into or out of a plural, and nor can one with a `#`, a brace or an apostrophe move into or out of a quotation.
@@ -47,6 +43,7 @@ Jobs
 - Someone who loses a language loses their job in it at once.
 
 Glossary and suggestions
+- An answer that lacks a required term is refused, unless the translator waives that term by name.
 - A term is required if the source has it as whole words, whatever their case and punctuation, so "form" and "forms" need an entry each. The answer needs one of its translations somewhere, even inside a longer word, and there i, ı, I and İ are one letter. A soft hyphen parts words. Words inside a tag don't count, in a source or an answer, and no phrase is found across a tag.
 - A term can't have a slash, but "and or" finds "and/or".
 - A change to the glossary applies to answers from then on, and not to accepted ones.
@@ -58,6 +55,7 @@ People
 
 Limits
 - A catalog may have 24 languages, 20,000 messages times languages, and a body of 1 MiB. A team may have 1,000 catalogs.
+- There's no quota in bytes. The largest catalog takes about 75 MB of memory with its jobs, so a team can fill the server long before it has 1,000, and then nobody can submit or answer.
 - A key may have 200 bytes, a context 1,000, a source 4,000 and an answer 32,000. A source or an answer can't be blank, or have characters below the space other than tabs and line breaks.
 - A message may have 500 placeholders, not counting its tags, and 500 branches, nested 8 deep. That goes for answers too, so a source with over 80 different plurals can't be put into a language with six forms.
 - A fetch that needs over 256 MiB of memory gets 507, as one of 20,000 of the longest answers would.
