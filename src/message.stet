@@ -49,9 +49,8 @@ pub data Message {
   occurrences: List<Occurrence> = [],
   choices: List<Choice> = [],
   blank_branches: List<Branch> = [],
-  prose: List<Text> = [],  // each run of literal text, outside any tag
-  // the first < that starts no tag but might on a page, and what follows
-  stray_markup: Text? = none,
+  prose: List<Text> = [],         // each run of literal text, outside any tag
+  stray_markup: Text? = none,     // an excerpt from the first < that's neither a tag nor harmless
   flaw: scan.ParseError? = none,  // the first thing that ICU refuses, though its meaning is clear
 }
 
@@ -112,8 +111,9 @@ fn Message.read_parts(edit self, edit input: Scanner, within: [Branch]) {
     fail input.error("plurals and selects are nested too deeply")
   }
 
-  // As in ICU, # is the count only directly inside a plural, and not in a select inside one.
   var place = Place { within }
+
+  // As in ICU, # is the count only directly inside a plural, and not in a select inside one.
   if within.last() is some(branch) and @choices[branch.choice].is_plural {
     plural = @choices[branch.choice]
     place.count = Placeholder { name: plural.name, format: with_offset("#", plural.offset) }
@@ -148,6 +148,7 @@ fn Message.read_parts(edit self, edit input: Scanner, within: [Branch]) {
   }
 }
 
+// Adds to the last run. Any that stay empty are dropped once the whole message has been read.
 fn Message.add_prose(edit self, text: Str) { @prose[@prose.size - 1].add(text) }
 
 // Reads literal text, up to any syntax, < or >. An apostrophe starts a quotation only before a
