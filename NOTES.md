@@ -33,7 +33,7 @@ Answers
 - Each select keeps exactly its source's cases. Where the source has several of one name, each of the answer's has to match one that the same reader may see, and none may be lost from a branch. Selects may move and repeat, so two of one name with different cases can trade their words unnoticed.
 - A branch may be blank only if the source has a blank one in a choice of that name. A blank `=0` or `zero` only excuses those two, and never a wide `zero`. Where `zero` is wide, a blank one also excuses the `=N` that it counts as. Blank means white space, so a zero-width space counts as text.
 - A tag counts wherever it's written, even in a quotation or a placeholder's style, and so does a stray `<`. A source with a stray one in a style can't be answered until its team mends it. After a `<`, white space and digits may be any of Unicode's.
-- A tag can't move to where it would be shown differently. So one with a `#`, such as `<a href="#top">`, can't move into or out of a plural, and nor can one with a `#`, a brace or an apostrophe move into or out of a quotation.
+- A tag can't move to where it would be shown differently. So one with a `#` outside any style, such as `<a href="#top">`, can't move into or out of a plural, and nor can one with a `#`, a brace or an apostrophe move into or out of a quotation.
 
 Jobs
 - A translator holds one job in a language at a time. Claiming again returns the same one, and renews it.

@@ -36,6 +36,13 @@ test "a tag can't move to where its own characters would be read another way" {
   expect explain(`<a id='x'>`, `'{<a id='x'>`)
     == [`<a id='x'> is missing`, `<a id='x'> in a quotation isn't in the source`]
   expect explain(`'{<b>}'`, `'{'<b>'}'`) == []
+  expect explain(`{n, plural, other {<a id="'#'">}}`, `<a id="'#'">{n, plural, other {x}}`).size
+    == 2
+}
+
+test "a # in a style doesn't keep its tag out of a plural" {
+  tag = `<a title="{sum, number, #,##0.0}">`
+  expect explain(tag + `{n, plural, other {#}}`, "\{n, plural, other \{{tag}#}}") == []
 }
 
 test "a plural stays a plural, with its count and its offset" {

@@ -103,6 +103,11 @@ data OpenTag {
   occurrence_count: Size,
   run_count: Size,
   run_size: Size,
+  has_hash: Bool = false,  // not counting one in a placeholder's style, which no plural affects
+}
+
+fn Place.note_hash(edit self) {
+  if edit @tag is some(tag) { tag.has_hash = true }
 }
 
 // Reads to the end of the text, or up to the } that ends the innermost branch.
@@ -121,7 +126,9 @@ fn Message.read_parts(edit self, edit input: Scanner, within: [Branch]) {
 
   @prose.push("")
   loop {
-    @add_prose(read_prose(edit input, edit place))
+    prose = read_prose(edit input, edit place)
+    if prose.has('#') { place.note_hash() }
+    @add_prose(prose)
     (start, choice_count) = (input.offset(), @choices.size)
     if input.eat("<") or input.eat(">") {
       ends_tag = place.tag is not none and input.text[start] == '>'
@@ -135,6 +142,7 @@ fn Message.read_parts(edit self, edit input: Scanner, within: [Branch]) {
       @read_argument(edit input, within)
     } else if place.count is some(placeholder) and input.eat("#") {
       @occurrences.push(Occurrence { placeholder, within })
+      place.note_hash()
     } else {
       return @abandon_tag(input.text, edit place)
     }
@@ -311,7 +319,7 @@ fn may_follow_less_than(char: Char) -> Bool {
 fn Message.close_tag(edit self, text: Str, end: Size, edit place: Place) {
   opened = place.tag.take() else return
   name = text[opened.start..end]
-  placeholder = Placeholder { name, format: tag_format(name, opened.is_quoted, place.count) }
+  placeholder = Placeholder { name, format: tag_format(name, opened, place.count) }
   @occurrences.insert(opened.occurrence_count, Occurrence { placeholder, within: place.within })
   @prose.truncate(opened.run_count)
   @prose[opened.run_count - 1].truncate(opened.run_size)
@@ -319,13 +327,13 @@ fn Message.close_tag(edit self, text: Str, end: Size, edit place: Place) {
 }
 
 // Says where a tag is, if that changes what it shows. In a plural, <a href="#top"> links to 5top.
-fn tag_format(tag: Str, is_quoted: Bool, count: Placeholder?) -> Text {
+fn tag_format(tag: Str, opened: OpenTag, count: Placeholder?) -> Text {
   var places = List<Text>()
-  if is_quoted and tag.bytes.any(byte => byte is '{' | '}' | '#' | '\'') {
+  if opened.is_quoted and tag.bytes.any(byte => byte is '{' | '}' | '#' | '\'') {
     places.push("in a quotation")
   }
 
-  if tag.has('#') and count is some(it) { places.push("with {it.spelling()}") }
+  if opened.has_hash and count is some(it) { places.push("with {it.spelling()}") }
   places.join(" ")
 }
 
