@@ -1,5 +1,8 @@
 # Notes
 
+## Open questions
+- Should reports be limited? A team is served any translation whose text and context it submits, so one member can take back any translation whose source they know, as often as it's redone. Nothing records who did. The ticket gives no limit, so there's none.
+
 ## Rules that must always hold
 1. An accepted translation has exactly the placeholders of its source.
 2. A translation that's accepted or served has every plural branch configured for its language.
@@ -10,6 +13,8 @@
 7. Only a team's members can read or change its catalogs.
 8. A reader who'd see the count in the source never gets a wide form's branch without it, unless the answer shows it elsewhere.
 9. An accepted translation has exactly the tags of its source, and no reader loses one.
+10. While a language needs review, no translation is accepted unless two different translators have each sent that very text for that job.
+11. Only an admin, or a member of a team that's being served a translation, can take it back.
 
 ## Other rules
 Matching
@@ -22,7 +27,7 @@ Matching
 
 Accepted translations
 - If a language gains a plural form, its translations that lack the form stop being served, and go back in the queue.
-- Otherwise a translation isn't checked again, whether the check gets stricter, its language loses a form, or `wide_forms` changes, which opens no job. So one that would be refused today, even for a lost count or an added script, is served until an admin retracts it.
+- Otherwise a translation isn't checked again, whether the check gets stricter, its language loses a form, or `wide_forms` changes, which opens no job. So one that would be refused today, even for a lost count or an added script, is served until an admin retracts it or a team reports it.
 
 Answers
 - A placeholder's type, style and offset are part of it, and a plural's `#` is a placeholder, with that offset. Placeholders may move and repeat, even into a branch where the source doesn't have them, so a form should pass every argument in every case.
@@ -37,10 +42,23 @@ Answers
 
 Jobs
 - A translator holds one job in a language at a time. Claiming again returns the same one, and renews it.
-- Jobs go out oldest first, and a released one goes to the back.
+- Reported jobs go out first, in the order of their reports, and then the rest, oldest first. A released job goes to the very back, even a reported one, whether it was given back, its draft was rejected or its holder lost the language. A draft or a lapsed claim doesn't move it.
 - After an hour another translator may take a job. Until one does, its holder can still answer.
 - A job that no catalog needs any more is withdrawn, even if it's claimed, and an answer to it gets 404.
 - Someone who loses a language loses their job in it at once.
+
+Review
+- Every answer is checked under the present forms and glossary, with its own waivers, even one that repeats a draft. A refused one changes nothing.
+- Where review is needed, an answer that passes is accepted if the job's draft is another translator's, and has the same text, byte for byte. Otherwise it replaces the draft, and frees the job. A draft that was replaced or rejected counts for nothing.
+- A draft is never served, reused or suggested. It outlasts a release, a lapsed claim, its author's rights and a change to the forms or the glossary, and goes when its job is withdrawn.
+- A draft's `waived_terms` are the required terms that it lacked when it was sent, spelled as the glossary had them then.
+- Where review is needed, a claim passes over the jobs whose draft the caller wrote, and doesn't slow down as those pile up.
+- If review is switched off, drafts still wait and are `in_review`, but their authors may be handed them, and any answer that passes is accepted. An author who holds such a job when it's switched on again keeps it, and claiming again returns it, but they can't approve it.
+
+Rejections and reports
+- A job's `feedback` is the text that was last rejected or reported, and the reason. It stays until the job is done or withdrawn. An admin's retraction gives none.
+- A report takes a translation back from every team, and only if that very text is now served for the key. Translators aren't told the team or the key, but they see the reason as it was written.
+- A bad reason gets 400 even if the request would also be refused for something else.
 
 Glossary and suggestions
 - An answer that lacks a required term is refused, unless the translator waives that term by name.
@@ -57,6 +75,7 @@ Limits
 - A catalog may have 24 languages, 20,000 messages times languages, and a body of 1 MiB. A team may have 1,000 catalogs.
 - There's no quota in bytes. The largest catalog takes about 75 MB of memory with its jobs, so a team can fill the server long before it has 1,000, and then nobody can submit or answer.
 - A key may have 200 bytes, a context 1,000, a source 4,000 and an answer 32,000. A source or an answer can't be blank, or have characters below the space other than tabs and line breaks.
+- A reason may have 1,000 bytes, and can't be blank.
 - A message may have 500 placeholders, not counting its tags, and 500 branches, nested 8 deep. That goes for answers too, so a source with over 80 different plurals can't be put into a language with six forms.
 - A fetch that needs over 256 MiB of memory gets 507, as one of 20,000 of the longest answers would.
 - A term may have 50 translations, and each may have 200 bytes, as may the term.
