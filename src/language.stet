@@ -18,5 +18,9 @@ pub type PluralForm = zero | one | two | few | many | other
 pub PluralForm is Json
 
 // A wide form is a `zero`, `one` or `two` that covers more than one number, as Ukrainian's `one`
-// covers 1, 21 and 31.
-pub data Language { plural_forms: List<PluralForm>, wide_forms: List<PluralForm> = [] }
+// covers 1, 21 and 31. If it needs review, an answer is only accepted once two translators send it.
+pub data Language {
+  plural_forms: List<PluralForm>,
+  wide_forms: List<PluralForm> = [],
+  needs_review: Bool = false,
+}

@@ -21,6 +21,7 @@ data LanguageView is Json {
   language: Text,
   plural_forms: List<PluralForm>,
   wide_forms: List<PluralForm>,
+  needs_review: Bool,
 }
 
 fn view(tag: Str, language: Language) -> LanguageView {
@@ -28,6 +29,7 @@ fn view(tag: Str, language: Language) -> LanguageView {
     language: tag,
     plural_forms: language.plural_forms,
     wide_forms: language.wide_forms,
+    needs_review: language.needs_review,
   }
 }
 
@@ -41,9 +43,16 @@ fn list(_: SignedIn<Text>, request: Request) -> LanguageList {
 
 type PluralForms = List<PluralForm> where it.has(:other), "must include other"
 
-data LanguageSettings is Json { plural_forms: PluralForms, wide_forms: List<PluralForm> = [] }
+// If `needs_review` is left out, it stays as it was.
+data LanguageSettings {
+  plural_forms: PluralForms,
+  wide_forms: List<PluralForm> = [],
+  needs_review: Bool?,
+}
   where wide_forms.all(form => form is :zero | :one | :two and plural_forms.has(form)),
     "wide_forms may only have the language's zero, one and two"
+
+LanguageSettings is Json { null_is_none = false }
 
 fn configure(
   admin: Staff<Text>,
@@ -51,17 +60,18 @@ fn configure(
   language: Tag,
   wanted: LanguageSettings,
 ) -> Response {
-  configured = Language {
-    plural_forms: PluralForm.all.filter(form => wanted.plural_forms.has(form)),
-    wide_forms: PluralForm.all.filter(form => wanted.wide_forms.has(form)),
-  }
-
   database.write(request, admin, (state, tx) => {
     // Otherwise pt-br and pt-BR would be two languages, each with its own queue.
     if state.languages.all()
         .keys()
         .any(tag => tag != language and tag.equals_no_case_ascii(language)) {
       fail error.conflict("that language exists with other capitals", code: "other_spelling")
+    }
+
+    configured = Language {
+      plural_forms: PluralForm.all.filter(form => wanted.plural_forms.has(form)),
+      wide_forms: PluralForm.all.filter(form => wanted.wide_forms.has(form)),
+      needs_review: wanted.needs_review else state.languages.get(language)?.needs_review else false,
     }
 
     queue.set_language(edit state, edit tx, language, configured)

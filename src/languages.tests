@@ -9,7 +9,8 @@ with scenarios
 test "an admin configures a language, and its forms are put in order" {
   with_server(() => {
     reply = log_in("admin").put("/languages/cy", `{"plural_forms":["other","two","zero","two"]}`)
-    expect reply.body == `{"language":"cy","plural_forms":["zero","two","other"],"wide_forms":[]}`
+    expect reply.body
+      == `{"language":"cy","plural_forms":["zero","two","other"],"wide_forms":[],"needs_review":false}`
     expect sign_up("ann").get("/languages").json_at("languages.0") == reply.body
   })
 }
@@ -62,6 +63,37 @@ test "only a language's own zero, one and two can be wide, and none is unless it
 
     _ = admin.put("/languages/uk", `{"plural_forms":["one","few","many","other"]}`)
     expect admin.get("/languages").json_at("languages.3.wide_forms") == "[]"
+  })
+}
+
+fn german_with(needs_review: Str) -> Text {
+  `{"plural_forms":["one","other"],"needs_review":` + needs_review + `}`
+}
+
+test "whether a language needs review is listed, comes with a job, and stays unless it's sent" {
+  with_server(() => {
+    admin = log_in("admin")
+    expect admin.put("/languages/de", german_with("true")).json_at("needs_review") == "true"
+    _ = submit_texts(join_team("ann", "tax"), [("a", "Send")], ["de", "fr"])
+    tim = join_translators("tim", ["de", "fr"])
+    for _ in 0..2 {
+      expect admin.put("/languages/de", `{"plural_forms":["one","other"]}`).json_at("needs_review")
+        == "true"
+      listed = tim.get("/languages")
+      expect listed.json_at("languages.0.needs_review") == "true"
+      expect listed.json_at("languages.1.needs_review") == "false"
+      expect claim_job(tim, "de").json_at("needs_review") == "true"
+      expect claim_job(tim, "fr").json_at("needs_review") == "false"
+      kill()
+      start([])
+    }
+
+    for wrong in [`"yes"`, `"false"`, "0", "null"] {
+      expect admin.put("/languages/de", german_with(wrong)).status() == 400
+    }
+
+    expect tim.get("/languages").json_at("languages.0.needs_review") == "true"
+    expect admin.put("/languages/de", german_with("false")).json_at("needs_review") == "false"
   })
 }
 

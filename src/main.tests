@@ -163,6 +163,9 @@ fn set_up_customer(name: Str) -> Customer {
     expect admin.put("/languages/cy", "\{\"plural_forms\":[\"{form}\",\"other\"]}").status() == 200
   }
 
+  expect admin.put("/languages/cy", `{"plural_forms":["other"],"needs_review":true}`).status()
+    == 200
+
   wrong = claim_job(translator, "pl")
   expect send_answer(translator, wrong.text_at("id"), "Źle", "pl").status() == 204
   source = json.object().put("text", wrong.text_at("text")).put("context", wrong.text_at("context"))

@@ -49,6 +49,7 @@ data Brief is Json {
   placeholders: List<Text>,
   plural_forms: List<PluralForm>,
   wide_forms: List<PluralForm>,
+  needs_review: Bool,
   glossary: List<TermView>,
   suggestions: List<Suggestion>,
 }
@@ -75,6 +76,7 @@ fn brief(state: State, id: Str, job: Job) -> Brief {
     placeholders: Set.of(source.occurrences.map(it => it.placeholder.spelling())).keys(),
     plural_forms: language.plural_forms,
     wide_forms: language.wide_forms,
+    needs_review: language.needs_review,
     glossary: glossary.required_terms(state, job.language, source).map(glossary.view),
     suggestions: suggestions.closest(state, job.language, job.source),
   }
