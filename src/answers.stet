@@ -8,10 +8,11 @@ import ./access
 import ./catalog { Context, Source, SourceText }
 import ./glossary
 import ./language { Tag }
+import ./leases
 import ./message
 import ./queue
 import ./refusal { Mistake }
-import ./state { database, Job, State }
+import ./state { database, Draft, Job, Term }
 import ./translation { AnswerText, Rejected }
 
 pub fn add_routes(edit router: http.Router<Text>) {
@@ -26,7 +27,8 @@ pub fn add_routes(edit router: http.Router<Text>) {
 // `waived_terms` are the glossary's terms that don't apply here, as when "permit" is a verb.
 data Answer is Json { text: AnswerText, waived_terms: List<Text> = [] }
 
-// A refused answer changes nothing, so the translator still holds the job and can try again.
+// A refused answer changes nothing, so the translator still holds the job and can try again. One
+// that still needs another translator's approval gets 202.
 fn answer(
   caller: SignedIn<Text>,
   request: Request,
@@ -35,8 +37,15 @@ fn answer(
   sent: Answer,
 ) -> Response {
   database.write(request, caller, (state, tx) => {
-    // Unless it's refused, the text that was sent is now the translation of that job's source.
-    claim if succeeds and result.status < 400 {
+    // After a 202, the text that was sent is that job's draft, and no translation has changed.
+    claim if succeeds and result.status == 202 {
+      state.jobs.row(id)?.draft is some(draft)
+        and draft.text == sent.text
+        and identical(state.translations, (old state).translations)
+    }
+
+    // Otherwise, unless it's refused, that text is now the translation of the job's source.
+    claim if succeeds and result.status < 400 and result.status != 202 {
       (old state).jobs.row(id) is some(job)
         and state.translations.row((language, job.source)) is some(saved)
         and saved.text == sent.text
@@ -52,21 +61,32 @@ fn answer(
       })
     }
 
-    mistakes = glossary_mistakes(state, held.job, sent)
-    if not mistakes.is_empty() { return refuse(mistakes) }
+    parsed = message.parse(sent.text) catch _ { panic("an accepted answer can be parsed") }
+    required = glossary.required_terms(state, language, source.parsed())
+    unused = glossary.unused_terms(required, parsed, sent.waived_terms)
+    if not unused.is_empty() { return refuse(unused.map(missing_term)) }
+
+    if configured.needs_review and not is_approval(held.job, tx.user_id, sent.text) {
+      waived_terms = glossary.unused_terms(required, parsed, []).map(term => term.spelling)
+      draft = Draft { author: tx.user_id, text: sent.text, waived_terms }
+      leases.leave_draft(edit state, held, draft)
+      return http.empty(202)
+    }
 
     queue.finish_job(edit state, held, accepted)
     http.empty(204)
   })
 }
 
-fn glossary_mistakes(state: State, job: Job, sent: Answer) -> List<Mistake> {
-  parsed = message.parse(sent.text) catch _ { panic("an accepted answer can be parsed") }
-  required = glossary.required_terms(state, job.language, job.source.parsed())
-  glossary.unused_terms(required, parsed, sent.waived_terms).map(term => Mistake {
+fn is_approval(job: Job, member_id: Str, text: Str) -> Bool {
+  job.draft is some(draft) and draft.author != member_id and draft.text == text
+}
+
+fn missing_term(term: Term) -> Mistake {
+  Mistake {
     code: "missing_term",
     message: "translate \"{term.spelling}\" as \"{term.translations[0]}\", or waive it",
-  })
+  }
 }
 
 fn refuse(mistakes: List<Mistake>) -> Response {

@@ -1,6 +1,6 @@
 // Gives each job to one translator at a time.
-import ./access { Translator }
-import ./state { Job, Lease, State }
+import ./access { HeldJob, Translator }
+import ./state { Draft, Job, Lease, State }
 
 pub const lease_time = 1h
 
@@ -31,6 +31,11 @@ pub fn release(edit state: State, id: Str, now: Moment) {
     job.lease = none
     job.queued_at = now
   })
+}
+
+// Frees a job for another translator to review, in the same place in the queue.
+pub fn leave_draft(edit state: State, held: HeldJob, take draft: Draft) {
+  state.jobs.put(held.id, Job { ..held.job, lease: none, draft })
 }
 
 // Releases what a person holds in the languages that they no longer translate into.

@@ -5,7 +5,7 @@ import server/store
 import ./catalog { Catalog, Source }
 import ./invariants { asks_for, has_job, is_job_for, is_needed, is_translated }
 import ./language { Language, PluralForm, Tag }
-import ./translation { Translation }
+import ./translation { AnswerText, Translation }
 
 pub const admin_role = 1
 
@@ -53,8 +53,18 @@ pub CatalogIndexes is store.Indexes<(Text, Text), Catalog> {
 // still theirs to answer.
 pub data Lease { translator: Text, until: Moment }
 
+// An answer that passed its checks, and waits for a second translator to send the same text.
+// `waived_terms` are the required terms that it lacked.
+pub data Draft { author: Text, text: AnswerText, waived_terms: List<Text> }
+
 // A translation that's waiting to be made. The row is removed when it's done or no longer needed.
-pub data Job { language: Text, source: Source, queued_at: Moment, lease: Lease? = none }
+pub data Job {
+  language: Text,
+  source: Source,
+  queued_at: Moment,
+  lease: Lease? = none,
+  draft: Draft? = none,
+}
 
 pub fn Job.is_leased(self, now: Moment) -> Bool { @lease is some(lease) and now < lease.until }
 
@@ -218,6 +228,22 @@ pub State is saved_state.Stored {
       tx.keeps_rule("a translation is its job's holder's answer, and fits its source", only_answers)
     proved require kept_only_answers
 
+    own_drafts = jobs.all_changes(before.jobs, (_, old_job, new_job) => {
+      new_job is not some(job) or is_fair_draft(old_job, job.draft, tx.user_id)
+    })
+
+    kept_own_drafts = tx.keeps_rule("a draft is the work of its job's holder", own_drafts)
+    proved require kept_own_drafts
+
+    reviewed = translations.all_changes(before.translations, ((language, source), _, row) => {
+      row is not some(saved)
+        or before.languages.get(language)?.needs_review != true
+        or before.has_draft_by_another(language, source, saved.text, tx.user_id)
+    })
+
+    kept_reviewed = tx.keeps_rule("under review, two translators have sent a translation", reviewed)
+    proved require kept_reviewed
+
     removed_by_admin =
       translations.all_changes(before.translations, (_, _, row) => row is not none or is_admin)
     kept_removed_by_admin = tx.keeps_rule("only an admin retracts a translation", removed_by_admin)
@@ -247,6 +273,24 @@ fn State.is_answer_to_own_job(
   saved == (translation.accept(source, saved.text, configured, member_id, when) catch _ {
     return false
   })
+}
+
+fn State.has_draft_by_another(
+  self,
+  language: Str,
+  source: Source,
+  text: Str,
+  member_id: Str,
+) -> Bool {
+  id = @job_id(language, source) else return false
+  @jobs.get(id)?.draft is some(draft) and draft.text == text and draft.author != member_id
+}
+
+// Only a job's holder may change its draft, and only to one of their own, or to none.
+fn is_fair_draft(before: Job?, draft: Draft?, member_id: Str) -> Bool {
+  was = before else return draft is none
+  draft == was.draft
+    or (was.is_held_by(member_id) and (draft is not some(new) or new.author == member_id))
 }
 
 fn is_fair_edit(

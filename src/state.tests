@@ -27,8 +27,12 @@ fn sample_state() -> State {
 }
 
 // Returns whether the rules let `user_id` make this edit to the sample state.
-fn is_allowed(user_id: Str, make_edit: fn(edit State), now: Moment = Moment.epoch()) -> Bool {
-  before = sample_state()
+fn is_allowed(
+  user_id: Str,
+  make_edit: fn(edit State),
+  now: Moment = Moment.epoch(),
+  before: State = sample_state(),
+) -> Bool {
   role = if user_id == "admin" { admin_role } else { 0 }
   var after = copy before, tx = saved_state.fake_tx(user_id, now, role)
   make_edit(edit after)
@@ -121,6 +125,51 @@ test "a translation is saved only by its job's holder, and only if it fits that 
   expect not may_translate(each("uma", "admin"), hello, checked_as: hello)
   expect not may_translate("tim", "Age", checked_as: "Age")
   expect not may_translate("tim", "No job", checked_as: "No job")
+}
+
+fn draft_by(author: Str, text: AnswerText = `Salut {name}`) -> Draft {
+  Draft { author, text, waived_terms: [] }
+}
+
+// Tim holds the job `held`, which has this draft, and French needs review.
+fn under_review(draft: Draft?) -> State {
+  var state = sample_state()
+  state.languages.put("fr", Language { plural_forms: [:one, :other], needs_review: true })
+  _ = state.jobs.update("held", row => row.draft = draft)
+  state
+}
+
+fn may_set_draft(user: Str, draft: Draft?) -> Bool {
+  is_allowed(
+    user,
+    state => _ = state.jobs.update("held", row => {
+      row.draft = draft
+      row.lease = none
+    }),
+    before: under_review(draft_by("val")),
+  )
+}
+
+test "a draft is changed only by its job's holder, and never in another's name" {
+  expect may_set_draft("tim", each(some(draft_by("tim")), none))
+  expect not may_set_draft("tim", each(draft_by("uma"), draft_by("val", `Bonjour {name}`)))
+  expect not may_set_draft("admin", each(some(draft_by("admin")), none))
+  expect may_set_draft("admin", draft_by("val"))
+  expect not is_allowed("tim", state => state.jobs.put("new", Job {
+    ..job("Town"),
+    draft: draft_by("tim"),
+  }))
+}
+
+test "under review, a translation is saved only over another translator's draft of that text" {
+  source = Source { text: `Hello {name}` }
+  row = translation.accept(source, `Salut {name}`, japanese, "tim", Moment.epoch())
+  draft = each(some(draft_by("uma")), draft_by("tim"), draft_by("uma", `Salut  {name}`), none)
+  expect is_allowed(
+    "tim",
+    state => state.translations.put(("fr", source), row),
+    before: under_review(draft),
+  ) == (draft == draft_by("uma"))
 }
 
 test "only an admin retracts a translation" {

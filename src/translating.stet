@@ -16,7 +16,7 @@ pub fn add_routes(edit router: http.Router<Text>) {
   router.write("POST /languages/:language/jobs/:id/release", release)
 }
 
-data JobSummary is Json { id: Text, context: Text, text: Text, is_claimed: Bool }
+data JobSummary is Json { id: Text, context: Text, text: Text, is_claimed: Bool, has_draft: Bool }
 
 data JobPage { total: Int, jobs: List<JobSummary>, next: Text? }
 JobPage is Json { writes_null = true }
@@ -32,6 +32,7 @@ fn list(caller: SignedIn<Text>, request: Request, language: Tag, paging: Paging)
         context: job.source.context,
         text: job.source.text,
         is_claimed: job.is_leased(now),
+        has_draft: job.draft is not none,
       }
     })
 
@@ -40,8 +41,10 @@ fn list(caller: SignedIn<Text>, request: Request, language: Tag, paging: Paging)
   })
 }
 
+data DraftView is Json { text: Text, waived_terms: List<Text> }
+
 // All that a translator needs to do a job.
-data Brief is Json {
+data Brief {
   id: Text,
   context: Text,
   text: Text,
@@ -52,7 +55,10 @@ data Brief is Json {
   needs_review: Bool,
   glossary: List<TermView>,
   suggestions: List<Suggestion>,
+  draft: DraftView?,
 }
+
+Brief is Json { writes_null = true }
 
 // Claiming again returns the same job, so this needs no idempotency key. The brief is put together
 // after the change, so that other writers don't wait for the search for suggestions.
@@ -79,6 +85,7 @@ fn brief(state: State, id: Str, job: Job) -> Brief {
     needs_review: language.needs_review,
     glossary: glossary.required_terms(state, job.language, source).map(glossary.view),
     suggestions: suggestions.closest(state, job.language, job.source),
+    draft: job.draft.map(draft => DraftView { text: draft.text, waived_terms: draft.waived_terms }),
   }
 }
 

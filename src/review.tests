@@ -1,0 +1,207 @@
+// Scenes in a language that needs review.
+import json
+import server/scenarios { Reply, TestClient, hour, kill, start, wait }
+import ./main {
+  claim_job, grant, join_team, join_translators, log_in, send_answer, submit_texts, translate,
+  with_server,
+}
+
+with scenarios
+
+// Ann is in the team tax, and Bob is in home. Tim and Una translate into German and French.
+data Cast { ann: TestClient, bob: TestClient, tim: TestClient, una: TestClient }
+
+// Runs a scene in which German needs review, and French doesn't.
+fn with_review(scene: fn(Cast)) {
+  with_server(() => {
+    set_german(needs_review: true)
+    scene(Cast {
+      ann: join_team("ann", "tax"),
+      bob: join_team("bob", "home"),
+      tim: join_translators("tim", ["de", "fr"]),
+      una: join_translators("una", ["de", "fr"]),
+    })
+  })
+}
+
+fn set_german(needs_review: Bool, forms: List<Text> = ["one", "other"]) {
+  body = json.object().put("plural_forms", forms).put("needs_review", needs_review).finish()
+  expect log_in("admin").put("/languages/de", body).status() == 200
+}
+
+const home_form = "/teams/home/catalogs/form"
+const german = "/teams/tax/catalogs/form/de"
+const queue = "/languages/de/jobs"
+
+// Claims the next German job, which has to be for `source`, and returns its id.
+fn take_job(translator: TestClient, source: Str) -> Text {
+  job = claim_job(translator, "de")
+  expect job.text_at("text") == source
+  job.text_at("id")
+}
+
+// The same, and leaves a draft for it.
+fn draft(translator: TestClient, source: Str, text: Str) -> Text {
+  id = take_job(translator, source)
+  expect send_answer(translator, id, text, "de").status() == 202
+  id
+}
+
+fn send_waiving(translator: TestClient, id: Str, text: Str, terms: List<Text>) -> Reply {
+  body = json.object().put("text", text).put("waived_terms", terms).finish()
+  translator.post("{queue}/{id}/answer", body)
+}
+
+test "a language that needs no review serves an answer at once" {
+  with_review(cast => {
+    _ = submit_texts(cast.ann, [("send", "Send")], ["fr"])
+    translate(cast.tim, "Send", "Envoyer")
+    fetched = cast.ann.get("/teams/tax/catalogs/form/fr")
+    expect fetched.json_at("messages") == `{"send":"Envoyer"}`
+  })
+}
+
+test "a draft is served to nobody until a second translator sends the same text" {
+  with_review(cast => {
+    Cast { ann, bob, tim, una } = cast
+    _ = submit_texts(ann, [("send", "Send")], ["de"])
+    expect claim_job(tim, "de").json_at("draft") == "null"
+    expect tim.get(queue).json_at("jobs.0.has_draft") == "false"
+    id = draft(tim, "Send", "Senden")
+    expect submit_texts(bob, [("go", "Send")], ["de"], home_form).int_at("jobs_opened") == 0
+    for (fetched, keys) in [(ann.get(german), `["send"]`), (bob.get("{home_form}/de"), `["go"]`)] {
+      expect fetched.json_at("messages") == `{}` and fetched.json_at("missing") == keys
+    }
+
+    listed = tim.get(queue)
+    expect listed.int_at("total") == 1
+    expect listed.json_at("jobs.0.has_draft") == "true"
+    expect listed.json_at("jobs.0.is_claimed") == "false"
+
+    kill()
+    start([])
+    job = claim_job(una, "de")
+    expect job.text_at("id") == id and job.json_at("draft") == `{"text":"Senden","waived_terms":[]}`
+    expect send_answer(una, id, "Senden", "de").status() == 204
+    expect ann.get(german).text_at("messages.send") == "Senden"
+    expect bob.get("{home_form}/de").text_at("messages.go") == "Senden"
+  })
+}
+
+test "another text replaces the draft, which outlasts its author's rights" {
+  with_review(cast => {
+    Cast { ann, tim, una, .. } = cast
+    _ = submit_texts(ann, [("send", "Send")], ["de"])
+    id = draft(tim, "Send", "Sendn")
+    expect draft(una, "Send", "Senden") == id
+    late = send_answer(tim, id, "Senden", "de")
+    expect late.status() == 409 and late.text_at("error") == "not_claimed"
+
+    grant("una", languages: ["fr"])
+    expect claim_job(tim, "de").text_at("draft.text") == "Senden"
+    translate(tim, "Send", "Senden", "de")
+    expect ann.get(german).text_at("messages.send") == "Senden"
+  })
+}
+
+test "only the very same bytes approve a draft, and one that was replaced counts for nothing" {
+  near = each("Grüße ", "grüße", "Gru\u{308}ße")
+  with_review(cast => {
+    _ = submit_texts(cast.ann, [("a", "Regards")], ["de"])
+    _ = draft(cast.tim, "Regards", "Grüße")
+    _ = draft(cast.una, "Regards", near)
+    _ = draft(join_translators("val", ["de"]), "Regards", "Grüße")
+    expect cast.ann.get(german).json_at("missing") == `["a"]`
+  })
+}
+
+test "an approval is checked under the present forms and glossary, with its own waivers" {
+  with_review(cast => {
+    Cast { ann, tim, una, .. } = cast
+    source = `{n, plural, one {# permit} other {# permits}}`
+    text = `{n, plural, one {# Schein} other {# Scheine}}`
+    term = `{"translations":["Erlaubnis"]}`
+    expect log_in("admin").put("/languages/de/glossary/permit", term).status() == 200
+    _ = submit_texts(ann, [("a", source)], ["de"])
+    id = take_job(tim, source)
+    expect send_waiving(tim, id, text, ["PERMIT", "tax"]).status() == 202
+    expect claim_job(una, "de").json_at("draft.waived_terms") == `["permit"]`
+
+    unwaived = send_waiving(una, id, text, [])
+    expect unwaived.status() == 422 and unwaived.text_at("problems.0.code") == "missing_term"
+    set_german(needs_review: true, ["one", "many", "other"])
+    expect send_waiving(una, id, text, ["permit"]).status() == 422
+    set_german(needs_review: true)
+    expect send_waiving(una, id, text, ["permit"]).status() == 204
+  })
+}
+
+test "a draft's waived terms are those that it lacked when it was sent" {
+  with_review(cast => {
+    (admin, glossary) = (log_in("admin"), "/languages/de/glossary")
+    _ = admin.put("{glossary}/Permit", `{"translations":["Erlaubnis"]}`)
+    _ = admin.put("{glossary}/tax", `{"translations":["Steuer"]}`)
+    _ = submit_texts(cast.ann, [("a", "Send tax permit")], ["de"])
+    id = take_job(cast.tim, "Send tax permit")
+    expect send_waiving(cast.tim, id, "Steuerschein senden", ["tax", "permit"]).status() == 202
+
+    _ = admin.delete("{glossary}/permit")
+    _ = admin.put("{glossary}/send", `{"translations":["schicken"]}`)
+    expect claim_job(cast.una, "de").json_at("draft.waived_terms") == `["Permit"]`
+  })
+}
+
+test "a draft outlasts a release and a lapsed claim, and isn't suggested for another job" {
+  with_review(cast => {
+    Cast { ann, tim, una, .. } = cast
+    _ = submit_texts(ann, [("a", "Send"), ("b", "Send it")], ["de"])
+    id = draft(tim, "Send", "Senden")
+    expect take_job(una, "Send") == id
+    wait(2 * hour)
+    val = join_translators("val", ["de"])
+    expect claim_job(val, "de").text_at("draft.text") == "Senden"
+    expect val.post("{queue}/{id}/release", "").status() == 204
+
+    other = claim_job(val, "de")
+    expect other.text_at("text") == "Send it" and other.json_at("suggestions") == "[]"
+    translate(una, "Send", "Senden", "de")
+  })
+}
+
+test "a draft goes when its job is withdrawn" {
+  with_review(cast => {
+    Cast { ann, tim, una, .. } = cast
+    _ = submit_texts(ann, [("send", "Send")], ["de"])
+    id = draft(tim, "Send", "Senden")
+    expect take_job(una, "Send") == id
+    _ = submit_texts(ann, [("send", "Send now")], ["de"])
+    expect send_answer(una, id, "Senden", "de").status() == 404
+    reworded = claim_job(una, "de")
+    expect reworded.json_at("draft") == "null" and reworded.json_at("suggestions") == "[]"
+
+    _ = submit_texts(ann, [("send", "Send")], ["de"])
+    restored = claim_job(una, "de")
+    expect restored.text_at("text") == "Send" and restored.json_at("draft") == "null"
+    expect ann.get(german).json_at("messages") == `{}`
+  })
+}
+
+test "with review switched off a draft still waits, and any answer that passes is accepted" {
+  with_review(cast => {
+    Cast { ann, tim, .. } = cast
+    _ = submit_texts(ann, [("send", "Send")], ["de"])
+    id = draft(tim, "Send", "Senden")
+    set_german(needs_review: false)
+    expect ann.get(german).json_at("missing") == `["send"]`
+    expect take_job(tim, "Send") == id
+
+    set_german(needs_review: true)
+    expect send_answer(tim, id, "Senden", "de").status() == 202
+    expect ann.get(german).json_at("messages") == `{}`
+
+    set_german(needs_review: false)
+    translate(tim, "Send", "Senden", "de")
+    set_german(needs_review: true)
+    expect ann.get(german).text_at("messages.send") == "Senden"
+  })
+}
