@@ -5,21 +5,46 @@ import ./state { Draft, Job, Lease, State }
 pub const lease_time = 1h
 
 // Returns the job that the translator already has in their language, so that a retry can't take a
-// second one, or else the longest-waiting job that's free. Either way, it's theirs for
+// second one, or else the first in the queue that they may take. Either way, it's theirs for
 // `lease_time`.
 pub fn assign(edit state: State, translator: Translator, now: Moment) -> (Text, Job)? {
   id = try (state.job_held_by(translator.id, translator.language)
-    else first_free(state, translator.language, now))
+    else first_available(state, translator, now))
   var job = state.jobs.get(id) else panic("an index names a job that doesn't exist")
   job.lease = Lease { translator: translator.id, until: now + lease_time }
   state.jobs.put(id, job)
   (id, job)
 }
 
-// This passes over at most one job for each of the language's translators.
-fn first_free(state: State, language: Str, now: Moment) -> Text? {
-  for row in state.jobs.all_by(it => it.queue).under(language) {
-    if not row.value().is_leased(now) { return row.key() }
+// Nobody reviews their own draft. Comparing the first free job of each author leaves the
+// translator's out without reading them, however many there are.
+fn first_available(state: State, translator: Translator, now: Moment) -> Text? {
+  language = translator.language
+  needs_review = state.language(language).needs_review
+  (_, id) = try authors(state, language)
+    .filter(author => not (needs_review and author == translator.id))
+    .filter_map(author => first_free(state, language, author, now))
+    .min()
+  id
+}
+
+// Returns each author in `queue_by_author`, and makes one lookup for each.
+fn authors(state: State, language: Str) -> List<Text> {
+  var found = List<Text>()
+  loop {
+    var rest = state.jobs.all_by(it => it.queue_by_author).under(language)
+    if found.last() is some(author) { rest = rest.after((language, author)) }
+    row = rest.next() else return found
+    found.push(row.walk_key().1)
+  }
+}
+
+// Returns the job's place in the queue, which ends with its id. This passes over at most one job
+// for each of the language's translators.
+fn first_free(state: State, language: Str, author: Str, now: Moment) -> (Moment, Text)? {
+  for row in state.jobs.all_by(it => it.queue_by_author).under((language, author)) {
+    job = row.value()
+    if not job.is_leased(now) { return (job.queued_at, row.key()) }
   }
 
   none

@@ -163,8 +163,10 @@ fn set_up_customer(name: Str) -> Customer {
     expect admin.put("/languages/cy", "\{\"plural_forms\":[\"{form}\",\"other\"]}").status() == 200
   }
 
-  expect admin.put("/languages/cy", `{"plural_forms":["other"],"needs_review":true}`).status()
-    == 200
+  for needs_review in [true, false] {
+    body = json.object().put("plural_forms", ["other"]).put("needs_review", needs_review).finish()
+    expect admin.put("/languages/cy", body).status() == 200
+  }
 
   wrong = claim_job(translator, "pl")
   expect send_answer(translator, wrong.text_at("id"), "Źle", "pl").status() == 204

@@ -1,5 +1,6 @@
 // Scenes in a language that needs review.
 import json
+import tasks
 import server/scenarios { Reply, TestClient, hour, kill, start, wait }
 import ./main {
   claim_job, grant, join_team, join_translators, log_in, send_answer, submit_texts, translate,
@@ -77,6 +78,7 @@ test "a draft is served to nobody until a second translator sends the same text"
     expect listed.int_at("total") == 1
     expect listed.json_at("jobs.0.has_draft") == "true"
     expect listed.json_at("jobs.0.is_claimed") == "false"
+    expect claim_job(tim, "de").status() == 204
 
     kill()
     start([])
@@ -94,6 +96,7 @@ test "another text replaces the draft, which outlasts its author's rights" {
     _ = submit_texts(ann, [("send", "Send")], ["de"])
     id = draft(tim, "Send", "Sendn")
     expect draft(una, "Send", "Senden") == id
+    expect claim_job(una, "de").status() == 204
     late = send_answer(tim, id, "Senden", "de")
     expect late.status() == 409 and late.text_at("error") == "not_claimed"
 
@@ -168,6 +171,40 @@ test "a draft outlasts a release and a lapsed claim, and isn't suggested for ano
   })
 }
 
+test "a claim passes over the caller's own drafts, and otherwise keeps to the queue's order" {
+  with_review(cast => {
+    Cast { ann, tim, una, .. } = cast
+    texts: List<Text> = ["A", "B", "C", "D", "E"]
+    _ = submit_texts(ann, texts.map(text => (copy text, copy text)), ["de"])
+    for text in texts[..4] { _ = draft(tim, text, "von Tim") }
+    for text in texts[..3] { _ = draft(una, text, "von Una") }
+    _ = draft(tim, "A", "von Tim")
+
+    // The drafts are now Tim's, Una's, Una's and Tim's, and E has none.
+    _ = take_job(tim, "B")
+    _ = take_job(join_translators("val", ["de"]), "A")
+    _ = take_job(una, "D")
+    _ = take_job(join_translators("wes", ["de"]), "C")
+    _ = take_job(join_translators("xia", ["de"]), "E")
+  })
+}
+
+test "translators who answer at the same time can't approve their own drafts" {
+  with_review(cast => {
+    _ = submit_texts(cast.ann, [("send", "Send")], ["de"])
+    id = take_job(cast.tim, "Send")
+    replies = simulate(only: [], () => tasks.map_index(4, i => match i {
+      0 | 1 => send_answer(cast.tim, id, "Senden", "de")
+      2 => claim_job(cast.tim, "de")
+      else => claim_job(cast.una, "de")
+    }))
+
+    expect replies[..2].map(reply => reply.status()).sorted() == [202, 409]
+    expect cast.ann.get(german).json_at("missing") == `["send"]`
+    translate(cast.una, "Send", "Senden", "de")
+  })
+}
+
 test "a draft goes when its job is withdrawn" {
   with_review(cast => {
     Cast { ann, tim, una, .. } = cast
@@ -196,6 +233,7 @@ test "with review switched off a draft still waits, and any answer that passes i
     expect take_job(tim, "Send") == id
 
     set_german(needs_review: true)
+    expect take_job(tim, "Send") == id
     expect send_answer(tim, id, "Senden", "de").status() == 202
     expect ann.get(german).json_at("messages") == `{}`
 

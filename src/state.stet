@@ -75,6 +75,8 @@ pub fn Job.is_held_by(self, member_id: Str) -> Bool {
 pub data JobIndexes {
   source: store.Index<(Text, Source)>,
   queue: store.Index<(Text, Moment)>,
+  // The queue again, split by who wrote each job's draft. Jobs without one are under "".
+  queue_by_author: store.Index<(Text, Text, Moment)>,
   holder: store.Index<(Text, Text)>,
 }
 
@@ -82,6 +84,7 @@ pub JobIndexes is store.Indexes<Text, Job> {
   fn add_keys(edit self, _id: Text, job: Job) {
     @source.add_unique((job.language, job.source))
     @queue.add((job.language, job.queued_at))
+    @queue_by_author.add((job.language, job.draft?.author else "", job.queued_at))
     if job.lease is some(lease) { @holder.add_unique((lease.translator, job.language)) }
   }
 }
