@@ -33,6 +33,12 @@ pub spec fn has_job(state: State, task: Task) -> Bool {
   any id: Text { is_job_for(state, id, task) }
 }
 
+pub spec fn is_drafted(state: State, task: Task) -> Bool {
+  any id: Text {
+    is_job_for(state, id, task) and state.jobs.row(id)?.draft is not none
+  }
+}
+
 // No message is forgotten, and no job is for one that's translated or that nobody needs.
 pub spec fn has_right_jobs(state: State) -> Bool {
   every task: Task {

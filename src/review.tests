@@ -59,6 +59,7 @@ test "a language that needs no review serves an answer at once" {
     translate(cast.tim, "Send", "Envoyer")
     fetched = cast.ann.get("/teams/tax/catalogs/form/fr")
     expect fetched.json_at("messages") == `{"send":"Envoyer"}`
+      and fetched.json_at("in_review") == "[]"
   })
 }
 
@@ -72,6 +73,7 @@ test "a draft is served to nobody until a second translator sends the same text"
     expect submit_texts(bob, [("go", "Send")], ["de"], home_form).int_at("jobs_opened") == 0
     for (fetched, keys) in [(ann.get(german), `["send"]`), (bob.get("{home_form}/de"), `["go"]`)] {
       expect fetched.json_at("messages") == `{}` and fetched.json_at("missing") == keys
+      expect fetched.json_at("in_review") == keys
     }
 
     listed = tim.get(queue)
@@ -87,6 +89,22 @@ test "a draft is served to nobody until a second translator sends the same text"
     expect send_answer(una, id, "Senden", "de").status() == 204
     expect ann.get(german).text_at("messages.send") == "Senden"
     expect bob.get("{home_form}/de").text_at("messages.go") == "Senden"
+  })
+}
+
+test "the keys in review are those with a draft in that language, in the order of missing" {
+  with_review(cast => {
+    _ = submit_texts(cast.ann, [("x", "One"), ("y", "Two")], ["de"])
+    _ = draft(cast.tim, "One", "Eins")
+    _ = draft(cast.tim, "Two", "Zwei")
+    texts: List<(Text, Text)> = [("z", "Two"), ("b", "Three"), ("a", "One"), ("m", "Two")]
+    _ = submit_texts(cast.ann, texts, ["de", "fr"])
+    expect cast.ann.get(german).json_at("missing") == `["z","b","a","m"]`
+    expect cast.ann.get(german).json_at("in_review") == `["z","a","m"]`
+    expect cast.ann.get("/teams/tax/catalogs/form/fr").json_at("in_review") == "[]"
+
+    translate(cast.una, "One", "Eins", "de")
+    expect cast.ann.get(german).json_at("in_review") == `["z","m"]`
   })
 }
 
@@ -134,6 +152,7 @@ test "an approval is checked under the present forms and glossary, with its own 
     expect unwaived.status() == 422 and unwaived.text_at("problems.0.code") == "missing_term"
     set_german(needs_review: true, ["one", "many", "other"])
     expect send_waiving(una, id, text, ["permit"]).status() == 422
+    expect ann.get(german).json_at("in_review") == `["a"]`
     set_german(needs_review: true)
     expect send_waiving(una, id, text, ["permit"]).status() == 204
   })
@@ -230,6 +249,7 @@ test "with review switched off a draft still waits, and any answer that passes i
     id = draft(tim, "Send", "Senden")
     set_german(needs_review: false)
     expect ann.get(german).json_at("missing") == `["send"]`
+    expect ann.get(german).json_at("in_review") == `["send"]`
     expect take_job(tim, "Send") == id
 
     set_german(needs_review: true)

@@ -3,10 +3,18 @@ import error
 import json { Json }
 import ./access
 import ./catalog { Catalog }
-import ./invariants { has_job, is_translated, is_valid }
+import ./invariants { has_job, is_drafted, is_translated, is_valid }
 import ./state { State }
 
-pub data Fetched { language: Text, revision: Int, messages: Map<Text, Text>, missing: List<Text> }
+// `in_review` are the missing keys whose jobs have drafts.
+pub data Fetched {
+  language: Text,
+  revision: Int,
+  messages: Map<Text, Text>,
+  missing: List<Text>,
+  in_review: List<Text>,
+}
+
 pub Fetched is Json
 
 pub fn fetch(state: State, member_id: Str, team: Str, name: Str, language: Str) -> Fetched {
@@ -22,6 +30,7 @@ pub fn fetch(state: State, member_id: Str, team: Str, name: Str, language: Str) 
       and result.revision == saved.revision
       and identical(result.messages, assemble(state, saved, language).messages)
       and result.missing == assemble(state, saved, language).missing
+      and result.in_review == assemble(state, saved, language).in_review
   }
 
   // Each message is either served and has no job, or is missing and has one.
@@ -37,12 +46,12 @@ pub fn fetch(state: State, member_id: Str, team: Str, name: Str, language: Str) 
     fail error.not_found("the catalog doesn't have that language")
   }
 
-  Translated { messages, missing } = assemble(state, wanted, language)
-  Fetched { language, revision: wanted.revision, messages, missing }
+  Translated { messages, missing, in_review } = assemble(state, wanted, language)
+  Fetched { language, revision: wanted.revision, messages, missing, in_review }
 }
 
-// Each of the catalog's keys is in one of these.
-data Translated { messages: Map<Text, Text>, missing: List<Text> }
+// Each of the catalog's keys is in either `messages` or `missing`.
+data Translated { messages: Map<Text, Text>, missing: List<Text>, in_review: List<Text> }
 
 // Nothing is stored under a message's key, so nothing can be left over from its older wording.
 fn assemble(state: State, wanted: Catalog, language: Str) -> Translated {
@@ -60,13 +69,22 @@ fn assemble(state: State, wanted: Catalog, language: Str) -> Translated {
     wanted.messages.get(key) is some(source) and not is_translated(state, (language, source))
   }
 
-  var messages = Map<Text, Text>(), missing = List<Text>()
+  // The keys in review are just the missing ones that have a draft.
+  claim every key in result.in_review { result.missing.has(key) }
+  claim every key, source in wanted.messages {
+    result.in_review.has(key) == (result.missing.has(key) and is_drafted(state, (language, source)))
+  }
+
+  var messages = Map<Text, Text>(), missing = List<Text>(), in_review = List<Text>()
   for key, source in wanted.messages {
     match state.current_translation(language, source) {
       some(found) => messages[key] = found.text
-      none => missing.push(key)
+      none => {
+        missing.push(key)
+        if state.has_draft(language, source) { in_review.push(key) }
+      }
     }
   }
 
-  Translated { messages, missing }
+  Translated { messages, missing, in_review }
 }

@@ -11,7 +11,7 @@ test "a fetched catalog has what's finished, and lists what's missing" {
     _ = submit_texts(ann, [("a", "Name"), ("b", "Age"), ("c", "Name")], ["fr", "pl"])
     translate(tim, "Name", "Nom")
     expect ann.get(french).body
-      == `{"language":"fr","revision":1,"messages":{"a":"Nom","c":"Nom"},"missing":["b"]}`
+      == `{"language":"fr","revision":1,"messages":{"a":"Nom","c":"Nom"},"missing":["b"],"in_review":[]}`
     expect ann.get("/teams/tax/catalogs/form/pl").json_at("missing") == `["a","b","c"]`
   })
 }
@@ -23,7 +23,8 @@ test "a reworded message is missing at once, and its translation returns with it
     translate(tim, "Pay by May", "Payez avant mai")
 
     _ = submit_texts(ann, [("due", "Pay by June")])
-    expect ann.get(french).body == `{"language":"fr","revision":2,"messages":{},"missing":["due"]}`
+    expect ann.get(french).body
+      == `{"language":"fr","revision":2,"messages":{},"missing":["due"],"in_review":[]}`
     translate(tim, "Pay by June", "Payez avant juin")
     expect ann.get(french).text_at("messages.due") == "Payez avant juin"
 

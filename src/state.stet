@@ -3,7 +3,7 @@ import error
 import server/saved_state { Tx }
 import server/store
 import ./catalog { Catalog, Source }
-import ./invariants { asks_for, has_job, is_job_for, is_needed, is_translated }
+import ./invariants { asks_for, has_job, is_drafted, is_job_for, is_needed, is_translated }
 import ./language { Language, PluralForm, Tag }
 import ./translation { AnswerText, Translation }
 
@@ -78,6 +78,7 @@ pub data JobIndexes {
   // The queue again, split by who wrote each job's draft. Jobs without one are under "".
   queue_by_author: store.Index<(Text, Text, Moment)>,
   holder: store.Index<(Text, Text)>,
+  drafted: store.Index<(Text, Source)>,
 }
 
 pub JobIndexes is store.Indexes<Text, Job> {
@@ -86,6 +87,7 @@ pub JobIndexes is store.Indexes<Text, Job> {
     @queue.add((job.language, job.queued_at))
     @queue_by_author.add((job.language, job.draft?.author else "", job.queued_at))
     if job.lease is some(lease) { @holder.add_unique((lease.translator, job.language)) }
+    if job.draft is not none { @drafted.add((job.language, job.source)) }
   }
 }
 
@@ -171,6 +173,12 @@ pub fn State.job_id(self, language: Str, source: Source) -> Text? {
 
   (id, _) = try @jobs.find(it => it.source, (language, source))
   id
+}
+
+pub fn State.has_draft(self, language: Str, source: Source) -> Bool {
+  claim result == is_drafted(self, (language, source))
+
+  @jobs.count_by(it => it.drafted, (language, source)) > 0
 }
 
 pub fn State.job_held_by(self, member_id: Str, language: Str) -> Text? {
