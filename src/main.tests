@@ -163,19 +163,25 @@ fn set_up_customer(name: Str) -> Customer {
     expect admin.put("/languages/cy", "\{\"plural_forms\":[\"{form}\",\"other\"]}").status() == 200
   }
 
-  for needs_review in [true, false] {
-    body = json.object().put("plural_forms", ["other"]).put("needs_review", needs_review).finish()
-    expect admin.put("/languages/cy", body).status() == 200
-  }
+  // A draft is rejected, and the next is approved.
+  polish = `{"plural_forms":["one","few","many","other"],"needs_review":`
+  expect admin.put("/languages/pl", polish + `true}`).status() == 200
+  reviewer = join_translators("{name}-reviewer")
+  rejected = claim_job(translator, "pl").text_at("id")
+  expect send_answer(translator, rejected, "Źle", "pl").status() == 202
+  expect claim_job(reviewer, "pl").text_at("id") == rejected
+  expect reviewer.post("/languages/pl/jobs/{rejected}/reject", `{"reason":"Wrong"}`).status() == 204
 
   wrong = claim_job(translator, "pl")
-  expect send_answer(translator, wrong.text_at("id"), "Źle", "pl").status() == 204
+  expect send_answer(translator, wrong.text_at("id"), "Źle", "pl").status() == 202
+  translate(reviewer, wrong.text_at("text"), "Źle", "pl")
+  expect admin.put("/languages/pl", polish + `false}`).status() == 200
   source = json.object().put("text", wrong.text_at("text")).put("context", wrong.text_at("context"))
   expect admin.post("/languages/pl/retractions", source.finish()).status() == 204
 
   Customer {
     people: [member],
-    staff: [admin, translator],
+    staff: [admin, translator, reviewer],
     leavers: [(spare, admin.new_request("PUT", "/people/{name}-spare/rights", no_rights))],
     staff_only: [
       "PUT /languages/*", "/people/*", "/languages/:language/glossary/*",

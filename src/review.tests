@@ -67,7 +67,8 @@ test "a draft is served to nobody until a second translator sends the same text"
   with_review(cast => {
     Cast { ann, bob, tim, una } = cast
     _ = submit_texts(ann, [("send", "Send")], ["de"])
-    expect claim_job(tim, "de").json_at("draft") == "null"
+    fresh = claim_job(tim, "de")
+    expect fresh.json_at("draft") == "null" and fresh.json_at("feedback") == "null"
     expect tim.get(queue).json_at("jobs.0.has_draft") == "false"
     id = draft(tim, "Send", "Senden")
     expect submit_texts(bob, [("go", "Send")], ["de"], home_form).int_at("jobs_opened") == 0
@@ -261,5 +262,83 @@ test "with review switched off a draft still waits, and any answer that passes i
     translate(tim, "Send", "Senden", "de")
     set_german(needs_review: true)
     expect ann.get(german).text_at("messages.send") == "Senden"
+  })
+}
+
+fn reject(translator: TestClient, id: Str, reason: Str, language: Str = "de") -> Reply {
+  body = json.object().put("reason", reason).finish()
+  translator.post("/languages/{language}/jobs/{id}/reject", body)
+}
+
+test "a rejected draft goes to the back as feedback, which stays until the job is done" {
+  with_review(cast => {
+    Cast { ann, tim, una, .. } = cast
+    texts: List<(Text, Text)> = [("one", "One"), ("two", "Two"), ("three", "Three")]
+    for count in 1..=3 { _ = submit_texts(ann, texts[..count], ["de"]) }
+    one = draft(tim, "One", "Ein")
+    _ = take_job(tim, "Two")
+    expect take_job(una, "One") == one
+
+    expect reject(una, one, " ").status() == 400
+    unclaimed = reject(tim, one, "It stands alone")
+    expect unclaimed.status() == 409 and unclaimed.text_at("error") == "not_claimed"
+    expect reject(una, one, "It stands alone").status() == 204
+    expect ann.get(german).json_at("in_review") == "[]"
+
+    three = take_job(una, "Three")
+    undrafted = reject(una, three, "It's wrong")
+    expect undrafted.status() == 409 and undrafted.text_at("error") == "no_draft"
+
+    _ = draft(tim, "Two", "Zwei")
+    feedback = `{"text":"Ein","reason":"It stands alone"}`
+    redone = claim_job(tim, "de")
+    expect redone.json_at("draft") == "null" and redone.json_at("feedback") == feedback
+    expect draft(tim, "One", "Eins") == one
+
+    expect una.post("{queue}/{three}/release", "").status() == 204
+    translate(una, "Two", "Zwei", "de")
+    reviewed = claim_job(una, "de")
+    expect reviewed.text_at("draft.text") == "Eins" and reviewed.json_at("feedback") == feedback
+  })
+}
+
+test "a rejected text needs two translators again, and only the last feedback is kept" {
+  with_review(cast => {
+    Cast { ann, tim, una, .. } = cast
+    _ = submit_texts(ann, [("one", "One")], ["de"])
+    id = draft(tim, "One", "Ein")
+    expect reject(una, take_job(una, "One"), "First").status() == 204
+    _ = draft(una, "One", "Ein")
+    expect reject(tim, take_job(tim, "One"), "Second").status() == 204
+    kill()
+    start([])
+    expect claim_job(una, "de").json_at("feedback") == `{"text":"Ein","reason":"Second"}`
+
+    _ = submit_texts(ann, [], ["de"])
+    expect reject(una, id, "Third").status() == 404
+    _ = submit_texts(ann, [("one", "One")], ["de"])
+    expect claim_job(una, "de").json_at("feedback") == "null"
+  })
+}
+
+test "a rejection is refused wherever a release would be, or for a blank or long reason" {
+  with_review(cast => {
+    Cast { ann, tim, una, .. } = cast
+    _ = submit_texts(ann, [("one", "One")], ["de"])
+    id = draft(tim, "One", "Ein")
+    expect reject(una, id, "No").status() == 409
+    _ = take_job(una, "One")
+    expect reject(ann, id, "No").status() == 403
+    expect reject(una, id, "No", "fr").status() == 404
+    expect reject(una, "unknown", "No").status() == 404
+
+    longest = "ü".repeat(500)
+    for wrong in ["", "\t\n", "\u{a0}\u{3000}", "{longest}x"] {
+      expect reject(una, id, wrong).status() == 400
+    }
+
+    expect una.post("{queue}/{id}/reject", `{}`).status() == 400
+    expect reject(una, id, longest).status() == 204
+    expect claim_job(tim, "de").text_at("feedback.reason") == longest
   })
 }

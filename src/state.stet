@@ -1,5 +1,6 @@
 // The stored data, and the rules that every change to it follows.
 import error
+import unicode
 import server/saved_state { Tx }
 import server/store
 import ./catalog { Catalog, Source }
@@ -57,6 +58,13 @@ pub data Lease { translator: Text, until: Moment }
 // `waived_terms` are the required terms that it lacked.
 pub data Draft { author: Text, text: AnswerText, waived_terms: List<Text> }
 
+pub type Reason = Text
+  where it.size <= 1_000 and not unicode.trim(it).is_empty(),
+    "must be up to 1,000 bytes, and not blank"
+
+// The text that was last rejected or reported, and why.
+pub data Feedback { text: AnswerText, reason: Reason }
+
 // A translation that's waiting to be made. The row is removed when it's done or no longer needed.
 pub data Job {
   language: Text,
@@ -64,6 +72,7 @@ pub data Job {
   queued_at: Moment,
   lease: Lease? = none,
   draft: Draft? = none,
+  feedback: Feedback? = none,
 }
 
 pub fn Job.is_leased(self, now: Moment) -> Bool { @lease is some(lease) and now < lease.until }

@@ -1,4 +1,5 @@
-// The routes by which translators find and claim their work.
+// The routes by which translators find and claim their work, or give it back.
+import error
 import json { Json }
 import server/http { Request, Response, SignedIn }
 import server/verbs { Verbs }
@@ -7,13 +8,14 @@ import ./glossary { TermView }
 import ./language { PluralForm, Tag }
 import ./leases
 import ./paging { Paging }
-import ./state { database, Job, State }
+import ./state { database, Feedback, Job, Reason, State }
 import ./suggestions { Suggestion }
 
 pub fn add_routes(edit router: http.Router<Text>) {
   router.read("GET /languages/:language/jobs", list)
   router.write("POST /languages/:language/claim", claim_job)
   router.write("POST /languages/:language/jobs/:id/release", release)
+  router.write("POST /languages/:language/jobs/:id/reject", reject)
 }
 
 data JobSummary is Json { id: Text, context: Text, text: Text, is_claimed: Bool, has_draft: Bool }
@@ -42,6 +44,7 @@ fn list(caller: SignedIn<Text>, request: Request, language: Tag, paging: Paging)
 }
 
 data DraftView is Json { text: Text, waived_terms: List<Text> }
+data FeedbackView is Json { text: Text, reason: Text }
 
 // All that a translator needs to do a job.
 data Brief {
@@ -56,6 +59,7 @@ data Brief {
   glossary: List<TermView>,
   suggestions: List<Suggestion>,
   draft: DraftView?,
+  feedback: FeedbackView?,
 }
 
 Brief is Json { writes_null = true }
@@ -86,12 +90,33 @@ fn brief(state: State, id: Str, job: Job) -> Brief {
     glossary: glossary.required_terms(state, job.language, source).map(glossary.view),
     suggestions: suggestions.closest(state, job.language, job.source),
     draft: job.draft.map(draft => DraftView { text: draft.text, waived_terms: draft.waived_terms }),
+    feedback: job.feedback.map(given => FeedbackView { text: given.text, reason: given.reason }),
   }
 }
 
 fn release(caller: SignedIn<Text>, request: Request, language: Tag, id: Str) -> Response {
   database.write(request, caller, (state, tx) => {
     held = access.translator(state, tx.user_id, language).held_job(state, id)
+    leases.release(edit state, held.id, tx.now)
+    http.empty(204)
+  })
+}
+
+data Rejection is Json { reason: Reason }
+
+// Drops the job's draft, and leaves it with the reason for whoever takes the job next.
+fn reject(
+  caller: SignedIn<Text>,
+  request: Request,
+  language: Tag,
+  id: Str,
+  sent: Rejection,
+) -> Response {
+  database.write(request, caller, (state, tx) => {
+    held = access.translator(state, tx.user_id, language).held_job(state, id)
+    draft = held.job.draft else fail error.conflict("that job has no draft", code: "no_draft")
+    feedback = Feedback { text: draft.text, reason: sent.reason }
+    state.jobs.put(held.id, Job { ..held.job, draft: none, feedback })
     leases.release(edit state, held.id, tx.now)
     http.empty(204)
   })
