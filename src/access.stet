@@ -1,8 +1,9 @@
 // Who may do what. Each `check` here can only be made by the function that tests for it.
 import error
 import server/http { SignedIn }
-import ./catalog { Catalog }
+import ./catalog { Catalog, Source }
 import ./state { admin_role, Job, State }
+import ./translation { AnswerText }
 
 // A caller who is in this team.
 pub check TeamMember { pub readonly team: Text }
@@ -20,6 +21,39 @@ pub fn TeamMember.key(self, catalog_name: Str) -> (Text, Text) { (@team, catalog
 
 pub fn TeamMember.catalog(self, state: State, name: Str) -> Catalog {
   error.found(state.catalogs.get(@key(name)))
+}
+
+pub fn TeamMember.catalog_in(self, state: State, name: Str, language: Str) -> Catalog {
+  found = @catalog(state, name)
+  if not found.languages.has(language) {
+    fail error.not_found("the catalog doesn't have that language")
+  }
+
+  found
+}
+
+// A translation that the caller's team is being served.
+pub check Served {
+  pub readonly language: Text,
+  pub readonly source: Source,
+  pub readonly text: AnswerText,
+}
+
+// The caller has to give the text that they saw, so that a late report can't remove its correction.
+pub fn TeamMember.served(
+  self,
+  state: State,
+  name: Str,
+  language: Str,
+  key: Str,
+  text: Str,
+) -> Served {
+  source = error.found(@catalog_in(state, name, language).messages.get(key))
+  if state.current_translation(language, source) is some(current) and current.text == text {
+    return Served { language, source, text: current.text }
+  }
+
+  fail error.conflict("that translation isn't being served for that key", code: "not_served")
 }
 
 // A caller who translates into this language.

@@ -1,4 +1,4 @@
-// The routes by which a translator answers a job, and an admin takes a wrong answer back.
+// The routes by which a translator answers a job, and an admin or a team takes a wrong answer back.
 import error
 import json { Json }
 import scan
@@ -12,7 +12,7 @@ import ./leases
 import ./message
 import ./queue
 import ./refusal { Mistake }
-import ./state { database, Draft, Job, Term }
+import ./state { database, Draft, Job, Name, Reason, Term }
 import ./translation { AnswerText, Rejected }
 
 pub fn add_routes(edit router: http.Router<Text>) {
@@ -21,6 +21,7 @@ pub fn add_routes(edit router: http.Router<Text>) {
   // JSON's escapes can make the longest answer six times its size.
   router.with(http.Options { max_body: 256 << 10 }, group => {
     group.write("POST /languages/:language/jobs/:id/answer", answer)
+    group.write("POST /teams/:team/catalogs/:name/:language/reports", report)
   })
 }
 
@@ -100,6 +101,25 @@ fn retract(admin: Staff<Text>, request: Request, language: Tag, sent: Retraction
   source = Source { context: sent.context, text: sent.text }
   database.write(request, admin, (state, tx) => {
     if not queue.retract(edit state, edit tx, language, source) { fail error.not_found() }
+    http.empty(204)
+  })
+}
+
+data Report is Json { key: Text, translation: Text, reason: Reason }
+
+// Takes the translation back from every team, and not just the caller's.
+fn report(
+  caller: SignedIn<Text>,
+  request: Request,
+  team: Name,
+  name: Name,
+  language: Tag,
+  sent: Report,
+) -> Response {
+  database.write(request, caller, (state, tx) => {
+    member = access.team_member(state, tx.user_id, team)
+    served = member.served(state, name, language, sent.key, sent.translation)
+    queue.report(edit state, edit tx, served, sent.reason)
     http.empty(204)
   })
 }

@@ -77,6 +77,18 @@ pub fn translate(translator: TestClient, source: Str, text: Str, language: Str =
   expect send_answer(translator, job.text_at("id"), text, language).status() == 204
 }
 
+// Reports a translation that's fetched from `path`.
+pub fn report(
+  member: TestClient,
+  key: Str,
+  translation: Str,
+  reason: Str = "Wrong",
+  path: Str = french,
+) -> Reply {
+  body = json.object().put("key", key).put("translation", translation).put("reason", reason)
+  member.post("{path}/reports", body.finish())
+}
+
 // Sets a term in the French glossary.
 pub fn add_term(term: Str, translations: List<Text>) {
   body = json.object().put("translations", translations).finish()
@@ -153,6 +165,11 @@ fn set_up_customer(name: Str) -> Customer {
     expect send_answer(translator, job.text_at("id"), "Le {job.text_at("text")}").status() == 204
   }
 
+  help = "Le Help for {name}"
+  expect report(spare, "{name}.help", help, path: "/teams/{name}/catalogs/{name}-form/fr").status()
+    == 204
+  translate(translator, "Help for {name}", help)
+
   (admin, no_rights) = (log_in("admin"), `{"teams":[],"languages":[]}`)
   for wide in [`["zero"]`, `["one"]`, `["two"]`, `["one","two"]`] {
     body = `{"plural_forms":["other","zero","one","two"],"wide_forms":` + wide + `}`
@@ -207,7 +224,13 @@ fn replies_to(outsider: TestClient) -> List<(Int, Text)> {
   ]
 
   fraud = "/teams/tax/catalogs/fraud"
-  writes = [submit_texts(outsider, [("a", `{`)], ["fr"], fraud), outsider.delete(fraud)]
+  writes = [
+    submit_texts(outsider, [("a", `{`)], ["fr"], fraud),
+    outsider.delete(fraud),
+    report(outsider, "suspect", "Nom", path: "{fraud}/fr"),
+    report(outsider, "fine", "Âge", path: "{fraud}/fr"),
+  ]
+
   (paths.map(path => outsider.get(path)) + writes).map(
     reply => (Int(reply.status()), copy reply.body)
   )

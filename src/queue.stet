@@ -5,13 +5,13 @@
 // relies on that, since it can't tell that a new id isn't that of a job just removed.
 import server/saved_state { Tx }
 import server/store
-import ./access { HeldJob, TeamMember }
+import ./access { HeldJob, Served, TeamMember }
 import ./catalog { Catalog, Source }
 import ./invariants {
   asks_for, has_job, has_no_twin_jobs, is_needed, is_translated, is_valid, Task,
 }
 import ./language { Language, PluralForm }
-import ./state { Job, State }
+import ./state { Feedback, Job, Reason, State }
 import ./translation { Translation }
 
 // Adds or replaces a catalog, and returns how many jobs that opened.
@@ -137,6 +137,17 @@ pub fn retract(edit state: State, edit tx: Tx, language: Str, source: Source) ->
   state.translations.remove((language, source))
   reopen_jobs(edit state, edit tx, [(Text(language), source)])
   true
+}
+
+// Jobs that are queued at the same time go by id, so reported ones keep the order of their reports.
+const front_of_queue = Moment.epoch()
+
+// Removes a translation that a team found wrong. Forms are waiting on its job, so that goes first.
+pub fn report(edit state: State, edit tx: Tx, served: Served, reason: Reason) {
+  (language, source) = (served.language, served.source)
+  feedback = Feedback { text: served.text, reason }
+  state.translations.remove((language, source))
+  state.jobs.insert(tx.new_id(), Job { language, source, queued_at: front_of_queue, feedback })
 }
 
 // Adds a language or changes its forms. A translation that lacks a new form is kept, to be offered

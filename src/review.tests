@@ -3,8 +3,8 @@ import json
 import tasks
 import server/scenarios { Reply, TestClient, hour, kill, start, wait }
 import ./main {
-  claim_job, grant, join_team, join_translators, log_in, send_answer, submit_texts, translate,
-  with_server,
+  claim_job, grant, join_team, join_translators, log_in, report, send_answer, submit_texts,
+  translate, with_server,
 }
 
 with scenarios
@@ -340,5 +340,22 @@ test "a rejection is refused wherever a release would be, or for a blank or long
     expect una.post("{queue}/{id}/reject", `{}`).status() == 400
     expect reject(una, id, longest).status() == 204
     expect claim_job(tim, "de").text_at("feedback.reason") == longest
+  })
+}
+
+test "a reported translation needs two translators again, and its draft keeps the job in front" {
+  with_review(cast => {
+    Cast { ann, tim, una, .. } = cast
+    _ = submit_texts(ann, [("one", "One"), ("two", "Two")], ["de"])
+    _ = draft(tim, "One", "Ein")
+    translate(una, "One", "Ein", "de")
+    expect report(ann, "one", "Ein", path: german).status() == 204
+
+    id = draft(tim, "One", "Ein")
+    expect report(ann, "one", "Ein", path: german).status() == 409
+    expect take_job(una, "One") == id
+    expect reject(una, id, "Still wrong").status() == 204
+    _ = take_job(una, "Two")
+    expect claim_job(tim, "de").text_at("feedback.reason") == "Still wrong"
   })
 }

@@ -1,5 +1,4 @@
 // Puts a catalog together in one language.
-import error
 import json { Json }
 import ./access
 import ./catalog { Catalog }
@@ -41,11 +40,7 @@ pub fn fetch(state: State, member_id: Str, team: Str, name: Str, language: Str) 
     }
   }
 
-  wanted = access.team_member(state, member_id, team).catalog(state, name)
-  if not wanted.languages.has(language) {
-    fail error.not_found("the catalog doesn't have that language")
-  }
-
+  wanted = access.team_member(state, member_id, team).catalog_in(state, name, language)
   Translated { messages, missing, in_review } = assemble(state, wanted, language)
   Fetched { language, revision: wanted.revision, messages, missing, in_review }
 }

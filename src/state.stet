@@ -264,10 +264,15 @@ pub State is saved_state.Stored {
     kept_reviewed = tx.keeps_rule("under review, two translators have sent a translation", reviewed)
     proved require kept_reviewed
 
-    removed_by_admin =
-      translations.all_changes(before.translations, (_, _, row) => row is not none or is_admin)
-    kept_removed_by_admin = tx.keeps_rule("only an admin retracts a translation", removed_by_admin)
-    proved require kept_removed_by_admin
+    fair_removals = translations.all_changes(before.translations, ((language, source), _, row) => {
+      row is not none or is_admin or before.is_served_to(own_rights.teams, language, source)
+    })
+
+    kept_fair_removals = tx.keeps_rule(
+      "only an admin or a team that's served it takes a translation back",
+      fair_removals,
+    )
+    proved require kept_fair_removals
 
     // These are only proved, and aren't checked as the server runs.
     if not tx.skips_proof {
@@ -304,6 +309,11 @@ fn State.has_draft_by_another(
 ) -> Bool {
   id = @job_id(language, source) else return false
   @jobs.get(id)?.draft is some(draft) and draft.text == text and draft.author != member_id
+}
+
+fn State.is_served_to(self, teams: [Text], language: Str, source: Source) -> Bool {
+  needing = @catalogs.all_with_key(it => it.need, (source, language)).keys()
+  @current_translation(language, source) is not none and needing.any(key => teams.has(key.0))
 }
 
 // Only a job's holder may change its draft, and only to one of their own, or to none.

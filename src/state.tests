@@ -172,8 +172,36 @@ test "under review, a translation is saved only over another translator's draft 
   ) == (draft == draft_by("uma"))
 }
 
-test "only an admin retracts a translation" {
+test "only an admin takes back a translation that no team is served" {
   user = each("admin", "ann", "tim")
   expect is_allowed(user, state => state.translations.remove(("fr", name_source)))
     == (user == "admin")
+}
+
+// Returns whether `user` may remove a French translation, while the team tax has this catalog and
+// French has these forms.
+fn may_take_back(user: Str, catalog: Catalog, forms: List<PluralForm> = [:other]) -> Bool {
+  var before = sample_state()
+  before.rights.put("bo", Rights { teams: ["housing"] })
+  before.languages.put("fr", Language { plural_forms: forms })
+  before.catalogs.put(("tax", "form"), catalog)
+  saved = translation.accept(days, days.text, japanese, "tim", Moment.epoch())
+  before.translations.put(("fr", days), saved)
+  is_allowed(user, state => state.translations.remove(("fr", days)), before: before)
+}
+
+const days = Source { text: `{n, plural, other {# days}}` }
+
+fn catalog_of(source: Source, language: Str) -> Catalog {
+  var catalog = Catalog { languages: [language] }
+  catalog.messages["a"] = source
+  catalog
+}
+
+test "a team's member takes back a translation only while their team is served it" {
+  expect may_take_back(each("ann", "admin"), catalog_of(days, "fr"))
+  expect not may_take_back(each("bo", "tim"), catalog_of(days, "fr"))
+  expect not may_take_back("ann", catalog_of(days, "pl"))
+  expect not may_take_back("ann", catalog_of(Source { ..days, context: "other" }, "fr"))
+  expect not may_take_back("ann", catalog_of(days, "fr"), forms: [:one, :other])
 }
