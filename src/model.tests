@@ -2,7 +2,7 @@
 // and queue after each. The model calls none of the server's code.
 import json { Json }
 import server/scenarios { TestClient, minute, wait }
-import ./main { claim_job, grant, join_translators, log_in, send_answer, with_server }
+import ./main { claim_job, grant, join_translators, log_in, report, send_answer, with_server }
 
 // There are few of each, so that steps often meet.
 type Team = tax | housing
@@ -28,9 +28,23 @@ type Step =
   | set_barred(Person, Language?)
   | retract(Language, Wording)
   | set_french_many(Bool)
+  | set_review(Language, Bool)
+  | take_and_agree(Person, Language)
+  | take_and_reject(Person, Language)
+  | reject(Person, Language)
+  | report(Team, Language, is_late: Bool)
+
+data Feedback is Json { text: Text, reason: Text }
 
 // `holder` has the minute at which their hour is up.
-data Job { id: Text, wording: Wording, holder: (Person, Int)? = none }
+data Job {
+  id: Text,
+  wording: Wording,
+  holder: (Person, Int)? = none,
+  draft: (Person, Text)? = none,
+  feedback: Feedback? = none,
+  is_urgent: Bool = false,
+}
 
 fn Job.is_held_by(self, person: Person) -> Bool { @holder is some((who, _)) and who == person }
 fn Job.is_claimed(self, minutes: Int) -> Bool { @holder is some((_, until)) and minutes < until }
@@ -47,17 +61,18 @@ data Model {
   last_given: Map<(Person, Language), Text> = Map(),
   barred: Map<Person, Language?> = Map(),
   french_has_many: Bool = false,
+  under_review: Set<Language> = Set(),
 }
 
 fn Model.needs_many(self, language: Language) -> Bool { language == :pl or @french_has_many }
 
 fn Model.served(self, language: Language, wording: Wording) -> Text? {
   text = try @answers.get((language, wording))
-  if wording == :plural and @needs_many(language) and not text.contains("many") {
-    none
-  } else {
-    text
-  }
+  if @lacks_form(language, wording, text) { none } else { text }
+}
+
+fn Model.lacks_form(self, language: Language, wording: Wording, text: Str) -> Bool {
+  wording == :plural and @needs_many(language) and not text.contains("many")
 }
 
 fn Model.queue(self, language: Language) -> List<Wording> {
@@ -71,8 +86,10 @@ fn Model.queue(self, language: Language) -> List<Wording> {
 
 data Sent is Json { context: Text, text: Text }
 data Submission is Json { languages: List<Text>, messages: Map<Text, Sent> }
-data Fetched is Json { messages: Map<Text, Text>, missing: List<Text> }
-data Listed is Json { id: Text, context: Text, text: Text, is_claimed: Bool }
+data Fetched is Json { messages: Map<Text, Text>, missing: List<Text>, in_review: List<Text> }
+data Listed is Json { id: Text, context: Text, text: Text, is_claimed: Bool, has_draft: Bool }
+data Draft is Json { text: Text }
+data Claimed is Json { draft: Draft?, feedback: Feedback? }
 data Queue is Json { jobs: List<Listed> }
 
 fn Wording.sent(self) -> Sent { Sent { context: @context, text: @text } }
@@ -126,7 +143,33 @@ fn Model.run(edit self, step: Step, serial: Int) {
       expect @admin.put("/languages/fr", `{"plural_forms":` + forms + `}`).status() == 200
       @french_has_many = has_many
     }
+    :set_review(language, needs_review) => @set_review(language, needs_review)
+    :take_and_agree(person, language) => {
+      @take_job(person, language)
+      @answer(person, language, serial, repeats_draft: true)
+    }
+    :take_and_reject(person, language) => {
+      @take_job(person, language)
+      @reject(person, language, serial)
+    }
+    :reject(person, language) => @reject(person, language, serial)
+    :report(team, language, is_late) => @report(team, language, is_late, serial)
   }
+}
+
+fn Model.set_review(edit self, language: Language, needs_review: Bool) {
+  var forms: List<Text> = ["one", "other"]
+  if language == :pl { forms.push("few") }
+  if @needs_many(language) { forms.push("many") }
+  body = json.object().put("plural_forms", forms).put("needs_review", needs_review).finish()
+  expect @admin.put("/languages/{language.name}", body).status() == 200
+  @under_review.retain(it => it != language)
+  if needs_review { @under_review.add(language) }
+}
+
+fn Model.may_take(self, person: Person, language: Language, job: Job) -> Bool {
+  is_own_draft = job.draft is some((author, _)) and author == person
+  not job.is_claimed(@minutes) and not (is_own_draft and @under_review.has(language))
 }
 
 fn Model.is_barred(self, person: Person, language: Language) -> Bool {
@@ -141,13 +184,15 @@ fn Model.take_job(edit self, person: Person, language: Language) {
   }
 
   at = (@jobs[language].find_where(job => job.is_held_by(person))
-      else @jobs[language].find_where(job => not job.is_claimed(@minutes))) else {
+      else @jobs[language].find_where(job => @may_take(person, language, job))) else {
     expect reply.status() == 204
     return
   }
 
   edit job = @jobs[language][at]
   expect reply.text_at("id") == job.id and json.decode<Sent>(reply.body) == job.wording.sent()
+  claimed = json.decode<Claimed>(reply.body)
+  expect claimed.draft?.text == job.draft?.1 and claimed.feedback == job.feedback
   job.holder = (person, @minutes + 60)
   @last_given[(person, language)] = job.id
 }
@@ -165,19 +210,82 @@ fn Model.job_to_try(self, person: Person, language: Language) -> Text? {
 }
 
 // Each answer has its own number, so that one can't be mistaken for another.
-fn Model.answer(edit self, person: Person, language: Language, serial: Int) {
+fn Model.answer(
+  edit self,
+  person: Person,
+  language: Language,
+  serial: Int,
+  repeats_draft: Bool = false,
+) {
   id = @job_to_try(person, language) else return
   wording = @jobs[language].first_where(it => it.id == id)?.wording else Wording.button
   more = if @needs_many(language) { `few {#} many {#}` } else { "" }
-  text = if wording == :plural {
+  draft = copy @jobs[language].first_where(it => it.id == id)?.draft
+  text = if repeats_draft and draft is some((_, drafted)) {
+    copy drafted
+  } else if wording == :plural {
     "{serial} \{n, plural, one \{#} {more} other \{#}}"
   } else {
     "{serial}"
   }
 
-  status = @status_for(person, language, id)
+  var status = @status_for(person, language, id)
+  if status == 204 and @lacks_form(language, wording, text) { status = 422 }
+  is_seconded = draft is some((author, drafted)) and author != person and drafted == text
+  if status == 204 and @under_review.has(language) and not is_seconded { status = 202 }
+
   expect send_answer(@translators[Int(person)], id, text, language.name).status() == status
   if status == 204 { @answers[(language, wording)] = text }
+  if status == 202 {
+    edit job = @jobs[language].first_where(it => it.id == id) else panic("a held job is queued")
+    job.draft = (person, text)
+    job.holder = none
+  }
+}
+
+fn Model.reject(edit self, person: Person, language: Language, serial: Int) {
+  id = @job_to_try(person, language) else return
+  (path, reason) = ("/languages/{language.name}/jobs/{id}/reject", "rejection {serial}")
+  reply = @translators[Int(person)].post(path, json.object().put("reason", reason).finish())
+  status = @status_for(person, language, id)
+  if status != 204 {
+    expect reply.status() == status
+    return
+  }
+
+  edit job = @jobs[language].first_where(it => it.id == id) else panic("a held job is queued")
+  (_, text) = job.draft.take() else {
+    expect reply.status() == 409 and reply.text_at("error") == "no_draft"
+    return
+  }
+
+  expect reply.status() == 204
+  job.feedback = Feedback { text, reason }
+  @give_back(person, language)
+}
+
+// Reports the last answer that was accepted for the key a, or if it's late, some other text.
+fn Model.report(edit self, team: Team, language: Language, is_late: Bool, serial: Int) {
+  (languages, messages) = copy (@catalogs.get(team) else ([], Map()))
+  wording = messages.get("a") else Wording.button
+  text = if is_late { "earlier" } else { copy (@answers.get((language, wording)) else "none") }
+  (path, reason) = ("/teams/{team.name}/catalogs/form/{language.name}", "report {serial}")
+  status = if not languages.has(language) {
+    404
+  } else if @served(language, wording) == text {
+    204
+  } else {
+    409
+  }
+
+  expect report(@admin, "a", text, reason, path).status() == status
+  if status != 204 { return }
+
+  _ = @answers.swap_remove((language, wording))
+  place = @jobs[language].count(job => job.is_urgent)
+  id = @admin.get("/languages/{language.name}/jobs").text_at("jobs.{place}.id")
+  feedback = Feedback { text, reason }
+  @jobs[language].insert(place, Job { id, wording, feedback, is_urgent: true })
 }
 
 fn Model.release(edit self, person: Person, language: Language) {
@@ -191,7 +299,7 @@ fn Model.release(edit self, person: Person, language: Language) {
 fn Model.give_back(edit self, person: Person, language: Language) {
   edit jobs = @jobs[language]
   job = jobs.remove(jobs.find_where(it => it.is_held_by(person)) else return)
-  jobs.push(Job { ..job, holder: none })
+  jobs.push(Job { ..job, holder: none, is_urgent: false })
 }
 
 // A job that's still needed keeps its id, its place and its holder. New ones go behind those, and
@@ -221,17 +329,22 @@ fn Model.compare_queue(edit self, language: Language) {
     context: job.wording.context,
     text: job.wording.text,
     is_claimed: job.is_claimed(@minutes),
+    has_draft: job.draft is not none,
   })
 }
 
 fn Model.compare_catalogs(self, language: Language) {
   for team, (languages, messages) in @catalogs {
     if not languages.has(language) { continue }
-    var expected = Fetched { messages: Map(), missing: [] }
+    var expected = Fetched { messages: Map(), missing: [], in_review: [] }
     for key, wording in messages {
       match @served(language, wording) {
         some(text) => expected.messages[key] = text
         none => expected.missing.push(key)
+      }
+
+      if @jobs[language].any(job => job.wording == wording and job.draft is not none) {
+        expected.in_review.push(key)
       }
     }
 
@@ -240,12 +353,14 @@ fn Model.compare_catalogs(self, language: Language) {
   }
 }
 
-test "catalogs and queues match a plain model" (steps: [Step; 50]) with scenarios {
+test "catalogs and queues match a plain model" (reviews_french: Bool, steps: [Step; 75])
+    with scenarios {
   set_time_limit(120s)
   with_server(() => {
     grant("admin", teams: ["tax", "housing"], languages: ["fr", "pl"])
     translators = Person.all.map(person => join_translators(person.name))
     var model = Model { admin: log_in("admin"), translators }
+    model.set_review(:fr, reviews_french)
     for serial, step in steps {
       wait(1s)  // so that no two steps tie for a place in the queue
       model.run(step, serial)
