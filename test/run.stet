@@ -91,9 +91,51 @@ fn tagged_message(copies: Int, select_count: Int) -> Text {
 // Submits a catalog of one message, and answers its job.
 fn translate(api: web.Client, name: Str, languages: [Text], source: Message, answer: Str) {
   submit(api, name, Submission { languages, messages: Map.of_pairs([("k", source)]) })
+  _ = act_on_next(api, "answer", json.object().put("text", answer).finish())
+}
+
+// Claims a job in xx-000, and answers or rejects it. Returns the status.
+pub fn act_on_next(api: web.Client, action: Str, body: Str) -> Int {
   job = send(api, "POST", "/languages/xx-000/claim", "").parse_json<Job>()
-  body = json.object().put("text", answer).finish()
-  _ = send(api, "POST", "/languages/xx-000/jobs/{job.id}/answer", body)
+  send(api, "POST", "/languages/xx-000/jobs/{job.id}/{action}", body).status
+}
+
+pub fn require_review(api: web.Client) {
+  _ = send(api, "PUT", "/languages/xx-000", `{"plural_forms":["other"],"needs_review":true}`)
+}
+
+// Returns a second translator into xx-000.
+pub fn add_reviewer(api: web.Client) -> web.Client {
+  url = settings.url("URL") else panic("URL isn't set")
+  var reviewer = web.Client { site: web.site(url) }
+  joined = send(reviewer, "POST", "/join", `{"name":"una","password":"a long password"}`)
+  reviewer.auth = web.bearer_from_secret(joined.parse_json<Session>().token, url)
+  _ = send(api, "PUT", "/people/una/rights", `{"teams":[],"languages":["xx-000"]}`)
+  reviewer
+}
+
+// Returns ASCII text as a JSON string at its longest.
+fn escaped(text: Str) -> Text {
+  "\"" + text.bytes.map(byte => "\\u{Int(byte).hex(4)}").join("") + "\""
+}
+
+// Reports the translation in the catalog `intricate`, has it drafted and rejected, and then drafted
+// and approved.
+fn report_and_review(api: web.Client, answer: Str) {
+  require_review(api)
+  reviewer = add_reviewer(api)
+  (text, reason) = (escaped(answer), escaped("r".repeat(1_000)))
+  report = "\{\"key\":\"k\",\"translation\":{text},\"reason\":{reason}}"
+  _ = send(api, "POST", "/teams/tax/catalogs/intricate/xx-000/reports", report)
+
+  statuses = [
+    act_on_next(api, "answer", "\{\"text\":{text}}"),
+    act_on_next(reviewer, "reject", "\{\"reason\":{reason}}"),
+    act_on_next(api, "answer", "\{\"text\":{text}}"),
+    act_on_next(reviewer, "answer", "\{\"text\":{text}}"),
+  ]
+
+  if statuses != [202, 204, 202, 204] { panic("the review went wrong") }
 }
 
 // Adds the languages, and returns a client who is in the team and translates into all of them.
@@ -133,6 +175,8 @@ fn main() {
     Message { text: tagged_message(1, 1) },
     tagged_message(5, 493),
   )
+
+  report_and_review(api, answer)
 
   // The answer is really on the disk.
   _ = exec.stop(server, :kill, 0s)
