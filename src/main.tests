@@ -165,10 +165,11 @@ fn set_up_customer(name: Str) -> Customer {
     expect send_answer(translator, job.text_at("id"), "Le {job.text_at("text")}").status() == 204
   }
 
-  help = "Le Help for {name}"
-  expect report(spare, "{name}.help", help, path: "/teams/{name}/catalogs/{name}-form/fr").status()
-    == 204
-  translate(translator, "Help for {name}", help)
+  for at, (key, text) in texts {
+    (reporter, path) = ([spare, member][at], "/teams/{name}/catalogs/{name}-form/fr")
+    expect report(reporter, key, "Le {text}", path: path).status() == 204
+    translate(translator, text, "Le {text}")
+  }
 
   (admin, no_rights) = (log_in("admin"), `{"teams":[],"languages":[]}`)
   for wide in [`["zero"]`, `["one"]`, `["two"]`, `["one","two"]`] {
