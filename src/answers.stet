@@ -7,6 +7,7 @@ import server/verbs { Verbs }
 import ./access
 import ./catalog { Context, Source, SourceText }
 import ./glossary
+import ./invariants
 import ./language { Tag }
 import ./leases
 import ./message
@@ -117,6 +118,23 @@ fn report(
   sent: Report,
 ) -> Response {
   database.write(request, caller, (state, tx) => {
+    // It's accepted exactly when the caller's team would fetch that very text for that key.
+    claim succeeds
+      == ((old state).rights_of(old tx.user_id).teams.has(team)
+        and (old state).catalogs.row((team, name)) is some(saved)
+        and saved.languages.has(language)
+        and saved.messages.get(sent.key) is some(source)
+        and invariants.is_translated(old state, (language, source))
+        and (old state).translations.row((language, source))?.text == sent.translation)
+
+    // That translation is then gone, and no other.
+    claim if succeeds {
+      state.catalogs.row((team, name)) is some(saved)
+        and saved.messages.get(sent.key) is some(source)
+        and state.translations.row((language, source)) is none
+        and state.translations.differs_only_at((old state).translations, (language, source))
+    }
+
     member = access.team_member(state, tx.user_id, team)
     served = member.served(state, name, language, sent.key, sent.translation)
     queue.report(edit state, edit tx, served, sent.reason)

@@ -19,6 +19,14 @@ pub fn assign(edit state: State, translator: Translator, now: Moment) -> (Text, 
 // Nobody reviews their own draft. Comparing the first free job of each author leaves the
 // translator's out without reading them, however many there are.
 fn first_available(state: State, translator: Translator, now: Moment) -> Text? {
+  claim if result is some(id) {
+    state.jobs.row(id) is some(job)
+      and job.language == translator.language
+      and not job.is_leased(now)
+      and not (state.languages.row(job.language)?.needs_review == true
+        and job.draft?.author == translator.id)
+  }
+
   language = translator.language
   needs_review = state.language(language).needs_review
   (_, id) = try authors(state, language)
@@ -42,6 +50,13 @@ fn authors(state: State, language: Str) -> List<Text> {
 // Returns the job's place in the queue, which ends with its id. This passes over at most one job
 // for each of the language's translators.
 fn first_free(state: State, language: Str, author: Str, now: Moment) -> (Moment, Text)? {
+  claim if result is some((_, id)) {
+    state.jobs.row(id) is some(job)
+      and job.language == language
+      and (job.draft?.author else "") == author
+      and not job.is_leased(now)
+  }
+
   for row in state.jobs.all_by(it => it.queue_by_author).under((language, author)) {
     job = row.value()
     if not job.is_leased(now) { return (job.queued_at, row.key()) }
