@@ -70,13 +70,15 @@ fn assemble(state: State, wanted: Catalog, language: Str) -> Translated {
     result.in_review.has(key) == (result.missing.has(key) and is_drafted(state, (language, source)))
   }
 
+  // Where there's none, this saves a lookup for each missing key.
+  has_any_draft = state.has_any_draft(language)
   var messages = Map<Text, Text>(), missing = List<Text>(), in_review = List<Text>()
   for key, source in wanted.messages {
     match state.current_translation(language, source) {
       some(found) => messages[key] = found.text
       none => {
         missing.push(key)
-        if state.has_draft(language, source) { in_review.push(key) }
+        if has_any_draft and state.has_draft(language, source) { in_review.push(key) }
       }
     }
   }

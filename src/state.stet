@@ -88,6 +88,7 @@ pub data JobIndexes {
   queue_by_author: store.Index<(Text, Text, Moment)>,
   holder: store.Index<(Text, Text)>,
   drafted: store.Index<(Text, Source)>,
+  drafted_language: store.Index<Text>,
 }
 
 pub JobIndexes is store.Indexes<Text, Job> {
@@ -96,7 +97,10 @@ pub JobIndexes is store.Indexes<Text, Job> {
     @queue.add((job.language, job.queued_at))
     @queue_by_author.add((job.language, job.draft?.author else "", job.queued_at))
     if job.lease is some(lease) { @holder.add_unique((lease.translator, job.language)) }
-    if job.draft is not none { @drafted.add((job.language, job.source)) }
+    if job.draft is not none {
+      @drafted.add((job.language, job.source))
+      @drafted_language.add(job.language)
+    }
   }
 }
 
@@ -188,6 +192,12 @@ pub fn State.has_draft(self, language: Str, source: Source) -> Bool {
   claim result == is_drafted(self, (language, source))
 
   @jobs.count_by(it => it.drafted, (language, source)) > 0
+}
+
+pub fn State.has_any_draft(self, language: Str) -> Bool {
+  claim every source: Source { result or not is_drafted(self, (language, source)) }
+
+  @jobs.count_by(it => it.drafted_language, language) > 0
 }
 
 pub fn State.job_held_by(self, member_id: Str, language: Str) -> Text? {
