@@ -73,7 +73,7 @@ People
 
 Limits
 - A catalog may have 24 languages, 20,000 messages times languages, and a body of 1 MiB. A team may have 1,000 catalogs.
-- There's no quota in bytes. The largest catalog takes about 75 MB of memory with its jobs, so a team can fill the server long before it has 1,000, and then nobody can submit or answer.
+- There's no quota in bytes. The largest catalog takes about 100 MB of memory with its jobs, and 800 MB if each has the longest draft, so a team can fill the server long before it has 1,000, and then nobody can submit or answer.
 - A key may have 200 bytes, a context 1,000, a source 4,000 and an answer 32,000. A source or an answer can't be blank, or have characters below the space other than tabs and line breaks.
 - A reason may have 1,000 bytes, and can't be blank.
 - A message may have 500 placeholders, not counting its tags, and 500 branches, nested 8 deep. That goes for answers too, so a source with over 80 different plurals can't be put into a language with six forms.

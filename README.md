@@ -1,6 +1,6 @@
 # Public Service Translation Queue
 
-An HTTP service that turns changed interface messages into translation jobs. Teams submit catalogs, and identical messages with the same context become one job in each language. Translators claim jobs, and get the closest earlier translations and the required glossary terms. Answers are checked for placeholders and plural forms, and teams fetch what's finished with a list of what's missing.
+An HTTP service that turns changed interface messages into translation jobs. Teams submit catalogs, and identical messages with the same context become one job in each language. Translators claim jobs, and get the closest earlier translations and the required glossary terms. Answers are checked for placeholders and plural forms, and a language can have a second translator approve each one. Teams fetch what's finished with a list of what's missing, and can report a translation that's wrong.
 
 ## Running it
 
@@ -9,21 +9,22 @@ An HTTP service that turns changed interface messages into translation jobs. Tea
 
 It listens on `HOST` and `PORT` (127.0.0.1:8080), and keeps its data in the folder `DATA` (data/). When it's deployed, `HOSTS` lists the names that it answers to.
 
-In another shell, an admin adds Polish, puts Ann in a team, and makes Tim a translator:
+In another shell, an admin adds Polish with review, puts Ann in a team, and makes Tim and Una translators:
 
 ```sh
 call() { curl -s -X "$2" "127.0.0.1:8080$3" -H "Authorization: Bearer $1" --json "${4-}"; echo; }
 field() { sed "s/.*\"$1\":\"\([^\"]*\)\".*/\1/"; }
 enter() { curl -s "127.0.0.1:8080/$1" -d "name=$2&password=a+long+password" | field token; }
-ADMIN=$(enter login admin) ANN=$(enter join ann) TIM=$(enter join tim)
+ADMIN=$(enter login admin) ANN=$(enter join ann) TIM=$(enter join tim) UNA=$(enter join una)
 
-call $ADMIN PUT /languages/pl '{"plural_forms": ["one", "few", "many", "other"]}'
+call $ADMIN PUT /languages/pl '{"plural_forms": ["one", "few", "many", "other"], "needs_review": true}'
 call $ADMIN PUT /languages/pl/glossary/forms '{"translations": ["formularz"]}'
 call $ADMIN PUT /people/ann/rights '{"teams": ["tax"], "languages": []}'
 call $ADMIN PUT /people/tim/rights '{"teams": [], "languages": ["pl"]}'
+call $ADMIN PUT /people/una/rights '{"teams": [], "languages": ["pl"]}'
 ```
 
-Ann submits a catalog. Tim's first answer is refused for lacking `few` and `many`, and his second is accepted. Ann then gets `left` in Polish, and `send` is listed as missing.
+Ann submits a catalog. Tim's first answer is refused for lacking `few` and `many`, and his second becomes a draft. Both of Ann's keys are still missing, and `left` is `in_review`.
 
 ```sh
 call $ANN PUT /teams/tax/catalogs/refund '{"languages": ["pl"], "messages": {
@@ -32,8 +33,17 @@ call $ANN PUT /teams/tax/catalogs/refund '{"languages": ["pl"], "messages": {
 
 JOB=$(call $TIM POST /languages/pl/claim | field id)
 call $TIM POST /languages/pl/jobs/$JOB/answer '{"text": "{n, plural, one {# formularz} other {# formularza}}"}'
-call $TIM POST /languages/pl/jobs/$JOB/answer \
-  '{"text": "{n, plural, one {# formularz} few {# formularze} many {# formularzy} other {# formularza}}"}'
+ANSWER='{"text": "{n, plural, one {# formularz} few {# formularze} many {# formularzy} other {# formularza}}"}'
+call $TIM POST /languages/pl/jobs/$JOB/answer "$ANSWER"
+
+call $ANN GET /teams/tax/catalogs/refund/pl
+```
+
+Una claims the same job, reads Tim's `draft`, and approves it by sending the same text. Ann then gets `left` in Polish, and only `send` is missing.
+
+```sh
+call $UNA POST /languages/pl/claim
+call $UNA POST /languages/pl/jobs/$JOB/answer "$ANSWER"
 
 call $ANN GET /teams/tax/catalogs/refund/pl
 ```
@@ -45,20 +55,26 @@ call $ANN GET /teams/tax/catalogs/refund/pl
 | Anyone | `POST /join`, `POST /login` | Takes `name` and `password`, and returns a bearer `token`. A new account has no rights |
 | Anyone | `GET /healthz` | Says whether the server is ready |
 | Signed in | `GET /me`, `GET /languages`, `POST /logout` | Shows your rights, lists the languages, or ends the session |
-| Admin | `PUT /languages/:language` | Sets its `plural_forms`, and any `wide_forms` |
+| Admin | `PUT /languages/:language` | Sets its `plural_forms`, and any `wide_forms`. `needs_review` stays as it was unless it's sent, and starts as false |
 | Admin | `GET /people`, `PUT /people/:name/rights` | Lists people, or replaces someone's `teams` and `languages` |
 | Admin | `PUT`, `DELETE /languages/:language/glossary/:term` | Sets a term's accepted `translations`, or removes it |
 | Admin | `POST /languages/:language/retractions` | Takes back the translation of a source's `text` and `context`, to be redone |
 | Team | `PUT`, `DELETE /teams/:team/catalogs/:name` | Replaces a whole catalog and reports its `changes` and `jobs_opened`, or removes it |
 | Team | `GET /teams/:team/catalogs` | Lists the team's catalogs |
-| Team | `GET /teams/:team/catalogs/:name/:language` | Returns the translated `messages`, and the keys that are `missing` |
-| Translator | `GET /languages/:language/jobs` | Lists the queue |
+| Team | `GET /teams/:team/catalogs/:name/:language` | Returns the translated `messages`, the keys that are `missing`, and those of them that are `in_review` |
+| Team | `POST /teams/:team/catalogs/:name/:language/reports` | Takes back the `translation` that's served for a `key`, with a `reason`. Gets 409 `not_served` if that text isn't served now |
+| Translator | `GET /languages/:language/jobs` | Lists the queue, with each job's `is_claimed` and `has_draft` |
 | Translator, admin | `GET /languages/:language/glossary` | Lists the terms |
-| Translator | `POST /languages/:language/claim` | Returns a job with its `placeholders`, `plural_forms`, `wide_forms`, `glossary` and `suggestions`, or 204 if none is free |
-| Translator | `POST /languages/:language/jobs/:id/answer` | Takes `text`, and any `waived_terms` |
+| Translator | `POST /languages/:language/claim` | Returns a job with its `placeholders`, `plural_forms`, `wide_forms`, `needs_review`, `glossary`, `suggestions`, `draft` and `feedback`, or 204 if none is free |
+| Translator | `POST /languages/:language/jobs/:id/answer` | Takes `text`, and any `waived_terms`. Gets 204 if it's accepted, or 202 if it's now the draft |
 | Translator | `POST /languages/:language/jobs/:id/release` | Gives the job back |
+| Translator | `POST /languages/:language/jobs/:id/reject` | Drops the job's draft for a `reason`, and gives the job back. Gets 409 `no_draft` if there's none |
 
 A list that has a `next` is paged by `?from=NEXT&limit=50`. An error has an `error` code and a `message`, and the 422 for a bad message or answer lists its `problems`.
+
+**A language that needs review needs two translators,** or nothing new is ever served in it. An answer there waits as its job's draft until another translator sends the same text. They may instead send another text, which becomes the draft, or reject it. A claimed job's `draft` is null, or has its `text` and `waived_terms`.
+
+**A report affects every team.** Teams share translations, so the message goes missing for all of them until it's redone, and its job goes to the front of the queue. A claimed job's `feedback` is null, or has the `text` that was last rejected or reported, and the `reason`.
 
 A language's `wide_forms` are those of its `zero`, `one` and `two` that cover more than one number, as Ukrainian's `one` covers 21 and 31. They're listed in the order of `plural_forms`, and any other form gets 400. If they're left out, it has none. A wide form's branch can't spell out its count, so write `=1 {один день} one {# день}`.
 
@@ -85,17 +101,23 @@ The proofs take the server's library as correct, including its store, sign-in an
 - Only tested: that no branch loses a placeholder or a select, apart from spelling out its own count where it isn't a wide form, and that a select matches the right one of several in the source. Answers with a slip, and with added choices, are compared with what each reader would see, for counts up to 6 in English, Polish, Arabic, Japanese and French, and also for counts such as 11, 21 and 102 in Ukrainian, Latvian and Slovenian. An answer that nests its choices in another order has just a few examples.
 - Only tested: that no reader loses a tag, or gets markup that the source lacks. Answers that add, drop, move and quote markup are compared with what a browser would find in each reader's page.
 
+**Review and reports**
+- Proved for every route: while a language needs review, a translation is only saved if its job has a draft of that very text by someone else. Only a job's holder can write or drop its draft, and only in their own name. An answer that gets 202 is saved as the draft just as it was sent, and changes no translation.
+- Proved: a report with a valid body succeeds exactly when the caller's team is served that text for that key. That translation is then gone, and no other.
+- Proved: where review is needed, the search for a free job never picks the caller's own draft. That it stays fast is only tested, with 20,000 drafts on the built server.
+- Only tested: that an approval is accepted, how long drafts and feedback last, rejections, `waived_terms`, setting `needs_review`, and which status a refusal gets.
+
 **Catalogs**
 - Proved: an accepted submission saves just the messages and languages that were sent, and a deletion removes its catalog. Neither touches another catalog, and no other route can change one. A member's submission isn't refused by the route if its languages are configured and no mistake was found in its messages. Finding those is only tested.
-- Proved: a fetch sends the saved catalog as it was put together. Each message served is the stored translation of its key's present text and context, in that language, and suits the language's present forms. So neither older wording nor a near match is served. Every other key is listed as missing.
+- Proved: a fetch sends the saved catalog as it was put together. Each message served is the stored translation of its key's present text and context, in that language, and suits the language's present forms. So neither older wording nor a near match is served. Every other key is listed as missing, and those whose jobs have drafts as in review. The order of those lists is only tested.
 
 **Jobs**
 - Proved for every route: a source has a job in a language exactly when some catalog needs it and it has no translation to serve, and it never has two. So each message that's fetched is either served, or missing with one job. Whoever holds a job still translates into its language. Those proofs start from an empty store, and aren't checked as the server runs, so they take on trust that older saved data was in order.
 - Proved for every route: a job keeps its source. It's only claimed when it's free or its time is up, by one of that language's translators, and only its holder or an admin takes it back.
-- Only tested: that a free job is handed out, oldest first and for an hour, and that it keeps its id and its holder for as long as it's needed. The queue is compared with a plain model that has three translators and passing time, and is tried with races, crashes and a full disk.
+- Only tested: that a free job is handed out, in the queue's order and for an hour, that reported jobs go first, and that a job keeps its id and its holder for as long as it's needed. The queue is compared with a plain model that has three translators, review, reports and passing time, and is tried with races, crashes and a full disk.
 
 **Access**
-- Proved: no route lets anyone but a team's members change its catalogs, or anyone but an admin change languages, glossaries or rights, or remove a translation.
+- Proved: no route lets anyone but a team's members change its catalogs, or anyone but an admin change languages, glossaries or rights. Only an admin, or a member of a team that's being served a translation, can remove it.
 - Proved: a catalog is only sent to its team's members. Adding, changing or removing it makes no difference to any outsider's fetch, or to their request for that team's list, refusals included.
 - Proved: a submission's messages are only parsed once the caller has been found in its team.
 - Only tested: that other replies don't give a catalog away, that a list is made for the real caller, and who may read queues, glossaries and rights. The jobs and translations that a catalog leads to are shared on purpose.
