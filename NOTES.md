@@ -1,7 +1,7 @@
 # Notes
 
 ## Open questions
-- Should reports be limited? A team is served any translation whose text and context it submits, so one member can take back any translation whose source they know, as often as it's redone. Nothing records who did. The ticket gives no limit, so there's none.
+- Should reports be limited? A team is served any translation whose text and context it submits, so one member can take back any translation whose source they know, as often as it's redone. Only the server's log says who did. The ticket gives no limit, so there's none.
 
 ## Rules that must always hold
 1. An accepted translation has exactly the placeholders of its source.
