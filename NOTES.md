@@ -1,7 +1,7 @@
 # Notes
 
 ## Open questions
-- Should reports be limited? A team is served any translation whose text and context it submits, so one member can take back any translation whose source they know, as often as it's redone. Only the server's log says who did. The ticket gives no limit, so there's none.
+- May a replacement bypass review? It would put text into service that no two translators have sent, which rule 10 forbids, and its ticket doesn't lift that rule. So while a language needs review, a replacement changes nothing, and lists each translation that holds `find` as skipped. An admin who means to bypass review can switch it off, replace, and switch it on again.
 
 ## Rules that must always hold
 1. An accepted translation has exactly the placeholders of its source.
@@ -15,6 +15,8 @@
 9. An accepted translation has exactly the tags of its source, and no reader loses one.
 10. While a language needs review, no translation is accepted unless two different translators have each sent that very text for that job.
 11. Only an admin, or a member of a team that's being served a translation, can take it back.
+12. Only an admin can make a replacement, and it changes only those translations of that language which hold `find`.
+13. Every message that was served before a replacement is still served after it.
 
 ## Other rules
 Matching
@@ -58,7 +60,14 @@ Review
 Rejections and reports
 - A job's `feedback` is the text that was last rejected or reported, and the reason. It stays until the job is done or withdrawn. An admin's retraction gives none.
 - A report takes a translation back from every team, and only if that very text is now served for the key. Translators aren't told the team or the key, but they see the reason as it was written.
+- Reports are unlimited, as the owner decided: members are staff, the log says who reported, and an admin can take away their rights.
 - A bad reason gets 400 even if the request would also be refused for something else.
+
+Replacements
+- `find` is matched in a translation as it's written, including its placeholders, tags and branch labels. A translation has every occurrence replaced, or is skipped whole.
+- The new text has to be up to 32,000 bytes, be parsed, and have no stray `<`. If it has the same placeholders, tags and branches as before, in the same order, and the same ones are blank, that's enough, even if it would be refused as an answer today. Otherwise it has to pass an answer's check, apart from the glossary.
+- A translation that's out of service for lacking a plural form is changed too, but only in its words. It stays out of service, and its job stays open.
+- A changed translation keeps its translator, and its age among the suggestions.
 
 Glossary and suggestions
 - An answer that lacks a required term is refused, unless the translator waives that term by name.
