@@ -1,4 +1,4 @@
-// An accepted answer. Only `accept` can make one.
+// An accepted answer. Only `accept` can make one, and only `with_text` can change its text.
 import server/store
 import ./catalog { is_visible_text, Source }
 import ./checking { has_every_form, has_same_placeholders, keeps_cases, Problem }
@@ -54,6 +54,31 @@ pub fn accept(
   problems = checking.problems(source.parsed(), parsed, language)
   if not problems.is_empty() { fail Rejected { problems } }
   Translation { text: answer, lacking_forms: lacking_forms(parsed), translator, accepted_at: now }
+}
+
+// Returns none if the new text would break it, or change whether it's served.
+pub fn Translation.with_text(
+  self,
+  text: AnswerText,
+  source: Source,
+  language: Language,
+) -> Translation? {
+  // The check doesn't read words, so these can't make it any worse. It may have failed today's
+  // check already, as when its language has gained a form.
+  if changes_only_words(@text, text) { return Translation { ..self, text } }
+
+  // One that lacks a form has a job, which is a translator's to finish.
+  if not @suits(language.plural_forms) { return none }
+  accept(source, text, language, @translator, @accepted_at) catch _ { return none }
+}
+
+// A stray < never passes, since the words after it could make it a tag.
+fn changes_only_words(before: Str, after: Str) -> Bool {
+  (was, now) = (message.parse(before), message.parse(after)) catch _ { return false }
+  now.occurrences == was.occurrences
+    and now.choices == was.choices
+    and now.blank_branches == was.blank_branches
+    and now.stray_markup is none
 }
 
 fn lacking_forms(parsed: Message) -> List<PluralForm> {

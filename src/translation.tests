@@ -7,3 +7,64 @@ test "a saved source that ICU would refuse can still be answered, though not wit
   expect accept(source, good, japanese, "tim", Moment.epoch()).text == good
   expect accept(source, flawed, japanese, "tim", Moment.epoch()) fails scan.ParseError { .. }
 }
+
+const french = Language { plural_forms: [:one, :other] }
+const offers = Source { text: `<b>{name}</b>: {n, plural, one {# offer} other {# offers}}` }
+const offres = `<b>{name}</b> : {n, plural, one {une offre} other {# offres}}`
+
+// Returns whether a French translation of `offers` may be edited, once French is set up like this.
+fn may_edit(part: Str, replacement: Str, language: Language = french) -> Bool {
+  before = accept(offers, offres, french, "tim", Moment.epoch() + 1h)
+  text = AnswerText(offres.replace(part, replacement))
+  expect text != offres
+  after = before.with_text(text, offers, language) else return false
+  expect after.text == text and after.translator == "tim"
+  expect after.accepted_at == before.accepted_at
+  expect after.suits(language.plural_forms) == before.suits(language.plural_forms)
+  true
+}
+
+test "a translation may be given any text that would pass as an answer" {
+  expect may_edit("offre", "annonce")
+  expect may_edit("une", "#")
+  expect may_edit("offres", `offres pour {name}`)
+  expect may_edit(" other", ` many {# d'offres} other`)
+}
+
+test "a translation can't be given a text that breaks a placeholder, a tag or a branch" {
+  (part, replacement) = each(
+    ("name", "nom"),
+    ("offres", `{offres}`),
+    ("offres", `offres}`),
+    (" : ", " l'"),
+    ("b>", "i>"),
+    ("offres", "<i>offres</i>"),
+    ("offres", "<3 <offres"),
+    ("one", "few"),
+    ("# ", "des "),
+    ("une offre", " "),
+  )
+
+  expect not may_edit(part, replacement)
+}
+
+test "a translation that lacks a form may have its words changed, but can't be given the form" {
+  with_many = Language { plural_forms: [:one, :many, :other] }
+  expect may_edit("offre", "annonce", with_many)
+  expect not may_edit(" other", ` many {# d'offres} other`, with_many)
+  expect not may_edit("name", "nom", with_many)
+}
+
+test "a translation that's older than a wide form may have its words changed, or be mended" {
+  wide = Language { ..french, wide_forms: [:one] }
+  expect may_edit("offre", "annonce", wide)
+  expect may_edit("une", "#", wide)
+  expect not may_edit("# ", "des ", wide)
+}
+
+test "an older translation's stray < can't be made into a tag" {
+  source = Source { text: "Under five" }
+  saved = Translation { ..accept(source, "Non", french, "tim", Moment.epoch()), text: "<-cinq" }
+  expect saved.with_text("<script src=x ", source, french) is none
+  expect saved.with_text("< cinq", source, french) is not none
+}
