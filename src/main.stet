@@ -15,6 +15,7 @@ import ./glossary
 import ./languages
 import ./people
 import ./privacy
+import ./replacements
 import ./state { admin_role, database }
 import ./translating
 
@@ -37,6 +38,7 @@ fn add_routes(edit router: http.Router<Text>) {
   catalogs.add_routes(edit router)
   translating.add_routes(edit router)
   answers.add_routes(edit router)
+  replacements.add_routes(edit router)
   router.health("/healthz", () => true)
 }
 

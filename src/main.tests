@@ -89,6 +89,11 @@ pub fn report(
   member.post("{path}/reports", body.finish())
 }
 
+pub fn send_replacement(admin: TestClient, find: Str, by: Str, language: Str = "fr") -> Reply {
+  body = json.object().put("find", find).put("replace", by)
+  admin.post("/languages/{language}/replacements", body.finish())
+}
+
 // Sets a term in the French glossary.
 pub fn add_term(term: Str, translations: List<Text>) {
   body = json.object().put("translations", translations).finish()
@@ -172,6 +177,10 @@ fn set_up_customer(name: Str) -> Customer {
   }
 
   (admin, no_rights) = (log_in("admin"), `{"teams":[],"languages":[]}`)
+  for (find, by) in [("Le ", "La "), ("La ", "Le ")] {
+    expect send_replacement(admin, find, by).int_at("replaced") >= texts.size
+  }
+
   for wide in [`["zero"]`, `["one"]`, `["two"]`, `["one","two"]`] {
     body = `{"plural_forms":["other","zero","one","two"],"wide_forms":` + wide + `}`
     expect admin.put("/languages/cy", body).status() == 200
@@ -204,7 +213,7 @@ fn set_up_customer(name: Str) -> Customer {
     staff_only: [
       "PUT /languages/*", "/people/*", "/languages/:language/glossary/*",
       "/languages/:language/retractions", "/languages/:language/jobs/*",
-      "/languages/:language/claim",
+      "/languages/:language/claim", "/languages/:language/replacements",
     ],
   }
 }

@@ -251,11 +251,15 @@ pub State is saved_state.Stored {
     proved require kept_fair_edits
 
     only_answers = translations.all_changes(before.translations, ((language, source), _, row) => {
-      row is not some(saved) or before.is_answer_to_own_job(language, source, saved, tx.user_id)
+      row is not some(saved)
+        or before.is_answer_to_own_job(language, source, saved, tx.user_id)
+        or (is_admin and before.is_safe_edit(language, source, saved))
     })
 
-    kept_only_answers =
-      tx.keeps_rule("a translation is its job's holder's answer, and fits its source", only_answers)
+    kept_only_answers = tx.keeps_rule(
+      "a translation is its job's holder's answer that fits its source, or an admin's safe edit",
+      only_answers,
+    )
     proved require kept_only_answers
 
     own_drafts = jobs.all_changes(before.jobs, (_, old_job, new_job) => {
@@ -308,6 +312,12 @@ fn State.is_answer_to_own_job(
   saved == (translation.accept(source, saved.text, configured, member_id, when) catch _ {
     return false
   })
+}
+
+// As there, `with_text` is asked again.
+fn State.is_safe_edit(self, language: Str, source: Source, saved: Translation) -> Bool {
+  was = @translations.get((language, source)) else return false
+  was.with_text(saved.text, source, @language(language)) == saved
 }
 
 fn State.has_draft_by_another(

@@ -118,13 +118,27 @@ fn may_translate(user: Str, source: SourceText, checked_as: SourceText) -> Bool 
   is_allowed(user, state => state.translations.put(("fr", Source { text: source }), row))
 }
 
-test "a translation is saved only by its job's holder, and only if it fits that job" {
+test "a new translation is saved only by its job's holder, and only if it fits that job" {
   hello = `Hello {name}`
   expect may_translate("tim", hello, checked_as: hello)
   expect not may_translate("tim", hello, checked_as: "Hello")
   expect not may_translate(each("uma", "admin"), hello, checked_as: hello)
   expect not may_translate("tim", "Age", checked_as: "Age")
   expect not may_translate("tim", "No job", checked_as: "No job")
+}
+
+// Returns whether `user` may give the translation of "Name" a text that was checked for another
+// source.
+fn may_edit(user: Str, checked_as: SourceText, before: State = sample_state()) -> Bool {
+  row = translation.accept(Source { text: checked_as }, checked_as, japanese, "tim", Moment.epoch())
+  is_allowed(user, state => state.translations.put(("fr", name_source), row), before: before)
+}
+
+test "only an admin edits a translation, and only so that it still fits, and never under review" {
+  expect may_edit("admin", "Prénom")
+  expect not may_edit(each("tim", "ann"), "Prénom")
+  expect not may_edit("admin", `Prénom {name}`)
+  expect not may_edit("admin", "Prénom", before: under_review(none))
 }
 
 fn draft_by(author: Str, text: AnswerText = `Salut {name}`) -> Draft {

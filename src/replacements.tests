@@ -1,0 +1,215 @@
+// Scenes in which an admin replaces a name.
+import server/scenarios { Reply, TestClient, anonymous, kill, start }
+import ./main {
+  add_term, claim_job, join_team, join_translators, log_in, report, send_answer, send_replacement,
+  submit_texts, translate, with_server,
+}
+
+with scenarios
+
+const french = "/teams/tax/catalogs/form/fr"
+const home_form = "/teams/home/catalogs/form"
+const call = "Call the job centre"
+
+fn rename() -> Reply {
+  send_replacement(log_in("admin"), "Pôle emploi", "France Travail")
+}
+
+// Returns Ann and Tim, once Ann is served these translations. Their keys are k0, k1 and so on.
+fn serve(translations: [(Text, Text)]) -> (TestClient, TestClient) {
+  (ann, tim) = (join_team("ann", "tax"), join_translators("tim"))
+  _ = submit_texts(ann, List.filled_by(translations.size, at => ("k{at}", copy translations[at].0)))
+  for (source, text) in translations { translate(tim, source, text) }
+  (ann, tim)
+}
+
+test "every team is served the new name at once and after a restart, and no job opens" {
+  with_server(() => {
+    (ann, tim) = serve([(call, "Appelez Pôle emploi"), ("Send", "Envoyer")])
+    (bob, account) = (join_team("bob", "home"), "Your account at the job centre")
+    _ = submit_texts(bob, [("a", account)], ["fr"], home_form)
+    translate(tim, account, "Votre compte Pôle emploi, chez Pôle emploi")
+
+    reply = rename()
+    expect reply.status() == 200 and reply.body == `{"replaced":2,"skipped":[]}`
+    for _ in 0..2 {
+      (anns, bobs) = (ann.get(french), bob.get("{home_form}/fr"))
+      expect anns.json_at("messages") == `{"k0":"Appelez France Travail","k1":"Envoyer"}`
+      expect bobs.text_at("messages.a") == "Votre compte France Travail, chez France Travail"
+      expect anns.int_at("revision") == 1 and bobs.int_at("revision") == 1
+      expect tim.get("/languages/fr/jobs").int_at("total") == 0
+      kill()
+      start([])
+    }
+
+    expect rename().body == `{"replaced":0,"skipped":[]}`
+  })
+}
+
+test "a match is byte for byte, in that language alone, and may be inside a word" {
+  with_server(() => {
+    admin = log_in("admin")
+    others: List<Text> = ["de", "fr-CA"]
+    for tag in others {
+      _ = admin.put("/languages/{tag}", `{"plural_forms":["one","other"]}`)
+    }
+
+    (ann, tim) = (join_team("ann", "tax"), join_translators("tim", others + ["fr"]))
+    _ = submit_texts(ann, [("a", call)], others + ["fr"])
+    translate(tim, call, "Appelez pôle emploi")
+    for tag in others { translate(tim, call, "Rufen Sie Pôle emploi an", tag) }
+
+    expect rename().body == `{"replaced":0,"skipped":[]}`
+    expect ann.get(french).text_at("messages.a") == "Appelez pôle emploi"
+    for tag in others {
+      expect ann.get("/teams/tax/catalogs/form/{tag}").text_at("messages.a")
+        == "Rufen Sie Pôle emploi an"
+    }
+
+    expect send_replacement(admin, "Appel", "Contact").int_at("replaced") == 1
+    expect ann.get(french).text_at("messages.a") == "Contactez pôle emploi"
+  })
+}
+
+test "matches go from left to right, and what's put in isn't searched again" {
+  with_server(() => {
+    (ann, _) = serve([("Code", "aaaaa")])
+    expect send_replacement(log_in("admin"), "aa", "aab").int_at("replaced") == 1
+    expect ann.get(french).text_at("messages.k0") == "aabaaba"
+  })
+}
+
+test "every branch is changed, and the glossary is neither consulted nor changed" {
+  with_server(() => {
+    add_term("job centre", ["Pôle emploi"])
+    (ann, tim) = serve([
+      (
+        `{n, plural, one {# job centre offer} other {# job centre offers}}`,
+        `{n, plural, one {# offre de Pôle emploi} other {# offres de Pôle emploi}}`,
+      ),
+    ])
+
+    expect rename().int_at("replaced") == 1
+    expect ann.get(french).text_at("messages.k0")
+      == `{n, plural, one {# offre de France Travail} other {# offres de France Travail}}`
+    expect tim.get("/languages/fr/glossary").json_at("terms.0.translations") == `["Pôle emploi"]`
+  })
+}
+
+test "a translation that no catalog uses is changed too, and is then served and suggested" {
+  with_server(() => {
+    (ann, tim) = serve([(call, "Appelez Pôle emploi")])
+    expect ann.delete("/teams/tax/catalogs/form").status() == 204
+    expect rename().int_at("replaced") == 1
+
+    expect submit_texts(ann, [("a", call), ("b", "{call} now")]).int_at("jobs_opened") == 1
+    expect ann.get(french).text_at("messages.a") == "Appelez France Travail"
+    expect claim_job(tim).text_at("suggestions.0.translation") == "Appelez France Travail"
+    late = report(ann, "a", "Appelez Pôle emploi")
+    expect late.status() == 409 and late.text_at("error") == "not_served"
+  })
+}
+
+test "a translation that would grow past 32,000 bytes is skipped" {
+  with_server(() => {
+    (terms, rules) = ("Pôle emploi" + "x".repeat(31_988), "Pôle emploi" + "x".repeat(31_986))
+    (ann, _) = serve([("Terms", terms), ("Rules", rules)])
+    expect rename().body == `{"replaced":1,"skipped":[{"context":"","text":"Terms"}]}`
+    expect ann.get(french).text_at("messages.k0") == terms
+    expect ann.get(french).text_at("messages.k1") == "France Travail" + "x".repeat(31_986)
+  })
+}
+
+test "a replacement needs an admin, a language, and two different texts of up to 200 bytes" {
+  with_server(() => {
+    (ann, tim) = serve([(call, "Appelez Pôle emploi")])
+    (admin, old_name, new_name) = (log_in("admin"), "Pôle emploi", "France Travail")
+    for other in [tim, ann] {
+      expect send_replacement(other, old_name, new_name).status() == 403
+    }
+
+    expect send_replacement(anonymous(), old_name, new_name).status() == 401
+    expect send_replacement(admin, old_name, new_name, "xx").status() == 404
+    for wrong in ["", " ", "\u{a0}", "é".repeat(100) + "x", "a\u{1}", old_name] {
+      expect send_replacement(admin, wrong, old_name).status() == 400
+      expect send_replacement(admin, old_name, wrong).status() == 400
+    }
+
+    expect admin.post("/languages/fr/replacements", `{"find":"Pôle emploi"}`).status() == 400
+    expect send_replacement(admin, "é".repeat(100), "\t\r\n".pad_end(200, 'x')).status() == 200
+    expect ann.get(french).text_at("messages.k0") == "Appelez Pôle emploi"
+  })
+}
+
+test "a translation is skipped whole if one occurrence would break a placeholder or a tag" {
+  with_server(() => {
+    (ann, _) = serve([
+      (`Ask {agency}`, `Demandez à {agency}, votre agency`),
+      (`<a href="/agency">Help</a>`, `<a href="/agency">Aide</a>`),
+      ("Agency", "Votre agency"),
+    ])
+
+    before = ann.get(french)
+    reply = send_replacement(log_in("admin"), "agency", "agence")
+    expect reply.int_at("replaced") == 1 and reply.int_at("skipped.size") == 2
+    expect ann.get(french).body == before.body.replace("Votre agency", "Votre agence")
+  })
+}
+
+test "skipped sources are in byte order of context, and then of text" {
+  with_server(() => {
+    (ann, tim) = (join_team("ann", "tax"), join_translators("tim"))
+    var sources = List<Source>()
+    for context in ["", "B", "a", "a\n", "a b", "ab", "é"] {
+      for text in ["Z", "a", "a b", "aa", "b", "é"] { sources.push(Source { context, text }) }
+    }
+
+    messages = List.filled_by(sources.size, at => "\"k{at}\":{json.encode(sources.reversed()[at])}")
+    catalog = "\{\"languages\":[\"fr\"],\"messages\":\{{messages.join(",")}}}"
+    expect ann.put("/teams/tax/catalogs/form", catalog).status() == 201
+    for source in reverse sources { translate(tim, source.text, "Nom") }
+    expect send_replacement(log_in("admin"), "Nom", `{`).json_at("skipped") == json.encode(sources)
+  })
+}
+
+test "a translation that lacks a new form gets the new name, and still waits to be redone" {
+  with_server(() => {
+    (offers, admin) = (`{n, plural, other {# offers}}`, log_in("admin"))
+    (ann, tim) = serve([(offers, `{n, plural, one {#} other {# de Pôle emploi}}`)])
+    _ = admin.put("/languages/fr", `{"plural_forms":["one","many","other"]}`)
+    id = claim_job(tim).text_at("id")
+
+    expect rename().body == `{"replaced":1,"skipped":[]}`
+    expect send_replacement(admin, "other", `many {#} other`).int_at("skipped.size") == 1
+    expect ann.get(french).json_at("missing") == `["k0"]` and claim_job(tim).text_at("id") == id
+
+    _ = admin.put("/languages/fr", `{"plural_forms":["one","other"]}`)
+    expect ann.get(french).text_at("messages.k0")
+      == `{n, plural, one {#} other {# de France Travail}}`
+  })
+}
+
+fn set_review(needs_review: Bool) {
+  body = "\{\"plural_forms\":[\"one\",\"other\"],\"needs_review\":{needs_review}}"
+  expect log_in("admin").put("/languages/fr", body).status() == 200
+}
+
+test "nothing is replaced while a language needs review, and drafts and feedback never are" {
+  with_server(() => {
+    (ann, tim) = serve([(call, "Appelez Pôle emploi"), ("Visit", "Voir Pôle emploi")])
+    set_review(true)
+    expect report(ann, "k1", "Voir Pôle emploi", "Pas Pôle emploi").status() == 204
+    expect send_answer(tim, claim_job(tim).text_at("id"), "Visitez Pôle emploi").status() == 202
+
+    expect rename().body == `{"replaced":0,"skipped":[{"context":"","text":"Call the job centre"}]}`
+    expect ann.get(french).text_at("messages.k0") == "Appelez Pôle emploi"
+
+    set_review(false)
+    expect rename().body == `{"replaced":1,"skipped":[]}`
+    set_review(true)
+    expect ann.get(french).text_at("messages.k0") == "Appelez France Travail"
+    job = claim_job(join_translators("uma"))
+    expect job.text_at("draft.text") == "Visitez Pôle emploi"
+    expect job.json_at("feedback") == `{"text":"Voir Pôle emploi","reason":"Pas Pôle emploi"}`
+  })
+}
