@@ -2,7 +2,9 @@
 // and queue after each. The model calls none of the server's code.
 import json { Json }
 import server/scenarios { TestClient, minute, wait }
-import ./main { claim_job, grant, join_translators, log_in, report, send_answer, with_server }
+import ./main {
+  claim_job, grant, join_translators, log_in, report, send_answer, send_replacement, with_server,
+}
 
 // There are few of each, so that steps often meet.
 type Team = tax | housing
@@ -14,6 +16,12 @@ table Wording | context: Str | text: Str {
   status      | "status"     | "Open"
   reworded    | "button"     | "Open now"
   plural      | ""           | `{n, plural, other {# days}}`
+}
+
+table Edit   | find: Str | replace: Str {
+  number     | "1"       | "21"
+  lose_count | "#"       | "some"
+  add_many   | "other"   | `many {#} other`
 }
 
 type Step =
@@ -33,6 +41,7 @@ type Step =
   | take_and_reject(Person, Language)
   | reject(Person, Language)
   | report(Team, Language, is_late: Bool)
+  | replace(Language, Edit)
 
 data Feedback is Json { text: Text, reason: Text }
 
@@ -90,6 +99,7 @@ data Fetched is Json { messages: Map<Text, Text>, missing: List<Text>, in_review
 data Listed is Json { id: Text, context: Text, text: Text, is_claimed: Bool, has_draft: Bool }
 data Draft is Json { text: Text }
 data Claimed is Json { draft: Draft?, feedback: Feedback? }
+data Replaced is Json { replaced: Int, skipped: List<Sent> }
 data Queue is Json { jobs: List<Listed> }
 
 fn Wording.sent(self) -> Sent { Sent { context: @context, text: @text } }
@@ -154,6 +164,7 @@ fn Model.run(edit self, step: Step, serial: Int) {
     }
     :reject(person, language) => @reject(person, language, serial)
     :report(team, language, is_late) => @report(team, language, is_late, serial)
+    :replace(language, change) => @replace(language, change)
   }
 }
 
@@ -286,6 +297,30 @@ fn Model.report(edit self, team: Team, language: Language, is_late: Bool, serial
   id = @admin.get("/languages/{language.name}/jobs").text_at("jobs.{place}.id")
   feedback = Feedback { text, reason }
   @jobs[language].insert(place, Job { id, wording, feedback, is_urgent: true })
+}
+
+// Only the plural's answer has a # or a branch, so nothing else is skipped unless it needs review.
+fn Model.replace(edit self, language: Language, change: Edit) {
+  var expected = Replaced { replaced: 0, skipped: [] }
+  for wording in Wording.all.sorted_by(it => (it.context, it.text)) {
+    text = copy (@answers.get((language, wording)) else continue)
+    if not text.contains(change.find) { continue }
+    is_harmless = match change {
+      :number => true
+      :lose_count => false
+      :add_many => not text.contains("many") and not @needs_many(language)
+    }
+
+    if is_harmless and not @under_review.has(language) {
+      @answers[(language, wording)] = text.split_text(change.find).join(change.replace)
+      expected.replaced += 1
+    } else {
+      expected.skipped.push(wording.sent())
+    }
+  }
+
+  reply = send_replacement(@admin, change.find, change.replace, language.name)
+  expect json.decode<Replaced>(reply.body) == expected
 }
 
 fn Model.release(edit self, person: Person, language: Language) {

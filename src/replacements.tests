@@ -1,4 +1,5 @@
 // Scenes in which an admin replaces a name.
+import tasks
 import server/scenarios { Reply, TestClient, anonymous, kill, start }
 import ./main {
   add_term, claim_job, join_team, join_translators, log_in, report, send_answer, send_replacement,
@@ -211,5 +212,27 @@ test "nothing is replaced while a language needs review, and drafts and feedback
     job = claim_job(join_translators("uma"))
     expect job.text_at("draft.text") == "Visitez Pôle emploi"
     expect job.json_at("feedback") == `{"text":"Voir Pôle emploi","reason":"Pas Pôle emploi"}`
+  })
+}
+
+test "whatever fails while a replacement races a report, it's made in full or not at all" {
+  set_time_limit(120s)
+  with_server(() => {
+    admin = log_in("admin")
+    (ann, tim) = serve([("A", "Ancien"), ("B", "Ancien"), ("C", "Ancien")])
+    replies = simulate(() => tasks.map_index(2, i => match i {
+      0 => send_replacement(admin, "Ancien", "Nouveau")
+      else => report(ann, "k1", "Ancien")
+    }))
+
+    fetched = ann.get(french)
+    (text, missing) = (fetched.text_at("messages.k0"), fetched.int_at("missing.size"))
+    expect fetched.text_at("messages.k2") == text
+    expect missing == 1 or fetched.text_at("messages.k1") == text
+    expect tim.get("/languages/fr/jobs").int_at("total") == missing
+    if replies[1].end is :status(204) { expect missing == 1 }
+    if replies[0].end is :status(200) {
+      expect text == "Nouveau" and replies[0].int_at("replaced") == 3 - missing
+    }
   })
 }
