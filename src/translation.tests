@@ -68,3 +68,16 @@ test "an older translation's stray < can't be made into a tag" {
   expect saved.with_text("<script src=x ", source, french) is none
   expect saved.with_text("< cinq", source, french) is not none
 }
+
+test "a good translation may be given just those texts that would pass as an answer" {
+  before = accept(offers, offres, french, "tim", Moment.epoch())
+  for replacement in ["x", "'", "''", "#", "<", ">", `{`, `}`, `{name}`, "<b>", "x "] {
+    for start in 0..offres.size {
+      for end in start + 1..=min(start + 9, offres.size) {
+        text = AnswerText(offres.replace(offres[start..end], replacement))
+        answer: Translation? = accept(offers, text, french, "tim", Moment.epoch()) catch _ { none }
+        expect before.with_text(text, offers, french) == answer
+      }
+    }
+  }
+}
