@@ -63,6 +63,31 @@ pub fn Translation.with_text(
   source: Source,
   language: Language,
 ) -> Translation? {
+  claim if result is some(changed) {
+    changed.text == text and changed.suits(language.plural_forms) == @suits(language.plural_forms)
+  }
+
+  claim if result is not none { message.parse(text).stray_markup is none }
+
+  // It keeps whatever else `accept` promised of the old text.
+  claim if result is not none and try_parse(@text) is some(was) {
+    if has_same_placeholders(source.parsed(), was) {
+      has_same_placeholders(source.parsed(), message.parse(text))
+    }
+  }
+
+  claim if result is not none and try_parse(@text) is some(was) {
+    if keeps_cases(source.parsed(), was) { keeps_cases(source.parsed(), message.parse(text)) }
+  }
+
+  claim if result is some(changed) and try_parse(@text) is some(was) {
+    every later: List<PluralForm> {
+      if @suits(later) == has_every_form(was, later) {
+        changed.suits(later) == has_every_form(message.parse(text), later)
+      }
+    }
+  }
+
   // The check doesn't read words, so these can't make it any worse. It may have failed today's
   // check already, as when its language has gained a form.
   if changes_only_words(@text, text) { return Translation { ..self, text } }
@@ -74,11 +99,16 @@ pub fn Translation.with_text(
 
 // A stray < never passes, since the words after it could make it a tag.
 fn changes_only_words(before: Str, after: Str) -> Bool {
-  (was, now) = (message.parse(before), message.parse(after)) catch _ { return false }
+  was = try_parse(before) else return false
+  now = try_parse(after) else return false
   now.occurrences == was.occurrences
     and now.choices == was.choices
     and now.blank_branches == was.blank_branches
     and now.stray_markup is none
+}
+
+fn try_parse(text: Str) -> Message? {
+  message.parse(text) catch _ { return none }
 }
 
 fn lacking_forms(parsed: Message) -> List<PluralForm> {
