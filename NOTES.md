@@ -87,4 +87,5 @@ Limits
 - A reason may have 1,000 bytes, and can't be blank.
 - A message may have 500 placeholders, not counting its tags, and 500 branches, nested 8 deep. That goes for answers too, so a source with over 80 different plurals can't be put into a language with six forms.
 - A fetch that needs over 256 MiB of memory gets 507, as one of 20,000 of the longest answers would.
+- A replacement is made in full or not at all, and other writes wait for it, about a second for 20,000 sentences. It gets 413 if the changed translations come to over 64 MiB with their sources and contexts, as 2,100 of the longest would, and 422 if it takes 20 s.
 - A term may have 50 translations, and each may have 200 bytes, as may the term.

@@ -59,6 +59,7 @@ call $ANN GET /teams/tax/catalogs/refund/pl
 | Admin | `GET /people`, `PUT /people/:name/rights` | Lists people, or replaces someone's `teams` and `languages` |
 | Admin | `PUT`, `DELETE /languages/:language/glossary/:term` | Sets a term's accepted `translations`, or removes it |
 | Admin | `POST /languages/:language/retractions` | Takes back the translation of a source's `text` and `context`, to be redone |
+| Admin | `POST /languages/:language/replacements` | Changes each `find` to `replace` in the language's translations. Returns how many were `replaced`, and the `text` and `context` of each source whose translation was `skipped` |
 | Team | `PUT`, `DELETE /teams/:team/catalogs/:name` | Replaces a whole catalog and reports its `changes` and `jobs_opened`, or removes it |
 | Team | `GET /teams/:team/catalogs` | Lists the team's catalogs |
 | Team | `GET /teams/:team/catalogs/:name/:language` | Returns the translated `messages`, the keys that are `missing`, and those of them that are `in_review` |
@@ -75,6 +76,10 @@ A list that has a `next` is paged by `?from=NEXT&limit=50`. An error has an `err
 **A language that needs review needs two translators,** or nothing new is ever served in it. An answer there waits as its job's draft until another translator sends the same text. They may instead send another text, which becomes the draft, or reject it. A claimed job's `draft` is null, or has its `text` and `waived_terms`.
 
 **A report affects every team.** Teams share translations, so the message goes missing for all of them until it's redone, and its job goes to the front of the queue. A claimed job's `feedback` is null, or has the `text` that was last rejected or reported, and the `reason`.
+
+**A replacement reaches every team, matches inside words, and has no undo.** Replacing `Appel` with `Contact` also turns `Appelez` into `Contactez`, and swapping them back would change every `Contact` that was there before. Send an `idempotency-key` if you may retry one. It leaves drafts and the glossary alone, so update the glossary too, or translators will still be asked for the old name.
+
+A translation is skipped, and left whole, if it would grow past 32,000 bytes, or if the change would break its placeholders, tags or branches. Retract it to have it redone. **While a language needs review, all of them are skipped,** since no two translators have sent the new text. To replace a name there, switch `needs_review` off, replace it, and switch it on again. Any answer that's sent in between is accepted without review.
 
 A language's `wide_forms` are those of its `zero`, `one` and `two` that cover more than one number, as Ukrainian's `one` covers 21 and 31. They're listed in the order of `plural_forms`, and any other form gets 400. If they're left out, it has none. A wide form's branch can't spell out its count, so write `=1 {один день} one {# день}`.
 
@@ -96,7 +101,7 @@ The proofs take the server's library as correct, including its store, sign-in an
 
 **Answers**
 - Proved: an accepted answer has exactly its source's placeholders, including its tags, and no stray `<` was found in it. Each of its plurals has every form of the language, and each of its selects has exactly the cases of a select of that name in the source. That's about the two texts as they were parsed, each as a whole, and doesn't say that any one reader sees a placeholder.
-- Proved: an accepted answer is saved as it was sent. No route saves a translation unless it passed the check for that very source, and came from the holder of its job.
+- Proved: an accepted answer is saved as it was sent. Apart from an admin's replacement, no route saves a translation unless it passed the check for that very source, and came from the holder of its job.
 - Only tested: parsing, which includes finding tags and stray `<`s, against a writer of random messages and against ICU's grammar, and that a good answer gets accepted.
 - Only tested: that no branch loses a placeholder or a select, apart from spelling out its own count where it isn't a wide form, and that a select matches the right one of several in the source. Answers with a slip, and with added choices, are compared with what each reader would see, for counts up to 6 in English, Polish, Arabic, Japanese and French, and also for counts such as 11, 21 and 102 in Ukrainian, Latvian and Slovenian. An answer that nests its choices in another order has just a few examples.
 - Only tested: that no reader loses a tag, or gets markup that the source lacks. Answers that add, drop, move and quote markup are compared with what a browser would find in each reader's page.
@@ -106,6 +111,11 @@ The proofs take the server's library as correct, including its store, sign-in an
 - Proved: a report with a valid body succeeds exactly when the caller's team is served that text for that key. That translation is then gone, and no other.
 - Proved: where review is needed, the search for a free job never picks the caller's own draft. That it stays fast is only tested, with 20,000 drafts on the built server.
 - Only tested: that an approval is accepted, how long drafts and feedback last, rejections, `waived_terms`, setting `needs_review`, and which status a refusal gets.
+
+**Replacements**
+- Proved: a replacement changes only translations of its language that hold `find`, and only by replacing that. Every message that was served still is, and no catalog, job, draft or glossary changes.
+- Proved for every route: a translation that isn't the answer of its job's holder can only be saved by an admin, in place of an earlier one. It has no stray `<`, and if the earlier one had its source's placeholders, tags and cases, or a form in each of its plurals, so does it. That's about the texts as they were parsed.
+- Only tested: that no reader loses a placeholder by it, that every translation that can be changed is, the reply, and a replacement in 20,000 translations on the built server.
 
 **Catalogs**
 - Proved: an accepted submission saves just the messages and languages that were sent, and a deletion removes its catalog. Neither touches another catalog, and no other route can change one. A member's submission isn't refused by the route if its languages are configured and no mistake was found in its messages. Finding those is only tested.
