@@ -97,40 +97,45 @@ NOTES.md has the finer rules and the limits.
 
 ## What's proved and what's tested
 
-The proofs take the server's library as correct, including its store, sign-in and JSON. They cover requests that don't panic. Which handler a path leads to is only tested.
+The proofs take the server's library as correct, including its store, sign-in and JSON. They cover requests that don't panic, and any request may still be refused for passing a limit in NOTES.md. Which handler a path leads to is only tested.
+
+A translation is checked when it's accepted. One that was accepted under an older check, or before its language had review or wide forms, is still served.
 
 **Answers**
-- Proved: an accepted answer has exactly its source's placeholders, including its tags, and no stray `<` was found in it. Each of its plurals has every form of the language, and each of its selects has exactly the cases of a select of that name in the source. That's about the two texts as they were parsed, each as a whole, and doesn't say that any one reader sees a placeholder.
+- Proved: an accepted answer has exactly its source's placeholders, including its tags, and no stray `<` was found in it. Each of its plurals has every form of the language, and each of its selects has exactly the cases of a select of that name in the source. That compares the two texts as they were parsed, each as a whole. One use of a placeholder is enough, and it isn't proved that any one reader sees it.
 - Proved: an accepted answer is saved as it was sent. Apart from an admin's replacement, no route saves a translation unless it passed the check for that very source, and came from the holder of its job.
 - Only tested: parsing, which includes finding tags and stray `<`s, against a writer of random messages and against ICU's grammar, and that a good answer gets accepted.
 - Only tested: that no branch loses a placeholder or a select, apart from spelling out its own count where it isn't a wide form, and that a select matches the right one of several in the source. Answers with a slip, and with added choices, are compared with what each reader would see, for counts up to 6 in English, Polish, Arabic, Japanese and French, and also for counts such as 11, 21 and 102 in Ukrainian, Latvian and Slovenian. An answer that nests its choices in another order has just a few examples.
-- Only tested: that no reader loses a tag, or gets markup that the source lacks. Answers that add, drop, move and quote markup are compared with what a browser would find in each reader's page.
+- Only tested: that no reader loses a tag, or gets one that the source lacks. An answer can still add attributes to a tag that has a `>` in an attribute's value, or change the code between `<script>` tags. Answers that add, drop, move and quote markup are compared with what a browser would find in each reader's page.
 
 **Review and reports**
-- Proved for every route: while a language needs review, a translation is only saved if its job has a draft of that very text by someone else. Only a job's holder can write or drop its draft, and only in their own name. An answer that gets 202 is saved as the draft just as it was sent, and changes no translation.
-- Proved: a report with a valid body succeeds exactly when the caller's team is served that text for that key. That translation is then gone, and no other.
-- Proved: where review is needed, the search for a free job never picks the caller's own draft. That it stays fast is only tested, with 20,000 drafts on the built server.
+- Proved for every route: while a language needs review, a translation is only saved if its job has a draft of that very text by someone else. While a job exists, only its holder can write or drop its draft, and only in their own name.
+- Proved: an answer that gets 202 is saved as the draft just as it was sent, and changes no translation.
+- Proved: a well-formed report succeeds exactly when the caller's team is served that text for that key. That translation is then gone, and no other.
+- Proved: where review is needed, the search for a free job never picks the caller's own draft, though a claim returns any job that they already hold. That the search stays fast is only tested, with 20,000 drafts on the built server.
 - Only tested: that an approval is accepted, how long drafts and feedback last, rejections, `waived_terms`, setting `needs_review`, and which status a refusal gets.
 
 **Replacements**
 - Proved: a replacement changes only translations of its language that hold `find`, and only by replacing that. Every message that was served still is, and no catalog, job, draft or glossary changes.
-- Proved for every route: a translation that isn't the answer of its job's holder can only be saved by an admin, in place of an earlier one. It has no stray `<`, and if the earlier one had its source's placeholders, tags and cases, or a form in each of its plurals, so does it. That's about the texts as they were parsed.
-- Only tested: that no reader loses a placeholder by it, that every translation that can be changed is, the reply, and a replacement in 20,000 translations on the built server.
+- Proved for every route: only an admin can edit a translation without answering a job. The new text has no stray `<`. If the old text had its source's placeholders, tags and select cases, so does the new one, and it keeps each form that all of its plurals had.
+- As with an answer, that compares the texts as they were parsed, each as a whole. So a replacement can still garble a message: a `'` may turn one of a placeholder's two uses into plain text, a `#` in a plural shows the count, and a digit may change an `=N`.
+- Only tested: that each branch still shows its placeholders, that every translation that can be changed is, the reply, and a replacement in 20,000 translations on the built server.
 
 **Catalogs**
-- Proved: an accepted submission saves just the messages and languages that were sent, and a deletion removes its catalog. Neither touches another catalog, and no other route can change one. A member's submission isn't refused by the route if its languages are configured and no mistake was found in its messages. Finding those is only tested.
-- Proved: a fetch sends the saved catalog as it was put together. Each message served is the stored translation of its key's present text and context, in that language, and suits the language's present forms. So neither older wording nor a near match is served. Every other key is listed as missing, and those whose jobs have drafts as in review. The order of those lists is only tested.
+- Proved: an accepted submission saves just the messages and languages that were sent, and a deletion removes its catalog. Neither touches another catalog, and no other route can change one. A member's well-formed submission is accepted if its languages are configured and no mistake was found in its messages. Finding mistakes is only tested.
+- Proved: each message that a fetch serves is the stored translation of its key's present text and context, in that language, and has the language's present plural forms. So neither older wording nor a near match is served. Every other key is listed as missing, and those whose jobs have drafts as in review. The order of those lists is only tested.
 
 **Jobs**
 - Proved for every route: a source has a job in a language exactly when some catalog needs it and it has no translation to serve, and it never has two. So each message that's fetched is either served, or missing with one job. Whoever holds a job still translates into its language. Those proofs start from an empty store, and aren't checked as the server runs, so they take on trust that older saved data was in order.
-- Proved for every route: a job keeps its source. It's only claimed when it's free or its time is up, by one of that language's translators, and only its holder or an admin takes it back.
+- Proved for every route: a job keeps its source. It's only claimed when it's free or its time is up, by one of that language's translators, and only its holder or an admin can release it. A job that's withdrawn loses its holder and its draft.
 - Only tested: that a free job is handed out, in the queue's order and for an hour, that reported jobs go first, and that a job keeps its id and its holder for as long as it's needed. The queue is compared with a plain model that has three translators, review, reports and passing time, and is tried with races, crashes and a full disk.
 
 **Access**
-- Proved: no route lets anyone but a team's members change its catalogs, or anyone but an admin change languages, glossaries or rights. Only an admin, or a member of a team that's being served a translation, can remove it.
-- Proved: a catalog is only sent to its team's members. Adding, changing or removing it makes no difference to any outsider's fetch, or to their request for that team's list, refusals included.
+- Proved: no route lets anyone but a team's members change its catalogs, or anyone but an admin change languages, glossaries or rights. A translation can only be removed by an admin, or by a member of a team that's being served it, as any team is that submits the same text and context.
+- Proved: only a team's members can fetch its catalogs. What an outsider gets from a fetch, or from asking for that team's list, doesn't depend on those catalogs, even if it's a refusal.
+- That leaves out the jobs, drafts and translations that a catalog leads to, which are shared on purpose. Translators see every team's texts, and a team that submits a text can tell that another has sent it too.
 - Proved: a submission's messages are only parsed once the caller has been found in its team.
-- Only tested: that other replies don't give a catalog away, that a list is made for the real caller, and who may read queues, glossaries and rights. The jobs and translations that a catalog leads to are shared on purpose.
+- Only tested: that other replies don't give a catalog away, that a list is made for the real caller, and who may read queues, glossaries and rights.
 
 **The rest**
 - Checked on every change, which is refused otherwise: a team's quota of catalogs, and that a translator holds one job in a language.
