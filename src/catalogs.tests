@@ -1,5 +1,5 @@
 import server/scenarios
-import ./main { grant, join_team, log_in, submit_texts, with_server }
+import ./main { grant, join_team, join_translators, log_in, submit_texts, translate, with_server }
 
 with scenarios
 
@@ -38,6 +38,41 @@ test "a catalog with bad messages is refused whole, and each is named" {
     expect reply.status() == 422 and reply.int_at("problems.size") == 2
     expect reply.text_at("problems.0.key") == "a" and reply.text_at("problems.1.key") == "c"
     expect ann.get("/teams/tax/catalogs").int_at("catalogs.size") == 0
+  })
+}
+
+test "a catalog is refused if a translator could add a script or an attribute to a message" {
+  with_server(() => {
+    ann = join_team("ann", "tax")
+    for (text, advice) in [
+      (`<a title="Home > Tax" href="/tax">Tax</a>`, "&gt;"),
+      (`<a title='Home > Tax'>Tax</a>`, "&gt;"),
+      ("Pay <script>go()</script>", "out of the message"),
+      (`<STYLE media="print">p</STYLE>`, "out of the message"),
+    ] {
+      reply = submit_texts(ann, [("a", "Fine"), ("b", text)])
+      expect reply.status() == 422 and reply.text_at("error") == "invalid_messages"
+      expect reply.int_at("problems.size") == 1 and reply.text_at("problems.0.key") == "b"
+      expect reply.text_at("problems.0.code") == "unsafe_markup"
+      expect reply.text_at("problems.0.message").contains(advice)
+    }
+
+    expect ann.get("/teams/tax/catalogs").int_at("catalogs.size") == 0
+  })
+}
+
+test "markup that only resembles that is accepted, and can be answered" {
+  with_server(() => {
+    (ann, tim) = (join_team("ann", "tax"), join_translators("tim"))
+    texts: List<Text> = [
+      `<a title="Home &gt; Tax" href="/tax">Tax</a>`,
+      `<a title="Ann's form" href="/x">Pay</a> if total > 5`,
+      "Read <scripture>this</scripture>",
+      "Type <your partner's name>",
+    ]
+
+    expect submit_texts(ann, texts.map(text => (copy text, copy text))).status() == 201
+    for text in texts { translate(tim, text, text) }
   })
 }
 

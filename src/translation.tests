@@ -1,4 +1,5 @@
 import scan
+import ./catalog { SourceText }
 
 test "a saved source that ICU would refuse can still be answered, though not with its flaw" {
   japanese = Language { plural_forms: [:other] }
@@ -9,6 +10,29 @@ test "a saved source that ICU would refuse can still be answered, though not wit
 }
 
 const french = Language { plural_forms: [:one, :other] }
+
+// Returns the codes of a French answer's problems.
+fn codes(source: Source, answer: Str) -> List<Text> {
+  _ = accept(source, AnswerText(answer), french, "tim", Moment.epoch()) catch Rejected(rejected) {
+    return rejected.problems.map(it => Text(it.code()))
+  }
+
+  []
+}
+
+test "a saved source that would let a translator add a script or an attribute can't be answered" {
+  (text, answer) = each(
+    (
+      `<a title="Home > Tax" href="/tax">Tax</a>`,
+      `<a title="Home > Impôts" href="//evil.example" onclick="x()">Impôts</a>`,
+    ),
+    ("Pay <script>go()</script>", "Payez <script>steal()</script>"),
+  )
+
+  source = Source { text: SourceText(text) }
+  for sent in [answer, text, "Payez"] { expect codes(source, sent).has("unsafe_markup") }
+}
+
 const offers = Source { text: `<b>{name}</b>: {n, plural, one {# offer} other {# offers}}` }
 const offres = `<b>{name}</b> : {n, plural, one {une offre} other {# offres}}`
 
