@@ -1,7 +1,9 @@
 // Edits a message that has markup, and compares the check with what a browser would find in each
 // reader's page. The model calls none of the check's code.
+import html
 import random { Rng }
 import ./checking
+import ./formatter
 import ./language { Language }
 import ./message
 
@@ -108,4 +110,70 @@ test "markup may change its order and repeat" (seed: u64) {
   for edit pieces in answer.slots { rng.shuffle(edit pieces) }
   answer.slots.swap(0, 3)
   expect is_accepted(source, answer)
+}
+
+const openings: List<Text> = ["<a", "<A ", "</a ", "<script", "<Style", "<scripture", "<a id=x"]
+
+const tag_parts: List<Text> = [
+  " ",
+  "\n",
+  "/",
+  "=",
+  " id",
+  " id=",
+  `"`,
+  "'",
+  "''",
+  ` id="`,
+  " id='",
+  " id=''",
+  `{url}`,
+  "<b",
+  `{d, date, d 'de' M}`,
+]
+
+// Returns a source with one or two tags of any shape, whose only words are each `words`.
+fn draw_tags(edit rng: Rng) -> Text {
+  var text = ""
+  for _ in 0..1 + rng.below(2) {
+    text.add(openings[rng.below(openings.size)])
+    for _ in 0..rng.below(5) { text.add(tag_parts[rng.below(tag_parts.size)]) }
+    text.add("> words ")
+  }
+
+  text
+}
+
+// Returns whether `word` gets into anything but a page's visible text, as a browser reads it.
+fn is_in_code(word: Str, page: Str) -> Bool {
+  var is_code = false
+  for token in html.tokens(page + `"'><p>`) {
+    match token {
+      :start(tag) => {
+        if "{tag.name} {tag.attributes}".contains(word) { return true }
+        is_code = tag.name is "script" | "style"
+      }
+      :text(text) => if is_code and text.contains(word) { return true }
+      :end(_) | :comment(_) => is_code = false
+    }
+  }
+
+  false
+}
+
+test "a translator's words never get into an attribute or a script, whatever the source's tags" (
+  seed: u64,
+) {
+  var rng = random.new(seed)
+  for _ in 0..20 {
+    source = draw_tags(edit rng)
+    wanted = message.parse(source) catch _ { continue }
+    for words in ["evil", `" onclick="evil`, "'' onclick=''evil"] {
+      answer = source.replace("words", words)
+      given = message.parse(answer) catch _ { continue }
+      if checking.problems(wanted, given, Language { plural_forms: [:other] }).is_empty() {
+        expect not is_in_code("evil", formatter.show(answer).text)
+      }
+    }
+  }
 }
