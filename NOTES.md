@@ -17,6 +17,7 @@
 11. Only an admin, or a member of a team that's being served a translation, can take it back.
 12. Only an admin can make a replacement, and it changes only those translations of that language which hold `find`.
 13. Every message that was served before a replacement is still served after it.
+14. An accepted answer never adds an attribute or a script to its source.
 
 ## Other rules
 Matching
@@ -25,6 +26,8 @@ Matching
 - Translations outlast their catalogs, so going back to an old wording brings its translation back.
 - A catalog with one message that can't be parsed is refused whole. Of two submissions, the later wins.
 - Names and cases are ASCII letters, digits and underscores. A name that's all digits is 0 to 32767, with no 0 in front. A saved source with another number can't be answered until its team mends it.
+- Markup is unsafe if a browser would find it so in the source as it's written, or as ICU shows it, so `''` can open a value too. That includes an end tag, a value that's never closed, and a tag that holds another `<` or a choice.
+- A saved source with unsafe markup keeps its job, and any translation. Each answer that can be parsed gets `unsafe_markup` until its team mends it.
 - `selectordinal` isn't supported.
 
 Accepted translations

@@ -85,11 +85,14 @@ A language's `wide_forms` are those of its `zero`, `one` and `two` that cover mo
 
 Messages are in ICU MessageFormat: `{name}`, `{sum, number, STYLE}`, `date`, `time`, `plural` and `select`. Write `''` for an apostrophe before a brace, as in `l''{name}`.
 
-A tag is a `<`, perhaps a `/`, an ASCII letter, and everything up to the next `>`, so long as that has no other `<` and no start or end of a branch. It's a placeholder, compared byte for byte, and may hold others, as `<a href="{url}">` does. Any other `<` in an answer has to be followed at once by white space, a digit or `=`, or the answer is refused with `stray_markup`. Sources aren't held to that. The check of markup has limits:
+A tag is a `<`, perhaps a `/`, an ASCII letter, and everything up to the next `>`, so long as that has no other `<` and no start or end of a branch. It's a placeholder, compared byte for byte, and may hold others, as `<a href="{url}">` does. Any other `<` in an answer has to be followed at once by white space, a digit or `=`, or the answer is refused with `stray_markup`. Sources aren't held to that.
+
+A source can't have a `script` or `style` tag, or a tag whose first `>` is inside an attribute's quoted value, so write `&gt;` there. Its catalog is refused with `unsafe_markup`, and so is every answer to one that's already saved. The check of markup has limits:
+- Markdown isn't checked, and nor is an address outside a tag, so an answer can change a link in either.
 - Whether tags pair up isn't checked.
 - Their attributes can't be translated.
 - A tag can't hold a plural or a select.
-- A tag ends at its first `>`, even inside an attribute's value, so write `&gt;` there.
+- A tag counts even inside a comment, a `textarea` or another tag's value, and an answer may move it out.
 
 **A form still has to filter the markup that it shows.**
 
@@ -102,11 +105,12 @@ The proofs take the server's library as correct, including its store, sign-in an
 A translation is checked when it's accepted. One that was accepted under an older check, or before its language had review or wide forms, is still served.
 
 **Answers**
-- Proved: an accepted answer has exactly its source's placeholders, including its tags, and no stray `<` was found in it. Each of its plurals has every form of the language, and each of its selects has exactly the cases of a select of that name in the source. That compares the two texts as they were parsed, each as a whole. One use of a placeholder is enough, and it isn't proved that any one reader sees it.
+- Proved: an accepted answer has exactly its source's placeholders, including its tags, no stray `<` was found in it, and no unsafe markup was found in its source. Each of its plurals has every form of the language, and each of its selects has exactly the cases of a select of that name in the source. That compares the two texts as they were parsed, each as a whole. One use of a placeholder is enough, and it isn't proved that any one reader sees it.
 - Proved: an accepted answer is saved as it was sent. Apart from an admin's replacement, no route saves a translation unless it passed the check for that very source, and came from the holder of its job.
 - Only tested: parsing, which includes finding tags and stray `<`s, against a writer of random messages and against ICU's grammar, and that a good answer gets accepted.
 - Only tested: that no branch loses a placeholder or a select, apart from spelling out its own count where it isn't a wide form, and that a select matches the right one of several in the source. Answers with a slip, and with added choices, are compared with what each reader would see, for counts up to 6 in English, Polish, Arabic, Japanese and French, and also for counts such as 11, 21 and 102 in Ukrainian, Latvian and Slovenian. An answer that nests its choices in another order has just a few examples.
-- Only tested: that no reader loses a tag, or gets one that the source lacks. An answer can still add attributes to a tag that has a `>` in an attribute's value, or change the code between `<script>` tags. Answers that add, drop, move and quote markup are compared with what a browser would find in each reader's page.
+- Only tested: that no reader loses a tag, or gets one that the source lacks. Answers that add, drop, move and quote markup are compared with what a browser would find in each reader's page.
+- Only tested: finding unsafe markup, and so that an answer adds no attribute or script. Answers to sources with tags of any shape are read with a browser's tokenizer.
 
 **Review and reports**
 - Proved for every route: while a language needs review, a translation is only saved if its job has a draft of that very text by someone else. While a job exists, only its holder can write or drop its draft, and only in their own name.

@@ -77,7 +77,7 @@ data Submission is Json { languages: Languages, messages: Map<Key, Source> }
 
 data Receipt is Json { revision: Int, changes: Changes, jobs_opened: Int }
 
-// Replaces the whole catalog, or changes nothing if any message in it can't be parsed.
+// Replaces the whole catalog, or changes nothing if any message in it has a mistake.
 fn submit(
   caller: SignedIn<Text>,
   request: Request,
@@ -95,7 +95,7 @@ fn submit(
 
   // allow(mass-assignment): a Source is just what its team wrote.
   sent = body.read()
-  mistakes = syntax_mistakes(sent.messages)
+  mistakes = mistakes_in(sent.messages)
   database.write(request, caller, (state, tx) => {
     // Unless it's refused, what's saved under this name is just what was sent.
     claim if succeeds and result.status < 400 {
@@ -116,9 +116,7 @@ fn submit(
     }
 
     member = access.team_member(state, tx.user_id, team)
-    if not mistakes.is_empty() {
-      return refusal.respond("invalid_messages", "some messages can't be parsed", mistakes)
-    }
+    if not mistakes.is_empty() { return refuse(mistakes) }
 
     before = state.catalogs.get(member.key(name)) else Catalog {}
     var after = Catalog {
@@ -139,14 +137,20 @@ fn submit(
   })
 }
 
-fn syntax_mistakes(messages: Map<Key, Source>) -> List<Mistake> {
+fn mistakes_in(messages: Map<Key, Source>) -> List<Mistake> {
   messages.filter_map((key, source) => {
-    _ = message.parse(source.text) catch e {
+    parsed = message.parse(source.text) catch e {
       return Mistake { key, code: "syntax", message: "{e}" }
     }
 
-    none
+    hazard = try parsed.unsafe_markup
+    Mistake { key, code: "unsafe_markup", message: hazard.explanation() }
   })
+}
+
+fn refuse(mistakes: List<Mistake>) -> Response {
+  fault = if mistakes.any(it => it.code == "syntax") { "can't be parsed" } else { "aren't safe" }
+  refusal.respond("invalid_messages", "some messages {fault}", mistakes)
 }
 
 fn delete(caller: SignedIn<Text>, request: Request, team: Name, name: Name) -> Response {

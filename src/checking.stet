@@ -1,4 +1,5 @@
 // Decides whether an answer fits its source and its language.
+import ./hazards { Hazard }
 import ./language { Language, PluralForm }
 import ./message { Branch, Choice, Message, Occurrence, Placeholder }
 
@@ -7,6 +8,7 @@ pub type Problem =
   | missing_placeholder(Placeholder)
   | extra_placeholder(Placeholder)
   | stray_markup(excerpt: Text)
+  | unsafe_markup(Hazard)  // in the source
   | missing_plural_form(name: Text, form: PluralForm)
   | missing_case(name: Text, label: Text)
   | extra_case(name: Text, label: Text)
@@ -20,6 +22,7 @@ pub fn Problem.code(self) -> Str {
     :missing_placeholder(_) => "missing_placeholder"
     :extra_placeholder(_) => "extra_placeholder"
     :stray_markup(_) => "stray_markup"
+    :unsafe_markup(_) => "unsafe_markup"
     :missing_plural_form(_, _) => "missing_plural_form"
     :missing_case(_, _) => "missing_case"
     :extra_case(_, _) => "extra_case"
@@ -33,6 +36,8 @@ pub fn Problem.explanation(self) -> Text {
     :missing_placeholder(placeholder) => "{placeholder.description()} is missing"
     :extra_placeholder(placeholder) => "{placeholder.description()} isn't in the source"
     :stray_markup(excerpt) => "the < of \"{excerpt}\" starts no tag, so it needs a space after it"
+    :unsafe_markup(hazard) =>
+      "the source can't be answered until its team mends it: {hazard.explanation()}"
     :missing_plural_form(name, form) => "the plural of \{{name}} needs the branch {form.name}"
     :missing_case(name, label) => "the select of \{{name}} needs the branch {label}"
     :extra_case(name, label) => "the source's select of \{{name}} has no branch {label}"
@@ -81,6 +86,10 @@ pub fn problems(source: Message, answer: Message, language: Language) -> List<Pr
   claim if result.is_empty() { has_every_form(answer, language.plural_forms) }
   claim if result.is_empty() { keeps_cases(source, answer) }
   claim if result.is_empty() { answer.stray_markup is none }
+  claim if result.is_empty() { source.unsafe_markup is none }
+
+  // A catalog with such a source is refused, but an earlier release may have saved one.
+  if source.unsafe_markup is some(hazard) { return [:unsafe_markup(hazard)] }
 
   found = placeholder_problems(source, answer)
     + markup_problems(answer)

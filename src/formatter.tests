@@ -2,7 +2,7 @@
 // well-formed message whose choices are plurals, and calls none of the parser.
 import scan { Scanner }
 
-// A placeholder is shown as [name], and a plural's count as [#].
+// A placeholder is shown as [name] and then its style, unquoted. A plural's count is [#].
 pub data Page { text: Text = "" }
 
 pub fn show(text: Str, count: Int = 5) -> Page {
@@ -40,7 +40,8 @@ const name_ends = ascii_set(",}")
 fn Page.add_argument(edit self, edit input: Scanner, count: Int) {
   name = input.eat_until_one_of(name_ends).trim()
   if not (input.eat(",") and input.eat_token("plural") and input.eat_token(",")) {
-    @text.add("[{name}{input.eat_until('}')}]")
+    style = input.eat_until('}').cut(',').1 else ""
+    @text.add("[{name}]{style.trim().replace("'", "")}")
     _ = input.next()
     return
   }

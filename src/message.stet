@@ -6,6 +6,7 @@
 // message has, and never in what order they come.
 import scan { Scanner }
 import unicode
+import ./hazards { Hazard }
 import ./language { PluralForm }
 
 // `format` is what follows the name, such as "number, percent" or "plural", and is empty for a
@@ -51,7 +52,10 @@ pub data Message {
   blank_branches: List<Branch> = [],
   prose: List<Text> = [],         // each run of literal text, outside any tag
   stray_markup: Text? = none,     // an excerpt from the first < that's neither a tag nor harmless
+  unsafe_markup: Hazard? = none,  // the first tag that a browser would read words into
   flaw: scan.ParseError? = none,  // the first thing that ICU refuses, though its meaning is clear
+  // What a browser would be given if every branch were taken. A value is shown as its style, or 0.
+  shown: Text = "",
 }
 
 const spaces = ascii_set(" \t\r\n")
@@ -81,6 +85,9 @@ pub fn parse_despite_flaws(text: Str) -> Message fails scan.ParseError {
     fail input.error("a message may have {max_parts} placeholders and {max_parts} branches at most")
   }
 
+  // The two differ in their apostrophes, and a form may show a message without formatting it.
+  message.unsafe_markup = hazards.first_in(text)
+    else if message.shown == text { none } else { hazards.first_in(message.shown) }
   message
 }
 
@@ -129,11 +136,13 @@ fn Message.read_parts(edit self, edit input: Scanner, within: [Branch]) {
     prose = read_prose(edit input, edit place)
     if prose.has('#') { place.note_hash() }
     @add_prose(prose)
+    @shown.add(prose)
     (start, choice_count) = (input.offset(), @choices.size)
     if input.eat("<") or input.eat(">") {
       ends_tag = place.tag is not none and input.text[start] == '>'
       @note_angles(input, start, edit place)
       if not ends_tag { @add_prose(input.text_since(start)) }
+      @shown.add(input.text_since(start))
       continue
     }
 
@@ -142,6 +151,7 @@ fn Message.read_parts(edit self, edit input: Scanner, within: [Branch]) {
       @read_argument(edit input, within)
     } else if place.count is some(placeholder) and input.eat("#") {
       @occurrences.push(Occurrence { placeholder, within })
+      @shown.add("0")
       place.note_hash()
     } else {
       return @abandon_tag(input.text, edit place)
@@ -200,7 +210,7 @@ fn Message.read_argument(edit self, edit input: Scanner, within: [Branch]) {
 
   kind = if input.eat_token(",") { read_name(edit input, "a type") } else { "" }
   is_choice = kind is "plural" | "select"
-  var format = copy kind, offset: u64 = 0
+  var format = copy kind, offset: u64 = 0, style: Text? = none
   if is_choice {
     input.expect_token(",")
     if kind == "plural" and input.eat_token("offset:") {
@@ -208,17 +218,25 @@ fn Message.read_argument(edit self, edit input: Scanner, within: [Branch]) {
       format = with_offset(kind, offset)
     }
   } else if value_types.has(kind) {
-    if input.eat_token(",") { format.add(", {read_style(edit input)}") }
+    if input.eat_token(",") { style = read_style(edit input) }
   } else if kind != "" {
     fail input.error("the type {kind} isn't supported")
   }
 
+  if style is some(written) { format.add(", {written}") }
   @occurrences.push(Occurrence { placeholder: Placeholder { name, format }, within })
   if is_choice {
     @read_branches(edit input, Choice { name, is_plural: kind == "plural", offset, within })
+  } else {
+    @shown.add(style.map(written => unquoted(written)) else "0")
   }
 
   input.expect_token("}")
+}
+
+// In a style, an apostrophe always starts or ends a quotation, unless it's doubled.
+fn unquoted(style: Str) -> Text {
+  style.split_text("''").map(part => part.replace("'", "")).join("'")
 }
 
 // To ICU, a name that's all digits is a position in a list of arguments.
@@ -297,8 +315,7 @@ fn Message.note_angles(edit self, input: Scanner, start: Size, edit place: Place
 
 fn Message.open_tag(edit self, text: Str, start: Size, edit place: Place) {
   @abandon_tag(text, edit place)
-  rest = text[start + 1..]
-  if rest.trim_prefix("/").get(0) is some(byte) and byte.is_letter() {
+  if hazards.starts_tag(text[start..]) {
     place.tag = OpenTag {
       start,
       is_quoted: place.quotation is not none,
@@ -306,7 +323,7 @@ fn Message.open_tag(edit self, text: Str, start: Size, edit place: Place) {
       run_count: @prose.size,
       run_size: @prose[@prose.size - 1].size,
     }
-  } else if not (rest.decode_char(0) is some((next, _)) and may_follow_less_than(next)) {
+  } else if not (text.decode_char(start + 1) is some((next, _)) and may_follow_less_than(next)) {
     @note_stray(text, start)
   }
 }

@@ -32,7 +32,7 @@ test "a # in a select is text, even inside a plural" {
 
 test "apostrophes quote as they do in ICU" {
   expect parse("It's l''eau, '#1'").prose == ["It's l'eau, '#1'"]
-  expect parse(`'{it''s}' '}'`) == Message { prose: [`{it's} }`] }
+  expect parse(`'{it''s}' '}'`) == Message { prose: [`{it's} }`], shown: `{it's} }` }
   expect parse(`{n, plural, other {'#'1}}`).prose == ["#1"]
   expect placeholders(`l''{name}`) == [`{name}`]
   expect placeholders(`l'{name} d'or`) == []
@@ -78,6 +78,43 @@ test "a tag can't hold the start or the end of a branch" {
   text =
     each(`<a {s, select, other {x}}>`, `{s, select, other {<a }}>`, `<a {s, select, other {>}}`)
   expect placeholders(text) == [`{s, select}`] and parse(text).stray_markup is not none
+}
+
+test "a script or a style is unsafe, however its tag is written" {
+  text = each("<sCrIpT>", "</script>", "<script/>", "<style\nid=x>", `'{<style>'`, "<a <script>")
+  expect parse(text).unsafe_markup is some(:code_tag(_))
+}
+
+test "so is a tag whose first > is in a quoted value, as it's written or as it's shown" {
+  text = each(
+    `<a id = "x" title = "a > b">`,
+    `</a title="a > b">`,
+    `<a id="x"title='a "b" > c'>`,
+    `<a title="never closed>`,
+    `<a title=''a > b''>`,
+    `<a title='{name} > b'>`,
+    `<a title='on {d, date, d 'de' M} > b'>`,
+    `<a title="<b>">`,
+    `<a title="<b id=">`,
+    `<a title="{s, select, other {a}} > b">`,
+    `{n, plural, one {a} other {<a title="# > b">}}`,
+  )
+  expect parse(text).unsafe_markup is some(:open_value(_))
+}
+
+test "a quote that starts no value, or a name that only begins alike, is safe" {
+  text = each(
+    `<a id=x"y> "b"`,
+    `<a "b> c"`,
+    `<a ="b> c"`,
+    `<a id=x="b> c"`,
+    `<a href='{url}'>`,
+    `<a href=''{url}''>`,
+    `<a href={url}"b>`,
+    `a < b="c > d"`,
+    "<script-box> <styles> <a style=x> script>",
+  )
+  expect parse(text).unsafe_markup is none
 }
 
 test "malformed messages are refused" {
@@ -183,12 +220,17 @@ fn Writer.token(edit self, token: Str) {
   @text.add(spacing + token)
 }
 
+fn Writer.write(edit self, written: Str, shown: Str) {
+  @text.add(written)
+  @expected.shown.add(shown)
+}
+
 fn Writer.parts(edit self, within: [Branch], count: Placeholder?) {
   for _ in 0..1 + @rng.below(2) {
     @prose(is_in_plural: count is not none)
     match @rng.below(if within.size < 3 { 4 } else { 2 }) {
       0 if count is some(placeholder) => {
-        @text.add("#")
+        @write("#", shown: "0")
         @expected.occurrences.push(Occurrence { placeholder, within })
       }
       0 | 1 => if @rng.below(4) == 0 { @tag(within) } else { @value(within) }
@@ -219,7 +261,7 @@ fn Writer.prose(edit self, is_in_plural: Bool) {
   for _ in 0..@rng.below(3) {
     hash: (Text, Text) = (if is_in_plural { "x'#'y" } else { "x#y" }, "x#y")
     (written, literal) = literals.get(@rng.below(literals.size + 1)) else hash
-    @text.add(written)
+    @write(written, shown: literal)
     shown.add(literal)
   }
 
@@ -247,15 +289,18 @@ fn Writer.value(edit self, within: [Branch]) {
   }
 
   @token("}")
+  @expected.shown.add(format.get(1)?.replace("'", "") else "0")
   placeholder = Placeholder { name, format: format.join(", ") }
   @expected.occurrences.push(Occurrence { placeholder, within })
 }
 
 fn Writer.tag(edit self, within: [Branch]) {
   (start, at) = (@text.size, @expected.occurrences.size)
-  @text.add(@pick(["<b", "</B", "<a\n  title='é' ", `<a id='{x}' `]))
+  opening = @pick(["<b", "</B", "<a\n  title='é' ", `<a id='{x}' `])
+  @write(opening, shown: opening.replace(`'{x}'`, `{x}`))
   if @rng.below(2) == 0 { @value(within) }
-  @text.add(@pick([">", " />"]))
+  ending = @pick([">", " />"])
+  @write(ending, shown: ending)
   placeholder = Placeholder { name: @text[start..] }
   @expected.occurrences.insert(at, Occurrence { placeholder, within })
 }

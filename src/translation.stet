@@ -42,6 +42,7 @@ pub fn accept(
   claim if succeeds { has_every_form(message.parse(answer), language.plural_forms) }
   claim if succeeds { keeps_cases(source.parsed(), message.parse(answer)) }
   claim if succeeds { message.parse(answer).stray_markup is none }
+  claim if succeeds { source.parsed().unsafe_markup is none }
 
   // Whatever forms the language is given later, `suits` says truly whether it has them.
   claim if succeeds {
