@@ -197,3 +197,48 @@ test "a branch that spells out its count keeps the tags around it" {
     expect desk.codes(`{n, plural, one {<b>ein</b> Tag} other {<b>#</b> Tage}}`) == []
   })
 }
+
+test "an apostrophe before a placeholder can't garble an answer" {
+  with_job("de", `Hello {name}, the file of {name} is not ready`, desk => {
+    answer = `Bonjour {name}, le dossier d'{name} n'est pas prêt`
+    expect desk.codes(answer) == ["stray_quotation"]
+    expect send_answer(desk.translator, desk.id, answer, "de")
+      .text_at("problems.0.message")
+      .contains("write ''")
+    expect desk.codes(answer.replace(` {name},`, ",")) == ["missing_placeholder", "stray_quotation"]
+    expect desk.codes(answer.replace("d'", "d''")) == []
+  })
+}
+
+test "nor can one before a plural's count" {
+  with_job("de", `{n, plural, one {Over # day: act now} other {Over # days: act now}}`, desk => {
+    answer =
+      `{n, plural, one {Plus d'# jour : n'attendez pas} other {Plus de # jours : n'attendez pas}}`
+    expect desk.codes(answer) == ["stray_quotation"]
+    expect desk.codes(answer.replace("d'#", "d''#")) == []
+  })
+}
+
+test "a quotation is blamed even if it keeps the answer from being parsed" {
+  with_job("de", `{n, plural, one {Over # day} other {Over # days}}`, desk => {
+    for rest in ["de #", "d'#"] {
+      expect desk.codes("\{n, plural, one \{Plus d'# jour} other \{Plus {rest} jours}}")
+        == ["syntax", "stray_quotation"]
+    }
+  })
+}
+
+test "an answer may only quote words just as its source does" {
+  with_job("de", `Type '{name}' to see {name}`, desk => {
+    expect desk.codes(`Tapez '{nom}' pour voir {name}`) == ["stray_quotation"]
+    expect desk.codes(each(`Tapez '{name}' pour voir {name}`, `Tapez '{'nom'}' pour voir {name}`))
+      == []
+  })
+}
+
+test "an answer may quote a # that its source doesn't have" {
+  with_job("de", `{n, plural, one {# offer at Desk 1} other {# offers at Desk 1}}`, desk => {
+    answer = `{n, plural, one {# offre au guichet '#'1} other {# offres au guichet '#'1}}`
+    expect desk.codes(answer) == []
+  })
+}
