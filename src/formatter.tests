@@ -3,7 +3,8 @@
 import scan { Scanner }
 
 // A placeholder is shown as [name] and then its style, unquoted. A plural's count is [#].
-pub data Page { text: Text = "" }
+// `quoted_words` is whatever was in a quotation though it didn't need one.
+pub data Page { text: Text = "", quoted_words: Text = "" }
 
 pub fn show(text: Str, count: Int = 5) -> Page {
   var input = scan.new(text), page = Page {}
@@ -25,6 +26,7 @@ fn Page.add_parts(edit self, edit input: Scanner, count: Int, is_in_plural: Bool
 
     if is_quoted {
       @text.push_char(char)
+      if char is not '{' | '}' | '#' { @quoted_words.push_char(char) }
     } else if char == '{' {
       @add_argument(edit input, count)
     } else if char == '#' and is_in_plural {
@@ -57,6 +59,7 @@ fn Page.add_argument(edit self, edit input: Scanner, count: Int) {
   labels: List<Text> = ["={count}", if count == 1 { "one" } else { "other" }, "other"]
   taken = branches[labels.first_where(it => branches.has(it)) else panic("a plural lacks other")]
   @text.add(taken.text)
+  @quoted_words.add(taken.quoted_words)
 }
 
 expect show(`l''{a} d'or '{b''}' {n, plural, =5 {# '#'} other {x}}#`).text
