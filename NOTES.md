@@ -18,6 +18,7 @@
 12. Only an admin can make a replacement, and it changes only those translations of that language which hold `find`.
 13. Every message that was served before a replacement is still served after it.
 14. An accepted answer never adds an attribute or a script to its source.
+15. An accepted answer never quotes words that its source doesn't quote.
 
 ## Other rules
 Matching
@@ -42,6 +43,7 @@ Answers
 - If it drops an `=N`, each form that N may take has to show what that branch showed. That's every form, unless N, less any offset, is 0, 1 or 2 and the language has `zero`, `one` or `two`. In a language without `one`, the source's `one` counts as `=1`.
 - Each select keeps exactly its source's cases. Where the source has several of one name, each of the answer's has to match one that the same reader may see, and none may be lost from a branch. Selects may move and repeat, so two of one name with different cases can trade their words unnoticed.
 - A branch may be blank only if the source has a blank one in a choice of that name. A blank `=0` or `zero` only excuses those two, and never a wide `zero`. Where `zero` is wide, a blank one also excuses the `=N` that it counts as. Blank means white space, so a zero-width space counts as text.
+- A space or a `''` inside a quotation counts as words. The source's own quotations may move and repeat. An answer that can't be parsed gets `syntax`, and also `stray_quotation` for any that came before the mistake, or never ends.
 - A tag counts wherever it's written, even in a quotation or a placeholder's style, and so does a stray `<`. A source with a stray one in a style can't be answered until its team mends it. After a `<`, white space and digits may be any of Unicode's.
 - A tag can't move to where it would be shown differently. So one with a `#` outside any style, such as `<a href="#top">`, can't move into or out of a plural, and nor can one with a `#`, a brace or an apostrophe move into or out of a quotation.
 

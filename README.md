@@ -83,7 +83,7 @@ A translation is skipped, and left whole, if it would grow past 32,000 bytes, or
 
 A language's `wide_forms` are those of its `zero`, `one` and `two` that cover more than one number, as Ukrainian's `one` covers 21 and 31. They're listed in the order of `plural_forms`, and any other form gets 400. If they're left out, it has none. A wide form's branch can't spell out its count, so write `=1 {один день} one {# день}`.
 
-Messages are in ICU MessageFormat: `{name}`, `{sum, number, STYLE}`, `date`, `time`, `plural` and `select`. Write `''` for an apostrophe before a brace, as in `l''{name}`.
+Messages are in ICU MessageFormat: `{name}`, `{sum, number, STYLE}`, `date`, `time`, `plural` and `select`. Write `''` for an apostrophe before a brace or a plural's `#`, as in `l''{name}`, since a single one starts a quotation there. A quotation in an answer may hold only braces and `#`, unless the source has that very quotation, or the answer is refused with `stray_quotation`.
 
 A tag is a `<`, perhaps a `/`, an ASCII letter, and everything up to the next `>`, so long as that has no other `<` and no start or end of a branch. It's a placeholder, compared byte for byte, and may hold others, as `<a href="{url}">` does. Any other `<` in an answer has to be followed at once by white space, a digit or `=`, or the answer is refused with `stray_markup`. Sources aren't held to that.
 
@@ -106,8 +106,9 @@ A translation is checked when it's accepted. One that was accepted under an olde
 
 **Answers**
 - Proved: an accepted answer has exactly its source's placeholders, including its tags, no stray `<` was found in it, and no unsafe markup was found in its source. Each of its plurals has every form of the language, and each of its selects has exactly the cases of a select of that name in the source. That compares the two texts as they were parsed, each as a whole. One use of a placeholder is enough, and it isn't proved that any one reader sees it.
+- Proved: each quotation that was found in an accepted answer holds only braces and `#`, or was found in its source too.
 - Proved: an accepted answer is saved as it was sent. Apart from an admin's replacement, no route saves a translation unless it passed the check for that very source, and came from the holder of its job.
-- Only tested: parsing, which includes finding tags and stray `<`s, against a writer of random messages and against ICU's grammar, and that a good answer gets accepted.
+- Only tested: parsing, which includes finding tags, quotations and stray `<`s, against a writer of random messages and against ICU's grammar, and that a good answer gets accepted.
 - Only tested: that no branch loses a placeholder or a select, apart from spelling out its own count where it isn't a wide form, and that a select matches the right one of several in the source. Answers with a slip, and with added choices, are compared with what each reader would see, for counts up to 6 in English, Polish, Arabic, Japanese and French, and also for counts such as 11, 21 and 102 in Ukrainian, Latvian and Slovenian. An answer that nests its choices in another order has just a few examples.
 - Only tested: that no reader loses a tag, or gets one that the source lacks. Answers that add, drop, move and quote markup are compared with what a browser would find in each reader's page.
 - Only tested: finding unsafe markup, and so that an answer adds no attribute or script. Answers to sources with tags of any shape are read with a browser's tokenizer.

@@ -6,6 +6,7 @@ import server/http { Request, Response, SignedIn, Staff }
 import server/verbs { Verbs }
 import ./access
 import ./catalog { Context, Source, SourceText }
+import ./checking { Problem }
 import ./glossary
 import ./invariants
 import ./language { Tag }
@@ -57,9 +58,8 @@ fn answer(
     (source, configured) = (held.job.source, state.language(language))
     accepted = translation.accept(source, sent.text, configured, tx.user_id, tx.now) catch e {
       return refuse(match e {
-        scan.ParseError(failure) => [Mistake { code: "syntax", message: "{failure}" }]
-        Rejected(rejected) =>
-          rejected.problems.map(it => Mistake { code: it.code(), message: it.explanation() })
+        scan.ParseError(failure) => syntax_mistakes(source, sent.text, failure)
+        Rejected(rejected) => rejected.problems.map(as_mistake)
       })
     }
 
@@ -82,6 +82,16 @@ fn answer(
 
 fn is_approval(job: Job, member_id: Str, text: Str) -> Bool {
   job.draft is some(draft) and draft.author != member_id and draft.text == text
+}
+
+fn as_mistake(problem: Problem) -> Mistake {
+  Mistake { code: problem.code(), message: problem.explanation() }
+}
+
+// A stray quotation can swallow the end of a branch, and the parser then blames something else.
+fn syntax_mistakes(source: Source, text: Str, failure: scan.ParseError) -> List<Mistake> {
+  stray = checking.quotation_problems(message.quotations_in(text), source.parsed().quotations)
+  [Mistake { code: "syntax", message: "{failure}" }] + stray.map(as_mistake)
 }
 
 fn missing_term(term: Term) -> Mistake {

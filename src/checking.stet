@@ -9,6 +9,7 @@ pub type Problem =
   | extra_placeholder(Placeholder)
   | stray_markup(excerpt: Text)
   | unsafe_markup(Hazard)  // in the source
+  | stray_quotation(excerpt: Text)
   | missing_plural_form(name: Text, form: PluralForm)
   | missing_case(name: Text, label: Text)
   | extra_case(name: Text, label: Text)
@@ -23,6 +24,7 @@ pub fn Problem.code(self) -> Str {
     :extra_placeholder(_) => "extra_placeholder"
     :stray_markup(_) => "stray_markup"
     :unsafe_markup(_) => "unsafe_markup"
+    :stray_quotation(_) => "stray_quotation"
     :missing_plural_form(_, _) => "missing_plural_form"
     :missing_case(_, _) => "missing_case"
     :extra_case(_, _) => "extra_case"
@@ -38,6 +40,8 @@ pub fn Problem.explanation(self) -> Text {
     :stray_markup(excerpt) => "the < of \"{excerpt}\" starts no tag, so it needs a space after it"
     :unsafe_markup(hazard) =>
       "the source can't be answered until its team mends it: {hazard.explanation()}"
+    :stray_quotation(excerpt) =>
+      "the ' before \"{excerpt}\" starts a quotation, so write '' to show an apostrophe there"
     :missing_plural_form(name, form) => "the plural of \{{name}} needs the branch {form.name}"
     :missing_case(name, label) => "the select of \{{name}} needs the branch {label}"
     :extra_case(name, label) => "the source's select of \{{name}} has no branch {label}"
@@ -80,6 +84,13 @@ pub spec fn keeps_cases(source: Message, answer: Message) -> Bool {
   every given in answer.choices { given.is_plural or is_select_of(source, given) }
 }
 
+// Each quotation holds only braces and #, or is one of those that are allowed.
+pub spec fn quotes_only(quotations: [Text], allowed: [Text]) -> Bool {
+  every quoted in quotations {
+    allowed.has(quoted) or quoted.bytes.all(byte => byte is '{' | '}' | '#')
+  }
+}
+
 // Returns what's wrong with an answer in this language.
 pub fn problems(source: Message, answer: Message, language: Language) -> List<Problem> {
   claim if result.is_empty() { has_same_placeholders(source, answer) }
@@ -87,12 +98,14 @@ pub fn problems(source: Message, answer: Message, language: Language) -> List<Pr
   claim if result.is_empty() { keeps_cases(source, answer) }
   claim if result.is_empty() { answer.stray_markup is none }
   claim if result.is_empty() { source.unsafe_markup is none }
+  claim if result.is_empty() { quotes_only(answer.quotations, source.quotations) }
 
   // A catalog with such a source is refused, but an earlier release may have saved one.
   if source.unsafe_markup is some(hazard) { return [:unsafe_markup(hazard)] }
 
   found = placeholder_problems(source, answer)
     + markup_problems(answer)
+    + quotation_problems(answer.quotations, source.quotations)
     + plural_problems(answer, language.plural_forms)
     + case_problems(source, answer, language)
     + blank_problems(source, answer, language)
@@ -121,6 +134,16 @@ fn placeholders_only_in(this: Message, that: Message) -> List<Placeholder> {
 // Tags are checked as placeholders. Any other < could make one with whatever is shown after it.
 fn markup_problems(answer: Message) -> List<Problem> {
   if answer.stray_markup is some(excerpt) { [:stray_markup(excerpt)] } else { [] }
+}
+
+// In d'{name} n'est, the first apostrophe quotes everything up to the second, and neither is shown.
+pub fn quotation_problems(quotations: [Text], allowed: [Text]) -> List<Problem> {
+  claim result.is_empty() == quotes_only(quotations, allowed)
+
+  with_words = quotations.filter(it => it.bytes.any(byte => byte is not '{' | '}' | '#'))
+  Set.of(with_words)
+    .difference(Set.of(allowed))
+    .map(it => Problem.stray_quotation(it.first_bytes(20)))
 }
 
 // A branch that the language doesn't need is allowed, so that translators can add a form before

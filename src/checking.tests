@@ -19,7 +19,10 @@ test "a placeholder can't be dropped, added, renamed, quoted or given another fo
   expect explain(`{a} {b} {b}`, `{a}`) == [`{b} is missing`]
   expect explain(`Hello`, `Salut {a}`) == [`{a} isn't in the source`]
   expect explain(`{name}`, `{Name}`) == [`{name} is missing`, `{Name} isn't in the source`]
-  expect explain(`{name}`, `l'{name}'`) == [`{name} is missing`]
+  expect explain(`{name}`, `l'{name}'`) == [
+    `{name} is missing`,
+    `the ' before "{name}" starts a quotation, so write '' to show an apostrophe there`,
+  ]
   expect explain(`{x, number, ::currency/EUR}`, `{x, number, ::currency/PLN}`)
     == [`{x, number, ::currency/EUR} is missing`, `{x, number, ::currency/PLN} isn't in the source`]
 }
@@ -33,8 +36,11 @@ test "a tag is compared byte for byte" {
 test "a tag can't move to where its own characters would be read another way" {
   expect explain(`<a href="#top">{n, plural, other {#}}`, `{n, plural, other {<a href="#top">}}`)
     == [`<a href="#top"> is missing`, `<a href="#top"> with the # of {n} isn't in the source`]
-  expect explain(`<a id='x'>`, `'{<a id='x'>`)
-    == [`<a id='x'> is missing`, `<a id='x'> in a quotation isn't in the source`]
+  expect explain(`<a id='x'>`, `'{<a id='x'>`) == [
+    `<a id='x'> is missing`,
+    `<a id='x'> in a quotation isn't in the source`,
+    `the ' before "{<a id=" starts a quotation, so write '' to show an apostrophe there`,
+  ]
   expect explain(`'{<b>}'`, `'{'<b>'}'`) == []
   expect explain(`{n, plural, other {<a id="'#'">}}`, `<a id="'#'">{n, plural, other {x}}`).size
     == 2

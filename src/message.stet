@@ -51,6 +51,7 @@ pub data Message {
   choices: List<Choice> = [],
   blank_branches: List<Branch> = [],
   prose: List<Text> = [],         // each run of literal text, outside any tag
+  quotations: List<Text> = [],    // what each holds, as it's written
   stray_markup: Text? = none,     // an excerpt from the first < that's neither a tag nor harmless
   unsafe_markup: Hazard? = none,  // the first tag that a browser would read words into
   flaw: scan.ParseError? = none,  // the first thing that ICU refuses, though its meaning is clear
@@ -89,6 +90,13 @@ pub fn parse_despite_flaws(text: Str) -> Message fails scan.ParseError {
   message.unsafe_markup = hazards.first_in(text)
     else if message.shown == text { none } else { hazards.first_in(message.shown) }
   message
+}
+
+// Returns the quotations that come before a text's first mistake, since one may be its cause.
+pub fn quotations_in(text: Str) -> List<Text> {
+  var input = scan.new(text), message = Message {}
+  message.read_parts(edit input, []) catch _ {}
+  message.quotations
 }
 
 fn Message.note_flaw(edit self, input: Scanner, why: Str) {
@@ -133,7 +141,7 @@ fn Message.read_parts(edit self, edit input: Scanner, within: [Branch]) {
 
   @prose.push("")
   loop {
-    prose = read_prose(edit input, edit place)
+    prose = @read_prose(edit input, edit place)
     if prose.has('#') { place.note_hash() }
     @add_prose(prose)
     @shown.add(prose)
@@ -171,7 +179,7 @@ fn Message.add_prose(edit self, text: Str) { @prose[@prose.size - 1].add(text) }
 
 // Reads literal text, up to any syntax, < or >. An apostrophe starts a quotation only before a
 // character that would otherwise be syntax, and two apostrophes stand for one.
-fn read_prose(edit input: Scanner, edit place: Place) -> Text {
+fn Message.read_prose(edit self, edit input: Scanner, edit place: Place) -> Text {
   var prose = ""
   has_count = place.count is not none
   loop {
@@ -181,14 +189,15 @@ fn read_prose(edit input: Scanner, edit place: Place) -> Text {
     }))
 
     if input.is_at_end() and place.quotation is some(start) {
+      @quotations.push(input.text_since(start + 1))
       fail input.error_at(start, "this ' starts a quotation that never ends. Write '' to show one")
     }
 
     if not input.eat("'") { return prose }
     if input.eat("'") {
       prose.add("'")
-    } else if is_quoted {
-      place.quotation = none
+    } else if place.quotation.take() is some(start) {
+      @quotations.push(input.text[start + 1..input.offset() - 1])
     } else if input.peek() is some(char) and is_syntax(char, has_count) {
       place.quotation = input.offset() - 1
     } else {

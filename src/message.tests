@@ -32,7 +32,8 @@ test "a # in a select is text, even inside a plural" {
 
 test "apostrophes quote as they do in ICU" {
   expect parse("It's l''eau, '#1'").prose == ["It's l'eau, '#1'"]
-  expect parse(`'{it''s}' '}'`) == Message { prose: [`{it's} }`], shown: `{it's} }` }
+  expect parse(`'{it''s}' '}'`)
+    == Message { prose: [`{it's} }`], quotations: [`{it''s}`, `}`], shown: `{it's} }` }
   expect parse(`{n, plural, other {'#'1}}`).prose == ["#1"]
   expect placeholders(`l''{name}`) == [`{name}`]
   expect placeholders(`l'{name} d'or`) == []
@@ -241,7 +242,8 @@ fn Writer.parts(edit self, within: [Branch], count: Placeholder?) {
   @prose(is_in_plural: count is not none)
 }
 
-// Each is a piece of literal text as it's written, and as it's shown.
+// Each is a piece of literal text as it's written, and as it's shown. A quotation is always
+// between an x and a y.
 const literals: List<(Text, Text)> = [
   ("word", "word"),
   (" ", " "),
@@ -263,6 +265,7 @@ fn Writer.prose(edit self, is_in_plural: Bool) {
     (written, literal) = literals.get(@rng.below(literals.size + 1)) else hash
     @write(written, shown: literal)
     shown.add(literal)
+    if written.starts_with("x'") { @expected.quotations.push(written[2..written.size - 2]) }
   }
 
   if not shown.is_empty() { @expected.prose.push(shown) }
@@ -298,6 +301,7 @@ fn Writer.tag(edit self, within: [Branch]) {
   (start, at) = (@text.size, @expected.occurrences.size)
   opening = @pick(["<b", "</B", "<a\n  title='é' ", `<a id='{x}' `])
   @write(opening, shown: opening.replace(`'{x}'`, `{x}`))
+  if opening.contains(`'{x}'`) { @expected.quotations.push(`{x}`) }
   if @rng.below(2) == 0 { @value(within) }
   ending = @pick([">", " />"])
   @write(ending, shown: ending)

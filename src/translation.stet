@@ -1,7 +1,7 @@
 // An accepted answer. Only `accept` can make one, and only `with_text` can change its text.
 import server/store
 import ./catalog { is_visible_text, Source }
-import ./checking { has_every_form, has_same_placeholders, keeps_cases, Problem }
+import ./checking { has_every_form, has_same_placeholders, keeps_cases, Problem, quotes_only }
 import ./language { Language, PluralForm }
 import ./message { Message }
 
@@ -43,6 +43,9 @@ pub fn accept(
   claim if succeeds { keeps_cases(source.parsed(), message.parse(answer)) }
   claim if succeeds { message.parse(answer).stray_markup is none }
   claim if succeeds { source.parsed().unsafe_markup is none }
+  claim if succeeds {
+    quotes_only(message.parse(answer).quotations, source.parsed().quotations)
+  }
 
   // Whatever forms the language is given later, `suits` says truly whether it has them.
   claim if succeeds {
