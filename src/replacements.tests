@@ -157,6 +157,53 @@ test "a translation is skipped whole if one occurrence would break a placeholder
   })
 }
 
+test "a translation is skipped if it would be garbled, even though it would pass as an answer" {
+  (source, text, find, by) = each(
+    (
+      `Hello {name}, the file of {name} is not ready`,
+      `Bonjour {name}, le dossier de {name} n'est pas prêt`,
+      "dossier de ",
+      "dossier d'",
+    ),
+    (
+      `{n, plural, =0 {No days} one {# day} other {# days}}, room 0`,
+      `{n, plural, =0 {Aucun jour} one {# jour} other {# jours}}, salle 0`,
+      "0",
+      "9",
+    ),
+    (`{a} and {b}`, `{a} et {b}`, `{a} et {b}`, `{b} et {a}`),
+  )
+
+  with_server(() => {
+    (ann, _) = serve([(source, text)])
+    reply = send_replacement(log_in("admin"), find, by)
+    expect reply.int_at("replaced") == 0 and reply.int_at("skipped.size") == 1
+    expect reply.text_at("skipped.0.text") == source
+    expect ann.get(french).text_at("messages.k0") == text
+  })
+}
+
+test "a # can only be put in a plural if it's quoted" {
+  with_server(() => {
+    offers = `{n, plural, one {# offer at Desk 1} other {# offers at Desk 1}}`
+    (ann, _) = serve([
+      (offers, `{n, plural, one {# offre au guichet 1} other {# offres au guichet 1}}`),
+      (`Call {name} at Desk 1`, `Appelez {name} au guichet 1`),
+    ])
+
+    admin = log_in("admin")
+    reply = send_replacement(admin, "guichet 1", "guichet #1")
+    expect reply.int_at("replaced") == 1 and reply.int_at("skipped.size") == 1
+    expect reply.text_at("skipped.0.text") == offers
+    expect ann.get(french).text_at("messages.k1") == `Appelez {name} au guichet #1`
+
+    expect send_replacement(admin, "guichet 1", "guichet '#'1").body
+      == `{"replaced":1,"skipped":[]}`
+    expect ann.get(french).text_at("messages.k0")
+      == `{n, plural, one {# offre au guichet '#'1} other {# offres au guichet '#'1}}`
+  })
+}
+
 test "skipped sources are in byte order of context, and then of text" {
   with_server(() => {
     (ann, tim) = (join_team("ann", "tax"), join_translators("tim"))

@@ -105,3 +105,42 @@ test "a good translation may be given just those texts that would pass as an ans
     }
   }
 }
+
+// Returns a translation without checking it, as if an earlier release had accepted it.
+pub fn unchecked(text: Str) -> Translation {
+  Translation {
+    text: AnswerText(text),
+    lacking_forms: [],
+    translator: "tim",
+    accepted_at: Moment.epoch(),
+  }
+}
+
+fn may_edit_older(source: Str, text: Str, part: Str, replacement: Str) -> Bool {
+  expect text.contains(part)
+  edited = AnswerText(text.replace(part, replacement))
+  unchecked(text).with_text(edited, Source { text: SourceText(source) }, french) is not none
+}
+
+test "an edit can't put words in a quotation, unless the source has that one" {
+  source = `Type '{name}' to see {name}`
+  text = `Tapez '{'nom'}' pour voir {name}, à l'écran`
+  expect not may_edit_older(source, text, `'{'nom'}'`, `'{nom}'`)
+  expect not may_edit_older(source, text, "à l", "à '}l")
+  expect may_edit_older(source, text, `'{'nom'}'`, `'{name}'`)
+}
+
+test "an older translation's stray quotation doesn't keep its other words from changing" {
+  text = `Bonjour {name}, le dossier d'{name} n'est pas prêt`
+  expect may_edit_older(`Hello {name}`, text, "dossier", "compte")
+}
+
+test "an edit can't change an older translation's script, or an attribute after a quoted >" {
+  (text, code) = each(
+    ("Payez <script>go()</script>", "go()"),
+    (`Payez <a title="Home > Tax" href="/tax">ici</a>`, "/tax"),
+  )
+
+  expect not may_edit_older(text, text, code, "evil")
+  expect may_edit_older(text, text, "Payez", "Réglez")
+}
