@@ -3,8 +3,9 @@
 import scan { Scanner }
 
 // A placeholder is shown as [name] and then its style, unquoted. A plural's count is [#].
-// `quoted_words` is whatever was in a quotation though it didn't need one.
-pub data Page { text: Text = "", quoted_words: Text = "" }
+// `quoted_words` is whatever was in a quotation though it didn't need one. `outline` has the
+// placeholders that the reader was shown, and the label of each branch that they took.
+pub data Page { text: Text = "", quoted_words: Text = "", outline: List<Text> = [] }
 
 pub fn show(text: Str, count: Int = 5) -> Page {
   var input = scan.new(text), page = Page {}
@@ -31,6 +32,7 @@ fn Page.add_parts(edit self, edit input: Scanner, count: Int, is_in_plural: Bool
       @add_argument(edit input, count)
     } else if char == '#' and is_in_plural {
       @text.add("[#]")
+      @outline.push("#")
     } else {
       @text.push_char(char)
     }
@@ -42,7 +44,9 @@ const name_ends = ascii_set(",}")
 fn Page.add_argument(edit self, edit input: Scanner, count: Int) {
   name = input.eat_until_one_of(name_ends).trim()
   if not (input.eat(",") and input.eat_token("plural") and input.eat_token(",")) {
-    style = input.eat_until('}').cut(',').1 else ""
+    format = input.eat_until('}')
+    @outline.push(name + format)
+    style = format.cut(',').1 else ""
     @text.add("[{name}]{style.trim().replace("'", "")}")
     _ = input.next()
     return
@@ -57,7 +61,10 @@ fn Page.add_argument(edit self, edit input: Scanner, count: Int) {
   }
 
   labels: List<Text> = ["={count}", if count == 1 { "one" } else { "other" }, "other"]
-  taken = branches[labels.first_where(it => branches.has(it)) else panic("a plural lacks other")]
+  label = labels.first_where(it => branches.has(it)) else panic("a plural lacks other")
+  taken = branches[label]
+  @outline.push("{name} {label} {if taken.text.is_blank() { "blank" } else { "" }}")
+  @outline.extend(taken.outline)
   @text.add(taken.text)
   @quoted_words.add(taken.quoted_words)
 }

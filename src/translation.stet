@@ -73,6 +73,14 @@ pub fn Translation.with_text(
 
   claim if result is not none { message.parse(text).stray_markup is none }
 
+  // Its placeholders, tags and branches are as they were, each in its place.
+  claim if result is not none {
+    try_parse(@text) is some(was)
+      and message.parse(text).occurrences == was.occurrences
+      and message.parse(text).choices == was.choices
+      and message.parse(text).blank_branches == was.blank_branches
+  }
+
   // It keeps whatever else `accept` promised of the old text.
   claim if result is not none and try_parse(@text) is some(was) {
     if has_same_placeholders(source.parsed(), was) {

@@ -1,5 +1,7 @@
+import html
 import scan
 import ./catalog { SourceText }
+import ./formatter
 
 test "a saved source that ICU would refuse can still be answered, though not with its flaw" {
   japanese = Language { plural_forms: [:other] }
@@ -143,4 +145,33 @@ test "an edit can't change an older translation's script, or an attribute after 
 
   expect not may_edit_older(text, text, code, "evil")
   expect may_edit_older(text, text, "Payez", "Réglez")
+}
+
+// Returns all that the readers with 0 to 9 get from a text, apart from its words.
+fn all_but_words(text: Str) -> List<Text> {
+  List.filled_by(10, count => {
+    page = formatter.show(text, count)
+    tags = html.tokens(page.text).filter_map(token => match token {
+      :start(tag) => "{tag.name} {tag.attributes}"
+      :end(name) => "/{name}"
+      :text(_) | :comment(_) => none
+    })
+
+    "{page.outline} {tags} {page.quoted_words}"
+  })
+}
+
+test "no edit changes anything but the words that its readers get" {
+  text = `<b>{a}</b> et {a} : {n, plural, =0 {rien} one {# offre d'ici} other {# offres}}, salle 0`
+  source = Source { text: SourceText(text) }
+  (before, wanted) = (unchecked(text), all_but_words(text))
+  for replacement in ["x", "9", " ", "'", "''", "#", "'#", "'#'", "'}", `{a}`, "<b>", "few"] {
+    for start in 0..text.size {
+      for end in start + 1..=min(start + 6, text.size) {
+        edited = AnswerText(text.replace(text[start..end], replacement))
+        if before.with_text(edited, source, french) is none { continue }
+        expect all_but_words(edited) == wanted
+      }
+    }
+  }
 }
