@@ -1,8 +1,5 @@
 # Notes
 
-## Open questions
-- May a replacement bypass review? It would put text into service that no two translators have sent, which rule 10 forbids, and its ticket doesn't lift that rule. So while a language needs review, a replacement changes nothing, and lists each translation that holds `find` as skipped. An admin who means to bypass review can switch it off, replace, and switch it on again.
-
 ## Rules that must always hold
 1. An accepted translation has exactly the placeholders of its source.
 2. A translation that's accepted or served has every plural branch configured for its language.
@@ -19,6 +16,7 @@
 13. Every message that was served before a replacement is still served after it.
 14. An accepted answer never adds an attribute or a script to its source.
 15. An accepted answer never quotes words that its source doesn't quote.
+16. A replacement changes nothing in a translation but its words.
 
 ## Other rules
 Matching
@@ -70,8 +68,9 @@ Rejections and reports
 
 Replacements
 - `find` is matched in a translation as it's written, including its placeholders, tags and branch labels. A translation has every occurrence replaced, or is skipped whole.
-- The new text has to be up to 32,000 bytes, be parsed, and have no stray `<`. If it has the same placeholders, tags and branches as before, in the same order, and the same ones are blank, that's enough, even if it would be refused as an answer today. Otherwise it has to pass an answer's check, apart from the glossary.
-- A translation that's out of service for lacking a plural form is changed too, but only in its words. It stays out of service, and its job stays open.
+- The new text has to be up to 32,000 bytes, be parsed, and have no stray `<`. It may only quote words as the old text or the source does. It needn't pass the rest of today's check of an answer.
+- In an older translation that has unsafe markup, only the words before its first `<` can be replaced, since the rest may be code.
+- A translation that's out of service for lacking a plural form is changed too. It stays out of service, and its job stays open.
 - A changed translation keeps its translator, and its age among the suggestions.
 
 Glossary and suggestions

@@ -79,7 +79,7 @@ A list that has a `next` is paged by `?from=NEXT&limit=50`. An error has an `err
 
 **A replacement reaches every team, matches inside words, and has no undo.** Replacing `Appel` with `Contact` also turns `Appelez` into `Contactez`, and swapping them back would change every `Contact` that was there before. Send an `idempotency-key` if you may retry one. It leaves drafts and the glossary alone, so update the glossary too, or translators will still be asked for the old name.
 
-A translation is skipped, and left whole, if it would grow past 32,000 bytes, or if the change would break its placeholders, tags or branches. Retract it to have it redone. **While a language needs review, all of them are skipped,** since no two translators have sent the new text. To replace a name there, switch `needs_review` off, replace it, and switch it on again. Any answer that's sent in between is accepted without review.
+A replacement may change only words. A translation is skipped, and left whole, unless it keeps the same placeholders, tags and branches, in the same order, with the same ones blank. It's also skipped if it would gain a stray quotation, or grow past 32,000 bytes. Retract it to have it redone. **While a language needs review, all of them are skipped,** since no two translators have sent the new text. To replace a name there, switch `needs_review` off, replace it, and switch it on again. Any answer that's sent in between is accepted without review.
 
 A language's `wide_forms` are those of its `zero`, `one` and `two` that cover more than one number, as Ukrainian's `one` covers 21 and 31. They're listed in the order of `plural_forms`, and any other form gets 400. If they're left out, it has none. A wide form's branch can't spell out its count, so write `=1 {один день} one {# день}`.
 
@@ -122,9 +122,9 @@ A translation is checked when it's accepted. One that was accepted under an olde
 
 **Replacements**
 - Proved: a replacement changes only translations of its language that hold `find`, and only by replacing that. Every message that was served still is, and no catalog, job, draft or glossary changes.
-- Proved for every route: only an admin can edit a translation without answering a job. The new text has no stray `<`. If the old text had its source's placeholders, tags and select cases, so does the new one, and it keeps each form that all of its plurals had.
-- As with an answer, that compares the texts as they were parsed, each as a whole. So a replacement can still garble a message: a `'` may turn one of a placeholder's two uses into plain text, a `#` in a plural shows the count, and a digit may change an `=N`.
-- Only tested: that each branch still shows its placeholders, that every translation that can be changed is, the reply, and a replacement in 20,000 translations on the built server.
+- Proved for every route: only an admin can edit a translation without answering a job. The new text has the same placeholders, tags and branches as the old, in the same order, with the same ones blank. It has no stray `<`, and quotes no words that neither the old text nor the source did. As with an answer, that compares the texts as they were parsed.
+- Only tested: that readers get nothing different but words, for every short edit of two translations, and that an older translation's script or attributes can't be changed.
+- Only tested: that every translation that can be changed is, the reply, and a replacement in 20,000 translations on the built server.
 
 **Catalogs**
 - Proved: an accepted submission saves just the messages and languages that were sent, and a deletion removes its catalog. Neither touches another catalog, and no other route can change one. A member's well-formed submission is accepted if its languages are configured and no mistake was found in its messages. Finding mistakes is only tested.

@@ -305,13 +305,12 @@ fn Model.replace(edit self, language: Language, change: Edit) {
   for wording in Wording.all.sorted_by(it => (it.context, it.text)) {
     text = copy (@answers.get((language, wording)) else continue)
     if not text.contains(change.find) { continue }
-    is_harmless = match change {
+    changes_only_words = match change {
       :number => true
-      :lose_count => false
-      :add_many => not text.contains("many") and not @needs_many(language)
+      :lose_count | :add_many => false
     }
 
-    if is_harmless and not @under_review.has(language) {
+    if changes_only_words and not @under_review.has(language) {
       @answers[(language, wording)] = text.split_text(change.find).join(change.replace)
       expected.replaced += 1
     } else {

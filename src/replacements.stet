@@ -57,7 +57,7 @@ fn Replacement.apply(self, edit state: State, language: Str) -> Outcome {
         and not configured.needs_review
         and was.text.contains(@find)
         and now.text == was.text.replace(@find, @replace)
-        and was.with_text(now.text, task.1, configured) == now)
+        and was.with_text(now.text, task.1) == now)
   }
 
   Plan { edits, skipped } = @plan(state, language)
@@ -101,5 +101,5 @@ fn Replacement.applied_to(
   // one.
   if language.needs_review { return none }
   text = try AnswerText.of(saved.text.replace(@find, @replace))
-  saved.with_text(text, source, language)
+  saved.with_text(text, source)
 }

@@ -317,7 +317,7 @@ fn State.is_answer_to_own_job(
 // As there, `with_text` is asked again.
 fn State.is_safe_edit(self, language: Str, source: Source, saved: Translation) -> Bool {
   was = @translations.get((language, source)) else return false
-  was.with_text(saved.text, source, @language(language)) == saved
+  was.with_text(saved.text, source) == saved
 }
 
 fn State.has_draft_by_another(

@@ -60,17 +60,10 @@ pub fn accept(
   Translation { text: answer, lacking_forms: lacking_forms(parsed), translator, accepted_at: now }
 }
 
-// Returns none if the new text would break it, or change whether it's served.
-pub fn Translation.with_text(
-  self,
-  text: AnswerText,
-  source: Source,
-  language: Language,
-) -> Translation? {
-  claim if result is some(changed) {
-    changed.text == text and changed.suits(language.plural_forms) == @suits(language.plural_forms)
-  }
-
+// Returns none if the new text differs in anything but its words. It needn't pass today's check of
+// an answer, which the old text may fail too, as when its language has gained a form.
+pub fn Translation.with_text(self, text: AnswerText, source: Source) -> Translation? {
+  claim if result is some(changed) { changed == Translation { ..self, text } }
   claim if result is not none { message.parse(text).stray_markup is none }
 
   // Its placeholders, tags and branches are as they were, each in its place.
@@ -79,6 +72,11 @@ pub fn Translation.with_text(
       and message.parse(text).occurrences == was.occurrences
       and message.parse(text).choices == was.choices
       and message.parse(text).blank_branches == was.blank_branches
+  }
+
+  // It quotes no words that neither the old text nor the source did.
+  claim if result is not none and try_parse(@text) is some(was) {
+    quotes_only(message.parse(text).quotations, was.quotations + source.parsed().quotations)
   }
 
   // It keeps whatever else `accept` promised of the old text.
@@ -100,23 +98,28 @@ pub fn Translation.with_text(
     }
   }
 
-  // The check doesn't read words, so these can't make it any worse. It may have failed today's
-  // check already, as when its language has gained a form.
-  if changes_only_words(@text, text) { return Translation { ..self, text } }
+  (was, now) = (try try_parse(@text), try try_parse(text))
+  if not has_same_syntax(was, now) or adds_quotation(was, now, source) { return none }
 
-  // One that lacks a form has a job, which is a translator's to finish.
-  if not @suits(language.plural_forms) { return none }
-  accept(source, text, language, @translator, @accepted_at) catch _ { return none }
+  // The words after a stray < could make it a tag.
+  if now.stray_markup is not none { return none }
+
+  // An earlier release may have accepted unsafe markup, where what's parsed as words may be code.
+  if was.unsafe_markup is not none and text.cut('<').1 != @text.cut('<').1 { return none }
+  Translation { ..self, text }
 }
 
-// A stray < never passes, since the words after it could make it a tag.
-fn changes_only_words(before: Str, after: Str) -> Bool {
-  was = try_parse(before) else return false
-  now = try_parse(after) else return false
+fn has_same_syntax(was: Message, now: Message) -> Bool {
   now.occurrences == was.occurrences
     and now.choices == was.choices
     and now.blank_branches == was.blank_branches
-    and now.stray_markup is none
+}
+
+fn adds_quotation(was: Message, now: Message, source: Source) -> Bool {
+  // This saves parsing the source for most translations.
+  if now.quotations == was.quotations { return false }
+  allowed = was.quotations + source.parsed().quotations
+  not checking.quotation_problems(now.quotations, allowed).is_empty()
 }
 
 fn try_parse(text: Str) -> Message? {

@@ -43,18 +43,18 @@ fn may_edit(part: Str, replacement: Str, language: Language = french) -> Bool {
   before = accept(offers, offres, french, "tim", Moment.epoch() + 1h)
   text = AnswerText(offres.replace(part, replacement))
   expect text != offres
-  after = before.with_text(text, offers, language) else return false
+  after = before.with_text(text, offers) else return false
   expect after.text == text and after.translator == "tim"
   expect after.accepted_at == before.accepted_at
   expect after.suits(language.plural_forms) == before.suits(language.plural_forms)
   true
 }
 
-test "a translation may be given any text that would pass as an answer" {
+test "a translation may be given other words, but not every text that would pass as an answer" {
   expect may_edit("offre", "annonce")
-  expect may_edit("une", "#")
-  expect may_edit("offres", `offres pour {name}`)
-  expect may_edit(" other", ` many {# d'offres} other`)
+  expect not may_edit("une", "#")
+  expect not may_edit("offres", `offres pour {name}`)
+  expect not may_edit(" other", ` many {# d'offres} other`)
 }
 
 test "a translation can't be given a text that breaks a placeholder, a tag or a branch" {
@@ -81,28 +81,29 @@ test "a translation that lacks a form may have its words changed, but can't be g
   expect not may_edit("name", "nom", with_many)
 }
 
-test "a translation that's older than a wide form may have its words changed, or be mended" {
+test "a translation that's older than a wide form may have its words changed, but no more" {
   wide = Language { ..french, wide_forms: [:one] }
   expect may_edit("offre", "annonce", wide)
-  expect may_edit("une", "#", wide)
+  expect not may_edit("une", "#", wide)
   expect not may_edit("# ", "des ", wide)
 }
 
 test "an older translation's stray < can't be made into a tag" {
   source = Source { text: "Under five" }
   saved = Translation { ..accept(source, "Non", french, "tim", Moment.epoch()), text: "<-cinq" }
-  expect saved.with_text("<script src=x ", source, french) is none
-  expect saved.with_text("< cinq", source, french) is not none
+  expect saved.with_text("<script src=x ", source) is none
+  expect saved.with_text("< cinq", source) is not none
 }
 
-test "a good translation may be given just those texts that would pass as an answer" {
-  before = accept(offers, offres, french, "tim", Moment.epoch())
+test "a good translation may be given just those answers that differ from it only in their words" {
+  (before, wanted) = (accept(offers, offres, french, "tim", Moment.epoch()), all_but_words(offres))
   for replacement in ["x", "'", "''", "#", "<", ">", `{`, `}`, `{name}`, "<b>", "x "] {
     for start in 0..offres.size {
       for end in start + 1..=min(start + 9, offres.size) {
         text = AnswerText(offres.replace(offres[start..end], replacement))
         answer: Translation? = accept(offers, text, french, "tim", Moment.epoch()) catch _ { none }
-        expect before.with_text(text, offers, french) == answer
+        is_alike = answer is not none and all_but_words(text) == wanted
+        expect before.with_text(text, offers) == if is_alike { answer } else { none }
       }
     }
   }
@@ -121,7 +122,7 @@ pub fn unchecked(text: Str) -> Translation {
 fn may_edit_older(source: Str, text: Str, part: Str, replacement: Str) -> Bool {
   expect text.contains(part)
   edited = AnswerText(text.replace(part, replacement))
-  unchecked(text).with_text(edited, Source { text: SourceText(source) }, french) is not none
+  unchecked(text).with_text(edited, Source { text: SourceText(source) }) is not none
 }
 
 test "an edit can't put words in a quotation, unless the source has that one" {
@@ -169,7 +170,7 @@ test "no edit changes anything but the words that its readers get" {
     for start in 0..text.size {
       for end in start + 1..=min(start + 6, text.size) {
         edited = AnswerText(text.replace(text[start..end], replacement))
-        if before.with_text(edited, source, french) is none { continue }
+        if before.with_text(edited, source) is none { continue }
         expect all_but_words(edited) == wanted
       }
     }

@@ -66,9 +66,10 @@ fn main() {
   api = set_up(["fr"])
   if replace_all(api, "Pôle emploi", "France Travail") != (count, 0) { panic("a name was left") }
   if replace_all(api, "b>", "i>") != (0, count) { panic("a tag was changed") }
+  if replace_all(api, "Travail", `Travail ({name})`) != (0, count) { panic("a value was added") }
 
-  // This is the most work, since each has to be checked against its source.
-  if replace_all(api, "Travail", `Travail ({name})`) != (count, 0) { panic("a name was left") }
+  // This is the most work, since each one's quotations have to be compared with its source's.
+  if replace_all(api, "Travail", `Travail '{}'`) != (count, 0) { panic("a name was left") }
 
   _ = exec.stop(server, :kill, 0s)
   server = start()
@@ -81,7 +82,7 @@ fn main() {
   _ = send(api, "PUT", "/teams/tax/catalogs/large", catalog)
   fetched = api.get_json<Fetched>("/teams/tax/catalogs/large/fr")
   for at in 0..count by 10 {
-    if fetched.messages.get("{at}") != answer_text(at, `France Travail ({name})`) {
+    if fetched.messages.get("{at}") != answer_text(at, `France Travail '{}'`) {
       panic("a replacement is lost")
     }
   }
