@@ -1,4 +1,5 @@
-import server/scenarios
+import json
+import server/scenarios { Reply, anonymous, kill, start }
 import ./main { grant, log_in, sign_up, with_server }
 
 with scenarios
@@ -27,5 +28,34 @@ test "rights need an admin, a known person and known languages" {
     expect admin.put("/people/ann/rights", rights.replace("fr", "de")).status() == 422
     expect admin.put("/people/ann/rights", rights.replace("tax", "Tax/UK")).status() == 400
     expect ann.get("/me").int_at("teams.size") == 0
+  })
+}
+
+fn try_joining(name: Str) -> Reply {
+  anonymous()
+    .post("/join", json.object().put("name", name).put("password", "a long password").finish())
+}
+
+test "nobody can join under an email address, or any name with an @" {
+  with_server(() => {
+    for name in ["marie.dupont@example.org", "marie@tax", "@marie"] {
+      reply = try_joining(name)
+      expect reply.status() == 400 and reply.text_at("message").contains("without an @")
+    }
+
+    expect anonymous().post("/join", "name=marie%40tax&password=a+long+password", :form).status()
+      == 400
+    expect not log_in("admin").get("/people").contains("marie")
+    expect try_joining("marie.dupont").status() == 200
+    grant("marie.dupont", teams: ["tax"])
+  })
+}
+
+test "an admin may still be named by an email address" {
+  with_server(() => {
+    kill()
+    start(["ADMIN_NAME=root@example.org", "ADMIN_PASSWORD=root@example.org password"])
+    rights = `{"teams":["tax"],"languages":[]}`
+    expect log_in("root@example.org").put("/people/root@example.org/rights", rights).status() == 200
   })
 }
