@@ -59,3 +59,21 @@ test "an admin may still be named by an email address" {
     expect log_in("root@example.org").put("/people/root@example.org/rights", rights).status() == 200
   })
 }
+
+test "everyone who joins can be given rights, whatever characters their name has" {
+  form = each("X", "Xann", "annX", "annXtax.org")
+  marks =
+    List.filled_by(128, code => Char(u8(code))) + "＠﹫\u{ff0f}İßé\u{301}\u{a0}\u{200b}".char_list()
+  with_server(() => {
+    admin = log_in("admin")
+    for mark in marks {
+      name = form.replace("X", "{mark}")
+      joined = try_joining(name)
+      if joined.status() is 400 | 409 { continue }
+
+      rights = `{"teams":["tax"],"languages":[]}`
+      expect admin.put("/people/{name.percent_encode()}/rights", rights).status() == 200
+      expect anonymous().with_login(joined).get("/me").json_at("teams") == `["tax"]`
+    }
+  })
+}
