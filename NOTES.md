@@ -17,6 +17,7 @@
 14. An accepted answer never adds an attribute or a script to its source.
 15. An accepted answer never quotes words that its source doesn't quote.
 16. A replacement changes nothing in a translation but its words.
+17. Everyone who joins can be given rights.
 
 ## Other rules
 Matching

@@ -52,7 +52,7 @@ call $ANN GET /teams/tax/catalogs/refund/pl
 
 | Who | Route | What it does |
 |-|-|-|
-| Anyone | `POST /join`, `POST /login` | Takes `name` and `password`, and returns a bearer `token`. A new account has no rights |
+| Anyone | `POST /join`, `POST /login` | Takes `name` and `password`, and returns a bearer `token`. A new account has no rights, and its name can't have an `@` |
 | Anyone | `GET /healthz` | Says whether the server is ready |
 | Signed in | `GET /me`, `GET /languages`, `POST /logout` | Shows your rights, lists the languages, or ends the session |
 | Admin | `PUT /languages/:language` | Sets its `plural_forms`, and any `wide_forms`. `needs_review` stays as it was unless it's sent, and starts as false |
@@ -72,6 +72,8 @@ call $ANN GET /teams/tax/catalogs/refund/pl
 | Translator | `POST /languages/:language/jobs/:id/reject` | Drops the job's draft for a `reason`, and gives the job back. Gets 409 `no_draft` if there's none |
 
 A list that has a `next` is paged by `?from=NEXT&limit=50`. An error has an `error` code and a `message`, and the 422 for a bad message or answer lists its `problems`.
+
+**Nobody can join under an email address,** since the service can't confirm one, though `ADMIN_NAME` may be one. Anyone who joined under an address earlier can log in but can't be given rights, so they have to join again under another name.
 
 **A language that needs review needs two translators,** or nothing new is ever served in it. An answer there waits as its job's draft until another translator sends the same text. They may instead send another text, which becomes the draft, or reject it. A claimed job's `draft` is null, or has its `text` and `waived_terms`.
 
@@ -141,6 +143,7 @@ A translation is checked when it's accepted. One that was accepted under an olde
 - That leaves out the jobs, drafts and translations that a catalog leads to, which are shared on purpose. Translators see every team's texts, and a team that submits a text can tell that another has sent it too.
 - Proved: a submission's messages are only parsed once the caller has been found in its team.
 - Only tested: that other replies don't give a catalog away, that a list is made for the real caller, and who may read queues, glossaries and rights.
+- Only tested: that everyone who joins can be given rights, with each ASCII character in each part of a name.
 
 **The rest**
 - Checked on every change, which is refused otherwise: a team's quota of catalogs, and that a translator holds one job in a language.

@@ -1,4 +1,5 @@
 // Signing up and logging in.
+import error
 import server/http { Anyone, NoLimit, Request, Response, SignedIn }
 import server/members
 import server/verbs { Verbs }
@@ -16,6 +17,11 @@ pub fn add_routes(edit router: http.Router<Text>) {
 
 // server/members limits the rate of these two itself.
 fn join(_: Anyone<NoLimit>, request: Request) -> Response {
+  // The service can't confirm an address, and server/members doesn't find anyone by one until then.
+  if members.login_in(request, "name").name.has('@') {
+    fail error.bad_request("choose a name without an @", code: "bad_name")
+  }
+
   members.sign_up_by_name(request, database)
 }
 
