@@ -27,6 +27,7 @@ Matching
 - A catalog with one message that can't be parsed is refused whole. Of two submissions, the later wins.
 - Names and cases are ASCII letters, digits and underscores. A name that's all digits is 0 to 32767, with no 0 in front. A saved source with another number can't be answered until its team mends it.
 - Markup is unsafe if a browser would find it so in the source as it's written, or as ICU shows it, so `''` can open a value too. That includes an end tag, a value that's never closed, and a tag that holds another `<` or a choice.
+- A saved source that's invisible can still be answered and retracted, but not submitted again.
 - A saved source with unsafe markup keeps its job, and any translation. Each answer that can be parsed gets `unsafe_markup` until its team mends it.
 - `selectordinal` isn't supported.
 
@@ -41,7 +42,7 @@ Answers
 - A plural may have forms that its language doesn't need, and may add or drop `=N` branches, but those don't stand in for a form.
 - If it drops an `=N`, each form that N may take has to show what that branch showed. That's every form, unless N, less any offset, is 0, 1 or 2 and the language has `zero`, `one` or `two`. In a language without `one`, the source's `one` counts as `=1`.
 - Each select keeps exactly its source's cases. Where the source has several of one name, each of the answer's has to match one that the same reader may see, and none may be lost from a branch. Selects may move and repeat, so two of one name with different cases can trade their words unnoticed.
-- A branch may be blank only if the source has a blank one in a choice of that name. A blank `=0` or `zero` only excuses those two, and never a wide `zero`. Where `zero` is wide, a blank one also excuses the `=N` that it counts as. Blank means white space, so a zero-width space counts as text.
+- A branch may be blank only if the source has a blank one in a choice of that name. A blank `=0` or `zero` only excuses those two, and never a wide `zero`. Where `zero` is wide, a blank one also excuses the `=N` that it counts as.
 - A space or a `''` inside a quotation counts as words. The source's own quotations may move and repeat. An answer that can't be parsed gets `syntax`, and also `stray_quotation` for any that came before the mistake, or never ends.
 - A tag counts wherever it's written, even in a quotation or a placeholder's style, and so does a stray `<`. A source with a stray one in a style can't be answered until its team mends it. After a `<`, white space and digits may be any of Unicode's.
 - A tag can't move to where it would be shown differently. So one with a `#` outside any style, such as `<a href="#top">`, can't move into or out of a plural, and nor can one with a `#`, a brace or an apostrophe move into or out of a quotation.

@@ -87,6 +87,8 @@ A language's `wide_forms` are those of its `zero`, `one` and `two` that cover mo
 
 Messages are in ICU MessageFormat: `{name}`, `{sum, number, STYLE}`, `date`, `time`, `plural` and `select`. Write `''` for an apostrophe before a brace or a plural's `#`, as in `l''{name}`, since a single one starts a quotation there. A quotation in an answer may hold only braces and `#`, unless the source has that very quotation, or the answer is refused with `stray_quotation`.
 
+A source, an answer, a reason, `find` and `replace` can't be blank, and nor can a branch, unless the source has such a one. Text is blank if it has only white space and Unicode's default-ignorable characters, such as a zero-width space or a soft hyphen. That's the limit of the check: those characters are allowed beside visible ones, and anything else counts as visible, even if it shows nothing, as a blank Braille cell or `<b></b>` does.
+
 A tag is a `<`, perhaps a `/`, an ASCII letter, and everything up to the next `>`, so long as that has no other `<` and no start or end of a branch. It's a placeholder, compared byte for byte, and may hold others, as `<a href="{url}">` does. Any other `<` in an answer has to be followed at once by white space, a digit or `=`, or the answer is refused with `stray_markup`. Sources aren't held to that.
 
 A source can't have a `script` or `style` tag, or a tag whose first `>` is inside an attribute's quoted value, so write `&gt;` there. Its catalog is refused with `unsafe_markup`, and so is every answer to one that's already saved. The check of markup has limits:
@@ -147,4 +149,4 @@ A translation is checked when it's accepted. One that was accepted under an olde
 
 **The rest**
 - Checked on every change, which is refused otherwise: a team's quota of catalogs, and that a translator holds one job in a language.
-- Only tested: setting `wide_forms`, blank branches, glossary terms, suggestions, the report of what a submission changed, and the largest requests, on the built server. slow/shared_messages.stet, which the gate doesn't run, deletes a catalog whose messages 200 others share.
+- Only tested: setting `wide_forms`, blank text and branches, glossary terms, suggestions, the report of what a submission changed, and the largest requests, on the built server. slow/shared_messages.stet, which the gate doesn't run, deletes a catalog whose messages 200 others share.

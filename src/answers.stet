@@ -5,7 +5,7 @@ import scan
 import server/http { Request, Response, SignedIn, Staff }
 import server/verbs { Verbs }
 import ./access
-import ./catalog { Context, Source, SourceText }
+import ./catalog { Context, NewSourceText, Source, SourceText }
 import ./checking { Problem }
 import ./glossary
 import ./invariants
@@ -14,8 +14,8 @@ import ./leases
 import ./message
 import ./queue
 import ./refusal { Mistake }
-import ./state { database, Draft, Job, Name, Reason, Term }
-import ./translation { AnswerText, Rejected }
+import ./state { database, Draft, Job, Name, NewReason, Term }
+import ./translation { NewAnswerText, Rejected }
 
 pub fn add_routes(edit router: http.Router<Text>) {
   router.write("POST /languages/:language/retractions", retract)
@@ -28,7 +28,7 @@ pub fn add_routes(edit router: http.Router<Text>) {
 }
 
 // `waived_terms` are the glossary's terms that don't apply here, as when "permit" is a verb.
-data Answer is Json { text: AnswerText, waived_terms: List<Text> = [] }
+data Answer is Json { text: NewAnswerText, waived_terms: List<Text> = [] }
 
 // A refused answer changes nothing, so the translator still holds the job and can try again. One
 // that still needs another translator's approval gets 202.
@@ -111,12 +111,19 @@ data Retraction is Json { context: Context = "", text: SourceText }
 fn retract(admin: Staff<Text>, request: Request, language: Tag, sent: Retraction) -> Response {
   source = Source { context: sent.context, text: sent.text }
   database.write(request, admin, (state, tx) => {
-    if not queue.retract(edit state, edit tx, language, source) { fail error.not_found() }
-    http.empty(204)
+    if queue.retract(edit state, edit tx, language, source) { return http.empty(204) }
+
+    // This comes last, so that an invisible source from an earlier release can still be retracted.
+    _ = error.check_field(
+      "text",
+      NewSourceText.of(sent.text),
+      "must be up to 4,000 bytes of visible text",
+    )
+    fail error.not_found()
   })
 }
 
-data Report is Json { key: Text, translation: Text, reason: Reason }
+data Report is Json { key: Text, translation: Text, reason: NewReason }
 
 // Takes the translation back from every team, and not just the caller's.
 fn report(

@@ -3,7 +3,7 @@ import json { Json }
 import server/http { Request, Response, SignedIn }
 import server/verbs { Verbs }
 import ./access
-import ./catalog { Catalog, Changes, Key, Source }
+import ./catalog { Catalog, Changes, Context, Key, NewSourceText, Source }
 import ./language { Tag }
 import ./message
 import ./paging { Paging }
@@ -70,9 +70,24 @@ fn fetch(
 
 type Languages = Set<Tag> where 1 <= it.size <= 24, "must have 1 to 24 languages"
 
+data NewSource is Json { context: Context = "", text: NewSourceText }
+
+fn as_sources(messages: Map<Key, NewSource>) -> Map<Key, Source> {
+  claim every key: Key {
+    result.get(key) == messages.get(key).map(it => Source { context: it.context, text: it.text })
+  }
+
+  var sources = Map<Key, Source>()
+  for key, sent in messages {
+    sources[key] = Source { context: sent.context, text: sent.text }
+  }
+
+  sources
+}
+
 // One change opens all of a submission's jobs, and other writers wait for it. At this limit, that's
 // about a second.
-data Submission is Json { languages: Languages, messages: Map<Key, Source> }
+data Submission is Json { languages: Languages, messages: Map<Key, NewSource> }
   where messages.size <= 20_000 / languages.size, "messages times languages must be at most 20,000"
 
 data Receipt is Json { revision: Int, changes: Changes, jobs_opened: Int }
@@ -93,14 +108,13 @@ fn submit(
   // The change asks again, in case they've left the team by then.
   _ = access.team_member(database.state(), caller.id, team)
 
-  // allow(mass-assignment): a Source is just what its team wrote.
   sent = body.read()
   mistakes = mistakes_in(sent.messages)
   database.write(request, caller, (state, tx) => {
     // Unless it's refused, what's saved under this name is just what was sent.
     claim if succeeds and result.status < 400 {
       state.catalogs.row((team, name)) is some(saved)
-        and saved.messages == sent.messages
+        and saved.messages == as_sources(sent.messages)
         and sent.languages.all(tag => saved.languages.has(tag))
         and saved.languages.all(tag => sent.languages.any(it => it == tag))
     }
@@ -122,7 +136,7 @@ fn submit(
     var after = Catalog {
       revision: before.revision,
       languages: state.known_languages(sent.languages),
-      messages: sent.messages,
+      messages: as_sources(sent.messages),
     }
 
     var jobs_opened = 0
@@ -137,7 +151,7 @@ fn submit(
   })
 }
 
-fn mistakes_in(messages: Map<Key, Source>) -> List<Mistake> {
+fn mistakes_in(messages: Map<Key, NewSource>) -> List<Mistake> {
   messages.filter_map((key, source) => {
     parsed = message.parse(source.text) catch e {
       return Mistake { key, code: "syntax", message: "{e}" }

@@ -6,6 +6,7 @@
 // message has, and never in what order they come.
 import scan { Scanner }
 import unicode
+import ./blank { is_blank }
 import ./hazards { Hazard }
 import ./language { PluralForm }
 
@@ -269,7 +270,7 @@ fn Message.read_branches(edit self, edit input: Scanner, opened: Choice) {
     input.expect_token("\{")
     (branch, start) = (Branch { choice, label }, input.offset())
     @read_parts(edit input, opened.within[..] + [branch])
-    if unicode.trim(input.text_since(start)).is_empty() { @blank_branches.push(branch) }
+    if is_blank(input.text_since(start)) { @blank_branches.push(branch) }
     input.expect_token("}")
   }
 

@@ -3,6 +3,7 @@ import error
 import json { Json }
 import server/http { Request, Response, Staff }
 import server/verbs { Verbs }
+import ./blank { is_blank }
 import ./catalog { is_visible_text, Source }
 import ./invariants { is_translated, Task }
 import ./language { Language, Tag }
@@ -17,7 +18,8 @@ pub fn add_routes(edit router: http.Router<Text>) {
 }
 
 type Fragment = Text
-  where it.size <= 200 and is_visible_text(it), "must be up to 200 bytes of visible text"
+  where it.size <= 200 and is_visible_text(it) and not is_blank(it),
+    "must be up to 200 bytes of visible text"
 
 data Replacement is Json { find: Fragment, replace: Fragment }
   where find != replace, "find and replace must differ"

@@ -3,6 +3,7 @@ import error
 import unicode
 import server/saved_state { Tx }
 import server/store
+import ./blank { is_blank }
 import ./catalog { Catalog, Source }
 import ./invariants { asks_for, has_job, is_drafted, is_job_for, is_needed, is_translated }
 import ./language { Language, PluralForm, Tag }
@@ -61,6 +62,8 @@ pub data Draft { author: Text, text: AnswerText, waived_terms: List<Text> }
 pub type Reason = Text
   where it.size <= 1_000 and not unicode.trim(it).is_empty(),
     "must be up to 1,000 bytes, and not blank"
+
+pub type NewReason = Reason where not is_blank(it), "must be up to 1,000 bytes, and not blank"
 
 // The text that was last rejected or reported, and why.
 pub data Feedback { text: AnswerText, reason: Reason }

@@ -8,7 +8,7 @@ import ./glossary { TermView }
 import ./language { PluralForm, Tag }
 import ./leases
 import ./paging { Paging }
-import ./state { database, Feedback, Job, Reason, State }
+import ./state { database, Feedback, Job, NewReason, State }
 import ./suggestions { Suggestion }
 
 pub fn add_routes(edit router: http.Router<Text>) {
@@ -102,7 +102,7 @@ fn release(caller: SignedIn<Text>, request: Request, language: Tag, id: Str) -> 
   })
 }
 
-data Rejection is Json { reason: Reason }
+data Rejection is Json { reason: NewReason }
 
 // Drops the job's draft, and leaves it with the reason for whoever takes the job next.
 fn reject(

@@ -1,5 +1,6 @@
 // An accepted answer. Only `accept` can make one, and only `with_text` can change its text.
 import server/store
+import ./blank { is_blank }
 import ./catalog { is_visible_text, Source }
 import ./checking { has_every_form, has_same_placeholders, keeps_cases, Problem, quotes_only }
 import ./language { Language, PluralForm }
@@ -8,6 +9,9 @@ import ./message { Message }
 // This leaves room for a longer script, and for more plural branches than the source has.
 pub type AnswerText = Text
   where it.size <= 32_000 and is_visible_text(it), "must be up to 32,000 bytes of visible text"
+
+pub type NewAnswerText = AnswerText
+  where not is_blank(it), "must be up to 32,000 bytes of visible text"
 
 pub type Translation {
   pub readonly text: AnswerText,
