@@ -149,4 +149,4 @@ A translation is checked when it's accepted. One that was accepted under an olde
 
 **The rest**
 - Checked on every change, which is refused otherwise: a team's quota of catalogs, and that a translator holds one job in a language.
-- Only tested: setting `wide_forms`, blank text and branches, glossary terms, suggestions, the report of what a submission changed, and the largest requests, on the built server. slow/shared_messages.stet, which the gate doesn't run, deletes a catalog whose messages 200 others share.
+- Only tested: setting `wide_forms`, blank text and branches, glossary terms, suggestions, the report of what a submission changed, opening older data that would be refused today, and the largest requests, on the built server. slow/shared_messages.stet, which the gate doesn't run, deletes a catalog whose messages 200 others share.
