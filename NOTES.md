@@ -1,5 +1,8 @@
 # Notes
 
+## Open questions
+- Should a source also be refused if it has a tag inside a comment, a `textarea` or another tag's value? A browser doesn't act on such a tag, but an answer has to keep it, and may put it where one does. The translator can't change it, so it's taken to be the source's own under rule 14, and is accepted.
+
 ## Rules that must always hold
 1. An accepted translation has exactly the placeholders of its source.
 2. A translation that's accepted or served has every plural branch configured for its language.
