@@ -1,26 +1,18 @@
 # Notes
 
-## Open questions
-- Should a source also be refused if it has a tag inside a comment, a `textarea` or another tag's value? A browser doesn't act on such a tag, but an answer has to keep it, and may put it where one does. The translator can't change it, so it's taken to be the source's own under rule 14, and is accepted.
-
 ## Rules that must always hold
-1. An accepted translation has exactly the placeholders of its source.
+1. An accepted translation has exactly the placeholders and tags of its source. No reader loses a tag, and it adds no attribute or script.
 2. A translation that's accepted or served has every plural branch configured for its language.
-3. A translation of older wording is never served as current.
-4. Only exact matches in the same context are reused without a translator.
-5. No message is forgotten or translated twice: each is either served, or listed as missing with one job for it.
-6. A job has one translator at a time, who works in its language, and only they can answer it.
-7. Only a team's members can read or change its catalogs.
-8. A reader who'd see the count in the source never gets a wide form's branch without it, unless the answer shows it elsewhere.
-9. An accepted translation has exactly the tags of its source, and no reader loses one.
-10. While a language needs review, no translation is accepted unless two different translators have each sent that very text for that job.
-11. Only an admin, or a member of a team that's being served a translation, can take it back.
-12. Only an admin can make a replacement, and it changes only those translations of that language which hold `find`.
-13. Every message that was served before a replacement is still served after it.
-14. An accepted answer never adds an attribute or a script to its source.
-15. An accepted answer never quotes words that its source doesn't quote.
-16. A replacement changes nothing in a translation but its words.
-17. Everyone who joins can be given rights.
+3. A reader who'd see the count in the source never gets a wide form's branch without it, unless the answer shows it elsewhere.
+4. An accepted answer never quotes words that its source doesn't quote.
+5. A translation of older wording is never served as current. Only exact matches in the same context are reused without a translator.
+6. No message is forgotten or translated twice: each is either served, or listed as missing with one job for it.
+7. A job has one translator at a time, who works in its language, and only they can answer it.
+8. While a language needs review, no translation is accepted unless two different translators have each sent that very text for that job.
+9. Only a team's members can read or change its catalogs.
+10. Only an admin, or a member of a team that's being served a translation, can take it back.
+11. Only an admin can make a replacement. It changes nothing but words, in only those translations of that language which hold `find`, and every message that was served still is.
+12. Everyone who joins can be given rights.
 
 ## Other rules
 Matching
@@ -68,7 +60,7 @@ Review
 Rejections and reports
 - A job's `feedback` is the text that was last rejected or reported, and the reason. It stays until the job is done or withdrawn. An admin's retraction gives none.
 - A report takes a translation back from every team, and only if that very text is now served for the key. Translators aren't told the team or the key, but they see the reason as it was written.
-- Reports are unlimited, as the owner decided: members are staff, the log says who reported, and an admin can take away their rights.
+- Reports are unlimited, and the log says who made each.
 - A bad reason gets 400 even if the request would also be refused for something else.
 
 Replacements
