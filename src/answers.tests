@@ -1,7 +1,7 @@
 import server/scenarios { TestClient, hour, wait }
 import ./main {
-  claim_job, grant, join_team, join_translators, log_in, send_answer, submit_texts, translate,
-  with_server,
+  claim_job, french_form, grant, join_team, join_translators, log_in, send_answer, send_retraction,
+  submit_texts, translate, with_server,
 }
 
 with scenarios
@@ -76,17 +76,17 @@ test "an answer is refused if its message was reworded meanwhile" {
 test "an admin retracts a wrong translation, which is then missing until it's redone" {
   with_server(() => {
     (admin, ann, tim) = (log_in("admin"), join_team("ann", "tax"), join_translators("tim"))
-    (retractions, french) = ("/languages/fr/retractions", "/teams/tax/catalogs/form/fr")
     _ = submit_texts(ann, [("a", "Name")])
     translate(tim, "Name", "Non")
 
-    expect tim.post(retractions, `{"text":"Name"}`).status() == 403
-    expect admin.post(retractions, `{"text":"Name","context":"pet"}`).status() == 404
-    expect admin.post(retractions, `{"text":"Name"}`).status() == 204
-    expect ann.get(french).json_at("missing") == `["a"]`
+    expect send_retraction(tim, "Name").status() == 403
+    expect admin.post("/languages/fr/retractions", `{"text":"Name","context":"pet"}`).status()
+      == 404
+    expect send_retraction(admin, "Name").status() == 204
+    expect ann.get(french_form).json_at("missing") == `["a"]`
 
     translate(tim, "Name", "Nom")
-    expect ann.get(french).text_at("messages.a") == "Nom"
+    expect ann.get(french_form).text_at("messages.a") == "Nom"
   })
 }
 

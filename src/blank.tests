@@ -1,9 +1,8 @@
 // Scenes that send invisible text wherever a blank one is refused.
-import json
 import server/scenarios { Reply, TestClient }
 import ./main {
-  claim_job, join_team, join_translators, log_in, report, send_answer, send_replacement,
-  submit_texts, translate, with_server,
+  claim_job, french_form, join_team, join_translators, log_in, reject, report, send_answer,
+  send_replacement, send_retraction, submit_texts, translate, with_server,
 }
 
 with scenarios
@@ -20,7 +19,7 @@ test "an invisible answer is refused, though its characters may stand beside vis
     }
 
     translate(tim, "Send", "En\u{ad}voyer")
-    expect ann.get("/teams/tax/catalogs/form/fr").text_at("messages.send") == "En\u{ad}voyer"
+    expect ann.get(french_form).text_at("messages.send") == "En\u{ad}voyer"
 
     expect submit_texts(ann, [("a", "\u{200b}")]).status() == 400
     expect report(ann, "send", "En\u{ad}voyer", "\u{200b}").status() == 400
@@ -50,9 +49,9 @@ fn replies_to(
     submit_texts(ann, [("a", text)]),
     send_answer(tim, id, text),
     send_answer(tim, id, days.replace("A day", text)),
-    tim.post("/languages/fr/jobs/{id}/reject", json.object().put("reason", text).finish()),
+    reject(tim, id, text),
     report(ann, "send", "Envoyer", text),
-    admin.post("/languages/fr/retractions", json.object().put("text", text).finish()),
+    send_retraction(admin, text),
     send_replacement(admin, text, "Envoyer"),
     send_replacement(admin, "Envoyer", text),
   ]

@@ -1,9 +1,9 @@
 import server/scenarios
-import ./main { grant, join_team, join_translators, log_in, submit_texts, translate, with_server }
+import ./main {
+  grant, join_team, join_translators, log_in, submit_texts, tax_form, translate, with_server,
+}
 
 with scenarios
-
-const path = "/teams/tax/catalogs/form"
 
 test "a submission says which messages are new, changed and removed" {
   with_server(() => {
@@ -12,7 +12,7 @@ test "a submission says which messages are new, changed and removed" {
     expect first.status() == 201 and first.int_at("changes.added.size") == 4
 
     second = ann.put(
-      path,
+      tax_form,
       `{"languages":["fr"],"messages":{"a":{"text":"Name"},"e":{"text":"Job"},`
         + `"b":{"text":"Open","context":"button"},"c":{"text":"Your age"}}}`,
     )
@@ -89,7 +89,7 @@ test "a catalog needs known languages, and distinct keys with text that fits" {
     expect submit_texts(ann, List.filled_by(10_001, i => ("{i}", "Name")), ["fr", "pl"]).status()
       == 400
     twice = `{"languages":["fr"],"messages":{"a":{"text":"Name"},"a":{"text":"Age"}}}`
-    expect ann.put(path, twice).status() == 400
+    expect ann.put(tax_form, twice).status() == 400
   })
 }
 
@@ -101,19 +101,19 @@ test "only a team's current members reach its catalogs" {
     grant("cy")
     for outsider in [bo, former, log_in("admin")] {
       expect outsider.get("/teams/tax/catalogs").status() == 404
-      expect outsider.get("{path}/fr").status() == 404
+      expect outsider.get("{tax_form}/fr").status() == 404
       expect submit_texts(outsider, [("a", "Age")]).status() == 404
-      expect outsider.delete(path).status() == 404
+      expect outsider.delete(tax_form).status() == 404
     }
 
-    expect ann.delete(path).status() == 204
-    expect ann.delete(path).status() == 404
+    expect ann.delete(tax_form).status() == 204
+    expect ann.delete(tax_form).status() == 404
   })
 }
 
 test "an outsider is turned away before their submission is read" {
   with_server(() => {
-    expect join_team("bo", "housing").put(path, `{"languages":`).status() == 404
-    expect join_team("ann", "tax").put(path, `{"languages":`).status() == 400
+    expect join_team("bo", "housing").put(tax_form, `{"languages":`).status() == 404
+    expect join_team("ann", "tax").put(tax_form, `{"languages":`).status() == 400
   })
 }

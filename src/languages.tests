@@ -1,7 +1,7 @@
 import server/scenarios { kill, start }
 import ./main {
-  claim_job, join_team, join_translators, log_in, send_answer, sign_up, submit_texts, translate,
-  with_server,
+  claim_job, french_form, join_team, join_translators, log_in, send_answer, sign_up, submit_texts,
+  translate, with_server,
 }
 
 with scenarios
@@ -99,7 +99,6 @@ test "whether a language needs review is listed, comes with a job, and stays unl
 
 const days = `{n, plural, one {# day} other {# days}}`
 const jours = `{n, plural, one {# jour} other {# jours}}`
-const french = "/teams/tax/catalogs/form/fr"
 
 fn set_french_forms(forms: Str) {
   expect log_in("admin").put("/languages/fr", `{"plural_forms":` + forms + `}`).status() == 200
@@ -113,13 +112,13 @@ test "a new plural form takes the translations that lack it out of service, to b
     translate(tim, "Name", "Nom")
 
     set_french_forms(`["one","many","other"]`)
-    expect ann.get(french).json_at("messages") == `{"name":"Nom"}`
-    expect ann.get(french).json_at("missing") == `["days"]`
+    expect ann.get(french_form).json_at("messages") == `{"name":"Nom"}`
+    expect ann.get(french_form).json_at("missing") == `["days"]`
     expect send_answer(tim, claim_job(tim).text_at("id"), jours).status() == 422
 
     with_many = jours.replace("other", `many {# de jours} other`)
     translate(tim, days, with_many)
-    expect ann.get(french).text_at("messages.days") == with_many
+    expect ann.get(french_form).text_at("messages.days") == with_many
   })
 }
 
@@ -132,7 +131,7 @@ test "taking the form away again restores them, and withdraws their jobs" {
     set_french_forms(`["one","many","other"]`)
     expect tim.get("/languages/fr/jobs").int_at("total") == 1
     set_french_forms(`["one","other"]`)
-    expect ann.get(french).text_at("messages.days") == jours and claim_job(tim).status() == 204
+    expect ann.get(french_form).text_at("messages.days") == jours and claim_job(tim).status() == 204
   })
 }
 
@@ -157,6 +156,7 @@ test "making a form wide leaves its translations in service, and opens no job" {
 
     wide = `{"plural_forms":["one","other"],"wide_forms":["one"]}`
     expect log_in("admin").put("/languages/fr", wide).status() == 200
-    expect ann.get(french).text_at("messages.days") == in_words and claim_job(tim).status() == 204
+    expect ann.get(french_form).text_at("messages.days") == in_words
+      and claim_job(tim).status() == 204
   })
 }

@@ -6,6 +6,11 @@ import server/access_test { Customer }
 import server/request_search
 import server/scenarios { Reply, TestClient, anonymous, as_user, power_loss, start }
 
+// The paths of two teams' catalogs, and of the first one in French.
+pub const tax_form = "/teams/tax/catalogs/form"
+pub const home_form = "/teams/home/catalogs/form"
+pub const french_form = "/teams/tax/catalogs/form/fr"
+
 // Runs a scene on a server that has an admin, French and Polish.
 pub fn with_server(scene: fn()) {
   scenarios.run(main, settings: ["ADMIN_NAME=admin", "ADMIN_PASSWORD=admin password"], () => {
@@ -49,7 +54,7 @@ pub fn submit_texts(
   member: TestClient,
   texts: [(Text, Text)],
   languages: List<Text> = ["fr"],
-  path: Str = "/teams/tax/catalogs/form",
+  path: Str = tax_form,
 ) -> Reply {
   var messages = json.object()
   for (key, text) in texts {
@@ -57,6 +62,11 @@ pub fn submit_texts(
   }
 
   member.put(path, json.object().put("languages", languages).object("messages", messages).finish())
+}
+
+pub fn queued_texts(translator: TestClient, language: Str = "fr") -> List<Text> {
+  reply = translator.get("/languages/{language}/jobs")
+  List.filled_by(reply.int_at("total"), i => reply.text_at("jobs.{i}.text"))
 }
 
 pub fn claim_job(translator: TestClient, language: Str = "fr") -> Reply {
@@ -77,16 +87,26 @@ pub fn translate(translator: TestClient, source: Str, text: Str, language: Str =
   expect send_answer(translator, job.text_at("id"), text, language).status() == 204
 }
 
+pub fn reject(translator: TestClient, id: Str, reason: Str, language: Str = "fr") -> Reply {
+  body = json.object().put("reason", reason).finish()
+  translator.post("/languages/{language}/jobs/{id}/reject", body)
+}
+
 // Reports a translation that's fetched from `path`.
 pub fn report(
   member: TestClient,
   key: Str,
   translation: Str,
   reason: Str = "Wrong",
-  path: Str = french,
+  path: Str = french_form,
 ) -> Reply {
   body = json.object().put("key", key).put("translation", translation).put("reason", reason)
   member.post("{path}/reports", body.finish())
+}
+
+// Retracts the French translation of a source that has no context.
+pub fn send_retraction(admin: TestClient, source: Str) -> Reply {
+  admin.post("/languages/fr/retractions", json.object().put("text", source).finish())
 }
 
 pub fn send_replacement(admin: TestClient, find: Str, by: Str, language: Str = "fr") -> Reply {
@@ -100,8 +120,6 @@ pub fn add_term(term: Str, translations: List<Text>) {
   expect log_in("admin").put("/languages/fr/glossary/{term.percent_encode()}", body).status() == 200
 }
 
-const french = "/teams/tax/catalogs/form/fr"
-
 test "rights, catalogs, claims and translations outlast a power failure" with scenarios {
   with_server(() => {
     (ann, tim, uma) = (join_team("ann", "tax"), join_translators("tim"), join_translators("uma"))
@@ -113,7 +131,7 @@ test "rights, catalogs, claims and translations outlast a power failure" with sc
     start([])
     expect claim_job(uma).status() == 204
     expect send_answer(tim, id, "Âge").status() == 204
-    expect ann.get(french).json_at("messages") == `{"a":"Nom","b":"Âge"}`
+    expect ann.get(french_form).json_at("messages") == `{"a":"Nom","b":"Âge"}`
   })
 }
 
@@ -132,7 +150,7 @@ test "whatever fails while a rewording races two answers, nothing stale is serve
       else => send_answer(uma, name, "Nom")
     }))
 
-    fetched = ann.get(french)
+    fetched = ann.get(french_form)
     if replies[0].end is :status(200) { expect fetched.int_at("revision") == 2 }
     if replies[2].end is :status(204) { expect fetched.text_at("messages.name") == "Nom" }
     if fetched.int_at("revision") == 2 { expect not fetched.body.contains(`"mai"`) }
@@ -197,7 +215,7 @@ fn set_up_customer(name: Str) -> Customer {
   rejected = claim_job(translator, "pl").text_at("id")
   expect send_answer(translator, rejected, "Źle", "pl").status() == 202
   expect claim_job(reviewer, "pl").text_at("id") == rejected
-  expect reviewer.post("/languages/pl/jobs/{rejected}/reject", `{"reason":"Wrong"}`).status() == 204
+  expect reject(reviewer, rejected, "Wrong", "pl").status() == 204
 
   wrong = claim_job(translator, "pl")
   expect send_answer(translator, wrong.text_at("id"), "Źle", "pl").status() == 202

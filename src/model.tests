@@ -3,7 +3,8 @@
 import json { Json }
 import server/scenarios { TestClient, minute, wait }
 import ./main {
-  claim_job, grant, join_translators, log_in, report, send_answer, send_replacement, with_server,
+  claim_job, grant, join_translators, log_in, reject, report, send_answer, send_replacement,
+  with_server,
 }
 
 // There are few of each, so that steps often meet.
@@ -256,8 +257,8 @@ fn Model.answer(
 
 fn Model.reject(edit self, person: Person, language: Language, serial: Int) {
   id = @job_to_try(person, language) else return
-  (path, reason) = ("/languages/{language.name}/jobs/{id}/reject", "rejection {serial}")
-  reply = @translators[Int(person)].post(path, json.object().put("reason", reason).finish())
+  reason = "rejection {serial}"
+  reply = reject(@translators[Int(person)], id, reason, language.name)
   status = @status_for(person, language, id)
   if status != 204 {
     expect reply.status() == status

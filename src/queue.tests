@@ -1,21 +1,17 @@
 import server/scenarios { TestClient }
-import ./main { join_team, join_translators, submit_texts, translate, with_server }
+import ./main {
+  home_form, join_team, join_translators, queued_texts, submit_texts, tax_form, translate,
+  with_server,
+}
 
 with scenarios
 
-fn queued_texts(translator: TestClient, language: Str = "fr") -> List<Text> {
-  reply = translator.get("/languages/{language}/jobs")
-  List.filled_by(reply.int_at("total"), i => reply.text_at("jobs.{i}.text"))
-}
-
-const housing_form = "/teams/housing/catalogs/form"
-
 test "identical messages share one job in each language, across keys and teams" {
   with_server(() => {
-    (ann, bo, tim) = (join_team("ann", "tax"), join_team("bo", "housing"), join_translators("tim"))
+    (ann, bo, tim) = (join_team("ann", "tax"), join_team("bo", "home"), join_translators("tim"))
     expect submit_texts(ann, [("a", "Name"), ("b", "Name"), ("c", "Age")]).int_at("jobs_opened")
       == 2
-    expect submit_texts(bo, [("x", "Name")], ["fr", "pl"], housing_form).int_at("jobs_opened") == 1
+    expect submit_texts(bo, [("x", "Name")], ["fr", "pl"], home_form).int_at("jobs_opened") == 1
     expect queued_texts(tim) == ["Name", "Age"] and queued_texts(tim, "pl") == ["Name"]
   })
 }
@@ -25,15 +21,15 @@ test "messages that differ at all, or only in context, get their own jobs" {
     messages = `{"a":{"text":"Open"},"b":{"text":"open"},"c":{"text":"Open "},`
       + `"d":{"text":"Open","context":"status"},"e":{"text":"pen","context":"O"}}`
     body = `{"languages":["fr"],"messages":` + messages + `}`
-    expect join_team("ann", "tax").put("/teams/tax/catalogs/form", body).int_at("jobs_opened") == 5
+    expect join_team("ann", "tax").put(tax_form, body).int_at("jobs_opened") == 5
   })
 }
 
 test "a job is withdrawn once no catalog needs it, and not before" {
   with_server(() => {
-    (ann, bo, tim) = (join_team("ann", "tax"), join_team("bo", "housing"), join_translators("tim"))
+    (ann, bo, tim) = (join_team("ann", "tax"), join_team("bo", "home"), join_translators("tim"))
     _ = submit_texts(ann, [("a", "Name"), ("b", "Age")], ["fr", "pl"])
-    _ = submit_texts(bo, [("x", "Name")], ["fr"], housing_form)
+    _ = submit_texts(bo, [("x", "Name")], ["fr"], home_form)
 
     _ = submit_texts(ann, [("a", "Full name"), ("b", "Age")], ["fr", "pl"])
     expect queued_texts(tim) == ["Name", "Age", "Full name"]
@@ -42,7 +38,7 @@ test "a job is withdrawn once no catalog needs it, and not before" {
     _ = submit_texts(ann, [("a", "Full name"), ("b", "Age")], ["fr"])
     expect queued_texts(tim, "pl") == []
 
-    expect bo.delete(housing_form).status() == 204
+    expect bo.delete(home_form).status() == 204
     expect queued_texts(tim) == ["Age", "Full name"]
   })
 }
@@ -56,12 +52,12 @@ test "only a language's translators see its queue" {
 
 test "a message that's been translated needs no job in that language, even for another team" {
   with_server(() => {
-    (ann, bo, tim) = (join_team("ann", "tax"), join_team("bo", "housing"), join_translators("tim"))
+    (ann, bo, tim) = (join_team("ann", "tax"), join_team("bo", "home"), join_translators("tim"))
     _ = submit_texts(ann, [("a", "Name")])
     translate(tim, "Name", "Nom")
-    expect ann.delete("/teams/tax/catalogs/form").status() == 204
+    expect ann.delete(tax_form).status() == 204
 
-    _ = submit_texts(bo, [("x", "Name"), ("y", "Name:")], ["fr", "pl"], housing_form)
+    _ = submit_texts(bo, [("x", "Name"), ("y", "Name:")], ["fr", "pl"], home_form)
     expect queued_texts(tim) == ["Name:"] and queued_texts(tim, "pl") == ["Name", "Name:"]
   })
 }

@@ -2,14 +2,12 @@
 import tasks
 import server/scenarios { Reply, TestClient, anonymous, kill, start }
 import ./main {
-  add_term, claim_job, join_team, join_translators, log_in, report, send_answer, send_replacement,
-  submit_texts, translate, with_server,
+  add_term, claim_job, french_form, home_form, join_team, join_translators, log_in, report,
+  send_answer, send_replacement, submit_texts, tax_form, translate, with_server,
 }
 
 with scenarios
 
-const french = "/teams/tax/catalogs/form/fr"
-const home_form = "/teams/home/catalogs/form"
 const call = "Call the job centre"
 
 fn rename() -> Reply {
@@ -34,7 +32,7 @@ test "every team is served the new name at once and after a restart, and no job 
     reply = rename()
     expect reply.status() == 200 and reply.body == `{"replaced":2,"skipped":[]}`
     for _ in 0..2 {
-      (anns, bobs) = (ann.get(french), bob.get("{home_form}/fr"))
+      (anns, bobs) = (ann.get(french_form), bob.get("{home_form}/fr"))
       expect anns.json_at("messages") == `{"k0":"Appelez France Travail","k1":"Envoyer"}`
       expect bobs.text_at("messages.a") == "Votre compte France Travail, chez France Travail"
       expect anns.int_at("revision") == 1 and bobs.int_at("revision") == 1
@@ -61,14 +59,13 @@ test "a match is byte for byte, in that language alone, and may be inside a word
     for tag in others { translate(tim, call, "Rufen Sie Pôle emploi an", tag) }
 
     expect rename().body == `{"replaced":0,"skipped":[]}`
-    expect ann.get(french).text_at("messages.a") == "Appelez pôle emploi"
+    expect ann.get(french_form).text_at("messages.a") == "Appelez pôle emploi"
     for tag in others {
-      expect ann.get("/teams/tax/catalogs/form/{tag}").text_at("messages.a")
-        == "Rufen Sie Pôle emploi an"
+      expect ann.get("{tax_form}/{tag}").text_at("messages.a") == "Rufen Sie Pôle emploi an"
     }
 
     expect send_replacement(admin, "Appel", "Contact").int_at("replaced") == 1
-    expect ann.get(french).text_at("messages.a") == "Contactez pôle emploi"
+    expect ann.get(french_form).text_at("messages.a") == "Contactez pôle emploi"
   })
 }
 
@@ -76,7 +73,7 @@ test "matches go from left to right, and what's put in isn't searched again" {
   with_server(() => {
     (ann, _) = serve([("Code", "aaaaa")])
     expect send_replacement(log_in("admin"), "aa", "aab").int_at("replaced") == 1
-    expect ann.get(french).text_at("messages.k0") == "aabaaba"
+    expect ann.get(french_form).text_at("messages.k0") == "aabaaba"
   })
 }
 
@@ -91,7 +88,7 @@ test "every branch is changed, and the glossary is neither consulted nor changed
     ])
 
     expect rename().int_at("replaced") == 1
-    expect ann.get(french).text_at("messages.k0")
+    expect ann.get(french_form).text_at("messages.k0")
       == `{n, plural, one {# offre de France Travail} other {# offres de France Travail}}`
     expect tim.get("/languages/fr/glossary").json_at("terms.0.translations") == `["Pôle emploi"]`
   })
@@ -100,11 +97,11 @@ test "every branch is changed, and the glossary is neither consulted nor changed
 test "a translation that no catalog uses is changed too, and is then served and suggested" {
   with_server(() => {
     (ann, tim) = serve([(call, "Appelez Pôle emploi")])
-    expect ann.delete("/teams/tax/catalogs/form").status() == 204
+    expect ann.delete(tax_form).status() == 204
     expect rename().int_at("replaced") == 1
 
     expect submit_texts(ann, [("a", call), ("b", "{call} now")]).int_at("jobs_opened") == 1
-    expect ann.get(french).text_at("messages.a") == "Appelez France Travail"
+    expect ann.get(french_form).text_at("messages.a") == "Appelez France Travail"
     expect claim_job(tim).text_at("suggestions.0.translation") == "Appelez France Travail"
     late = report(ann, "a", "Appelez Pôle emploi")
     expect late.status() == 409 and late.text_at("error") == "not_served"
@@ -116,8 +113,8 @@ test "a translation that would grow past 32,000 bytes is skipped" {
     (terms, rules) = ("Pôle emploi" + "x".repeat(31_988), "Pôle emploi" + "x".repeat(31_986))
     (ann, _) = serve([("Terms", terms), ("Rules", rules)])
     expect rename().body == `{"replaced":1,"skipped":[{"context":"","text":"Terms"}]}`
-    expect ann.get(french).text_at("messages.k0") == terms
-    expect ann.get(french).text_at("messages.k1") == "France Travail" + "x".repeat(31_986)
+    expect ann.get(french_form).text_at("messages.k0") == terms
+    expect ann.get(french_form).text_at("messages.k1") == "France Travail" + "x".repeat(31_986)
   })
 }
 
@@ -138,7 +135,7 @@ test "a replacement needs an admin, a language, and two different texts of up to
 
     expect admin.post("/languages/fr/replacements", `{"find":"Pôle emploi"}`).status() == 400
     expect send_replacement(admin, "é".repeat(100), "\t\r\n".pad_end(200, 'x')).status() == 200
-    expect ann.get(french).text_at("messages.k0") == "Appelez Pôle emploi"
+    expect ann.get(french_form).text_at("messages.k0") == "Appelez Pôle emploi"
   })
 }
 
@@ -150,10 +147,10 @@ test "a translation is skipped whole if one occurrence would break a placeholder
       ("Agency", "Votre agency"),
     ])
 
-    before = ann.get(french)
+    before = ann.get(french_form)
     reply = send_replacement(log_in("admin"), "agency", "agence")
     expect reply.int_at("replaced") == 1 and reply.int_at("skipped.size") == 2
-    expect ann.get(french).body == before.body.replace("Votre agency", "Votre agence")
+    expect ann.get(french_form).body == before.body.replace("Votre agency", "Votre agence")
   })
 }
 
@@ -179,7 +176,7 @@ test "a translation is skipped if it would be garbled, even though it would pass
     reply = send_replacement(log_in("admin"), find, by)
     expect reply.int_at("replaced") == 0 and reply.int_at("skipped.size") == 1
     expect reply.text_at("skipped.0.text") == source
-    expect ann.get(french).text_at("messages.k0") == text
+    expect ann.get(french_form).text_at("messages.k0") == text
   })
 }
 
@@ -195,11 +192,11 @@ test "a # can only be put in a plural if it's quoted" {
     reply = send_replacement(admin, "guichet 1", "guichet #1")
     expect reply.int_at("replaced") == 1 and reply.int_at("skipped.size") == 1
     expect reply.text_at("skipped.0.text") == offers
-    expect ann.get(french).text_at("messages.k1") == `Appelez {name} au guichet #1`
+    expect ann.get(french_form).text_at("messages.k1") == `Appelez {name} au guichet #1`
 
     expect send_replacement(admin, "guichet 1", "guichet '#'1").body
       == `{"replaced":1,"skipped":[]}`
-    expect ann.get(french).text_at("messages.k0")
+    expect ann.get(french_form).text_at("messages.k0")
       == `{n, plural, one {# offre au guichet '#'1} other {# offres au guichet '#'1}}`
   })
 }
@@ -214,7 +211,7 @@ test "skipped sources are in byte order of context, and then of text" {
 
     messages = List.filled_by(sources.size, at => "\"k{at}\":{json.encode(sources.reversed()[at])}")
     catalog = "\{\"languages\":[\"fr\"],\"messages\":\{{messages.join(",")}}}"
-    expect ann.put("/teams/tax/catalogs/form", catalog).status() == 201
+    expect ann.put(tax_form, catalog).status() == 201
     for source in reverse sources { translate(tim, source.text, "Nom") }
     expect send_replacement(log_in("admin"), "Nom", `{`).json_at("skipped") == json.encode(sources)
   })
@@ -229,10 +226,11 @@ test "a translation that lacks a new form gets the new name, and still waits to 
 
     expect rename().body == `{"replaced":1,"skipped":[]}`
     expect send_replacement(admin, "other", `many {#} other`).int_at("skipped.size") == 1
-    expect ann.get(french).json_at("missing") == `["k0"]` and claim_job(tim).text_at("id") == id
+    expect ann.get(french_form).json_at("missing") == `["k0"]`
+      and claim_job(tim).text_at("id") == id
 
     _ = admin.put("/languages/fr", `{"plural_forms":["one","other"]}`)
-    expect ann.get(french).text_at("messages.k0")
+    expect ann.get(french_form).text_at("messages.k0")
       == `{n, plural, one {#} other {# de France Travail}}`
   })
 }
@@ -250,12 +248,12 @@ test "nothing is replaced while a language needs review, and drafts and feedback
     expect send_answer(tim, claim_job(tim).text_at("id"), "Visitez Pôle emploi").status() == 202
 
     expect rename().body == `{"replaced":0,"skipped":[{"context":"","text":"Call the job centre"}]}`
-    expect ann.get(french).text_at("messages.k0") == "Appelez Pôle emploi"
+    expect ann.get(french_form).text_at("messages.k0") == "Appelez Pôle emploi"
 
     set_review(false)
     expect rename().body == `{"replaced":1,"skipped":[]}`
     set_review(true)
-    expect ann.get(french).text_at("messages.k0") == "Appelez France Travail"
+    expect ann.get(french_form).text_at("messages.k0") == "Appelez France Travail"
     job = claim_job(join_translators("uma"))
     expect job.text_at("draft.text") == "Visitez Pôle emploi"
     expect job.json_at("feedback") == `{"text":"Voir Pôle emploi","reason":"Pas Pôle emploi"}`
@@ -272,7 +270,7 @@ test "whatever fails while a replacement races a report, it's made in full or no
       else => report(ann, "k1", "Ancien")
     }))
 
-    fetched = ann.get(french)
+    fetched = ann.get(french_form)
     (text, missing) = (fetched.text_at("messages.k0"), fetched.int_at("missing.size"))
     expect fetched.text_at("messages.k2") == text
     expect missing == 1 or fetched.text_at("messages.k1") == text

@@ -2,19 +2,11 @@
 import tasks
 import server/scenarios { TestClient, hour, wait }
 import ./main {
-  claim_job, grant, join_team, join_translators, log_in, report, send_answer, submit_texts,
-  translate, with_server,
+  claim_job, french_form, grant, home_form, join_team, join_translators, log_in, queued_texts,
+  report, submit_texts, translate, with_server,
 }
 
 with scenarios
-
-const french = "/teams/tax/catalogs/form/fr"
-const home_form = "/teams/home/catalogs/form"
-
-fn queued_texts(translator: TestClient) -> List<Text> {
-  reply = translator.get("/languages/fr/jobs")
-  List.filled_by(reply.int_at("total"), i => reply.text_at("jobs.{i}.text"))
-}
 
 test "a report takes a translation back from every team, and a late one leaves the correction" {
   with_server(() => {
@@ -30,7 +22,7 @@ test "a report takes a translation back from every team, and a late one leaves t
     expect partial.status() == 409 and partial.text_at("error") == "not_served"
 
     expect report(ann, "pay", wrong, "Wrong sum").status() == 204
-    expect ann.get(french).json_at("missing") == `["pay","send"]`
+    expect ann.get(french_form).json_at("missing") == `["pay","send"]`
     expect bob.get("{home_form}/fr").json_at("missing") == `["fee"]`
     expect queued_texts(tim) == ["Pay £100", "Send"]
 
@@ -42,7 +34,7 @@ test "a report takes a translation back from every team, and a late one leaves t
 
     late = report(ann, "pay", wrong, "Wrong sum")
     expect late.status() == 409 and late.text_at("error") == "not_served"
-    expect ann.get(french).text_at("messages.pay") == right
+    expect ann.get(french_form).text_at("messages.pay") == right
     expect bob.get("{home_form}/fr").text_at("messages.fee") == right
   })
 }
@@ -70,7 +62,7 @@ test "a report needs a reason, and a translation that the caller would fetch for
     // This one is still stored, but isn't served.
     _ = admin.put("/languages/fr", `{"plural_forms":["one","many","other"]}`)
     expect report(ann, "b", days).status() == 409
-    expect ann.get(french).json_at("messages") == `{"a":"Nom"}`
+    expect ann.get(french_form).json_at("messages") == `{"a":"Nom"}`
   })
 }
 
@@ -110,7 +102,7 @@ test "whatever fails while two teams report a translation, it's either served or
     }))
 
     taken_back = replies.count(reply => reply.end is :status(204))
-    missing = ann.get(french).int_at("missing.size")
+    missing = ann.get(french_form).int_at("missing.size")
     expect taken_back <= missing and queued_texts(tim).size == missing
   })
 }

@@ -3,8 +3,8 @@ import json
 import tasks
 import server/scenarios { Reply, TestClient, hour, kill, start, wait }
 import ./main {
-  claim_job, grant, join_team, join_translators, log_in, report, send_answer, submit_texts,
-  translate, with_server,
+  claim_job, french_form, grant, home_form, join_team, join_translators, log_in, reject, report,
+  send_answer, submit_texts, translate, with_server,
 }
 
 with scenarios
@@ -30,8 +30,7 @@ fn set_german(needs_review: Bool, forms: List<Text> = ["one", "other"]) {
   expect log_in("admin").put("/languages/de", body).status() == 200
 }
 
-const home_form = "/teams/home/catalogs/form"
-const german = "/teams/tax/catalogs/form/de"
+const german_form = "/teams/tax/catalogs/form/de"
 const queue = "/languages/de/jobs"
 
 // Claims the next German job, which has to be for `source`, and returns its id.
@@ -57,7 +56,7 @@ test "a language that needs no review serves an answer at once" {
   with_review(cast => {
     _ = submit_texts(cast.ann, [("send", "Send")], ["fr"])
     translate(cast.tim, "Send", "Envoyer")
-    fetched = cast.ann.get("/teams/tax/catalogs/form/fr")
+    fetched = cast.ann.get(french_form)
     expect fetched.json_at("messages") == `{"send":"Envoyer"}`
       and fetched.json_at("in_review") == "[]"
   })
@@ -72,7 +71,10 @@ test "a draft is served to nobody until a second translator sends the same text"
     expect tim.get(queue).json_at("jobs.0.has_draft") == "false"
     id = draft(tim, "Send", "Senden")
     expect submit_texts(bob, [("go", "Send")], ["de"], home_form).int_at("jobs_opened") == 0
-    for (fetched, keys) in [(ann.get(german), `["send"]`), (bob.get("{home_form}/de"), `["go"]`)] {
+    for (fetched, keys) in [
+      (ann.get(german_form), `["send"]`),
+      (bob.get("{home_form}/de"), `["go"]`),
+    ] {
       expect fetched.json_at("messages") == `{}` and fetched.json_at("missing") == keys
       expect fetched.json_at("in_review") == keys
     }
@@ -88,7 +90,7 @@ test "a draft is served to nobody until a second translator sends the same text"
     job = claim_job(una, "de")
     expect job.text_at("id") == id and job.json_at("draft") == `{"text":"Senden","waived_terms":[]}`
     expect send_answer(una, id, "Senden", "de").status() == 204
-    expect ann.get(german).text_at("messages.send") == "Senden"
+    expect ann.get(german_form).text_at("messages.send") == "Senden"
     expect bob.get("{home_form}/de").text_at("messages.go") == "Senden"
   })
 }
@@ -100,12 +102,12 @@ test "the keys in review are those with a draft in that language, in the order o
     _ = draft(cast.tim, "Two", "Zwei")
     texts: List<(Text, Text)> = [("z", "Two"), ("b", "Three"), ("a", "One"), ("m", "Two")]
     _ = submit_texts(cast.ann, texts, ["de", "fr"])
-    expect cast.ann.get(german).json_at("missing") == `["z","b","a","m"]`
-    expect cast.ann.get(german).json_at("in_review") == `["z","a","m"]`
-    expect cast.ann.get("/teams/tax/catalogs/form/fr").json_at("in_review") == "[]"
+    expect cast.ann.get(german_form).json_at("missing") == `["z","b","a","m"]`
+    expect cast.ann.get(german_form).json_at("in_review") == `["z","a","m"]`
+    expect cast.ann.get(french_form).json_at("in_review") == "[]"
 
     translate(cast.una, "One", "Eins", "de")
-    expect cast.ann.get(german).json_at("in_review") == `["z","m"]`
+    expect cast.ann.get(german_form).json_at("in_review") == `["z","m"]`
   })
 }
 
@@ -122,7 +124,7 @@ test "another text replaces the draft, which outlasts its author's rights" {
     grant("una", languages: ["fr"])
     expect claim_job(tim, "de").text_at("draft.text") == "Senden"
     translate(tim, "Send", "Senden", "de")
-    expect ann.get(german).text_at("messages.send") == "Senden"
+    expect ann.get(german_form).text_at("messages.send") == "Senden"
   })
 }
 
@@ -133,7 +135,7 @@ test "only the very same bytes approve a draft, and one that was replaced counts
     _ = draft(cast.tim, "Regards", "Grüße")
     _ = draft(cast.una, "Regards", near)
     _ = draft(join_translators("val", ["de"]), "Regards", "Grüße")
-    expect cast.ann.get(german).json_at("missing") == `["a"]`
+    expect cast.ann.get(german_form).json_at("missing") == `["a"]`
   })
 }
 
@@ -153,7 +155,7 @@ test "an approval is checked under the present forms and glossary, with its own 
     expect unwaived.status() == 422 and unwaived.text_at("problems.0.code") == "missing_term"
     set_german(needs_review: true, ["one", "many", "other"])
     expect send_waiving(una, id, text, ["permit"]).status() == 422
-    expect ann.get(german).json_at("in_review") == `["a"]`
+    expect ann.get(german_form).json_at("in_review") == `["a"]`
     set_german(needs_review: true)
     expect send_waiving(una, id, text, ["permit"]).status() == 204
   })
@@ -220,7 +222,7 @@ test "translators who answer at the same time can't approve their own drafts" {
     }))
 
     expect replies[..2].map(reply => reply.status()).sorted() == [202, 409]
-    expect cast.ann.get(german).json_at("missing") == `["send"]`
+    expect cast.ann.get(german_form).json_at("missing") == `["send"]`
     translate(cast.una, "Send", "Senden", "de")
   })
 }
@@ -239,7 +241,7 @@ test "a draft goes when its job is withdrawn" {
     _ = submit_texts(ann, [("send", "Send")], ["de"])
     restored = claim_job(una, "de")
     expect restored.text_at("text") == "Send" and restored.json_at("draft") == "null"
-    expect ann.get(german).json_at("messages") == `{}`
+    expect ann.get(german_form).json_at("messages") == `{}`
   })
 }
 
@@ -249,25 +251,20 @@ test "with review switched off a draft still waits, and any answer that passes i
     _ = submit_texts(ann, [("send", "Send")], ["de"])
     id = draft(tim, "Send", "Senden")
     set_german(needs_review: false)
-    expect ann.get(german).json_at("missing") == `["send"]`
-    expect ann.get(german).json_at("in_review") == `["send"]`
+    expect ann.get(german_form).json_at("missing") == `["send"]`
+    expect ann.get(german_form).json_at("in_review") == `["send"]`
     expect take_job(tim, "Send") == id
 
     set_german(needs_review: true)
     expect take_job(tim, "Send") == id
     expect send_answer(tim, id, "Senden", "de").status() == 202
-    expect ann.get(german).json_at("messages") == `{}`
+    expect ann.get(german_form).json_at("messages") == `{}`
 
     set_german(needs_review: false)
     translate(tim, "Send", "Senden", "de")
     set_german(needs_review: true)
-    expect ann.get(german).text_at("messages.send") == "Senden"
+    expect ann.get(german_form).text_at("messages.send") == "Senden"
   })
-}
-
-fn reject(translator: TestClient, id: Str, reason: Str, language: Str = "de") -> Reply {
-  body = json.object().put("reason", reason).finish()
-  translator.post("/languages/{language}/jobs/{id}/reject", body)
 }
 
 test "a rejected draft goes to the back as feedback, which stays until the job is done" {
@@ -279,14 +276,14 @@ test "a rejected draft goes to the back as feedback, which stays until the job i
     _ = take_job(tim, "Two")
     expect take_job(una, "One") == one
 
-    expect reject(una, one, " ").status() == 400
-    unclaimed = reject(tim, one, "It stands alone")
+    expect reject(una, one, " ", "de").status() == 400
+    unclaimed = reject(tim, one, "It stands alone", "de")
     expect unclaimed.status() == 409 and unclaimed.text_at("error") == "not_claimed"
-    expect reject(una, one, "It stands alone").status() == 204
-    expect ann.get(german).json_at("in_review") == "[]"
+    expect reject(una, one, "It stands alone", "de").status() == 204
+    expect ann.get(german_form).json_at("in_review") == "[]"
 
     three = take_job(una, "Three")
-    undrafted = reject(una, three, "It's wrong")
+    undrafted = reject(una, three, "It's wrong", "de")
     expect undrafted.status() == 409 and undrafted.text_at("error") == "no_draft"
 
     _ = draft(tim, "Two", "Zwei")
@@ -307,15 +304,15 @@ test "a rejected text needs two translators again, and only the last feedback is
     Cast { ann, tim, una, .. } = cast
     _ = submit_texts(ann, [("one", "One")], ["de"])
     id = draft(tim, "One", "Ein")
-    expect reject(una, take_job(una, "One"), "First").status() == 204
+    expect reject(una, take_job(una, "One"), "First", "de").status() == 204
     _ = draft(una, "One", "Ein")
-    expect reject(tim, take_job(tim, "One"), "Second").status() == 204
+    expect reject(tim, take_job(tim, "One"), "Second", "de").status() == 204
     kill()
     start([])
     expect claim_job(una, "de").json_at("feedback") == `{"text":"Ein","reason":"Second"}`
 
     _ = submit_texts(ann, [], ["de"])
-    expect reject(una, id, "Third").status() == 404
+    expect reject(una, id, "Third", "de").status() == 404
     _ = submit_texts(ann, [("one", "One")], ["de"])
     expect claim_job(una, "de").json_at("feedback") == "null"
   })
@@ -326,19 +323,19 @@ test "a rejection is refused wherever a release would be, or for a blank or long
     Cast { ann, tim, una, .. } = cast
     _ = submit_texts(ann, [("one", "One")], ["de"])
     id = draft(tim, "One", "Ein")
-    expect reject(una, id, "No").status() == 409
+    expect reject(una, id, "No", "de").status() == 409
     _ = take_job(una, "One")
-    expect reject(ann, id, "No").status() == 403
+    expect reject(ann, id, "No", "de").status() == 403
     expect reject(una, id, "No", "fr").status() == 404
-    expect reject(una, "unknown", "No").status() == 404
+    expect reject(una, "unknown", "No", "de").status() == 404
 
     longest = "ü".repeat(500)
     for wrong in ["", "\t\n", "\u{a0}\u{3000}", "{longest}x"] {
-      expect reject(una, id, wrong).status() == 400
+      expect reject(una, id, wrong, "de").status() == 400
     }
 
     expect una.post("{queue}/{id}/reject", `{}`).status() == 400
-    expect reject(una, id, longest).status() == 204
+    expect reject(una, id, longest, "de").status() == 204
     expect claim_job(tim, "de").text_at("feedback.reason") == longest
   })
 }
@@ -349,12 +346,12 @@ test "a reported translation needs two translators again, and its draft keeps th
     _ = submit_texts(ann, [("one", "One"), ("two", "Two")], ["de"])
     _ = draft(tim, "One", "Ein")
     translate(una, "One", "Ein", "de")
-    expect report(ann, "one", "Ein", path: german).status() == 204
+    expect report(ann, "one", "Ein", path: german_form).status() == 204
 
     id = draft(tim, "One", "Ein")
-    expect report(ann, "one", "Ein", path: german).status() == 409
+    expect report(ann, "one", "Ein", path: german_form).status() == 409
     expect take_job(una, "One") == id
-    expect reject(una, id, "Still wrong").status() == 204
+    expect reject(una, id, "Still wrong", "de").status() == 204
     _ = take_job(una, "Two")
     expect claim_job(tim, "de").text_at("feedback.reason") == "Still wrong"
   })

@@ -1,7 +1,9 @@
 import server/scenarios
 import ./catalog { SourceText }
 import ./language { Language }
-import ./main { claim_job, join_team, join_translators, submit_texts, translate, with_server }
+import ./main {
+  claim_job, french_form, join_team, join_translators, submit_texts, translate, with_server,
+}
 import ./translation
 
 // Returns the contexts and texts that are suggested, given French translations from oldest to
@@ -74,6 +76,6 @@ test "a reworded message's job offers its old translation, which isn't served" w
     _ = submit_texts(ann, [("due", "Pay by 9 May")])
     expect claim_job(tim).json_at("suggestions")
       == `[{"similarity":76,"context":"","text":"Pay by 1 May","translation":"Payez avant le 1 mai"}]`
-    expect ann.get("/teams/tax/catalogs/form/fr").json_at("messages") == `{}`
+    expect ann.get(french_form).json_at("messages") == `{}`
   })
 }

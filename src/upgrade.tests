@@ -1,5 +1,4 @@
 // Starts the server on rows that an earlier release accepted, and that no request could save today.
-import json
 import server/members
 import server/rules
 import server/saved_state
@@ -7,7 +6,9 @@ import server/scenarios { TestClient }
 import server/store
 import ./catalog { Catalog, Source, SourceText }
 import ./language { Language }
-import ./main { claim_job, join_team, join_translators, log_in, report, send_answer }
+import ./main {
+  claim_job, french_form, join_team, join_translators, log_in, report, send_answer, send_retraction,
+}
 import ./state { Draft, Feedback, Job }
 import ./translation { Translation, unchecked }
 
@@ -71,8 +72,6 @@ fn seed_and_serve() -> u8 {
   main.main()
 }
 
-const french = "/teams/tax/catalogs/form/fr"
-
 fn with_old_data(scene: fn(TestClient)) {
   settings = ["ADMIN_NAME=admin", "ADMIN_PASSWORD=admin password"]
   scenarios.run(seed_and_serve, settings: settings, () => scene(join_team("ann", "tax")))
@@ -81,7 +80,7 @@ fn with_old_data(scene: fn(TestClient)) {
 test "old translations are still served, and an account with an @ can still log in" {
   with_old_data(ann => {
     for (key, _, answer) in translated {
-      expect ann.get(french).text_at("messages.{key}") == answer
+      expect ann.get(french_form).text_at("messages.{key}") == answer
     }
 
     expect log_in("marie@tax").get("/me").text_at("name") == "marie@tax"
@@ -101,8 +100,7 @@ test "an old job whose source is unsafe can be claimed, but not answered" {
 test "an old translation can be taken back, even if it or its source is invisible" {
   with_old_data(ann => {
     expect report(ann, "send", invisible).status() == 204
-    source = json.object().put("text", invisible).finish()
-    expect log_in("admin").post("/languages/fr/retractions", source).status() == 204
-    expect ann.get(french).json_at("missing") == `["send","gap","link"]`
+    expect send_retraction(log_in("admin"), invisible).status() == 204
+    expect ann.get(french_form).json_at("missing") == `["send","gap","link"]`
   })
 }
