@@ -1,7 +1,7 @@
 import server/scenarios { TestClient, hour, wait }
 import ./main {
   claim_job, french_form, grant, join_team, join_translators, log_in, send_answer, send_retraction,
-  submit_texts, translate, with_server,
+  set_language, Settings, submit_texts, translate, ukrainian, with_server,
 }
 
 with scenarios
@@ -93,13 +93,13 @@ test "an admin retracts a wrong translation, which is then missing until it's re
 // Adds a language, and has a translator claim the job of putting `source` into it.
 fn with_job(language: Str, source: Str, scene: fn(Desk)) {
   settings = match language {
-    "uk" => `{"plural_forms":["one","few","many","other"],"wide_forms":["one"]}`
-    "lv" => `{"plural_forms":["zero","one","other"],"wide_forms":["zero","one"]}`
-    else => `{"plural_forms":["one","other"]}`
+    "uk" => ukrainian
+    "lv" => Settings { plural_forms: ["zero", "one", "other"], wide_forms: ["zero", "one"] }
+    else => Settings {}
   }
 
   with_server(() => {
-    expect log_in("admin").put("/languages/{language}", settings).status() == 200
+    set_language(language, settings)
     expect submit_texts(join_team("ann", "tax"), [("a", source)], [language]).status() == 201
     translator = join_translators("tim", [language])
     scene(Desk { translator, language, id: claim_job(translator, language).text_at("id") })

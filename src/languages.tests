@@ -1,7 +1,8 @@
+import json
 import server/scenarios { kill, start }
 import ./main {
-  claim_job, french_form, join_team, join_translators, log_in, send_answer, sign_up, submit_texts,
-  translate, with_server,
+  claim_job, french_form, join_team, join_translators, log_in, send_answer, send_settings,
+  set_language, Settings, sign_up, submit_texts, translate, ukrainian, with_many, with_server,
 }
 
 with scenarios
@@ -27,14 +28,10 @@ test "a language needs an admin, a tag with one spelling, and the form other" {
   })
 }
 
-fn ukrainian_with(wide_forms: Str) -> Text {
-  `{"plural_forms":["one","few","many","other"],"wide_forms":` + wide_forms + `}`
-}
-
 test "wide forms are listed and come with a job, also after a restart" {
   with_server(() => {
     admin = log_in("admin")
-    expect admin.put("/languages/uk", ukrainian_with(`["one"]`)).json_at("wide_forms") == `["one"]`
+    expect send_settings(admin, "uk", ukrainian).json_at("wide_forms") == `["one"]`
     _ = submit_texts(join_team("ann", "tax"), [("a", "Name")], ["fr", "uk"])
     tim = join_translators("tim", ["fr", "uk"])
     for _ in 0..2 {
@@ -55,30 +52,26 @@ test "only a language's own zero, one and two can be wide, and none is unless it
     latvian = `{"plural_forms":["zero","one","other"],"wide_forms":["one","zero","one"]}`
     expect admin.put("/languages/lv", latvian).json_at("wide_forms") == `["zero","one"]`
 
-    expect admin.put("/languages/uk", ukrainian_with(`["one"]`)).status() == 200
+    expect send_settings(admin, "uk", ukrainian).status() == 200
     for wrong in [`["few"]`, `["two"]`, `["other"]`, `["one","many"]`, `["=1"]`, `"one"`, "null"] {
-      expect admin.put("/languages/uk", ukrainian_with(wrong)).status() == 400
+      body = json.encode(ukrainian).replace(`["one"]`, wrong)
+      expect admin.put("/languages/uk", body).status() == 400
       expect admin.get("/languages").json_at("languages.3.wide_forms") == `["one"]`
     }
 
-    _ = admin.put("/languages/uk", `{"plural_forms":["one","few","many","other"]}`)
+    set_language("uk", Settings { ..ukrainian, wide_forms: none })
     expect admin.get("/languages").json_at("languages.3.wide_forms") == "[]"
   })
 }
 
-fn german_with(needs_review: Str) -> Text {
-  `{"plural_forms":["one","other"],"needs_review":` + needs_review + `}`
-}
-
 test "whether a language needs review is listed, comes with a job, and stays unless it's sent" {
   with_server(() => {
-    admin = log_in("admin")
-    expect admin.put("/languages/de", german_with("true")).json_at("needs_review") == "true"
+    (admin, reviewed) = (log_in("admin"), Settings { needs_review: true })
+    expect send_settings(admin, "de", reviewed).json_at("needs_review") == "true"
     _ = submit_texts(join_team("ann", "tax"), [("a", "Send")], ["de", "fr"])
     tim = join_translators("tim", ["de", "fr"])
     for _ in 0..2 {
-      expect admin.put("/languages/de", `{"plural_forms":["one","other"]}`).json_at("needs_review")
-        == "true"
+      expect send_settings(admin, "de", Settings {}).json_at("needs_review") == "true"
       listed = tim.get("/languages")
       expect listed.json_at("languages.0.needs_review") == "true"
       expect listed.json_at("languages.1.needs_review") == "false"
@@ -89,20 +82,18 @@ test "whether a language needs review is listed, comes with a job, and stays unl
     }
 
     for wrong in [`"yes"`, `"false"`, "0", "null"] {
-      expect admin.put("/languages/de", german_with(wrong)).status() == 400
+      body = json.encode(reviewed).replace("true", wrong)
+      expect admin.put("/languages/de", body).status() == 400
     }
 
     expect tim.get("/languages").json_at("languages.0.needs_review") == "true"
-    expect admin.put("/languages/de", german_with("false")).json_at("needs_review") == "false"
+    reply = send_settings(admin, "de", Settings { needs_review: false })
+    expect reply.json_at("needs_review") == "false"
   })
 }
 
 const days = `{n, plural, one {# day} other {# days}}`
 const jours = `{n, plural, one {# jour} other {# jours}}`
-
-fn set_french_forms(forms: Str) {
-  expect log_in("admin").put("/languages/fr", `{"plural_forms":` + forms + `}`).status() == 200
-}
 
 test "a new plural form takes the translations that lack it out of service, to be redone" {
   with_server(() => {
@@ -111,14 +102,14 @@ test "a new plural form takes the translations that lack it out of service, to b
     translate(tim, days, jours)
     translate(tim, "Name", "Nom")
 
-    set_french_forms(`["one","many","other"]`)
+    set_language("fr", with_many)
     expect ann.get(french_form).json_at("messages") == `{"name":"Nom"}`
     expect ann.get(french_form).json_at("missing") == `["days"]`
     expect send_answer(tim, claim_job(tim).text_at("id"), jours).status() == 422
 
-    with_many = jours.replace("other", `many {# de jours} other`)
-    translate(tim, days, with_many)
-    expect ann.get(french_form).text_at("messages.days") == with_many
+    complete = jours.replace("other", `many {# de jours} other`)
+    translate(tim, days, complete)
+    expect ann.get(french_form).text_at("messages.days") == complete
   })
 }
 
@@ -127,10 +118,10 @@ test "taking the form away again restores them, and withdraws their jobs" {
     (ann, tim) = (join_team("ann", "tax"), join_translators("tim"))
     _ = submit_texts(ann, [("days", days)])
     translate(tim, days, jours)
-    set_french_forms(`["one","few","many","other"]`)
-    set_french_forms(`["one","many","other"]`)
+    set_language("fr", Settings { plural_forms: ["one", "few", "many", "other"] })
+    set_language("fr", with_many)
     expect tim.get("/languages/fr/jobs").int_at("total") == 1
-    set_french_forms(`["one","other"]`)
+    set_language("fr", Settings {})
     expect ann.get(french_form).text_at("messages.days") == jours and claim_job(tim).status() == 204
   })
 }
@@ -141,7 +132,7 @@ test "a translation that nobody uses is only queued again once it's needed" {
     _ = submit_texts(ann, [("days", days)])
     translate(tim, days, jours)
     _ = submit_texts(ann, [])
-    set_french_forms(`["one","many","other"]`)
+    set_language("fr", with_many)
     expect claim_job(tim).status() == 204
     expect submit_texts(ann, [("days", days)]).int_at("jobs_opened") == 1
   })
@@ -154,8 +145,7 @@ test "making a form wide leaves its translations in service, and opens no job" {
     in_words = jours.replace("one \{#", "one \{un")
     translate(tim, days, in_words)
 
-    wide = `{"plural_forms":["one","other"],"wide_forms":["one"]}`
-    expect log_in("admin").put("/languages/fr", wide).status() == 200
+    set_language("fr", Settings { wide_forms: ["one"] })
     expect ann.get(french_form).text_at("messages.days") == in_words
       and claim_job(tim).status() == 204
   })

@@ -1,6 +1,6 @@
 // Helpers that run the real server on a simulated network, disk and clock, and the tests that cover
 // all of its routes.
-import json
+import json { Json }
 import tasks
 import server/access_test { Customer }
 import server/request_search
@@ -15,9 +15,8 @@ pub const french_form = "/teams/tax/catalogs/form/fr"
 pub fn with_server(scene: fn()) {
   scenarios.run(main, settings: ["ADMIN_NAME=admin", "ADMIN_PASSWORD=admin password"], () => {
     admin = log_in("admin")
-    expect admin.put("/languages/fr", `{"plural_forms":["one","other"]}`).status() == 200
-    expect admin.put("/languages/pl", `{"plural_forms":["one","few","many","other"]}`).status()
-      == 200
+    expect send_settings(admin, "fr", Settings {}).status() == 200
+    expect send_settings(admin, "pl", polish).status() == 200
     scene()
   })
 }
@@ -29,6 +28,27 @@ pub fn sign_up(name: Str) -> TestClient {
 pub fn log_in(name: Str) -> TestClient {
   as_user(name)
     .with_login(anonymous().post("/login", "name={name}&password={name}+password", :form))
+}
+
+// What an admin sends to configure a language. The defaults suit French and German.
+pub data Settings {
+  plural_forms: List<Text> = ["one", "other"],
+  wide_forms: List<Text>? = none,
+  needs_review: Bool? = none,
+}
+
+pub Settings is Json
+
+pub const polish = Settings { plural_forms: ["one", "few", "many", "other"] }
+pub const ukrainian = Settings { ..polish, wide_forms: ["one"] }
+pub const with_many = Settings { plural_forms: ["one", "many", "other"] }
+
+pub fn send_settings(admin: TestClient, language: Str, sent: Settings) -> Reply {
+  admin.put("/languages/{language}", json.encode(sent))
+}
+
+pub fn set_language(language: Str, sent: Settings) {
+  expect send_settings(log_in("admin"), language, sent).status() == 200
 }
 
 // Replaces a person's rights.
@@ -199,18 +219,18 @@ fn set_up_customer(name: Str) -> Customer {
     expect send_replacement(admin, find, by).int_at("replaced") >= texts.size
   }
 
-  for wide in [`["zero"]`, `["one"]`, `["two"]`, `["one","two"]`] {
-    body = `{"plural_forms":["other","zero","one","two"],"wide_forms":` + wide + `}`
-    expect admin.put("/languages/cy", body).status() == 200
+  for wide in ["zero", "one", "two", "one two"] {
+    wide_forms = wide.words().map(form => Text(form))
+    welsh = Settings { plural_forms: ["other", "zero", "one", "two"], wide_forms }
+    expect send_settings(admin, "cy", welsh).status() == 200
   }
 
   for form in ["one", "two", "few", "many"] {
-    expect admin.put("/languages/cy", "\{\"plural_forms\":[\"{form}\",\"other\"]}").status() == 200
+    expect send_settings(admin, "cy", Settings { plural_forms: [form, "other"] }).status() == 200
   }
 
   // A draft is rejected, and the next is approved.
-  polish = `{"plural_forms":["one","few","many","other"],"needs_review":`
-  expect admin.put("/languages/pl", polish + `true}`).status() == 200
+  expect send_settings(admin, "pl", Settings { ..polish, needs_review: true }).status() == 200
   reviewer = join_translators("{name}-reviewer")
   rejected = claim_job(translator, "pl").text_at("id")
   expect send_answer(translator, rejected, "Źle", "pl").status() == 202
@@ -220,7 +240,7 @@ fn set_up_customer(name: Str) -> Customer {
   wrong = claim_job(translator, "pl")
   expect send_answer(translator, wrong.text_at("id"), "Źle", "pl").status() == 202
   translate(reviewer, wrong.text_at("text"), "Źle", "pl")
-  expect admin.put("/languages/pl", polish + `false}`).status() == 200
+  expect send_settings(admin, "pl", Settings { ..polish, needs_review: false }).status() == 200
   source = json.object().put("text", wrong.text_at("text")).put("context", wrong.text_at("context"))
   expect admin.post("/languages/pl/retractions", source.finish()).status() == 204
 

@@ -4,7 +4,7 @@ import json { Json }
 import server/scenarios { TestClient, minute, wait }
 import ./main {
   claim_job, grant, join_translators, log_in, reject, report, send_answer, send_replacement,
-  with_server,
+  send_settings, Settings, with_many, with_server,
 }
 
 // There are few of each, so that steps often meet.
@@ -150,8 +150,8 @@ fn Model.run(edit self, step: Step, serial: Int) {
       expect @admin.post(path, json.encode(wording.sent())).status() == status
     }
     :set_french_many(has_many) => {
-      forms = if has_many { `["one","many","other"]` } else { `["one","other"]` }
-      expect @admin.put("/languages/fr", `{"plural_forms":` + forms + `}`).status() == 200
+      settings = if has_many { with_many } else { Settings {} }
+      expect send_settings(@admin, "fr", settings).status() == 200
       @french_has_many = has_many
     }
     :set_review(language, needs_review) => @set_review(language, needs_review)
@@ -173,8 +173,8 @@ fn Model.set_review(edit self, language: Language, needs_review: Bool) {
   var forms: List<Text> = ["one", "other"]
   if language == :pl { forms.push("few") }
   if @needs_many(language) { forms.push("many") }
-  body = json.object().put("plural_forms", forms).put("needs_review", needs_review).finish()
-  expect @admin.put("/languages/{language.name}", body).status() == 200
+  settings = Settings { plural_forms: forms, needs_review }
+  expect send_settings(@admin, language.name, settings).status() == 200
   @under_review.retain(it => it != language)
   if needs_review { @under_review.add(language) }
 }

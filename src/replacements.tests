@@ -3,7 +3,8 @@ import tasks
 import server/scenarios { Reply, TestClient, anonymous, kill, start }
 import ./main {
   add_term, claim_job, french_form, home_form, join_team, join_translators, log_in, report,
-  send_answer, send_replacement, submit_texts, tax_form, translate, with_server,
+  send_answer, send_replacement, set_language, Settings, submit_texts, tax_form, translate,
+  with_many, with_server,
 }
 
 with scenarios
@@ -49,9 +50,7 @@ test "a match is byte for byte, in that language alone, and may be inside a word
   with_server(() => {
     admin = log_in("admin")
     others: List<Text> = ["de", "fr-CA"]
-    for tag in others {
-      _ = admin.put("/languages/{tag}", `{"plural_forms":["one","other"]}`)
-    }
+    for tag in others { set_language(tag, Settings {}) }
 
     (ann, tim) = (join_team("ann", "tax"), join_translators("tim", others + ["fr"]))
     _ = submit_texts(ann, [("a", call)], others + ["fr"])
@@ -221,7 +220,7 @@ test "a translation that lacks a new form gets the new name, and still waits to 
   with_server(() => {
     (offers, admin) = (`{n, plural, other {# offers}}`, log_in("admin"))
     (ann, tim) = serve([(offers, `{n, plural, one {#} other {# de Pôle emploi}}`)])
-    _ = admin.put("/languages/fr", `{"plural_forms":["one","many","other"]}`)
+    set_language("fr", with_many)
     id = claim_job(tim).text_at("id")
 
     expect rename().body == `{"replaced":1,"skipped":[]}`
@@ -229,30 +228,25 @@ test "a translation that lacks a new form gets the new name, and still waits to 
     expect ann.get(french_form).json_at("missing") == `["k0"]`
       and claim_job(tim).text_at("id") == id
 
-    _ = admin.put("/languages/fr", `{"plural_forms":["one","other"]}`)
+    set_language("fr", Settings {})
     expect ann.get(french_form).text_at("messages.k0")
       == `{n, plural, one {#} other {# de France Travail}}`
   })
 }
 
-fn set_review(needs_review: Bool) {
-  body = "\{\"plural_forms\":[\"one\",\"other\"],\"needs_review\":{needs_review}}"
-  expect log_in("admin").put("/languages/fr", body).status() == 200
-}
-
 test "nothing is replaced while a language needs review, and drafts and feedback never are" {
   with_server(() => {
     (ann, tim) = serve([(call, "Appelez Pôle emploi"), ("Visit", "Voir Pôle emploi")])
-    set_review(true)
+    set_language("fr", Settings { needs_review: true })
     expect report(ann, "k1", "Voir Pôle emploi", "Pas Pôle emploi").status() == 204
     expect send_answer(tim, claim_job(tim).text_at("id"), "Visitez Pôle emploi").status() == 202
 
     expect rename().body == `{"replaced":0,"skipped":[{"context":"","text":"Call the job centre"}]}`
     expect ann.get(french_form).text_at("messages.k0") == "Appelez Pôle emploi"
 
-    set_review(false)
+    set_language("fr", Settings { needs_review: false })
     expect rename().body == `{"replaced":1,"skipped":[]}`
-    set_review(true)
+    set_language("fr", Settings { needs_review: true })
     expect ann.get(french_form).text_at("messages.k0") == "Appelez France Travail"
     job = claim_job(join_translators("uma"))
     expect job.text_at("draft.text") == "Visitez Pôle emploi"

@@ -3,7 +3,7 @@ import tasks
 import server/scenarios { TestClient, hour, wait }
 import ./main {
   claim_job, french_form, grant, home_form, join_team, join_translators, log_in, queued_texts,
-  report, submit_texts, translate, with_server,
+  report, set_language, submit_texts, translate, with_many, with_server,
 }
 
 with scenarios
@@ -60,7 +60,7 @@ test "a report needs a reason, and a translation that the caller would fetch for
     }
 
     // This one is still stored, but isn't served.
-    _ = admin.put("/languages/fr", `{"plural_forms":["one","many","other"]}`)
+    set_language("fr", with_many)
     expect report(ann, "b", days).status() == 409
     expect ann.get(french_form).json_at("messages") == `{"a":"Nom"}`
   })

@@ -4,7 +4,7 @@ import tasks
 import server/scenarios { Reply, TestClient, hour, kill, start, wait }
 import ./main {
   claim_job, french_form, grant, home_form, join_team, join_translators, log_in, reject, report,
-  send_answer, submit_texts, translate, with_server,
+  send_answer, set_language, Settings, submit_texts, translate, with_many, with_server,
 }
 
 with scenarios
@@ -15,7 +15,7 @@ data Cast { ann: TestClient, bob: TestClient, tim: TestClient, una: TestClient }
 // Runs a scene in which German needs review, and French doesn't.
 fn with_review(scene: fn(Cast)) {
   with_server(() => {
-    set_german(needs_review: true)
+    set_language("de", Settings { needs_review: true })
     scene(Cast {
       ann: join_team("ann", "tax"),
       bob: join_team("bob", "home"),
@@ -23,11 +23,6 @@ fn with_review(scene: fn(Cast)) {
       una: join_translators("una", ["de", "fr"]),
     })
   })
-}
-
-fn set_german(needs_review: Bool, forms: List<Text> = ["one", "other"]) {
-  body = json.object().put("plural_forms", forms).put("needs_review", needs_review).finish()
-  expect log_in("admin").put("/languages/de", body).status() == 200
 }
 
 const german_form = "/teams/tax/catalogs/form/de"
@@ -153,10 +148,10 @@ test "an approval is checked under the present forms and glossary, with its own 
 
     unwaived = send_waiving(una, id, text, [])
     expect unwaived.status() == 422 and unwaived.text_at("problems.0.code") == "missing_term"
-    set_german(needs_review: true, ["one", "many", "other"])
+    set_language("de", Settings { ..with_many, needs_review: true })
     expect send_waiving(una, id, text, ["permit"]).status() == 422
     expect ann.get(german_form).json_at("in_review") == `["a"]`
-    set_german(needs_review: true)
+    set_language("de", Settings { needs_review: true })
     expect send_waiving(una, id, text, ["permit"]).status() == 204
   })
 }
@@ -250,19 +245,19 @@ test "with review switched off a draft still waits, and any answer that passes i
     Cast { ann, tim, .. } = cast
     _ = submit_texts(ann, [("send", "Send")], ["de"])
     id = draft(tim, "Send", "Senden")
-    set_german(needs_review: false)
+    set_language("de", Settings { needs_review: false })
     expect ann.get(german_form).json_at("missing") == `["send"]`
     expect ann.get(german_form).json_at("in_review") == `["send"]`
     expect take_job(tim, "Send") == id
 
-    set_german(needs_review: true)
+    set_language("de", Settings { needs_review: true })
     expect take_job(tim, "Send") == id
     expect send_answer(tim, id, "Senden", "de").status() == 202
     expect ann.get(german_form).json_at("messages") == `{}`
 
-    set_german(needs_review: false)
+    set_language("de", Settings { needs_review: false })
     translate(tim, "Send", "Senden", "de")
-    set_german(needs_review: true)
+    set_language("de", Settings { needs_review: true })
     expect ann.get(german_form).text_at("messages.send") == "Senden"
   })
 }
