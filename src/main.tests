@@ -189,61 +189,46 @@ test "an answer that's sent again under its idempotency key gets the first reply
   })
 }
 
+// Makes a team for the access test and the request search. They copy the requests that they can't
+// make up, so this sends one that works to each such route.
 fn set_up_customer(name: Str) -> Customer {
   (member, spare) = (join_team(name, name), join_team("{name}-spare", name))
+  (admin, translator) = (log_in("admin"), join_translators("{name}-translator"))
+  reviewer = join_translators("{name}-reviewer")
+
+  // A leak is recognized by the team's name, so that's in the path and in each key and text.
+  form = "/teams/{name}/catalogs/{name}-form"
   texts: List<(Text, Text)> = [
     ("{name}.title", "Form of {name}"),
     ("{name}.help", "Help for {name}"),
   ]
-  expect submit_texts(member, texts, ["fr", "pl"], "/teams/{name}/catalogs/{name}-form").status()
-    == 201
+  expect submit_texts(member, texts, ["fr", "pl"], form).status() == 201
 
-  expect spare.get("/teams/{name}/catalogs/{name}-form/fr").status() == 200
+  // The spare will leave the team, and must then lose what they can reach now.
+  expect spare.get("{form}/fr").status() == 200
+
+  // The glossary and a fetch need something to show.
   add_term("form", ["form", "formulaire"])
-  translator = join_translators("{name}-translator")
-  given_up = claim_job(translator, "pl").text_at("id")
-  expect translator.post("/languages/pl/jobs/{given_up}/release", "").status() == 204
   for _ in texts {
     job = claim_job(translator)
     expect send_answer(translator, job.text_at("id"), "Le {job.text_at("text")}").status() == 204
   }
 
+  // A report has to quote what's served. That's then put back, so that a copy of it works too.
   for at, (key, text) in texts {
-    (reporter, path) = ([spare, member][at], "/teams/{name}/catalogs/{name}-form/fr")
-    expect report(reporter, key, "Le {text}", path: path).status() == 204
+    expect report([spare, member][at], key, "Le {text}", path: "{form}/fr").status() == 204
     translate(translator, text, "Le {text}")
   }
 
-  (admin, no_rights) = (log_in("admin"), `{"teams":[],"languages":[]}`)
+  // A replacement has to find something. The second undoes the first, for those reports' sake.
   for (find, by) in [("Le ", "La "), ("La ", "Le ")] {
     expect send_replacement(admin, find, by).int_at("replaced") >= texts.size
   }
 
-  for wide in ["zero", "one", "two", "one two"] {
-    wide_forms = wide.words().map(form => Text(form))
-    welsh = Settings { plural_forms: ["other", "zero", "one", "two"], wide_forms }
-    expect send_settings(admin, "cy", welsh).status() == 200
-  }
+  send_each_plural_form(admin)
+  use_each_job_route(admin, translator, reviewer)
 
-  for form in ["one", "two", "few", "many"] {
-    expect send_settings(admin, "cy", Settings { plural_forms: [form, "other"] }).status() == 200
-  }
-
-  // A draft is rejected, and the next is approved.
-  expect send_settings(admin, "pl", Settings { ..polish, needs_review: true }).status() == 200
-  reviewer = join_translators("{name}-reviewer")
-  rejected = claim_job(translator, "pl").text_at("id")
-  expect send_answer(translator, rejected, "Źle", "pl").status() == 202
-  expect claim_job(reviewer, "pl").text_at("id") == rejected
-  expect reject(reviewer, rejected, "Wrong", "pl").status() == 204
-
-  wrong = claim_job(translator, "pl")
-  expect send_answer(translator, wrong.text_at("id"), "Źle", "pl").status() == 202
-  translate(reviewer, wrong.text_at("text"), "Źle", "pl")
-  expect send_settings(admin, "pl", Settings { ..polish, needs_review: false }).status() == 200
-  source = json.object().put("text", wrong.text_at("text")).put("context", wrong.text_at("context"))
-  expect admin.post("/languages/pl/retractions", source.finish()).status() == 204
-
+  no_rights = `{"teams":[],"languages":[]}`
   Customer {
     people: [member],
     staff: [admin, translator, reviewer],
@@ -254,6 +239,43 @@ fn set_up_customer(name: Str) -> Customer {
       "/languages/:language/claim", "/languages/:language/replacements",
     ],
   }
+}
+
+// The access test wants a request that works with each form, both as a plural form and as a wide
+// one.
+fn send_each_plural_form(admin: TestClient) {
+  for wide in ["zero", "one", "two", "one two"] {
+    wide_forms = wide.words().map(form => Text(form))
+    welsh = Settings { plural_forms: ["other", "zero", "one", "two"], wide_forms }
+    expect send_settings(admin, "cy", welsh).status() == 200
+  }
+
+  for form in ["one", "two", "few", "many"] {
+    expect send_settings(admin, "cy", Settings { plural_forms: [form, "other"] }).status() == 200
+  }
+}
+
+// Uses the Polish jobs, so that the French translations stay as they are.
+fn use_each_job_route(admin: TestClient, translator: TestClient, reviewer: TestClient) {
+  // A release needs a job that's held.
+  given_up = claim_job(translator, "pl").text_at("id")
+  expect translator.post("/languages/pl/jobs/{given_up}/release", "").status() == 204
+
+  // A rejection and an approval each need another translator's draft.
+  expect send_settings(admin, "pl", Settings { ..polish, needs_review: true }).status() == 200
+  rejected = claim_job(translator, "pl").text_at("id")
+  expect send_answer(translator, rejected, "Źle", "pl").status() == 202
+  expect claim_job(reviewer, "pl").text_at("id") == rejected
+  expect reject(reviewer, rejected, "Wrong", "pl").status() == 204
+
+  wrong = claim_job(translator, "pl")
+  expect send_answer(translator, wrong.text_at("id"), "Źle", "pl").status() == 202
+  translate(reviewer, wrong.text_at("text"), "Źle", "pl")
+  expect send_settings(admin, "pl", Settings { ..polish, needs_review: false }).status() == 200
+
+  // A retraction has to name a source that's translated.
+  source = json.object().put("text", wrong.text_at("text")).put("context", wrong.text_at("context"))
+  expect admin.post("/languages/pl/retractions", source.finish()).status() == 204
 }
 
 test "each route keeps teams apart" with scenarios {
