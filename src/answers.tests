@@ -125,7 +125,7 @@ test "a form that also covers 21 can't spell out its count" {
   })
 }
 
-test "a form that covers just one number can" {
+test "a form that covers just one number can spell out its count" {
   with_job("de", `{n, plural, one {# day left} other {# days left}}`, desk => {
     expect desk.codes(`{n, plural, one {ein Tag} other {# Tage}}`) == []
   })
@@ -178,7 +178,7 @@ test "an answer can't add a tag, or the start of one" {
   })
 }
 
-test "nor can it put one together from a branch and what follows" {
+test "an answer can't put a tag together from a branch and what follows" {
   with_job("de", `{g, select, a {A} other {B}}`, desk => {
     expect desk.codes(`{g, select, a {<} other {B}}script>`) == ["stray_markup"]
   })
@@ -210,7 +210,7 @@ test "an apostrophe before a placeholder can't garble an answer" {
   })
 }
 
-test "nor can one before a plural's count" {
+test "an apostrophe before a plural's count can't garble an answer" {
   with_job("de", `{n, plural, one {Over # day: act now} other {Over # days: act now}}`, desk => {
     answer =
       `{n, plural, one {Plus d'# jour : n'attendez pas} other {Plus de # jours : n'attendez pas}}`

@@ -61,7 +61,7 @@ test "a catalog is refused if a translator could add a script or an attribute to
   })
 }
 
-test "markup that only resembles that is accepted, and can be answered" {
+test "markup that only looks unsafe is accepted, and can be answered" {
   with_server(() => {
     (ann, tim) = (join_team("ann", "tax"), join_translators("tim"))
     texts: List<Text> = [

@@ -219,7 +219,7 @@ test "a choice that always has something to say doesn't fall silent in an accept
   expect answer.cases.all(it => it) or source.cases.has(false)
 }
 
-test "nor does it for the many readers of a wide zero, if it's only silent for 0" (
+test "a choice that's only silent for 0 doesn't fall silent for the many readers of a wide zero" (
   source: Worded,
   answer: Worded,
 ) {

@@ -242,7 +242,7 @@ test "a careful answer is accepted, and none with a slip that a reader would not
   }
 }
 
-test "nor is a slip accepted for choices that are added beside it, unless they make up for it" (
+test "choices that are added beside a slip don't get it accepted, unless they make up for it" (
   seed: u64,
 ) {
   var rng = random.new(seed)

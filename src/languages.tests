@@ -113,7 +113,7 @@ test "a new plural form takes the translations that lack it out of service, to b
   })
 }
 
-test "taking the form away again restores them, and withdraws their jobs" {
+test "taking a form away restores the translations that lack it, and withdraws their jobs" {
   with_server(() => {
     (ann, tim) = (join_team("ann", "tax"), join_translators("tim"))
     _ = submit_texts(ann, [("days", days)])

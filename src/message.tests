@@ -86,7 +86,7 @@ test "a script or a style is unsafe, however its tag is written" {
   expect parse(text).unsafe_markup is some(:code_tag(_))
 }
 
-test "so is a tag whose first > is in a quoted value, as it's written or as it's shown" {
+test "a tag is unsafe if its first > is in a quoted value, as it's written or as it's shown" {
   text = each(
     `<a id = "x" title = "a > b">`,
     `</a title="a > b">`,
@@ -103,7 +103,7 @@ test "so is a tag whose first > is in a quoted value, as it's written or as it's
   expect parse(text).unsafe_markup is some(:open_value(_))
 }
 
-test "a quote that starts no value, or a name that only begins alike, is safe" {
+test "a quote that starts no value, or a tag whose name only begins like script or style, is safe" {
   text = each(
     `<a id=x"y> "b"`,
     `<a "b> c"`,
