@@ -61,6 +61,22 @@ test "a catalog is refused if a translator could add a script or an attribute to
   })
 }
 
+test "a refusal lists mistakes of both kinds, and its message blames syntax first" {
+  with_server(() => {
+    ann = join_team("ann", "tax")
+    texts: List<(Text, Text)> = [("a", "<style>p</style>"), ("b", `{name`)]
+    both = submit_texts(ann, texts)
+    expect both.status() == 422 and both.text_at("message") == "some messages can't be parsed"
+    expect both.int_at("problems.size") == 2
+    for at, (key, code) in [("a", "unsafe_markup"), ("b", "syntax")] {
+      expect both.text_at("problems.{at}.key") == key and both.text_at("problems.{at}.code") == code
+    }
+
+    alone = submit_texts(ann, texts[..1])
+    expect alone.status() == 422 and alone.text_at("message") == "some messages aren't safe"
+  })
+}
+
 test "markup that only looks unsafe is accepted, and can be answered" {
   with_server(() => {
     (ann, tim) = (join_team("ann", "tax"), join_translators("tim"))
@@ -90,6 +106,18 @@ test "a catalog needs known languages, and distinct keys with text that fits" {
       == 400
     twice = `{"languages":["fr"],"messages":{"a":{"text":"Name"},"a":{"text":"Age"}}}`
     expect ann.put(tax_form, twice).status() == 400
+  })
+}
+
+test "a key may have 200 bytes, and a context 1,000" {
+  with_server(() => {
+    ann = join_team("ann", "tax")
+    for (key_end, context_end, status) in [("x", "", 400), ("", "x", 400), ("", "", 201)] {
+      source = json.object().put("text", "Name").put("context", "é".repeat(500) + context_end)
+      messages = json.object().object("é".repeat(100) + key_end, source)
+      body = json.object().put("languages", ["fr"]).object("messages", messages).finish()
+      expect ann.put(tax_form, body).status() == status
+    }
   })
 }
 

@@ -111,3 +111,25 @@ test "an admin edits a glossary, and its language's translators read it too" wit
     expect admin.get("/languages/de/glossary").status() == 404
   })
 }
+
+test "terms that differ only in their symbols are one term" with scenarios {
+  with_server(() => {
+    tim = join_translators("tim")
+    for term in ["C++", "C#", "and or"] { add_term(term, ["mot"]) }
+    (c, and_or) =
+      (`{"term":"C#","translations":["mot"]}`, `{"term":"and or","translations":["mot"]}`)
+    expect tim.get("/languages/fr/glossary").json_at("terms") == "[{and_or},{c}]"
+
+    _ = submit_texts(join_team("ann", "tax"), [("a", "Use C and/or Java")])
+    expect claim_job(tim).json_at("glossary") == "[{c},{and_or}]"
+  })
+}
+
+test "a term may have 50 translations, and no more" with scenarios {
+  with_server(() => {
+    translations = List.filled_by(51, at => "mot {at}")
+    body = json.object().put("translations", translations).finish()
+    expect log_in("admin").put("/languages/fr/glossary/word", body).status() == 400
+    add_term("word", translations[..50])
+  })
+}

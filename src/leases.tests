@@ -1,6 +1,8 @@
 import tasks
 import server/scenarios { minute, wait }
-import ./main { claim_job, grant, join_team, join_translators, submit_texts, with_server }
+import ./main {
+  claim_job, grant, join_team, join_translators, log_in, send_answer, submit_texts, with_server,
+}
 
 with scenarios
 
@@ -77,5 +79,15 @@ test "a claimed job comes with its placeholders and the language's plural forms"
     reply = claim_job(join_translators("tim"))
     expect reply.json_at("placeholders") == `["{name}","{n, plural}","the # of {n}"]`
     expect reply.json_at("plural_forms") == `["one","other"]`
+  })
+}
+
+test "logging out ends a translator's session, and they still hold their job" {
+  with_jobs(["Send"], () => {
+    tim = join_translators("tim")
+    id = claim_job(tim).text_at("id")
+    expect tim.post("/logout", "").status() == 204
+    expect tim.get("/me").status() == 401
+    expect send_answer(log_in("tim"), id, "Envoyer").status() == 204
   })
 }

@@ -60,6 +60,15 @@ test "an admin may still be named by an email address" {
   })
 }
 
+test "a new ADMIN_PASSWORD for an existing admin is ignored" {
+  with_server(() => {
+    kill()
+    start(["ADMIN_NAME=admin", "ADMIN_PASSWORD=another password"])
+    expect anonymous().post("/login", "name=admin&password=admin+password", :form).status() == 200
+    expect anonymous().post("/login", "name=admin&password=another+password", :form).status() == 401
+  })
+}
+
 test "everyone who joins can be given rights, whatever characters their name has" {
   form = each("X", "Xann", "annX", "annXtax.org")
   marks =

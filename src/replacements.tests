@@ -76,6 +76,23 @@ test "matches go from left to right, and what's put in isn't searched again" {
   })
 }
 
+test "a replacement that's repeated under its idempotency key is made once, even after a restart" {
+  with_server(() => {
+    (ann, _) = serve([("Call us", "Appelez Pôle emploi")])
+    admin = log_in("admin").with_header("idempotency-key", "k")
+    for restarts in [false, false, true] {
+      if restarts {
+        kill()
+        start([])
+      }
+
+      reply = send_replacement(admin, "Pôle emploi", "Pôle emploi Paris")
+      expect reply.body == `{"replaced":1,"skipped":[]}`
+      expect ann.get(french_form).text_at("messages.k0") == "Appelez Pôle emploi Paris"
+    }
+  })
+}
+
 test "every branch is changed, and the glossary is neither consulted nor changed" {
   with_server(() => {
     add_term("job centre", ["Pôle emploi"])

@@ -3,7 +3,7 @@ import tasks
 import server/scenarios { TestClient, hour, wait }
 import ./main {
   claim_job, french_form, grant, home_form, join_team, join_translators, log_in, queued_texts,
-  report, set_language, submit_texts, translate, with_many, with_server,
+  report, send_retraction, set_language, submit_texts, translate, with_many, with_server,
 }
 
 with scenarios
@@ -36,6 +36,23 @@ test "a report takes a translation back from every team, and a late one leaves t
     expect late.status() == 409 and late.text_at("error") == "not_served"
     expect ann.get(french_form).text_at("messages.pay") == right
     expect bob.get("{home_form}/fr").text_at("messages.fee") == right
+  })
+}
+
+test "a late retraction takes a correction, whose job goes to the back with no feedback" {
+  with_server(() => {
+    (ann, tim) = (join_team("ann", "tax"), join_translators("tim"))
+    _ = submit_texts(ann, [("pay", "Pay £100"), ("send", "Send")])
+    translate(tim, "Pay £100", "Payez 1000 £")
+    expect report(ann, "pay", "Payez 1000 £").status() == 204
+    translate(tim, "Pay £100", "Payez 100 £")
+
+    expect send_retraction(log_in("admin"), "Pay £100").status() == 204
+    expect ann.get(french_form).json_at("missing") == `["pay","send"]`
+    translate(tim, "Send", "Envoyer")
+    job = claim_job(tim)
+    expect job.text_at("text") == "Pay £100"
+    expect job.json_at("feedback") == "null" and job.json_at("suggestions") == "[]"
   })
 }
 
