@@ -3,7 +3,7 @@ import error
 import server/http { SignedIn }
 import ./catalog { Catalog, Source }
 import ./state { admin_role, Job, State }
-import ./translation { AnswerText }
+import ./texts { SavedAnswerText }
 
 // A caller who is in this team.
 pub check TeamMember { pub readonly team: Text }
@@ -36,7 +36,7 @@ pub fn TeamMember.catalog_in(self, state: State, name: Str, language: Str) -> Ca
 pub check Served {
   pub readonly language: Text,
   pub readonly source: Source,
-  pub readonly text: AnswerText,
+  pub readonly text: SavedAnswerText,
 }
 
 // The caller has to give the text that they saw, so that a late report can't remove its correction.

@@ -5,7 +5,7 @@ import scan
 import server/http { Request, Response, SignedIn, Staff }
 import server/verbs { Verbs }
 import ./access
-import ./catalog { Context, NewSourceText, Source, SourceText }
+import ./catalog { SentSource, Source }
 import ./checking { Problem }
 import ./glossary
 import ./invariants
@@ -14,8 +14,9 @@ import ./leases
 import ./message
 import ./queue
 import ./refusal { Mistake }
-import ./state { database, Draft, Job, Name, NewReason, Term }
-import ./translation { NewAnswerText, Rejected }
+import ./state { database, Draft, Job, Name, Term }
+import ./texts { Context, SavedSourceText, SentAnswerText, SentReason }
+import ./translation { Rejected }
 
 pub fn add_routes(edit router: http.Router<Text>) {
   router.write("POST /languages/:language/retractions", retract)
@@ -28,7 +29,7 @@ pub fn add_routes(edit router: http.Router<Text>) {
 }
 
 // `waived_terms` are the glossary's terms that don't apply here, as when "permit" is a verb.
-data Answer is Json { text: NewAnswerText, waived_terms: List<Text> = [] }
+data Answer is Json { text: SentAnswerText, waived_terms: List<Text> = [] }
 
 // A refused answer changes nothing, so the translator still holds the job and can try again. One
 // that still needs another translator's approval gets 202.
@@ -105,25 +106,27 @@ fn refuse(mistakes: List<Mistake>) -> Response {
   refusal.respond("invalid_answer", "the answer doesn't fit its source", mistakes)
 }
 
-data Retraction is Json { context: Context = "", text: SourceText }
+data Retraction is Json { context: Context = "", text: SavedSourceText }
 
 // Without this, one translator's slip would be reused by every team for good.
-fn retract(admin: Staff<Text>, request: Request, language: Tag, sent: Retraction) -> Response {
+fn retract(
+  admin: Staff<Text>,
+  request: Request,
+  language: Tag,
+  sent: Retraction,
+  strictly: http.Later<SentSource>,
+) -> Response {
   source = Source { context: sent.context, text: sent.text }
   database.write(request, admin, (state, tx) => {
     if queue.retract(edit state, edit tx, language, source) { return http.empty(204) }
 
-    // This comes last, so that an invisible source from an earlier release can still be retracted.
-    _ = error.check_field(
-      "text",
-      NewSourceText.of(sent.text),
-      "must be up to 4,000 bytes of visible text",
-    )
+    // A blank source is only refused now, so that one from an earlier release can be retracted.
+    _ = strictly.read()
     fail error.not_found()
   })
 }
 
-data Report is Json { key: Text, translation: Text, reason: NewReason }
+data Report is Json { key: Text, translation: Text, reason: SentReason }
 
 // Takes the translation back from every team, and not just the caller's.
 fn report(

@@ -1,34 +1,17 @@
 // A team's messages for one form or site.
 import json { Json }
-import unicode
-import ./blank { is_blank }
 import ./message { Message }
+import ./texts { Context, SavedSourceText, SentSourceText }
 
 pub type Key = Text where 1 <= it.size <= 200
 
-pub type SourceText = Text
-  where it.size <= 4_000 and is_visible_text(it), "must be up to 4,000 bytes of visible text"
-
-pub type NewSourceText = SourceText
-  where not is_blank(it), "must be up to 4,000 bytes of visible text"
-
-pub type Context = Text
-  where it.size <= 1_000 and not has_control_byte(it), "must be up to 1,000 bytes of text"
-
-// Saved text is held to this, so it can't get stricter. It lets a zero-width space through, and a
-// request's type has to ask `is_blank` too.
-pub fn is_visible_text(text: Str) -> Bool {
-  not unicode.trim(text).is_empty() and not has_control_byte(text)
-}
-
-pub fn has_control_byte(text: Str) -> Bool {
-  text.bytes.any(byte => byte < ' ' and byte is not '\t' | '\n' | '\r')
-}
-
 // What a translation is a translation of. Messages with equal Sources share their jobs and their
 // translations, whichever key, catalog or team they come from.
-pub data Source { context: Context = "", text: SourceText }
+pub data Source { context: Context = "", text: SavedSourceText }
 pub Source is Ordered, Json
+
+// A source as a request may send it today.
+pub data SentSource is Json { context: Context = "", text: SentSourceText }
 
 pub fn Source.parsed(self) -> Message {
   message.parse_despite_flaws(@text) catch _ { panic("a source is parsed before it's saved") }

@@ -3,7 +3,7 @@ import json { Json }
 import server/http { Request, Response, SignedIn }
 import server/verbs { Verbs }
 import ./access
-import ./catalog { Catalog, Changes, Context, Key, NewSourceText, Source }
+import ./catalog { Catalog, Changes, Key, SentSource, Source }
 import ./language { Tag }
 import ./message
 import ./paging { Paging }
@@ -70,9 +70,7 @@ fn fetch(
 
 type Languages = Set<Tag> where 1 <= it.size <= 24, "must have 1 to 24 languages"
 
-data NewSource is Json { context: Context = "", text: NewSourceText }
-
-fn as_sources(messages: Map<Key, NewSource>) -> Map<Key, Source> {
+fn as_sources(messages: Map<Key, SentSource>) -> Map<Key, Source> {
   claim every key: Key {
     result.get(key) == messages.get(key).map(it => Source { context: it.context, text: it.text })
   }
@@ -87,7 +85,7 @@ fn as_sources(messages: Map<Key, NewSource>) -> Map<Key, Source> {
 
 // One change opens all of a submission's jobs, and other writers wait for it. At this limit, that's
 // about a second.
-data Submission is Json { languages: Languages, messages: Map<Key, NewSource> }
+data Submission is Json { languages: Languages, messages: Map<Key, SentSource> }
   where messages.size <= 20_000 / languages.size, "messages times languages must be at most 20,000"
 
 data Receipt is Json { revision: Int, changes: Changes, jobs_opened: Int }
@@ -151,7 +149,7 @@ fn submit(
   })
 }
 
-fn mistakes_in(messages: Map<Key, NewSource>) -> List<Mistake> {
+fn mistakes_in(messages: Map<Key, SentSource>) -> List<Mistake> {
   messages.filter_map((key, source) => {
     parsed = message.parse(source.text) catch e {
       return Mistake { key, code: "syntax", message: "{e}" }

@@ -6,9 +6,9 @@
 // message has, and never in what order they come.
 import scan { Scanner }
 import unicode
-import ./blank { is_blank }
 import ./hazards { Hazard }
 import ./language { PluralForm }
+import ./texts { is_blank }
 
 // `format` is what follows the name, such as "number, percent" or "plural", and is empty for a
 // plain {name}. The # in a plural is a placeholder too, with the plural's name and the format "#",

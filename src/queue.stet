@@ -11,7 +11,8 @@ import ./invariants {
   asks_for, has_job, has_no_twin_jobs, is_needed, is_translated, is_valid, Task,
 }
 import ./language { Language, PluralForm }
-import ./state { Feedback, Job, Reason, State }
+import ./state { Feedback, Job, State }
+import ./texts { SavedReason }
 import ./translation { Translation }
 
 // Adds or replaces a catalog, and returns how many jobs that opened.
@@ -143,7 +144,7 @@ pub fn retract(edit state: State, edit tx: Tx, language: Str, source: Source) ->
 const front_of_queue = Moment.epoch()
 
 // Removes a translation that a team found wrong. Forms are waiting on its job, so that goes first.
-pub fn report(edit state: State, edit tx: Tx, served: Served, reason: Reason) {
+pub fn report(edit state: State, edit tx: Tx, served: Served, reason: SavedReason) {
   (language, source) = (served.language, served.source)
   feedback = Feedback { text: served.text, reason }
   state.translations.remove((language, source))

@@ -3,12 +3,12 @@ import error
 import json { Json }
 import server/http { Request, Response, Staff }
 import server/verbs { Verbs }
-import ./blank { is_blank }
-import ./catalog { is_visible_text, Source }
+import ./catalog { Source }
 import ./invariants { is_translated, Task }
 import ./language { Language, Tag }
 import ./state { database, State }
-import ./translation { AnswerText, Translation }
+import ./texts { SavedAnswerText, SentFragment }
+import ./translation { Translation }
 
 pub fn add_routes(edit router: http.Router<Text>) {
   // One change edits them all, so that no form is served half of a renaming.
@@ -17,11 +17,7 @@ pub fn add_routes(edit router: http.Router<Text>) {
   })
 }
 
-type Fragment = Text
-  where it.size <= 200 and is_visible_text(it) and not is_blank(it),
-    "must be up to 200 bytes of visible text"
-
-data Replacement is Json { find: Fragment, replace: Fragment }
+data Replacement is Json { find: SentFragment, replace: SentFragment }
   where find != replace, "find and replace must differ"
 
 data Outcome is Json { replaced: Int, skipped: List<Source> }
@@ -102,6 +98,6 @@ fn Replacement.applied_to(
   // Under review, a text is only accepted once two translators have sent it, and none sent this
   // one.
   if language.needs_review { return none }
-  text = try AnswerText.of(saved.text.replace(@find, @replace))
+  text = try SavedAnswerText.of(saved.text.replace(@find, @replace))
   saved.with_text(text, source)
 }

@@ -1,13 +1,12 @@
 // The stored data, and the rules that every change to it follows.
 import error
-import unicode
 import server/saved_state { Tx }
 import server/store
-import ./blank { is_blank }
 import ./catalog { Catalog, Source }
 import ./invariants { asks_for, has_job, is_drafted, is_job_for, is_needed, is_translated }
 import ./language { Language, PluralForm, Tag }
-import ./translation { AnswerText, Translation }
+import ./texts { SavedAnswerText, SavedReason }
+import ./translation { Translation }
 
 pub const admin_role = 1
 
@@ -57,16 +56,10 @@ pub data Lease { translator: Text, until: Moment }
 
 // An answer that passed its checks, and waits for a second translator to send the same text.
 // `waived_terms` are the required terms that it lacked.
-pub data Draft { author: Text, text: AnswerText, waived_terms: List<Text> }
-
-pub type Reason = Text
-  where it.size <= 1_000 and not unicode.trim(it).is_empty(),
-    "must be up to 1,000 bytes, and not blank"
-
-pub type NewReason = Reason where not is_blank(it), "must be up to 1,000 bytes, and not blank"
+pub data Draft { author: Text, text: SavedAnswerText, waived_terms: List<Text> }
 
 // The text that was last rejected or reported, and why.
-pub data Feedback { text: AnswerText, reason: Reason }
+pub data Feedback { text: SavedAnswerText, reason: SavedReason }
 
 // A translation that's waiting to be made. The row is removed when it's done or no longer needed.
 pub data Job {

@@ -1,11 +1,11 @@
 // These tests break each rule in `State.rules` on purpose. The routes never do, so nothing else
 // would notice if a rule were weakened or removed.
-import ./catalog { SourceText }
+import ./texts { SavedSourceText }
 
 const japanese = Language { plural_forms: [:other] }
 const name_source = Source { text: "Name" }
 
-fn job(text: SourceText) -> Job {
+fn job(text: SavedSourceText) -> Job {
   Job { language: "fr", source: Source { text }, queued_at: Moment.epoch() }
 }
 
@@ -113,7 +113,7 @@ test "a job's wording doesn't change under its translator" {
 }
 
 // Returns whether `user` may save, for `source`, a translation that was accepted for `checked_as`.
-fn may_translate(user: Str, source: SourceText, checked_as: SourceText) -> Bool {
+fn may_translate(user: Str, source: SavedSourceText, checked_as: SavedSourceText) -> Bool {
   row = translation.accept(Source { text: checked_as }, checked_as, japanese, user, Moment.epoch())
   is_allowed(user, state => state.translations.put(("fr", Source { text: source }), row))
 }
@@ -129,7 +129,7 @@ test "a new translation is saved only by its job's holder, and only if it fits t
 
 // Returns whether `user` may give the translation of "Name" a text that was checked for another
 // source.
-fn may_edit(user: Str, checked_as: SourceText, before: State = sample_state()) -> Bool {
+fn may_edit(user: Str, checked_as: SavedSourceText, before: State = sample_state()) -> Bool {
   row = translation.accept(Source { text: checked_as }, checked_as, japanese, "tim", Moment.epoch())
   is_allowed(user, state => state.translations.put(("fr", name_source), row), before: before)
 }
@@ -141,7 +141,7 @@ test "only an admin edits a translation, and only so that it still fits, and nev
   expect not may_edit("admin", "Prénom", before: under_review(none))
 }
 
-fn draft_by(author: Str, text: AnswerText = `Salut {name}`) -> Draft {
+fn draft_by(author: Str, text: SavedAnswerText = `Salut {name}`) -> Draft {
   Draft { author, text, waived_terms: [] }
 }
 

@@ -1,9 +1,9 @@
 import server/scenarios
-import ./catalog { SourceText }
 import ./language { Language }
 import ./main {
   claim_job, french_form, join_team, join_translators, submit_texts, translate, with_server,
 }
+import ./texts { SavedSourceText }
 import ./translation
 
 // Returns the contexts and texts that are suggested, given French translations from oldest to
@@ -20,7 +20,7 @@ fn suggested(wanted: Source, earlier: [Source]) -> List<Text> {
   closest(state, "fr", wanted).map(it => "{it.context}/{it.text}")
 }
 
-fn plain(text: SourceText) -> Source { Source { text } }
+fn plain(text: SavedSourceText) -> Source { Source { text } }
 
 test "the three closest are suggested, and nothing unlike or from another language" {
   earlier = [

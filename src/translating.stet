@@ -8,8 +8,9 @@ import ./glossary { TermView }
 import ./language { PluralForm, Tag }
 import ./leases
 import ./paging { Paging }
-import ./state { database, Feedback, Job, NewReason, State }
+import ./state { database, Feedback, Job, State }
 import ./suggestions { Suggestion }
+import ./texts { SentReason }
 
 pub fn add_routes(edit router: http.Router<Text>) {
   router.read("GET /languages/:language/jobs", list)
@@ -102,7 +103,7 @@ fn release(caller: SignedIn<Text>, request: Request, language: Tag, id: Str) -> 
   })
 }
 
-data Rejection is Json { reason: NewReason }
+data Rejection is Json { reason: SentReason }
 
 // Drops the job's draft, and leaves it with the reason for whoever takes the job next.
 fn reject(

@@ -1,20 +1,13 @@
 // An accepted answer. Only `accept` can make one, and only `with_text` can change its text.
 import server/store
-import ./blank { is_blank }
-import ./catalog { is_visible_text, Source }
+import ./catalog { Source }
 import ./checking { has_every_form, has_same_placeholders, keeps_cases, Problem, quotes_only }
 import ./language { Language, PluralForm }
 import ./message { Message }
-
-// This leaves room for a longer script, and for more plural branches than the source has.
-pub type AnswerText = Text
-  where it.size <= 32_000 and is_visible_text(it), "must be up to 32,000 bytes of visible text"
-
-pub type NewAnswerText = AnswerText
-  where not is_blank(it), "must be up to 32,000 bytes of visible text"
+import ./texts { SavedAnswerText }
 
 pub type Translation {
-  pub readonly text: AnswerText,
+  pub readonly text: SavedAnswerText,
   // The forms that one of its plurals has no branch for, in case its language comes to need them.
   pub readonly lacking_forms: List<PluralForm>,
   pub readonly translator: Text,
@@ -33,7 +26,7 @@ pub data Rejected { problems: List<Problem> }
 // Fails with a scan.ParseError if the answer can't be parsed, and is Rejected if it doesn't fit.
 pub fn accept(
   source: Source,
-  answer: AnswerText,
+  answer: SavedAnswerText,
   language: Language,
   translator: Str,
   now: Moment,
@@ -66,7 +59,7 @@ pub fn accept(
 
 // Returns none if the new text differs in anything but its words. It needn't pass today's check of
 // an answer, which the old text may fail too, as when its language has gained a form.
-pub fn Translation.with_text(self, text: AnswerText, source: Source) -> Translation? {
+pub fn Translation.with_text(self, text: SavedAnswerText, source: Source) -> Translation? {
   claim if result is some(changed) { changed == Translation { ..self, text } }
   claim if result is not none { message.parse(text).stray_markup is none }
 

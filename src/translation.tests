@@ -1,7 +1,7 @@
 import html
 import scan
-import ./catalog { SourceText }
 import ./formatter
+import ./texts { SavedSourceText }
 
 test "a saved source that ICU would refuse can still be answered, though not with its flaw" {
   japanese = Language { plural_forms: [:other] }
@@ -15,7 +15,13 @@ const french = Language { plural_forms: [:one, :other] }
 
 // Returns the codes of a French answer's problems.
 fn codes(source: Source, answer: Str) -> List<Text> {
-  _ = accept(source, AnswerText(answer), french, "tim", Moment.epoch()) catch Rejected(rejected) {
+  _ = accept(
+    source,
+    SavedAnswerText(answer),
+    french,
+    "tim",
+    Moment.epoch(),
+  ) catch Rejected(rejected) {
     return rejected.problems.map(it => Text(it.code()))
   }
 
@@ -31,7 +37,7 @@ test "a saved source that would let a translator add a script or an attribute ca
     ("Pay <script>go()</script>", "Payez <script>steal()</script>"),
   )
 
-  source = Source { text: SourceText(text) }
+  source = Source { text: SavedSourceText(text) }
   for sent in [answer, text, "Payez"] { expect codes(source, sent).has("unsafe_markup") }
 }
 
@@ -41,7 +47,7 @@ const offres = `<b>{name}</b> : {n, plural, one {une offre} other {# offres}}`
 // Returns whether a French translation of `offers` may be edited, once French is set up like this.
 fn may_edit(part: Str, replacement: Str, language: Language = french) -> Bool {
   before = accept(offers, offres, french, "tim", Moment.epoch() + 1h)
-  text = AnswerText(offres.replace(part, replacement))
+  text = SavedAnswerText(offres.replace(part, replacement))
   expect text != offres
   after = before.with_text(text, offers) else return false
   expect after.text == text and after.translator == "tim"
@@ -100,7 +106,7 @@ test "a good translation may be given just those answers that differ from it onl
   for replacement in ["x", "'", "''", "#", "<", ">", `{`, `}`, `{name}`, "<b>", "x "] {
     for start in 0..offres.size {
       for end in start + 1..=min(start + 9, offres.size) {
-        text = AnswerText(offres.replace(offres[start..end], replacement))
+        text = SavedAnswerText(offres.replace(offres[start..end], replacement))
         answer: Translation? = accept(offers, text, french, "tim", Moment.epoch()) catch _ { none }
         is_alike = answer is not none and all_but_words(text) == wanted
         expect before.with_text(text, offers) == if is_alike { answer } else { none }
@@ -112,7 +118,7 @@ test "a good translation may be given just those answers that differ from it onl
 // Returns a translation without checking it, as if an earlier release had accepted it.
 pub fn unchecked(text: Str) -> Translation {
   Translation {
-    text: AnswerText(text),
+    text: SavedAnswerText(text),
     lacking_forms: [],
     translator: "tim",
     accepted_at: Moment.epoch(),
@@ -121,8 +127,8 @@ pub fn unchecked(text: Str) -> Translation {
 
 fn may_edit_older(source: Str, text: Str, part: Str, replacement: Str) -> Bool {
   expect text.contains(part)
-  edited = AnswerText(text.replace(part, replacement))
-  unchecked(text).with_text(edited, Source { text: SourceText(source) }) is not none
+  edited = SavedAnswerText(text.replace(part, replacement))
+  unchecked(text).with_text(edited, Source { text: SavedSourceText(source) }) is not none
 }
 
 test "an edit can't put words in a quotation, unless the source has that one" {
@@ -164,12 +170,12 @@ fn all_but_words(text: Str) -> List<Text> {
 
 test "no edit changes anything but the words that its readers get" {
   text = `<b>{a}</b> et {a} : {n, plural, =0 {rien} one {# offre d'ici} other {# offres}}, salle 0`
-  source = Source { text: SourceText(text) }
+  source = Source { text: SavedSourceText(text) }
   (before, wanted) = (unchecked(text), all_but_words(text))
   for replacement in ["x", "9", " ", "'", "''", "#", "'#", "'#'", "'}", `{a}`, "<b>", "few"] {
     for start in 0..text.size {
       for end in start + 1..=min(start + 6, text.size) {
-        edited = AnswerText(text.replace(text[start..end], replacement))
+        edited = SavedAnswerText(text.replace(text[start..end], replacement))
         if before.with_text(edited, source) is none { continue }
         expect all_but_words(edited) == wanted
       }

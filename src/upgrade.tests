@@ -4,12 +4,13 @@ import server/rules
 import server/saved_state
 import server/scenarios { TestClient }
 import server/store
-import ./catalog { Catalog, Source, SourceText }
+import ./catalog { Catalog, Source }
 import ./language { Language }
 import ./main {
   claim_job, french_form, join_team, join_translators, log_in, report, send_answer, send_retraction,
 }
 import ./state { Draft, Feedback, Job }
+import ./texts { SavedSourceText }
 import ./translation { Translation, unchecked }
 
 with scenarios
@@ -33,7 +34,7 @@ const invisible = "\u{200b}"
 const link = Source { text: `<a title="Home > Tax" href="/tax">Tax</a>` }
 
 // Each is a key, its source and its translation.
-const translated: List<(Text, SourceText, Text)> = [
+const translated: List<(Text, SavedSourceText, Text)> = [
   ("pay", "Pay <script>go()</script>", "Payez <script>go()</script>"),
   ("send", "Send", invisible),
   ("gap", invisible, "Vide"),

@@ -5,9 +5,10 @@ import web
 import server/rules
 import server/saved_state
 import server/store
-import /src/catalog { Source, SourceText }
+import /src/catalog { Source }
 import /src/language { Language }
-import /src/translation { AnswerText, Translation }
+import /src/texts { SavedAnswerText, SavedSourceText }
+import /src/translation { Translation }
 import ./run { send, set_up, start }
 
 const count = 20_000
@@ -21,12 +22,12 @@ Seed is saved_state.Stored {
   fn rules(_before: Seed, _after: Seed, edit _tx: saved_state.Tx) {}
 }
 
-fn source_text(at: Int) -> SourceText {
+fn source_text(at: Int) -> SavedSourceText {
   "\{name}, you have \{n, plural, one \{# day} other \{# days}} to send form {at} to the "
     + "<b>job centre</b>, or your payments may stop."
 }
 
-fn answer_text(at: Int, agency: Str) -> AnswerText {
+fn answer_text(at: Int, agency: Str) -> SavedAnswerText {
   "\{name}, il vous reste \{n, plural, one \{# jour} other \{# jours}} pour envoyer le formulaire "
     + "{at} à <b>{agency}</b>, faute de quoi vos versements pourront être interrompus."
 }
