@@ -1,7 +1,7 @@
 // Decides whether an answer fits its source and its language.
 import ./hazards { Hazard }
-import ./language { Language, PluralForm }
-import ./message { Branch, Choice, Message, Occurrence, Placeholder }
+import ./language { Language, PluralForm, small_forms }
+import ./message { Branch, Choice, Label, Message, Occurrence, other_label, Placeholder }
 
 // Each `name` is that of a plural or a select.
 pub type Problem =
@@ -11,12 +11,12 @@ pub type Problem =
   | unsafe_markup(Hazard)  // in the source
   | stray_quotation(excerpt: Text)
   | missing_plural_form(name: Text, form: PluralForm)
-  | missing_case(name: Text, label: Text)
-  | extra_case(name: Text, label: Text)
-  | blank_branch(name: Text, label: Text)
-  | missing_in_branch(name: Text, label: Text, placeholder: Placeholder)
+  | missing_case(name: Text, label: Label)
+  | extra_case(name: Text, label: Label)
+  | blank_branch(name: Text, label: Label)
+  | missing_in_branch(name: Text, label: Label, placeholder: Placeholder)
   // `source_branch` is the name and the label of the innermost one that shows it, if there is one.
-  | missing_for_some(placeholder: Placeholder, source_branch: (Text, Text)?)
+  | missing_for_some(placeholder: Placeholder, source_branch: (Text, Label)?)
 
 pub fn Problem.code(self) -> Str {
   match self {
@@ -63,7 +63,7 @@ pub spec fn has_same_placeholders(source: Message, answer: Message) -> Bool {
 pub spec fn has_every_form(answer: Message, forms: [PluralForm]) -> Bool {
   every choice in answer.choices {
     every form in forms {
-      if choice.is_plural { choice.labels.has(form.name) }
+      if choice.is_plural { choice.labels.has(:named(form.name)) }
     }
   }
 }
@@ -196,7 +196,7 @@ fn select_problems(
 
   differences =
     counterparts(source, answer, given, language).map(wanted => case_differences(wanted, given))
-  differences.min_by(it => it.size) else [Problem.extra_case(given.name, "other")]
+  differences.min_by(it => it.size) else [Problem.extra_case(given.name, other_label)]
 }
 
 // Returns the source's selects of this name that the same readers may see. If there are none, or no
@@ -253,8 +253,8 @@ fn case_differences(wanted: Choice, given: Choice) -> List<Problem> {
     + extra.map(label => Problem.extra_case(given.name, label))
 }
 
-fn select_cases(parsed: Message) -> Set<(Text, Text)> {
-  var cases = Set<(Text, Text)>()
+fn select_cases(parsed: Message) -> Set<(Text, Label)> {
+  var cases = Set<(Text, Label)>()
   for choice in parsed.choices {
     if choice.is_plural { continue }
     for label in choice.labels { cases.add((choice.name, label)) }
@@ -350,18 +350,18 @@ fn has_readers(source: Message, within: [Branch], language: Language) -> Bool {
   route_for(source, values, language).may_reach(within.last()) and within.all(branch => {
     choice = source.choices[branch.choice]
     count = value_in(choice, branch.label).only_count(language) else return true
-    branch.label != "one" or not choice.labels.has("={count}")
+    not branch.label.is_named("one") or not choice.labels.has(:exact(count))
   })
 }
 
 // Returns those of a choice's labels that it may take, for the readers of a place in `parsed`.
 fn narrow(
-  take labels: List<Text>,
+  take labels: List<Label>,
   choice: Choice,
   parsed: Message,
   within: [Branch],
   language: Language,
-) -> List<Text> {
+) -> List<Label> {
   for branch in within {
     outer = parsed.choices[branch.choice]
     if outer.name != choice.name { continue }
@@ -369,7 +369,7 @@ fn narrow(
       taken = labels_for_count(choice, count, language.plural_forms)
       labels.retain(label => taken.has(label))
       if labels.is_empty() { labels = taken }
-    } else if not outer.is_plural and branch.label != "other" {
+    } else if not outer.is_plural and branch.label != other_label {
       labels.retain(label => label == branch.label)
     } else {
       labels.retain(label => {
@@ -378,33 +378,29 @@ fn narrow(
       })
     }
 
-    if labels.is_empty() { labels.push("other") }
+    if labels.is_empty() { labels.push(other_label) }
   }
 
   labels
 }
 
-// A language's settings don't say which numbers a form covers. But in every language that has them,
-// `zero` covers 0, `one` covers 1 and `two` covers 2.
-const small_forms: List<PluralForm> = [:zero, :one, :two]
-
 fn small_form_for(plural: Choice, count: u64) -> PluralForm? {
   small_forms.get(try Int.of(try count.checked_sub(plural.offset)))
 }
 
-fn labels_for_count(plural: Choice, count: u64, forms: [PluralForm]) -> List<Text> {
-  if plural.labels.has("={count}") { return ["={count}"] }
-  if small_form_for(plural, count) is some(form) and forms.has(form) { return [form.name] }
+fn labels_for_count(plural: Choice, count: u64, forms: [PluralForm]) -> List<Label> {
+  if plural.labels.has(:exact(count)) { return [:exact(count)] }
+  if small_form_for(plural, count) is some(form) and forms.has(form) { return [:named(form.name)] }
 
   // This includes any that the language doesn't have yet.
-  plural.labels.filter(label => not label.starts_with("="))
+  plural.labels.filter(label => label is :named(_))
 }
 
 // Returns whether every reader sees a placeholder, or a branch that may spell it out. `labels` has
 // those that each choice may take, and `showing` has the places that show it to all their readers.
 fn is_always_shown(
   parsed: Message,
-  labels: [List<Text>],
+  labels: [List<Label>],
   placeholder: Placeholder,
   take showing: Set<Branch?>,
   language: Language,
@@ -427,7 +423,7 @@ fn is_always_shown(
 fn with_cases(take parsed: Message, group: fn([Text]) -> List<Text>) -> Message {
   for choice in parsed.choices {
     if choice.is_plural { continue }
-    for cases in group(choice.labels) {
+    for cases in group(choice.labels.map(label => "{label}")) {
       placeholder = Placeholder { name: choice.name, format: "select, {cases}" }
       parsed.occurrences.push(Occurrence { placeholder, within: choice.within })
     }
@@ -440,13 +436,13 @@ fn all_together(labels: [Text]) -> List<Text> { [labels.sorted().join(" ")] }
 fn one_by_one(labels: [Text]) -> List<Text> { labels.filter(label => label != "other") }
 
 // What's known of an argument's value inside a branch with this label.
-data Value { name: Text, label: Text, is_count: Bool, offset: u64 }
+data Value { name: Text, label: Label, is_count: Bool, offset: u64 }
 
 fn values_in(parsed: Message, branches: [Branch]) -> List<Value> {
   branches.map(branch => value_in(parsed.choices[branch.choice], branch.label))
 }
 
-fn value_in(choice: Choice, label: Str) -> Value {
+fn value_in(choice: Choice, label: Label) -> Value {
   Value { name: choice.name, label, is_count: choice.is_plural, offset: choice.offset }
 }
 
@@ -454,39 +450,44 @@ fn value_in(choice: Choice, label: Str) -> Value {
 // source's is taken to be for 1, as in English.
 fn Value.only_count(self, language: Language) -> u64? {
   lacks_one = not language.plural_forms.has(:one)
-  if @is_count and @label == "one" and lacks_one { return @offset.checked_add(1) }
+  if @is_count and @label.is_named("one") and lacks_one { return @offset.checked_add(1) }
   @as_exact(language).exact_count()
 }
 
 fn Value.is_wide(self, language: Language) -> Bool {
-  @is_count and language.wide_forms.any(form => form.name == @label)
+  @is_count and language.wide_forms.any(form => @label.is_named(form.name))
 }
 
 // In a source, the branch that's named after a wide form counts as the =N for its one count.
 fn Value.as_exact(self, language: Language) -> Value {
   if not @is_wide(language) { return self }
-  count = small_forms.find_where(form => form.name == @label) else panic("a wide form is small")
-  Value { ..self, label: "={i128(@offset) + count}" }
+  count =
+    small_forms.find_where(form => @label.is_named(form.name)) else panic("a wide form is small")
+  Value { ..self, label: :exact(i128(@offset) + count) }
 }
 
 // In an answer, a wide form also has counts such as 21, which take the source's `other`.
 fn Value.as_other(self, language: Language) -> Value {
-  if @is_wide(language) { Value { ..self, label: "other" } } else { self }
+  if @is_wide(language) { Value { ..self, label: other_label } } else { self }
 }
 
-fn Value.is_zero(self) -> Bool { @is_count and @label is "zero" | "=0" }
-fn Value.exact_count(self) -> u64? { @label.strip_prefix("=")?.to_u64() }
+fn Value.is_zero(self) -> Bool { @is_count and @label is :named("zero") | :exact(0) }
+
+fn Value.exact_count(self) -> u64? {
+  :exact(count) = @label else return none
+  u64.of(count)
+}
 
 // A form says nothing of the branch that a plural with another offset takes.
 fn Value.decides(self, choice: Choice) -> Bool {
-  @name == choice.name and (@offset == choice.offset or @label.starts_with("="))
+  @name == choice.name and (@offset == choice.offset or @label is :exact(_))
 }
 
 // A branch for just one count may give it in words, as in "ein Tag".
 fn Value.may_be_spelled_out(self, placeholder: Placeholder, language: Language) -> Bool {
   @is_count
     and placeholder.name == @name
-    and (@label is "zero" | "one" | "two" or @label.starts_with("="))
+    and (small_forms.any(form => @label.is_named(form.name)) or @label is :exact(_))
     and not @is_wide(language)
 }
 
@@ -503,7 +504,7 @@ fn places_in(parsed: Message) -> Map<Placeholder, Set<Branch?>> {
 
 // For each of a message's choices, the label that it takes, or none where that isn't known, and
 // whether a reader may come to it.
-data Route { taken: List<Text?> = [], is_reached: List<Bool> = [] }
+data Route { taken: List<Label?> = [], is_reached: List<Bool> = [] }
 
 fn route_for(parsed: Message, values: [Value], language: Language) -> Route {
   var route = Route {}
@@ -526,13 +527,15 @@ fn Route.may_reach(self, place: Branch?) -> Bool {
 }
 
 // Returns none if the values don't decide this choice.
-fn label_taken(choice: Choice, values: [Value], language: Language) -> Text? {
+fn label_taken(choice: Choice, values: [Value], language: Language) -> Label? {
   // Inside `other` or a wide form, a second choice of the same name may say more.
   value =
-    try values.min_by(it => (not it.decides(choice), it.label == "other", it.is_wide(language)))
+    try values.min_by(it => (not it.decides(choice), it.label == other_label, it.is_wide(language)))
   if not value.decides(choice) { return none }
   if choice.labels.has(value.label) { return value.label }
-  form = small_form_for(choice, value.exact_count() else return "other") else return "other"
+  count = value.exact_count() else return other_label
+  form = small_form_for(choice, count) else return other_label
   is_known = form is :one or language.wide_forms.has(form)
-  if is_known and choice.labels.has(form.name) { form.name } else { "other" }
+  label = Label.named(form.name)
+  if is_known and choice.labels.has(label) { label } else { other_label }
 }

@@ -17,7 +17,11 @@ expect not ["", "f", "fr-", "-fr", "fr_CA", "fr CA", "français"].any(is_tag)
 pub type PluralForm = zero | one | two | few | many | other
 pub PluralForm is Json
 
-// A wide form is a `zero`, `one` or `two` that covers more than one number, as Ukrainian's `one`
+// A language's settings don't say which numbers a form covers. But in every language that has them,
+// each of these covers its own position in the list.
+pub const small_forms: List<PluralForm> = [:zero, :one, :two]
+
+// A wide form is a small form that covers more than one number, as Ukrainian's `one`
 // covers 1, 21 and 31. If it needs review, an answer is only accepted once two translators send it.
 pub data Language {
   plural_forms: List<PluralForm>,

@@ -3,7 +3,7 @@ import error
 import json { Json }
 import server/http { Request, Response, SignedIn, Staff }
 import server/verbs { Verbs }
-import ./language { Language, PluralForm, Tag }
+import ./language { Language, PluralForm, small_forms, Tag }
 import ./queue
 import ./state { database }
 
@@ -49,7 +49,7 @@ data LanguageSettings {
   wide_forms: List<PluralForm> = [],
   needs_review: Bool?,
 }
-  where wide_forms.all(form => form is :zero | :one | :two and plural_forms.has(form)),
+  where wide_forms.all(form => small_forms.has(form) and plural_forms.has(form)),
     "wide_forms may only have the language's zero, one and two"
 
 LanguageSettings is Json { null_is_none = false }

@@ -29,6 +29,23 @@ pub fn Placeholder.spelling(self) -> Text {
   if @format == "" { "\{{@name}}" } else { "\{{@name}, {@format}}" }
 }
 
+// A plural's =N, or else the name of a plural form or of a select's case. A count that's written
+// fits in a u64, but the check of an answer also works out some from an offset.
+pub type Label = exact(count: i128) | named(Text)
+
+pub Label is Shown {
+  fn text(self) -> Text {
+    match self {
+      :exact(count) => "={count}"
+      :named(name) => name
+    }
+  }
+}
+
+pub const other_label = Label.named("other")
+
+pub fn Label.is_named(self, name: Str) -> Bool { self is :named(own) and own == name }
+
 // A plural or a select, with the branches around it, and the label of each of its own. A plural
 // takes its `offset` from the count to choose a form and to show #, but not to match an =N.
 pub data Choice {
@@ -36,13 +53,15 @@ pub data Choice {
   is_plural: Bool,
   offset: u64 = 0,
   within: List<Branch>,
-  labels: List<Text> = [],
+  labels: List<Label> = [],
 }
 
-pub fn Choice.lacks(self, form: PluralForm) -> Bool { @is_plural and not @labels.has(form.name) }
+pub fn Choice.lacks(self, form: PluralForm) -> Bool {
+  @is_plural and not @labels.any(it => it.is_named(form.name))
+}
 
 // One branch of `Message.choices[choice]`.
-pub data Branch { choice: Size, label: Text }
+pub data Branch { choice: Size, label: Label }
 
 // A place where a placeholder appears, with the branches around it from the outermost in.
 pub data Occurrence { placeholder: Placeholder, within: List<Branch> }
@@ -274,24 +293,26 @@ fn Message.read_branches(edit self, edit input: Scanner, opened: Choice) {
     input.expect_token("}")
   }
 
-  if not @choices[choice].labels.has("other") { fail input.error("the branch other is missing") }
+  if not @choices[choice].labels.has(other_label) {
+    fail input.error("the branch other is missing")
+  }
 }
 
-fn Message.read_label(edit self, edit input: Scanner, is_plural: Bool) -> Text {
+fn Message.read_label(edit self, edit input: Scanner, is_plural: Bool) -> Label {
   if is_plural and input.eat("=") {
     if not input.eat_while(spaces).is_empty() {
       @note_flaw(input, "there can't be a space after =")
     }
 
-    return "={read_number(edit input)}"
+    return :exact(read_number(edit input))
   }
 
-  label = read_name(edit input, "a branch's label")
-  if is_plural and PluralForm.from_name(label) is none {
-    fail input.error("{label} isn't a plural form")
+  name = read_name(edit input, "a branch's label")
+  if is_plural and PluralForm.from_name(name) is none {
+    fail input.error("{name} isn't a plural form")
   }
 
-  label
+  :named(name)
 }
 
 fn read_name(edit input: Scanner, what: Str) -> Text {

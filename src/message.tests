@@ -13,7 +13,13 @@ test "placeholders are found with their types and styles, however they're spaced
 test "a plural has its labels, its offset and its #" {
   text = `{n, plural, offset:1 =00 {Nobody} one {{name}} other {{name} and # more}}`
   expect parse(text).choices == [
-    Choice { name: "n", is_plural: true, offset: 1, within: [], labels: ["=0", "one", "other"] },
+    Choice {
+      name: "n",
+      is_plural: true,
+      offset: 1,
+      within: [],
+      labels: [:exact(0), :named("one"), :named("other")],
+    },
   ]
   expect placeholders(text)
     == [`{n, plural, offset:1}`, `{name}`, `{name}`, `the # of {n, offset:1}`]
@@ -22,7 +28,7 @@ test "a plural has its labels, its offset and its #" {
 test "an occurrence knows the branches around it" {
   message = parse(`{role, select, agent {{n, plural, other {#}}} other {}}`)
   expect message.occurrences[2].within
-    == [Branch { choice: 0, label: "agent" }, Branch { choice: 1, label: "other" }]
+    == [Branch { choice: 0, label: :named("agent") }, Branch { choice: 1, label: :named("other") }]
 }
 
 test "a # in a select is text, even inside a plural" {
@@ -192,7 +198,7 @@ const fragments: List<Text> = [
 test "no jumble of syntax makes the parser panic" (picks: List<u8>) {
   text = picks.map(pick => fragments[Int(pick) % fragments.size]).join("")
   message = parse(text) catch _ { return }
-  expect message.choices.all(choice => choice.labels.has("other"))
+  expect message.choices.all(choice => choice.labels.has(:named("other")))
 }
 
 // These are ICU's. They're listed again here so that the parser can't lose one unnoticed.
@@ -207,7 +213,7 @@ test "an offset and an exact count keep their numbers" (offset: u64, exact: u64)
   parsed = parse("\{n, plural, offset:{offset} ={exact} \{a} other \{b}}")
   expect parsed.occurrences[0].placeholder.format
     == if offset == 0 { "plural" } else { "plural, offset:{offset}" }
-  expect parsed.choices[0].labels == ["={exact}", "other"]
+  expect parsed.choices[0].labels == [:exact(exact), :named("other")]
 }
 
 // Writes a random message, and keeps the Message that it stands for. It calls none of the parser.
@@ -322,17 +328,20 @@ fn Writer.choice(edit self, within: [Branch], is_plural: Bool) {
 
   forms: List<Text> = ["zero", "one", "two", "few", "many", "=0", "=1", "=12"]
   cases: List<Text> = ["yes", "Yes", "one", "7", "a_b", "offset"]
-  var labels = if is_plural { forms } else { cases }
-  @rng.shuffle(edit labels)
-  labels.truncate(@rng.below(3))
-  labels.insert(@rng.below(labels.size + 1), "other")
+  var written = if is_plural { forms } else { cases }
+  @rng.shuffle(edit written)
+  written.truncate(@rng.below(3))
+  written.insert(@rng.below(written.size + 1), "other")
+  labels = written.map(it => {
+    if it.strip_prefix("=")?.to_int() is some(number) { Label.exact(number) } else { :named(it) }
+  })
 
   choice = @expected.choices.size
   @expected.occurrences.push(Occurrence { placeholder: Placeholder { name, format }, within })
   @expected.choices.push(Choice { name, is_plural, offset, within, labels })
   count = Placeholder { name, format: format.replace("plural", "#") }
-  for label in labels {
-    @token(label)
+  for at, label in labels {
+    @token(written[at])
     @token("\{")
     (branch, start) = (Branch { choice, label }, @text.size)
     if @rng.below(5) == 0 {
