@@ -6,12 +6,13 @@ import server/http { Request, Response, SignedIn, Staff }
 import server/verbs { Verbs }
 import ./access
 import ./catalog { SentSource, Source }
-import ./checking { Problem }
+import ./checking
 import ./glossary
 import ./invariants
 import ./language { Tag }
 import ./leases
 import ./message
+import ./problem { Problem }
 import ./queue
 import ./refusal { Mistake }
 import ./state { database, Draft, Job, Name, Term }

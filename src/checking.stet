@@ -1,59 +1,7 @@
 // Decides whether an answer fits its source and its language.
-import ./hazards { Hazard }
 import ./language { Language, PluralForm, small_forms }
 import ./message { Branch, Choice, Label, Message, Occurrence, other_label, Placeholder }
-
-// Each `name` is that of a plural or a select.
-pub type Problem =
-  | missing_placeholder(Placeholder)
-  | extra_placeholder(Placeholder)
-  | stray_markup(excerpt: Text)
-  | unsafe_markup(Hazard)  // in the source
-  | stray_quotation(excerpt: Text)
-  | missing_plural_form(name: Text, form: PluralForm)
-  | missing_case(name: Text, label: Label)
-  | extra_case(name: Text, label: Label)
-  | blank_branch(name: Text, label: Label)
-  | missing_in_branch(name: Text, label: Label, placeholder: Placeholder)
-  // `source_branch` is the name and the label of the innermost one that shows it, if there is one.
-  | missing_for_some(placeholder: Placeholder, source_branch: (Text, Label)?)
-
-pub fn Problem.code(self) -> Str {
-  match self {
-    :missing_placeholder(_) => "missing_placeholder"
-    :extra_placeholder(_) => "extra_placeholder"
-    :stray_markup(_) => "stray_markup"
-    :unsafe_markup(_) => "unsafe_markup"
-    :stray_quotation(_) => "stray_quotation"
-    :missing_plural_form(_, _) => "missing_plural_form"
-    :missing_case(_, _) => "missing_case"
-    :extra_case(_, _) => "extra_case"
-    :blank_branch(_, _) => "blank_branch"
-    :missing_in_branch(_, _, _) | :missing_for_some(_, _) => "missing_in_branch"
-  }
-}
-
-pub fn Problem.explanation(self) -> Text {
-  match self {
-    :missing_placeholder(placeholder) => "{placeholder.description()} is missing"
-    :extra_placeholder(placeholder) => "{placeholder.description()} isn't in the source"
-    :stray_markup(excerpt) => "the < of \"{excerpt}\" starts no tag, so it needs a space after it"
-    :unsafe_markup(hazard) =>
-      "the source can't be answered until its team mends it: {hazard.explanation()}"
-    :stray_quotation(excerpt) =>
-      "the ' before \"{excerpt}\" starts a quotation, so write '' to show an apostrophe there"
-    :missing_plural_form(name, form) => "the plural of \{{name}} needs the branch {form.name}"
-    :missing_case(name, label) => "the select of \{{name}} needs the branch {label}"
-    :extra_case(name, label) => "the source's select of \{{name}} has no branch {label}"
-    :blank_branch(name, label) => "the branch {label} of \{{name}} is blank"
-    :missing_in_branch(name, label, placeholder) =>
-      "{placeholder.spelling()} is missing from the branch {label} of \{{name}}"
-    :missing_for_some(placeholder, none) => "{placeholder.spelling()} is missing for some readers"
-    :missing_for_some(placeholder, some((name, label))) =>
-      "{placeholder.spelling()} is missing for some who see it in the source's branch {label} of "
-        + "\{{name}}"
-  }
-}
+import ./problem { Problem }
 
 pub spec fn has_same_placeholders(source: Message, answer: Message) -> Bool {
   source.occurrences.all(a => answer.occurrences.any(b => a.placeholder == b.placeholder))

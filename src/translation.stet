@@ -1,9 +1,10 @@
 // An accepted answer. Only `accept` can make one, and only `with_text` can change its text.
 import server/store
 import ./catalog { Source }
-import ./checking { has_every_form, has_same_placeholders, keeps_cases, Problem, quotes_only }
+import ./checking { has_every_form, has_same_placeholders, keeps_cases, quotes_only }
 import ./language { Language, PluralForm }
 import ./message { Message }
+import ./problem { Problem }
 import ./texts { SavedAnswerText }
 
 pub type Translation {
