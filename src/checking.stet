@@ -1,5 +1,6 @@
 // Decides whether an answer fits its source and its language.
-import ./language { Language, PluralForm, small_forms }
+import ./branching { has_readers, narrow, route_for, routes_in_source, Value, value_in, values_in }
+import ./language { Language, PluralForm }
 import ./message { Branch, Choice, Label, Message, Occurrence, other_label, Placeholder }
 import ./problem { Problem }
 
@@ -171,27 +172,6 @@ fn counterparts(
   }
 }
 
-// Returns the ways through the source that the readers of a place in the answer take. Most readers
-// of a wide form take `other`, but it also has those of its =N, unless that's beside it.
-fn routes_in_source(
-  source: Message,
-  answer: Message,
-  within: [Branch],
-  language: Language,
-) -> List<Route> {
-  most = values_in(answer, within).map(it => it.as_other(language))
-  rest = within.map(branch => {
-    choice = answer.choices[branch.choice]
-    value = value_in(choice, branch.label)
-    exact = value.as_exact(language)
-    if choice.labels.has(exact.label) { value.as_other(language) } else { exact }
-  })
-
-  var routes: List<Route> = [route_for(source, most, language)]
-  if rest != most { routes.push(route_for(source, rest, language)) }
-  routes
-}
-
 fn case_differences(wanted: Choice, given: Choice) -> List<Problem> {
   claim result.is_empty() == has_same_cases(wanted, given)
 
@@ -216,16 +196,16 @@ fn select_cases(parsed: Message) -> Set<(Text, Label)> {
 fn blank_problems(source: Message, answer: Message, language: Language) -> List<Problem> {
   blank_in_source = values_in(source, source.blank_branches)
   values_in(answer, answer.blank_branches)
-    .filter(given => not blank_in_source.any(wanted => wanted.excuses_blank(given, language)))
+    .filter(given => not blank_in_source.any(wanted => excuses_blank(wanted, given, language)))
     .map(given => Problem.blank_branch(given.name, given.label))
 }
 
 // A source that only says nothing for 0 has something to say to everyone else.
-fn Value.excuses_blank(self, given: Value, language: Language) -> Bool {
-  if @name != given.name { return false }
-  not @is_zero()
+fn excuses_blank(wanted: Value, given: Value, language: Language) -> Bool {
+  if wanted.name != given.name { return false }
+  not wanted.is_zero()
     or (given.is_zero() and not given.is_wide(language))
-    or given == @as_exact(language)
+    or given == wanted.as_exact(language)
 }
 
 // A reader sees just one branch of each choice, so a placeholder that's only in the others is lost
@@ -251,7 +231,7 @@ fn lost_from_branches(source: Message, answer: Message, language: Language) -> L
       lost = source.occurrences.first_where(it => {
         wanted.may_reach(it.within.last())
           and places.get(it.placeholder)?.any(place => given.may_reach(place)) != true
-          and not values.any(value => value.may_be_spelled_out(it.placeholder, language))
+          and not values.any(value => value.may_spell_out(it.placeholder.name, language))
       })
 
       if lost is some(it) {
@@ -292,58 +272,6 @@ fn lost_to_some(source: Message, answer: Message, language: Language) -> List<Pr
   found
 }
 
-// Nobody gets a branch that contradicts one around it, or a `one` whose only count has a branch.
-fn has_readers(source: Message, within: [Branch], language: Language) -> Bool {
-  values = values_in(source, within).map(it => it.as_exact(language))
-  route_for(source, values, language).may_reach(within.last()) and within.all(branch => {
-    choice = source.choices[branch.choice]
-    count = value_in(choice, branch.label).only_count(language) else return true
-    not branch.label.is_named("one") or not choice.labels.has(:exact(count))
-  })
-}
-
-// Returns those of a choice's labels that it may take, for the readers of a place in `parsed`.
-fn narrow(
-  take labels: List<Label>,
-  choice: Choice,
-  parsed: Message,
-  within: [Branch],
-  language: Language,
-) -> List<Label> {
-  for branch in within {
-    outer = parsed.choices[branch.choice]
-    if outer.name != choice.name { continue }
-    if choice.is_plural and value_in(outer, branch.label).only_count(language) is some(count) {
-      taken = labels_for_count(choice, count, language.plural_forms)
-      labels.retain(label => taken.has(label))
-      if labels.is_empty() { labels = taken }
-    } else if not outer.is_plural and branch.label != other_label {
-      labels.retain(label => label == branch.label)
-    } else {
-      labels.retain(label => {
-        value = value_in(choice, label).as_other(language)
-        label_taken(outer, [value], language) is not some(taken) or taken == branch.label
-      })
-    }
-
-    if labels.is_empty() { labels.push(other_label) }
-  }
-
-  labels
-}
-
-fn small_form_for(plural: Choice, count: u64) -> PluralForm? {
-  small_forms.get(try Int.of(try count.checked_sub(plural.offset)))
-}
-
-fn labels_for_count(plural: Choice, count: u64, forms: [PluralForm]) -> List<Label> {
-  if plural.labels.has(:exact(count)) { return [:exact(count)] }
-  if small_form_for(plural, count) is some(form) and forms.has(form) { return [:named(form.name)] }
-
-  // This includes any that the language doesn't have yet.
-  plural.labels.filter(label => label is :named(_))
-}
-
 // Returns whether every reader sees a placeholder, or a branch that may spell it out. `labels` has
 // those that each choice may take, and `showing` has the places that show it to all their readers.
 fn is_always_shown(
@@ -357,7 +285,7 @@ fn is_always_shown(
   for index, choice in reverse parsed.choices {
     is_shown = labels[index].all(label => {
       showing.has(Branch { choice: index, label })
-        or value_in(choice, label).may_be_spelled_out(placeholder, language)
+        or value_in(choice, label).may_spell_out(placeholder.name, language)
     })
 
     if is_shown { showing.add(choice.within.last()) }
@@ -383,62 +311,6 @@ fn with_cases(take parsed: Message, group: fn([Text]) -> List<Text>) -> Message 
 fn all_together(labels: [Text]) -> List<Text> { [labels.sorted().join(" ")] }
 fn one_by_one(labels: [Text]) -> List<Text> { labels.filter(label => label != "other") }
 
-// What's known of an argument's value inside a branch with this label.
-data Value { name: Text, label: Label, is_count: Bool, offset: u64 }
-
-fn values_in(parsed: Message, branches: [Branch]) -> List<Value> {
-  branches.map(branch => value_in(parsed.choices[branch.choice], branch.label))
-}
-
-fn value_in(choice: Choice, label: Label) -> Value {
-  Value { name: choice.name, label, is_count: choice.is_plural, offset: choice.offset }
-}
-
-// Returns the count, if the source's branch is for just one. In a language without `one`, the
-// source's is taken to be for 1, as in English.
-fn Value.only_count(self, language: Language) -> u64? {
-  lacks_one = not language.plural_forms.has(:one)
-  if @is_count and @label.is_named("one") and lacks_one { return @offset.checked_add(1) }
-  @as_exact(language).exact_count()
-}
-
-fn Value.is_wide(self, language: Language) -> Bool {
-  @is_count and language.wide_forms.any(form => @label.is_named(form.name))
-}
-
-// In a source, the branch that's named after a wide form counts as the =N for its one count.
-fn Value.as_exact(self, language: Language) -> Value {
-  if not @is_wide(language) { return self }
-  count =
-    small_forms.find_where(form => @label.is_named(form.name)) else panic("a wide form is small")
-  Value { ..self, label: :exact(i128(@offset) + count) }
-}
-
-// In an answer, a wide form also has counts such as 21, which take the source's `other`.
-fn Value.as_other(self, language: Language) -> Value {
-  if @is_wide(language) { Value { ..self, label: other_label } } else { self }
-}
-
-fn Value.is_zero(self) -> Bool { @is_count and @label is :named("zero") | :exact(0) }
-
-fn Value.exact_count(self) -> u64? {
-  :exact(count) = @label else return none
-  u64.of(count)
-}
-
-// A form says nothing of the branch that a plural with another offset takes.
-fn Value.decides(self, choice: Choice) -> Bool {
-  @name == choice.name and (@offset == choice.offset or @label is :exact(_))
-}
-
-// A branch for just one count may give it in words, as in "ein Tag".
-fn Value.may_be_spelled_out(self, placeholder: Placeholder, language: Language) -> Bool {
-  @is_count
-    and placeholder.name == @name
-    and (small_forms.any(form => @label.is_named(form.name)) or @label is :exact(_))
-    and not @is_wide(language)
-}
-
 // Returns the innermost branch around each use of each placeholder. None stands for the whole
 // message.
 fn places_in(parsed: Message) -> Map<Placeholder, Set<Branch?>> {
@@ -448,42 +320,4 @@ fn places_in(parsed: Message) -> Map<Placeholder, Set<Branch?>> {
   }
 
   places
-}
-
-// For each of a message's choices, the label that it takes, or none where that isn't known, and
-// whether a reader may come to it.
-data Route { taken: List<Label?> = [], is_reached: List<Bool> = [] }
-
-fn route_for(parsed: Message, values: [Value], language: Language) -> Route {
-  var route = Route {}
-
-  // A choice is listed before those inside it.
-  for choice in parsed.choices {
-    route.is_reached.push(route.may_reach(choice.within.last()))
-    route.taken.push(label_taken(choice, values, language))
-  }
-
-  route
-}
-
-fn Route.may_take(self, branch: Branch) -> Bool {
-  @taken[branch.choice] is not some(label) or label == branch.label
-}
-
-fn Route.may_reach(self, place: Branch?) -> Bool {
-  place is not some(branch) or (@is_reached[branch.choice] and @may_take(branch))
-}
-
-// Returns none if the values don't decide this choice.
-fn label_taken(choice: Choice, values: [Value], language: Language) -> Label? {
-  // Inside `other` or a wide form, a second choice of the same name may say more.
-  value =
-    try values.min_by(it => (not it.decides(choice), it.label == other_label, it.is_wide(language)))
-  if not value.decides(choice) { return none }
-  if choice.labels.has(value.label) { return value.label }
-  count = value.exact_count() else return other_label
-  form = small_form_for(choice, count) else return other_label
-  is_known = form is :one or language.wide_forms.has(form)
-  label = Label.named(form.name)
-  if is_known and choice.labels.has(label) { label } else { other_label }
 }
