@@ -23,10 +23,9 @@ pub fn Value.is_wide(self, language: Language) -> Bool {
   @is_count and language.wide_forms.any(form => @label.is_named(form.name))
 }
 
-// A branch for just one count may give it in words, as in "ein Tag".
-pub fn Value.may_spell_out(self, argument: Str, language: Language) -> Bool {
+// Returns whether an answer's branch is for just one count.
+pub fn Value.is_single_count(self, language: Language) -> Bool {
   @is_count
-    and argument == @name
     and (small_forms.any(form => @label.is_named(form.name)) or @label is :exact(_))
     and not @is_wide(language)
 }

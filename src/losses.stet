@@ -5,8 +5,8 @@
 // markup.tests compare it with what real readers see.
 import ./branching { has_readers, narrow, route_for, Value, value_in, values_in }
 import ./language { Language }
-import ./message { Branch, Label, Message, Occurrence, Placeholder }
-import ./problem { Problem }
+import ./message { Branch, Label, Message }
+import ./problem { Content, Problem }
 
 // A branch that's there but blank is as good as missing. But a choice with a blank one in the
 // source may be a word's ending, and languages differ in which forms have one.
@@ -29,59 +29,67 @@ fn excuses_blank(wanted: Value, given: Value, language: Language) -> Bool {
 // to them.
 pub fn branch_problems(source: Message, answer: Message, language: Language) -> List<Problem> {
   // The first search can name the answer's branch that's at fault, but the second finds more.
-  found =
-    lost_from_branches(with_cases(source, all_together), with_cases(answer, all_together), language)
-  if not found.is_empty() { return found }
-  lost_to_some(with_cases(source, one_by_one), with_cases(answer, one_by_one), language)
+  found = lost_from_branches(source, answer, language)
+  if found.is_empty() { lost_to_some(source, answer, language) } else { found }
 }
 
-// Gives each select further placeholders that name its cases, so that a select with other cases
-// can't stand in for it.
-fn with_cases(take parsed: Message, group: fn([Text]) -> List<Text>) -> Message {
+data Use { content: Content, within: [Branch] }
+
+// Returns each use of a placeholder, and then each group of a select's cases, so that a select with
+// other cases can't stand in for it.
+fn uses_in(parsed: Message, group: fn([Text]) -> List<Text>) -> List<Use> {
+  var found = List<Use>()
+  for it in parsed.occurrences {
+    found.push(Use { content: :placeholder(it.placeholder), within: it.within })
+  }
+
   for choice in parsed.choices {
     if choice.is_plural { continue }
-    for cases in group(choice.labels.map(label => "{label}")) {
-      placeholder = Placeholder { name: choice.name, format: "select, {cases}" }
-      parsed.occurrences.push(Occurrence { placeholder, within: choice.within })
+    for labels in group(choice.labels.map(label => "{label}")) {
+      found.push(Use { content: :cases(choice.name, labels), within: choice.within })
     }
   }
 
-  parsed
+  found
 }
 
 fn all_together(labels: [Text]) -> List<Text> { [labels.sorted().join(" ")] }
 
 fn one_by_one(labels: [Text]) -> List<Text> { labels.filter(label => label != "other") }
 
-// Returns the innermost branch around each use of each placeholder. None stands for the whole
-// message.
-fn places_in(parsed: Message) -> Map<Placeholder, Set<Branch?>> {
-  var places = Map<Placeholder, Set<Branch?>>()
-  for occurrence in parsed.occurrences {
-    places.get_or_insert(occurrence.placeholder, Set()).add(occurrence.within.last())
+// Returns the innermost branch around each use. None stands for the whole message.
+fn places_of(found: [Use]) -> Map<Content, Set<Branch?>> {
+  var places = Map<Content, Set<Branch?>>()
+  for it in found {
+    places.get_or_insert(it.content, Set()).add(it.within.last())
   }
 
   places
 }
 
+// A branch for just one count may give it in words, as in "ein Tag".
+fn may_spell_out(value: Value, content: Content, language: Language) -> Bool {
+  content.is_of(value.name) and value.is_single_count(language)
+}
+
 // Reports each of the answer's branches whose readers never see something that the source has for
 // them.
 fn lost_from_branches(source: Message, answer: Message, language: Language) -> List<Problem> {
-  places = places_in(answer)
+  (in_source, places) = (uses_in(source, all_together), places_of(uses_in(answer, all_together)))
   var found = List<Problem>()
   for index, choice in answer.choices {
     for label in choice.labels {
       values = values_in(answer, (copy choice.within) + [Branch { choice: index, label }])
       wanted = route_for(source, values.map(it => it.as_other(language)), language)
       given = route_for(answer, values, language)
-      lost = source.occurrences.first_where(it => {
+      lost = in_source.first_where(it => {
         wanted.may_reach(it.within.last())
-          and places.get(it.placeholder)?.any(place => given.may_reach(place)) != true
-          and not values.any(value => value.may_spell_out(it.placeholder.name, language))
+          and places.get(it.content)?.any(place => given.may_reach(place)) != true
+          and not values.any(value => may_spell_out(value, it.content, language))
       })
 
       if lost is some(it) {
-        found.push_unique(:missing_in_branch(choice.name, label, it.placeholder))
+        found.push_unique(:missing_in_branch(choice.name, label, it.content))
       }
     }
   }
@@ -96,9 +104,9 @@ fn lost_to_some(source: Message, answer: Message, language: Language) -> List<Pr
     if it.is_plural { copy it.labels } else { narrow(it.labels, it, answer, it.within, language) }
   })
 
-  places = places_in(answer)
+  (in_source, places) = (uses_in(source, one_by_one), places_of(uses_in(answer, one_by_one)))
   var found = List<Problem>()
-  for _, neighbors in source.occurrences.group_by(it => it.within.last()) {
+  for _, neighbors in in_source.group_by(it => it.within.last()) {
     within = neighbors[0].within
     if not has_readers(source, within, language) { continue }
 
@@ -107,10 +115,10 @@ fn lost_to_some(source: Message, answer: Message, language: Language) -> List<Pr
       at => narrow(possible[at], answer.choices[at], source, within, language),
     )
     branch = within.last().map(it => (copy source.choices[it.choice].name, copy it.label))
-    for placeholder in Set.of(neighbors.map(it => it.placeholder)) {
-      showing = copy (places.get(placeholder) else Set())
-      if not is_always_shown(answer, labels, placeholder, showing, language) {
-        found.push_unique(:missing_for_some(placeholder, branch))
+    for content in Set.of(neighbors.map(it => it.content)) {
+      showing = copy (places.get(content) else Set())
+      if not is_always_shown(answer, labels, content, showing, language) {
+        found.push_unique(:missing_for_some(content, branch))
       }
     }
   }
@@ -118,12 +126,12 @@ fn lost_to_some(source: Message, answer: Message, language: Language) -> List<Pr
   found
 }
 
-// Returns whether every reader sees a placeholder, or a branch that may spell it out. `labels` has
+// Returns whether every reader sees the content, or a branch that may spell it out. `labels` has
 // those that each choice may take, and `showing` has the places that show it to all their readers.
 fn is_always_shown(
   parsed: Message,
   labels: [List<Label>],
-  placeholder: Placeholder,
+  content: Content,
   take showing: Set<Branch?>,
   language: Language,
 ) -> Bool {
@@ -131,7 +139,7 @@ fn is_always_shown(
   for index, choice in reverse parsed.choices {
     is_shown = labels[index].all(label => {
       showing.has(Branch { choice: index, label })
-        or value_in(choice, label).may_spell_out(placeholder.name, language)
+        or may_spell_out(value_in(choice, label), content, language)
     })
 
     if is_shown { showing.add(choice.within.last()) }

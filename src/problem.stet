@@ -3,6 +3,23 @@ import ./hazards { Hazard }
 import ./language { PluralForm }
 import ./message { Label, Placeholder }
 
+// What a reader may lose: a placeholder, or some of a select's cases, with spaces between them.
+pub type Content = placeholder(Placeholder) | cases(name: Text, labels: Text)
+
+pub fn Content.is_of(self, argument: Str) -> Bool {
+  match self {
+    :placeholder(it) => it.name == argument
+    :cases(name, _) => name == argument
+  }
+}
+
+fn Content.spelling(self) -> Text {
+  match self {
+    :placeholder(it) => it.spelling()
+    :cases(name, labels) => "\{{name}, select, {labels}}"
+  }
+}
+
 // Each `name` is that of a plural or a select.
 pub type Problem =
   | missing_placeholder(Placeholder)
@@ -14,9 +31,9 @@ pub type Problem =
   | missing_case(name: Text, label: Label)
   | extra_case(name: Text, label: Label)
   | blank_branch(name: Text, label: Label)
-  | missing_in_branch(name: Text, label: Label, placeholder: Placeholder)
+  | missing_in_branch(name: Text, label: Label, lost: Content)
   // `source_branch` is the name and the label of the innermost one that shows it, if there is one.
-  | missing_for_some(placeholder: Placeholder, source_branch: (Text, Label)?)
+  | missing_for_some(lost: Content, source_branch: (Text, Label)?)
 
 pub fn Problem.code(self) -> Str {
   match self {
@@ -46,11 +63,11 @@ pub fn Problem.explanation(self) -> Text {
     :missing_case(name, label) => "the select of \{{name}} needs the branch {label}"
     :extra_case(name, label) => "the source's select of \{{name}} has no branch {label}"
     :blank_branch(name, label) => "the branch {label} of \{{name}} is blank"
-    :missing_in_branch(name, label, placeholder) =>
-      "{placeholder.spelling()} is missing from the branch {label} of \{{name}}"
-    :missing_for_some(placeholder, none) => "{placeholder.spelling()} is missing for some readers"
-    :missing_for_some(placeholder, some((name, label))) =>
-      "{placeholder.spelling()} is missing for some who see it in the source's branch {label} of "
+    :missing_in_branch(name, label, lost) =>
+      "{lost.spelling()} is missing from the branch {label} of \{{name}}"
+    :missing_for_some(lost, none) => "{lost.spelling()} is missing for some readers"
+    :missing_for_some(lost, some((name, label))) =>
+      "{lost.spelling()} is missing for some who see it in the source's branch {label} of "
         + "\{{name}}"
   }
 }
