@@ -4,7 +4,8 @@
 import ./branching
 import ./language { Language, PluralForm }
 import ./losses
-import ./message { Choice, Label, Message, other_label, Placeholder }
+import ./message { Choice, Label, Message, other_label }
+import ./placeholder { Placeholder }
 import ./problem { Problem }
 
 pub spec fn has_same_placeholders(source: Message, answer: Message) -> Bool {

@@ -9,25 +9,7 @@ import unicode
 import ./hazards { Hazard }
 import ./language { PluralForm }
 import ./texts { is_blank }
-
-// `format` is what follows the name, such as "number, percent" or "plural", and is empty for a
-// plain {name}. The # in a plural is a placeholder too, with the plural's name and the format "#",
-// or "#, offset:1" if it has an offset. So is a tag, whose name is all of it, from < to >, and
-// whose format is what `tag_format` gives.
-pub data Placeholder { name: Text, format: Text = "" }
-
-pub fn Placeholder.is_tag(self) -> Bool { @name.starts_with("<") }
-
-// Unlike its spelling, this tells apart two tags that are written alike but shown differently.
-pub fn Placeholder.description(self) -> Text {
-  if @is_tag() and @format != "" { "{@name} {@format}" } else { @spelling() }
-}
-
-pub fn Placeholder.spelling(self) -> Text {
-  if @is_tag() { return @name }
-  if @format.strip_prefix("#") is some(offset) { return "the # of \{{@name}{offset}}" }
-  if @format == "" { "\{{@name}}" } else { "\{{@name}, {@format}}" }
-}
+import ./placeholder { Count, MarkupTag, Placeholder, ValueType }
 
 // A plural's =N, or else the name of a plural form or of a select's case. A count that's written
 // fits in a u64, but the check of an answer also works out some from an offset.
@@ -82,7 +64,6 @@ pub data Message {
 const spaces = ascii_set(" \t\r\n")
 const name_bytes = ascii_set_where(byte => byte.is_letter() or byte.is_digit() or byte == '_')
 const braces = ascii_set("\{}")
-const value_types: List<Text> = ["number", "date", "time", "spellout", "ordinal", "duration"]
 const max_nesting = 8
 
 // The most placeholders in a message, not counting its tags, and the most branches. Checking an
@@ -101,7 +82,7 @@ pub fn parse_despite_flaws(text: Str) -> Message fails scan.ParseError {
   message.read_parts(edit input, [])
   if not input.is_at_end() { fail input.error("this } has no \{ before it") }
   message.prose.retain(run => not run.is_empty())
-  placeholder_count = message.occurrences.count(it => not it.placeholder.is_tag())
+  placeholder_count = message.occurrences.count(it => it.placeholder is not :tag(_))
   if max(placeholder_count, message.choices.sum(choice => choice.labels.size)) > max_parts {
     fail input.error("a message may have {max_parts} placeholders and {max_parts} branches at most")
   }
@@ -126,8 +107,8 @@ fn Message.note_flaw(edit self, input: Scanner, why: Str) {
 // Where the parser is in one branch's text, or in the text outside all of them.
 data Place {
   within: List<Branch>,
-  count: Placeholder? = none,  // what a # stands for
-  quotation: Size? = none,     // the offset of the ' that began one, until it ends
+  count: Count? = none,     // what a # stands for
+  quotation: Size? = none,  // the offset of the ' that began one, until it ends
   tag: OpenTag? = none,
 }
 
@@ -156,7 +137,7 @@ fn Message.read_parts(edit self, edit input: Scanner, within: [Branch]) {
   // As in ICU, # is the count only directly inside a plural, and not in a select inside one.
   if within.last() is some(branch) and @choices[branch.choice].is_plural {
     plural = @choices[branch.choice]
-    place.count = Placeholder { name: plural.name, format: with_offset("#", plural.offset) }
+    place.count = Count { name: plural.name, offset: plural.offset }
   }
 
   @prose.push("")
@@ -177,8 +158,8 @@ fn Message.read_parts(edit self, edit input: Scanner, within: [Branch]) {
     if input.eat("\{") {
       // allow(may-not-terminate): each level adds to `within`, which is limited to `max_nesting`.
       @read_argument(edit input, within)
-    } else if place.count is some(placeholder) and input.eat("#") {
-      @occurrences.push(Occurrence { placeholder, within })
+    } else if place.count is some(count) and input.eat("#") {
+      @occurrences.push(Occurrence { placeholder: :hash(count), within })
       @shown.add("0")
       place.note_hash()
     } else {
@@ -238,26 +219,29 @@ fn Message.read_argument(edit self, edit input: Scanner, within: [Branch]) {
   }
 
   kind = if input.eat_token(",") { read_name(edit input, "a type") } else { "" }
-  is_choice = kind is "plural" | "select"
-  var format = copy kind, offset: u64 = 0, style: Text? = none
-  if is_choice {
+  if kind is "plural" | "select" {
     input.expect_token(",")
-    if kind == "plural" and input.eat_token("offset:") {
-      offset = read_number(edit input)
-      format = with_offset(kind, offset)
+    is_plural = kind == "plural"
+    offset = if is_plural and input.eat_token("offset:") { read_number(edit input) } else { 0 }
+    placeholder: Placeholder = if is_plural {
+      :plural(Count { name, offset })
+    } else {
+      :select(name)
     }
-  } else if value_types.has(kind) {
-    if input.eat_token(",") { style = read_style(edit input) }
-  } else if kind != "" {
-    fail input.error("the type {kind} isn't supported")
-  }
 
-  if style is some(written) { format.add(", {written}") }
-  @occurrences.push(Occurrence { placeholder: Placeholder { name, format }, within })
-  if is_choice {
-    @read_branches(edit input, Choice { name, is_plural: kind == "plural", offset, within })
+    @occurrences.push(Occurrence { placeholder, within })
+    @read_branches(edit input, Choice { name, is_plural, offset, within })
   } else {
+    known = ValueType.from_name(kind)
+    if known is none and kind != "" { fail input.error("the type {kind} isn't supported") }
+    style: Text? = if known is not none and input.eat_token(",") {
+      read_style(edit input)
+    } else {
+      none
+    }
+
     @shown.add(style.map(written => unquoted(written)) else "0")
+    @occurrences.push(Occurrence { placeholder: :value(name, known, style), within })
   }
 
   input.expect_token("}")
@@ -272,10 +256,6 @@ fn unquoted(style: Str) -> Text {
 fn is_bad_position(name: Str) -> Bool {
   name.bytes.all(byte => byte.is_digit())
     and not (name.to_int() is some(position) and position <= 32_767 and name == "{position}")
-}
-
-fn with_offset(format: Str, offset: u64) -> Text {
-  if offset == 0 { format } else { "{format}, offset:{offset}" }
 }
 
 // Reads the branches of a choice that has no labels yet, and adds it.
@@ -366,23 +346,17 @@ fn may_follow_less_than(char: Char) -> Bool {
 // Adds the tag, ahead of any placeholders inside it, and takes its words back out of the prose.
 fn Message.close_tag(edit self, text: Str, end: Size, edit place: Place) {
   opened = place.tag.take() else return
-  name = text[opened.start..end]
-  placeholder = Placeholder { name, format: tag_format(name, opened, place.count) }
+  written = text[opened.start..end]
+  placeholder = Placeholder.tag(MarkupTag {
+    written,
+    is_quoted: opened.is_quoted and written.bytes.any(byte => byte is '{' | '}' | '#' | '\''),
+    count: if opened.has_hash { place.count } else { none },
+  })
+
   @occurrences.insert(opened.occurrence_count, Occurrence { placeholder, within: place.within })
   @prose.truncate(opened.run_count)
   @prose[opened.run_count - 1].truncate(opened.run_size)
   @prose.push("")
-}
-
-// Says where a tag is, if that changes what it shows. In a plural, <a href="#top"> links to 5top.
-fn tag_format(tag: Str, opened: OpenTag, count: Placeholder?) -> Text {
-  var places = List<Text>()
-  if opened.is_quoted and tag.bytes.any(byte => byte is '{' | '}' | '#' | '\'') {
-    places.push("in a quotation")
-  }
-
-  if opened.has_hash and count is some(it) { places.push("with {it.spelling()}") }
-  places.join(" ")
 }
 
 // A tag can't hold another <, or the start or end of a branch.

@@ -211,8 +211,8 @@ test "each type is known, with or without a style" {
 
 test "an offset and an exact count keep their numbers" (offset: u64, exact: u64) {
   parsed = parse("\{n, plural, offset:{offset} ={exact} \{a} other \{b}}")
-  expect parsed.occurrences[0].placeholder.format
-    == if offset == 0 { "plural" } else { "plural, offset:{offset}" }
+  expect parsed.occurrences[0].placeholder.spelling()
+    == if offset == 0 { `{n, plural}` } else { "\{n, plural, offset:{offset}}" }
   expect parsed.choices[0].labels == [:exact(exact), :named("other")]
 }
 
@@ -299,7 +299,8 @@ fn Writer.value(edit self, within: [Branch]) {
 
   @token("}")
   @expected.shown.add(format.get(1)?.replace("'", "") else "0")
-  placeholder = Placeholder { name, format: format.join(", ") }
+  kind = ValueType.all.first_where(it => format.first() == it.name)
+  placeholder = Placeholder.value(name, kind, format.get(1))
   @expected.occurrences.push(Occurrence { placeholder, within })
 }
 
@@ -311,19 +312,18 @@ fn Writer.tag(edit self, within: [Branch]) {
   if @rng.below(2) == 0 { @value(within) }
   ending = @pick([">", " />"])
   @write(ending, shown: ending)
-  placeholder = Placeholder { name: @text[start..] }
+  placeholder = Placeholder.tag(MarkupTag { written: @text[start..] })
   @expected.occurrences.insert(at, Occurrence { placeholder, within })
 }
 
 fn Writer.choice(edit self, within: [Branch], is_plural: Bool) {
   name = @open()
-  var format = if is_plural { "plural" } else { "select" }
-  for token in [",", format, ","] { @token(token) }
+  kind = if is_plural { "plural" } else { "select" }
+  for token in [",", kind, ","] { @token(token) }
   var offset: u64 = 0
   if is_plural and @rng.below(2) == 0 {
     offset = u64(@rng.below(13))
     @token("offset:{offset} ")
-    if offset > 0 { format.add(", offset:{offset}") }
   }
 
   forms: List<Text> = ["zero", "one", "two", "few", "many", "=0", "=1", "=12"]
@@ -337,9 +337,10 @@ fn Writer.choice(edit self, within: [Branch], is_plural: Bool) {
   })
 
   choice = @expected.choices.size
-  @expected.occurrences.push(Occurrence { placeholder: Placeholder { name, format }, within })
+  count = Count { name, offset }
+  placeholder: Placeholder = if is_plural { :plural(count) } else { :select(name) }
+  @expected.occurrences.push(Occurrence { placeholder, within })
   @expected.choices.push(Choice { name, is_plural, offset, within, labels })
-  count = Placeholder { name, format: format.replace("plural", "#") }
   for at, label in labels {
     @token(written[at])
     @token("\{")
@@ -347,7 +348,7 @@ fn Writer.choice(edit self, within: [Branch], is_plural: Bool) {
     if @rng.below(5) == 0 {
       @prose(is_in_plural: is_plural)
     } else {
-      @parts(within + [branch], if is_plural { count } else { none })
+      @parts(within + [branch], if is_plural { :hash(count) } else { none })
     }
 
     if @text[start..].is_blank() { @expected.blank_branches.push(branch) }
@@ -378,8 +379,9 @@ test "if a damaged message is still parsed, each of its braces is accounted for"
   }
 
   expect parse(text).choices == parsed.choices
-  expect parse(text).occurrences.count(it => not it.placeholder.is_tag()) == parsed.occurrences.size
-  pairs = parsed.occurrences.count(it => not it.placeholder.format.starts_with("#"))
+  expect parse(text).occurrences.count(it => it.placeholder is not :tag(_))
+    == parsed.occurrences.size
+  pairs = parsed.occurrences.count(it => it.placeholder is not :hash(_))
     + parsed.choices.sum(choice => choice.labels.size)
   for brace in [`{`, `}`] {
     expect text.count(brace) == pairs + parsed.prose.sum(run => run.count(brace))

@@ -1,14 +1,15 @@
 // What can be wrong with an answer, and how a translator is told of it.
 import ./hazards { Hazard }
 import ./language { PluralForm }
-import ./message { Label, Placeholder }
+import ./message { Label }
+import ./placeholder { Placeholder }
 
 // What a reader may lose: a placeholder, or some of a select's cases, with spaces between them.
 pub type Content = placeholder(Placeholder) | cases(name: Text, labels: Text)
 
 pub fn Content.is_of(self, argument: Str) -> Bool {
   match self {
-    :placeholder(it) => it.name == argument
+    :placeholder(it) => it.is_of(argument)
     :cases(name, _) => name == argument
   }
 }
