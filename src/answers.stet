@@ -16,6 +16,7 @@ import ./problem { Problem }
 import ./queue
 import ./refusal { Mistake }
 import ./state { database, Draft, Job, Name, Term }
+import ./syntax
 import ./texts { Context, SavedSourceText, SentAnswerText, SentReason }
 import ./translation { Rejected }
 
@@ -92,7 +93,7 @@ fn as_mistake(problem: Problem) -> Mistake {
 
 // A stray quotation can swallow the end of a branch, and the parser then blames something else.
 fn syntax_mistakes(source: Source, text: Str, failure: scan.ParseError) -> List<Mistake> {
-  stray = checking.quotation_problems(message.quotations_in(text), source.parsed().quotations)
+  stray = checking.quotation_problems(syntax.quotations_in(text), source.parsed().quotations)
   [Mistake { code: "syntax", message: "{failure}" }] + stray.map(as_mistake)
 }
 

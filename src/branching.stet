@@ -2,8 +2,9 @@
 // reader is anyone who's shown the message, with some value for each of its arguments.
 //
 // Nothing here is proved. readers.tests and counts.tests compare it with what real readers see.
+import ./label { Label, other_label }
 import ./language { Language, PluralForm, small_forms }
-import ./message { Branch, Choice, Label, Message, other_label }
+import ./message { Branch, Choice, Message }
 
 // What's known of an argument's value inside a branch with this label. Inside the `one` of
 // {n, plural, offset:1 …}, n is a count that takes `one` once 1 is taken from it.

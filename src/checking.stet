@@ -2,9 +2,10 @@
 // a whole, and their claims are proved. The proofs stop at the calls to `branching` and `losses`,
 // which ask what each reader sees, and are only tested.
 import ./branching
+import ./label { Label, other_label }
 import ./language { Language, PluralForm }
 import ./losses
-import ./message { Choice, Label, Message, other_label }
+import ./message { Choice, Message }
 import ./placeholder { Placeholder }
 import ./problem { Problem }
 

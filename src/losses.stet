@@ -4,8 +4,9 @@
 // Nothing here is proved. checking.tests has examples, and readers.tests, counts.tests and
 // markup.tests compare it with what real readers see.
 import ./branching { has_readers, narrow, route_for, Value, value_in, values_in }
+import ./label { Label }
 import ./language { Language }
-import ./message { Branch, Label, Message }
+import ./message { Branch, Message }
 import ./problem { Content, Problem }
 
 // A branch that's there but blank is as good as missing. But a choice with a blank one in the

@@ -1,4 +1,7 @@
 import random { Rng }
+import ./placeholder { ValueType }
+
+fn as_shown(text: Str) -> Text { syntax.shown(text, syntax.parse(text).parts) }
 
 fn placeholders(text: Str) -> List<Text> {
   parse(text).occurrences.map(occurrence => occurrence.placeholder.spelling())
@@ -38,8 +41,8 @@ test "a # in a select is text, even inside a plural" {
 
 test "apostrophes quote as they do in ICU" {
   expect parse("It's l''eau, '#1'").prose == ["It's l'eau, '#1'"]
-  expect parse(`'{it''s}' '}'`)
-    == Message { prose: [`{it's} }`], quotations: [`{it''s}`, `}`], shown: `{it's} }` }
+  expect parse(`'{it''s}' '}'`) == Message { prose: [`{it's} }`], quotations: [`{it''s}`, `}`] }
+  expect as_shown(`'{it''s}' '}'`) == `{it's} }`
   expect parse(`{n, plural, other {'#'1}}`).prose == ["#1"]
   expect placeholders(`l''{name}`) == [`{name}`]
   expect placeholders(`l'{name} d'or`) == []
@@ -217,7 +220,7 @@ test "an offset and an exact count keep their numbers" (offset: u64, exact: u64)
 }
 
 // Writes a random message, and keeps the Message that it stands for. It calls none of the parser.
-data Writer { rng: Rng, text: Text = "", expected: Message = Message {} }
+data Writer { rng: Rng, text: Text = "", shown: Text = "", expected: Message = Message {} }
 
 fn Writer.pick(edit self, options: [Text]) -> Text { options[@rng.below(options.size)] }
 
@@ -229,7 +232,7 @@ fn Writer.token(edit self, token: Str) {
 
 fn Writer.write(edit self, written: Str, shown: Str) {
   @text.add(written)
-  @expected.shown.add(shown)
+  @shown.add(shown)
 }
 
 fn Writer.parts(edit self, within: [Branch], count: Placeholder?) {
@@ -298,7 +301,7 @@ fn Writer.value(edit self, within: [Branch]) {
   }
 
   @token("}")
-  @expected.shown.add(format.get(1)?.replace("'", "") else "0")
+  @shown.add(format.get(1)?.replace("'", "") else "0")
   kind = ValueType.all.first_where(it => format.first() == it.name)
   placeholder = Placeholder.value(name, kind, format.get(1))
   @expected.occurrences.push(Occurrence { placeholder, within })
@@ -362,6 +365,7 @@ test "a written message is parsed into just what it was written from" (seed: u64
   var writer = Writer { rng: random.new(seed) }
   writer.parts([], none)
   expect parse(writer.text) == writer.expected
+  expect as_shown(writer.text) == writer.shown
 }
 
 test "if a damaged message is still parsed, each of its braces is accounted for" (seed: u64) {

@@ -1,7 +1,7 @@
 // What can be wrong with an answer, and how a translator is told of it.
 import ./hazards { Hazard }
+import ./label { Label }
 import ./language { PluralForm }
-import ./message { Label }
 import ./placeholder { Placeholder }
 
 // What a reader may lose: a placeholder, or some of a select's cases, with spaces between them.
