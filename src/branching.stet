@@ -143,33 +143,49 @@ fn labels_for_count(plural: Choice, count: u64, forms: [PluralForm]) -> List<Lab
   plural.labels.filter(label => label is :named(_))
 }
 
+// Returns those of a choice's `labels` that it may take, for the readers who take `label` in
+// `outer`, which has the same name.
+fn narrow_by(
+  labels: [Label],
+  choice: Choice,
+  outer: Choice,
+  label: Label,
+  language: Language,
+) -> List<Label> {
+  if choice.is_plural and value_in(outer, label).only_count(language) is some(count) {
+    taken = labels_for_count(choice, count, language.plural_forms)
+    both = labels.filter(it => taken.has(it))
+    return if both.is_empty() { taken } else { both }
+  }
+
+  kept = if not outer.is_plural and label != other_label {
+    labels.filter(it => it == label)
+  } else {
+    labels.filter(it => {
+      value = value_in(choice, it).as_other(language)
+      label_taken(outer, [value], language) is not some(taken) or taken == label
+    })
+  }
+
+  if kept.is_empty() { [other_label] } else { kept }
+}
+
 // Returns those of a choice's `labels` that it may take, for the readers who are `within` these
 // branches of `parsed`. The choice may belong to another message.
 pub fn narrow(
-  take labels: List<Label>,
+  labels: [Label],
   choice: Choice,
   parsed: Message,
   within: [Branch],
   language: Language,
 ) -> List<Label> {
+  var narrowed: List<Label>? = none  // so that a long list isn't copied just to be cut down
   for branch in within {
     outer = parsed.choices[branch.choice]
     if outer.name != choice.name { continue }
-    if choice.is_plural and value_in(outer, branch.label).only_count(language) is some(count) {
-      taken = labels_for_count(choice, count, language.plural_forms)
-      labels.retain(label => taken.has(label))
-      if labels.is_empty() { labels = taken }
-    } else if not outer.is_plural and branch.label != other_label {
-      labels.retain(label => label == branch.label)
-    } else {
-      labels.retain(label => {
-        value = value_in(choice, label).as_other(language)
-        label_taken(outer, [value], language) is not some(taken) or taken == branch.label
-      })
-    }
-
-    if labels.is_empty() { labels.push(other_label) }
+    left = if narrowed is some(it) { it[..] } else { labels }
+    narrowed = narrow_by(left, choice, outer, branch.label, language)
   }
 
-  labels
+  narrowed else labels
 }

@@ -29,6 +29,8 @@ fn excuses_blank(wanted: Value, given: Value, language: Language) -> Bool {
 // A reader sees just one branch of each choice, so a placeholder that's only in the others is lost
 // to them.
 pub fn branch_problems(source: Message, answer: Message, language: Language) -> List<Problem> {
+  if source.choices.is_empty() and answer.choices.is_empty() { return [] }
+
   // The first search can name the answer's branch that's at fault, but the second finds more.
   found = lost_from_branches(source, answer, language)
   if found.is_empty() { lost_to_some(source, answer, language) } else { found }
@@ -73,24 +75,34 @@ fn may_spell_out(value: Value, content: Content, language: Language) -> Bool {
   content.is_of(value.name) and value.is_single_count(language)
 }
 
+// A use in the source, and the places where the answer has the same content.
+data Sought { use: read Use, places: read Set<Branch?>? }
+
 // Reports each of the answer's branches whose readers never see something that the source has for
 // them.
 fn lost_from_branches(source: Message, answer: Message, language: Language) -> List<Problem> {
   (in_source, places) = (uses_in(source, all_together), places_of(uses_in(answer, all_together)))
+
+  // Each use is looked up once, and not for every branch.
+  var sought = List<Sought>()
+  for it in in_source {
+    sought.push(Sought { use: it, places: places.get(it.content) })
+  }
+
   var found = List<Problem>()
   for index, choice in answer.choices {
     for label in choice.labels {
       values = values_in(answer, (copy choice.within) + [Branch { choice: index, label }])
       wanted = route_for(source, values.map(it => it.as_other(language)), language)
       given = route_for(answer, values, language)
-      lost = in_source.first_where(it => {
-        wanted.may_reach(it.within.last())
-          and places.get(it.content)?.any(place => given.may_reach(place)) != true
-          and not values.any(value => may_spell_out(value, it.content, language))
+      lost = sought.first_where(it => {
+        wanted.may_reach(it.use.within.last())
+          and it.places?.any(place => given.may_reach(place)) != true
+          and not values.any(value => may_spell_out(value, it.use.content, language))
       })
 
       if lost is some(it) {
-        found.push_unique(:missing_in_branch(choice.name, label, it.content))
+        found.push_unique(:missing_in_branch(choice.name, label, it.use.content))
       }
     }
   }

@@ -27,6 +27,12 @@ pub data Tree {
 const spaces = ascii_set(" \t\r\n")
 const name_bytes = ascii_set_where(byte => byte.is_letter() or byte.is_digit() or byte == '_')
 const braces = ascii_set("\{}")
+
+// What ends a run of literal text in a quotation, directly in a plural, and anywhere else.
+const quoted_stops = ascii_set("'<>")
+const plural_stops = ascii_set("'<>\{}#")
+const plain_stops = ascii_set("'<>\{}")
+
 const max_nesting = 8
 
 // The most placeholders in a message, not counting its tags, and the most branches. Checking an
@@ -93,10 +99,8 @@ fn Parser.read_literal(edit self, edit parts: List<Part>, has_count: Bool) {
   var quotation: Size? = none  // the offset of the ' that began one, until it ends
   loop {
     is_quoted = quotation is not none
-    literal = @input.eat_chars_while(char => {
-      char is not '\'' | '<' | '>' and (is_quoted or not is_syntax(char, has_count))
-    })
-
+    stops = if is_quoted { quoted_stops } else if has_count { plural_stops } else { plain_stops }
+    literal = @input.eat_until_one_of(stops)
     if not literal.is_empty() { parts.push(:literal(literal)) }
 
     at = @input.offset()
