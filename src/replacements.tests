@@ -3,8 +3,8 @@ import tasks
 import server/scenarios { Reply, TestClient, anonymous, kill, start }
 import ./main {
   add_term, claim_job, french_form, home_form, join_team, join_translators, log_in, report,
-  send_answer, send_replacement, set_language, Settings, submit_texts, tax_form, translate,
-  with_many, with_server,
+  send_answer, send_replacement, send_retraction, set_language, Settings, submit_texts, tax_form,
+  translate, with_many, with_server,
 }
 
 with scenarios
@@ -248,6 +248,26 @@ test "a translation that lacks a new form gets the new name, and still waits to 
     set_language("fr", Settings {})
     expect ann.get(french_form).text_at("messages.k0")
       == `{n, plural, one {#} other {# de France Travail}}`
+  })
+}
+
+test "a translation that's older than a wide form may have its words changed, but no more" {
+  with_server(() => {
+    offers = `{n, plural, one {# offer} other {# offers}}`
+    offres = `{n, plural, one {une offre} other {# offres}}`
+    (ann, tim) = serve([(offers, offres)])
+    set_language("fr", Settings { wide_forms: ["one"] })
+
+    (admin, annonces) = (log_in("admin"), offres.replace("offre", "annonce"))
+    expect send_replacement(admin, "offre", "annonce").int_at("replaced") == 1
+    expect send_replacement(admin, "une", "#").int_at("skipped.size") == 1
+    expect send_replacement(admin, "# ", "des ").int_at("skipped.size") == 1
+    expect ann.get(french_form).text_at("messages.k0") == annonces
+
+    // As an answer, that text is now refused.
+    expect send_retraction(admin, offers).status() == 204
+    refused = send_answer(tim, claim_job(tim).text_at("id"), annonces)
+    expect refused.text_at("problems.0.code") == "missing_in_branch"
   })
 }
 

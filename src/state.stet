@@ -237,19 +237,19 @@ pub State is saved_state.Stored {
 
     tx.guard_rule("a team's quota", within_quota, message: "A team may have 1,000 catalogs.")
 
-    fair_edits = jobs.all_changes(before.jobs, (_, old_job, new_job) => {
+    fair_jobs = jobs.all_changes(before.jobs, (_, old_job, new_job) => {
       new_job is not some(job)
-        or is_fair_edit(old_job, job, tx.user_id, own_rights, is_admin, tx.now)
+        or is_fair_job_change(old_job, job, tx.user_id, own_rights, is_admin, tx.now)
     })
 
-    kept_fair_edits =
-      tx.keeps_rule("a job keeps its source, and has one translator at a time", fair_edits)
-    proved require kept_fair_edits
+    kept_fair_jobs =
+      tx.keeps_rule("a job keeps its source, and has one translator at a time", fair_jobs)
+    proved require kept_fair_jobs
 
     only_answers = translations.all_changes(before.translations, ((language, source), _, row) => {
       row is not some(saved)
         or before.is_answer_to_own_job(language, source, saved, tx.user_id)
-        or (is_admin and before.is_safe_edit(language, source, saved))
+        or (is_admin and before.changes_only_words(language, source, saved))
     })
 
     kept_only_answers = tx.keeps_rule(
@@ -310,8 +310,9 @@ fn State.is_answer_to_own_job(
   })
 }
 
-// As there, `with_text` is asked again.
-fn State.is_safe_edit(self, language: Str, source: Source, saved: Translation) -> Bool {
+// Returns whether `saved` is the stored translation with only its words changed. `with_text` is
+// asked again, since a Translation could have been made from another one.
+fn State.changes_only_words(self, language: Str, source: Source, saved: Translation) -> Bool {
   was = @translations.get((language, source)) else return false
   was.with_text(saved.text, source) == saved
 }
@@ -339,7 +340,9 @@ fn is_fair_draft(before: Job?, draft: Draft?, member_id: Str) -> Bool {
     or (was.is_held_by(member_id) and (draft is not some(new) or new.author == member_id))
 }
 
-fn is_fair_edit(
+// A job keeps its source, is only claimed while it's free, and is only released by its holder or an
+// admin.
+fn is_fair_job_change(
   before: Job?,
   after: Job,
   member_id: Str,

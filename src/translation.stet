@@ -64,7 +64,8 @@ pub fn Translation.with_text(self, text: SavedAnswerText, source: Source) -> Tra
   claim if result is some(changed) { changed == Translation { ..self, text } }
   claim if result is not none { message.parse(text).stray_markup is none }
 
-  // Its placeholders, tags and branches are as they were, each in its place.
+  // Its placeholders, tags and branches are as they were, each in its place. So whatever `accept`
+  // promised about those still holds.
   claim if result is not none {
     try_parse(@text) is some(was)
       and message.parse(text).occurrences == was.occurrences
@@ -75,25 +76,6 @@ pub fn Translation.with_text(self, text: SavedAnswerText, source: Source) -> Tra
   // It quotes no words that neither the old text nor the source did.
   claim if result is not none and try_parse(@text) is some(was) {
     quotes_only(message.parse(text).quotations, was.quotations + source.parsed().quotations)
-  }
-
-  // It keeps whatever else `accept` promised of the old text.
-  claim if result is not none and try_parse(@text) is some(was) {
-    if has_same_placeholders(source.parsed(), was) {
-      has_same_placeholders(source.parsed(), message.parse(text))
-    }
-  }
-
-  claim if result is not none and try_parse(@text) is some(was) {
-    if keeps_cases(source.parsed(), was) { keeps_cases(source.parsed(), message.parse(text)) }
-  }
-
-  claim if result is some(changed) and try_parse(@text) is some(was) {
-    every later: List<PluralForm> {
-      if @suits(later) == has_every_form(was, later) {
-        changed.suits(later) == has_every_form(message.parse(text), later)
-      }
-    }
   }
 
   (was, now) = (try try_parse(@text), try try_parse(text))

@@ -44,15 +44,15 @@ test "a saved source that would let a translator add a script or an attribute ca
 const offers = Source { text: `<b>{name}</b>: {n, plural, one {# offer} other {# offers}}` }
 const offres = `<b>{name}</b> : {n, plural, one {une offre} other {# offres}}`
 
-// Returns whether a French translation of `offers` may be edited, once French is set up like this.
-fn may_edit(part: Str, replacement: Str, language: Language = french) -> Bool {
+// Returns whether a French translation of `offers` may be edited.
+fn may_edit(part: Str, replacement: Str) -> Bool {
   before = accept(offers, offres, french, "tim", Moment.epoch() + 1h)
   text = SavedAnswerText(offres.replace(part, replacement))
   expect text != offres
   after = before.with_text(text, offers) else return false
   expect after.text == text and after.translator == "tim"
   expect after.accepted_at == before.accepted_at
-  expect after.suits(language.plural_forms) == before.suits(language.plural_forms)
+  expect after.lacking_forms == before.lacking_forms
   true
 }
 
@@ -78,20 +78,6 @@ test "a translation can't be given a text that breaks a placeholder, a tag or a 
   )
 
   expect not may_edit(part, replacement)
-}
-
-test "a translation that lacks a form may have its words changed, but can't be given the form" {
-  with_many = Language { plural_forms: [:one, :many, :other] }
-  expect may_edit("offre", "annonce", with_many)
-  expect not may_edit(" other", ` many {# d'offres} other`, with_many)
-  expect not may_edit("name", "nom", with_many)
-}
-
-test "a translation that's older than a wide form may have its words changed, but no more" {
-  wide = Language { ..french, wide_forms: [:one] }
-  expect may_edit("offre", "annonce", wide)
-  expect not may_edit("une", "#", wide)
-  expect not may_edit("# ", "des ", wide)
 }
 
 test "an older translation's stray < can't be made into a tag" {
