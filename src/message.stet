@@ -80,6 +80,8 @@ fn Flattener.add_parts(edit self, parts: [Part], within: [Branch]) {
     match part {
       :angle(angle) if @tags.first() is some(tag) and tag.opening == angle => {
         @end_run(edit run)
+
+        // allow(may-not-terminate): each call is given less of the tree, whose depth is limited.
         @add_tag(tag, within)
         at += tag.inside.size + 1
         @tags = @tags[1..]
