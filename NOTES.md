@@ -17,18 +17,18 @@
 ## Other rules
 Matching
 - A match is byte for byte, so case, spacing and Unicode form all count. Catalogs are taken to share one source language.
-- Teams share earlier work. Two that send the same text in the same context get the same translation, even if both left the context empty.
+- Two teams that send the same text share its translation even if both left the context empty.
 - Translations outlast their catalogs, so going back to an old wording brings its translation back.
 - A catalog with one message that can't be parsed is refused whole. Of two submissions, the later wins.
 - Names and cases are ASCII letters, digits and underscores. A name that's all digits is 0 to 32767, with no 0 in front. A saved source with another number can't be answered until its team mends it.
 - Markup is unsafe if a browser would find it so in the source as it's written, or as ICU shows it, so `''` can open a value too. That includes an end tag, a value that's never closed, and a tag that holds another `<` or a choice.
 - A saved source that's invisible can still be answered and retracted, but not submitted again.
-- A saved source with unsafe markup keeps its job, and any translation. Each answer that can be parsed gets `unsafe_markup` until its team mends it.
+- A saved source with unsafe markup keeps its job, and any translation. An answer to it that can't be parsed gets `syntax`, and not `unsafe_markup`.
 - `selectordinal` isn't supported.
 
 Accepted translations
 - If a language gains a plural form, its translations that lack the form stop being served, and go back in the queue.
-- Otherwise a translation isn't checked again, whether the check gets stricter, its language loses a form, or `wide_forms` changes, which opens no job. So one that would be refused today, even for a lost count or an added script, is served until an admin retracts it or a team reports it.
+- Losing a form, or a change to `wide_forms`, opens no job. Even a translation with a lost count or an added script is served until an admin retracts it or a team reports it.
 
 Answers
 - A placeholder's type, style and offset are part of it, and a plural's `#` is a placeholder, with that offset. Placeholders may move and repeat, even into a branch where the source doesn't have them, so a form should pass every argument in every case.
@@ -51,21 +51,20 @@ Jobs
 
 Review
 - Every answer is checked under the present forms and glossary, with its own waivers, even one that repeats a draft. A refused one changes nothing.
-- Where review is needed, an answer that passes is accepted if the job's draft is another translator's, and has the same text, byte for byte. Otherwise it replaces the draft, and frees the job. A draft that was replaced or rejected counts for nothing.
+- An approval has to match the draft byte for byte. An answer that becomes the draft frees the job. A draft that was replaced or rejected counts for nothing.
 - A draft is never served, reused or suggested. It outlasts a release, a lapsed claim, its author's rights and a change to the forms or the glossary, and goes when its job is withdrawn.
 - A draft's `waived_terms` are the required terms that it lacked when it was sent, spelled as the glossary had them then.
-- Where review is needed, a claim passes over the jobs whose draft the caller wrote, and doesn't slow down as those pile up.
 - If review is switched off, drafts still wait and are `in_review`, but their authors may be handed them, and any answer that passes is accepted. An author who holds such a job when it's switched on again keeps it, and claiming again returns it, but they can't approve it.
 
 Rejections and reports
-- A job's `feedback` is the text that was last rejected or reported, and the reason. It stays until the job is done or withdrawn. An admin's retraction gives none.
-- A report takes a translation back from every team, and only if that very text is now served for the key. Translators aren't told the team or the key, but they see the reason as it was written.
+- A job's `feedback` stays until the job is done or withdrawn. An admin's retraction gives none.
+- Translators aren't told a report's team or key, but they see its reason as it was written.
 - Reports are unlimited, and the log says who made each.
 - A bad reason gets 400 even if the request would also be refused for something else.
 
 Replacements
 - `find` is matched in a translation as it's written, including its placeholders, tags and branch labels. A translation has every occurrence replaced, or is skipped whole.
-- The new text has to be up to 32,000 bytes, be parsed, and have no stray `<`. It may only quote words as the old text or the source does. It needn't pass the rest of today's check of an answer.
+- The new text can't have a stray `<`, and may only quote words as the old text or the source does. It needn't pass the rest of today's check of an answer.
 - In an older translation that has unsafe markup, only the words before its first `<` can be replaced, since the rest may be code.
 - A translation that's out of service for lacking a plural form is changed too. It stays out of service, and its job stays open.
 - A changed translation keeps its translator, and its age among the suggestions.
@@ -84,9 +83,10 @@ People
 Limits
 - A catalog may have 24 languages, 20,000 messages times languages, and a body of 1 MiB. A team may have 1,000 catalogs.
 - There's no quota in bytes. The largest catalog takes about 100 MB of memory with its jobs, and 800 MB if each has the longest draft, so a team can fill the server long before it has 1,000, and then nobody can submit or answer.
-- A key may have 200 bytes, a context 1,000, a source 4,000 and an answer 32,000. A source or an answer can't be blank, or have characters below the space other than tabs and line breaks.
-- A reason may have 1,000 bytes, and can't be blank.
+- A key may have 200 bytes, a context 1,000, a source 4,000 and an answer 32,000. A source or an answer can't have characters below the space other than tabs and line breaks.
+- A reason may have 1,000 bytes. `find` and `replace` may have 200 each, and only the characters that an answer may.
 - A message may have 500 placeholders, not counting its tags, and 500 branches, nested 8 deep. That goes for answers too, so a source with over 80 different plurals can't be put into a language with six forms.
 - A fetch that needs over 256 MiB of memory gets 507, as one of 20,000 of the longest answers would.
 - A replacement is made in full or not at all, and other writes wait for it, about a second for 20,000 sentences. It gets 413 if the changed translations come to over 64 MiB with their sources and contexts, as 2,100 of the longest would, and 422 if it takes 20 s.
 - A term may have 50 translations, and each may have 200 bytes, as may the term.
+- A list's `limit` is 1 to 200.
