@@ -142,7 +142,7 @@ A source can't have a `script` or `style` tag, or a tag whose first `>` is insid
 
 **A wide form's branch can't spell out its count.** A job's `wide_forms` cover more than one number, as Ukrainian's `one` covers 21 and 31. So write `=1 {один день} one {# день}`.
 
-**Where a language needs review, an answer waits as its job's draft** until another translator sends the same text. They may instead send another text, which becomes the draft, or reject it. A claimed job's `draft` is null, or has its `text` and `waived_terms`. Its `feedback` is null, or has the `text` that was last rejected or reported, and the `reason`.
+**Where a language needs review, an answer waits as its job's draft** until another translator sends the same text. They may instead send another text, which becomes the draft, or reject it. A claim passes over your own drafts there, and doesn't slow down as they pile up. A claimed job's `draft` is null, or has its `text` and `waived_terms`. Its `feedback` is null, or has the `text` that was last rejected or reported, and the `reason`.
 
 ## For admins
 
